@@ -1,0 +1,26 @@
+# Notes
+
+## Open questions
+SPEC.md is silent on these. Each has the answer that the package gives today.
+
+- **Should anyone die if no single death would free a page?** No. If every page is shared, as just
+  after a fork, the request is refused and the host decides what to do. The cost is that processes
+  which share all that they hold can't be chosen, however much that is.
+- **Should a charge follow a shared page?** No. A page stays charged to the group that took it until
+  it's freed, even if only outsiders still hold it. Moving the charge could push a group over its
+  limit when it had asked for nothing.
+- **May children's minimums add up to more than their parent's?** Yes, and each is honored in full.
+  So minimums that are too generous turn reclaim into kills, and whoever sets them is trusted.
+
+## Rules that must always hold
+1. Every page in use is charged to exactly one group, and no group uses more than its limit.
+2. Batching is invisible: nobody is refused, reclaimed from or killed over charges that were only
+   set aside.
+3. Reclaim takes only disposable pages, in proportion to what each group can spare, and never takes
+   a group below its minimum for another group's shortage.
+4. A victim comes from within the group that hit its limit, is never exempt, and is the process
+   whose death frees the most for that group.
+5. Nobody is killed while an earlier victim still has pages to give, or while reclaim would do.
+6. A victim loses its private pages even if it never exits, and no living process loses a page to
+   another's death.
+7. The emergency path allocates nothing.
