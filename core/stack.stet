@@ -1,0 +1,21 @@
+// A stack of slot numbers, whose room is all set aside at the start.
+
+pub type Stack { items: List<u32>, size: Size } where size <= items.size
+
+pub fn Stack.empty(room: Size) -> Stack { Stack { items: List.filled(room, u32(0)), size: 0 } }
+
+// Holds every number below the count, with 0 on top. This is how a table's vacant slots start.
+pub fn Stack.full(count: Size) -> Stack {
+  Stack { items: List.filled_by(count, at => u32(count - 1 - at)), size: count }
+}
+
+pub fn Stack.push(edit self, item: u32) {
+  @items[@size] = item
+  @size += 1
+}
+
+pub fn Stack.pop(edit self) -> u32? {
+  if @size == 0 { return none }
+  @size -= 1
+  @items[@size]
+}
