@@ -1,0 +1,195 @@
+// The tree of groups, and the pages that are charged to each.
+//
+// A charge counts against a group and all its ancestors. So that most charges needn't walk the
+// tree, a group charges a batch at a time, and keeps what it hasn't used yet as its stock.
+
+import ./chains { Chains }
+import ./stack { Stack }
+
+pub const root: u32 = 0
+
+// The serial of a slot that has nothing in it. Real serials count up from 1, and are never reused.
+pub const vacant = 0
+
+// Refers to a group. Once that's removed, the handle never refers to another.
+pub type Group { pub readonly index: u32, serial: Int }
+
+Group is Equal
+
+type Node {
+  serial: Int = vacant,
+  parent: u32? = none,
+  depth: Size = 0,
+  limit: Int = 0,
+  minimum: Size = 0,
+  // The pages in use by this group and those below it, plus all of their stocks.
+  charged: Int = 0,
+  stock: Int = 0,
+  // Whether this slot is on the `stocked` stack.
+  is_stocked: Bool = false,
+}
+
+pub type Groups {
+  nodes: List<Node>,
+  vacant_slots: Stack,
+  children: Chains,
+  // Every group that has a stock is here, so that draining doesn't have to visit the others.
+  stocked: Stack,
+  batch: Size,
+  last_serial: Int = 0,
+}
+
+// Makes a tree that has only its root, and room for `room` groups in all.
+pub fn Groups.new(room: Size, root_limit: Size, batch: Size) -> Groups {
+  require room >= 1, batch >= 1
+
+  var groups = Groups {
+    nodes: List.filled(room, Node {}),
+    vacant_slots: Stack.full(room),
+    children: Chains.new(room, room),
+    stocked: Stack.empty(room),
+    batch,
+    last_serial: 1,
+  }
+
+  _ = groups.vacant_slots.pop()
+  groups.nodes[root] = Node { serial: 1, limit: root_limit }
+  groups
+}
+
+// Returns none if there's no room for another group.
+pub fn Groups.add(edit self, parent: u32, limit: Size?, minimum: Size) -> Group? {
+  group = try @vacant_slots.pop()
+  @last_serial += 1
+  @nodes[group] = Node {
+    serial: @last_serial,
+    parent,
+    depth: @depth(parent) + 1,
+    limit: if limit is some(pages) { pages } else { Int.max_value() },
+    minimum,
+  }
+
+  @children.push(parent, group)
+  @handle(group)
+}
+
+// Returns false, and leaves the group alone, if it's the root or has children or pages.
+pub fn Groups.remove(edit self, group: u32) -> Bool {
+  if group == root or @children.first(group) is not none or @usage(group) > 0 { return false }
+  @drain()
+  @children.remove(group)
+  @nodes[group] = Node {}
+  @vacant_slots.push(group)
+  true
+}
+
+pub fn Groups.handle(self, group: u32) -> Group {
+  Group { index: group, serial: @nodes[group].serial }
+}
+
+// Returns the group's slot, or none if it has been removed.
+pub fn Groups.find(self, group: Group) -> u32? {
+  if @nodes.get(group.index)?.serial == group.serial { group.index } else { none }
+}
+
+pub fn Groups.depth(self, group: u32) -> Size { @nodes[group].depth }
+
+// Returns the group after this one, in a walk of `top` and all that's below it. The walk starts at
+// `top`, and comes to each group before its children.
+pub fn Groups.next_within(self, group: u32, top: u32) -> u32? {
+  if @children.first(group) is some(child) { return child }
+
+  var at = group
+  while at != top {
+    if @children.next(at) is some(sibling) { return sibling }
+    at = @nodes[at].parent else panic("the walk started at top")
+  }
+
+  none
+}
+
+// The pages that are really in use by a group and those below it.
+pub fn Groups.usage(self, top: u32) -> Int {
+  var pages = @nodes[top].charged, next: u32? = top
+  while next is some(group) {
+    pages -= @nodes[group].stock
+    next = @next_within(group, top)
+  }
+
+  pages
+}
+
+pub type Charge = charged | full(u32)
+
+// Charges a page to a group. If there's no room, it returns the nearest group that's at its limit
+// instead, and leaves every stock empty.
+pub inline fn Groups.charge(edit self, group: u32) -> Charge {
+  if @nodes[group].stock == 0 and @restock(group) is some(full) { return :full(full) }
+  @nodes[group].stock -= 1
+  :charged
+}
+
+pub inline fn Groups.uncharge(edit self, group: u32) {
+  @add_stock(group, 1)
+
+  // One batch is kept, so that a group which takes and releases in turn never walks the tree.
+  if @nodes[group].stock >= 2 * @batch { @return_stock(group, @batch) }
+}
+
+// Empties every stock, so that only pages which are in use are charged.
+pub fn Groups.drain(edit self) {
+  while @stocked.pop() is some(group) {
+    @return_stock(group, @nodes[group].stock)
+    @nodes[group].is_stocked = false
+  }
+}
+
+// Charges as much of a batch as fits, or else returns the group that's in the way.
+fn Groups.restock(edit self, group: u32) -> u32? {
+  if @tightest(group).headroom == 0 { @drain() }
+  tightest = @tightest(group)
+  if tightest.headroom == 0 { return tightest.group }
+
+  pages = min(@batch, tightest.headroom)
+  @add_charge(group, pages)
+  @add_stock(group, pages)
+  none
+}
+
+data Bottleneck { group: u32, headroom: Int }
+
+// Finds which of a group and its ancestors is closest to its limit. A tie goes to the nearest.
+fn Groups.tightest(self, group: u32) -> Bottleneck {
+  var tightest = Bottleneck { group, headroom: @headroom(group) }, at = group
+  while @nodes[at].parent is some(parent) {
+    at = parent
+    headroom = @headroom(at)
+    if headroom < tightest.headroom { tightest = Bottleneck { group: at, headroom } }
+  }
+
+  tightest
+}
+
+fn Groups.headroom(self, group: u32) -> Int { @nodes[group].limit - @nodes[group].charged }
+
+inline fn Groups.add_stock(edit self, group: u32, pages: Int) {
+  edit node = @nodes[group]
+  node.stock += pages
+  if not node.is_stocked {
+    node.is_stocked = true
+    @stocked.push(group)
+  }
+}
+
+fn Groups.return_stock(edit self, group: u32, pages: Int) {
+  @nodes[group].stock -= pages
+  @add_charge(group, -pages)
+}
+
+fn Groups.add_charge(edit self, group: u32, pages: Int) {
+  var next: u32? = group
+  while next is some(at) {
+    @nodes[at].charged += pages
+    next = @nodes[at].parent
+  }
+}

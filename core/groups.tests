@@ -1,0 +1,79 @@
+fn Groups.added(edit self, parent: u32, limit: Size?) -> u32 {
+  (@add(parent, limit, minimum: 0) else panic("the test left room")).index
+}
+
+test "a batch is charged to the ancestors once, and then used up" {
+  var groups = Groups.new(2, root_limit: 100, batch: 8)
+  child = groups.added(root, none)
+  for used in 1..=8 {
+    expect groups.charge(child) is :charged
+    expect groups.nodes[root].charged == 8 and groups.usage(root) == used
+  }
+
+  expect groups.charge(child) is :charged
+  expect groups.nodes[root].charged == 16
+}
+
+test "a group gives back all but a batch or two of what it releases" {
+  var groups = Groups.new(1, root_limit: 100, batch: 8)
+  for _ in 0..100 { expect groups.charge(root) is :charged }
+  for _ in 0..100 { groups.uncharge(root) }
+  expect 8 <= groups.nodes[root].charged < 16
+}
+
+test "only an empty group is removed, and its handle then finds nothing" {
+  var groups = Groups.new(3, root_limit: 10, batch: 4)
+  parent = groups.added(root, none)
+  child = groups.added(parent, none)
+  handle = groups.handle(child)
+  expect groups.add(root, none, 0) is none
+  expect groups.charge(child) is :charged
+  expect not groups.remove(child)
+  groups.uncharge(child)
+  expect not groups.remove(root)
+  expect not groups.remove(parent)
+  expect groups.remove(child)
+  expect groups.nodes[root].charged == 0
+  expect groups.added(root, none) == child
+  expect groups.find(handle) is none
+}
+
+// The tree has groups 1 and 4 under the root, and 2 and 3 under 1.
+const paths: List<List<u32>> = [[0], [1, 0], [2, 1, 0], [3, 1, 0], [4, 0]]
+
+type Slot = u32 where it < 5
+type Limit = Int where 0 <= it <= 6
+type Batch = Int where 1 <= it <= 5
+type Step = charge(Slot) | charge_three(Slot) | uncharge(Slot)
+
+// The model is a list with the group of each page in use.
+fn pages_within(model: [u32], top: u32) -> Int { model.count(group => paths[group].has(top)) }
+
+test "a charge is refused exactly when pages in use reach a limit" (
+  limits: [Limit; 5],
+  batch: Batch,
+  steps: List<Step>,
+) {
+  var groups = Groups.new(5, limits[0], batch), model = List<u32>()
+  for group in 1..5 { _ = groups.added(paths[group][1], limits[group]) }
+  for step in steps {
+    match step {
+      :charge(group) | :charge_three(group) => for _ in 0..if step is :charge(_) { 1 } else { 3 } {
+        if paths[group].first_where(at => pages_within(model, at) == limits[at]) is some(full) {
+          expect groups.charge(group) == :full(full)
+        } else {
+          expect groups.charge(group) is :charged
+          model.push(group)
+        }
+      }
+      :uncharge(group) => if model.find(group) is some(at) {
+        model.remove(at)
+        groups.uncharge(group)
+      }
+    }
+
+    for group in 0..5 {
+      expect groups.usage(u32(group)) == pages_within(model, u32(group))
+    }
+  }
+}
