@@ -30,6 +30,8 @@ pub data Options {
   groups: PositiveCount,
   // The most processes at once.
   processes: Count,
+  // The most holds at once that came from `share_page`.
+  shares: Count,
   // How many pages a group charges ahead. This changes the speed, and never an answer.
   charge_batch: PositiveCount = 64,
 }
@@ -41,9 +43,11 @@ pub type Refusal =
   | unknown_process
   | unknown_page
   | not_held
+  | already_held
   | group_in_use
   | too_many_groups
   | too_many_processes
+  | too_many_shares
 
 Refusal is Shown {
   fn text(self) -> Text {
@@ -53,9 +57,11 @@ Refusal is Shown {
       :unknown_process => "the process has exited"
       :unknown_page => "the page has been freed"
       :not_held => "the process doesn't hold the page"
+      :already_held => "the process already holds the page"
       :group_in_use => "the group is the root, or still has groups, processes or pages"
       :too_many_groups => "there's no room for another group (Options.groups)"
       :too_many_processes => "there's no room for another process (Options.processes)"
+      :too_many_shares => "there's no room for another share (Options.shares)"
     }
   }
 }
@@ -75,7 +81,7 @@ pub unique type Arbiter {
 pub fn Arbiter.new(options: Options) -> Arbiter {
   Arbiter {
     groups: Groups.new(options.groups, options.pages, options.charge_batch),
-    pages: Pages.new(options.pages, options.processes),
+    pages: Pages.new(options.pages, options.shares, options.processes),
     processes: List.filled(options.processes, ProcessSlot {}),
     vacant_processes: Stack.full(options.processes),
     members: Chains.new(options.processes, options.groups),
@@ -109,7 +115,7 @@ pub fn Arbiter.add_process(edit self, group: Group) -> Process fails Refusal {
 // Releases all that a process holds, and forgets it.
 pub fn Arbiter.exit(edit self, process: Process) fails Refusal {
   slot = @find_process(process)
-  while @pages.first_of(slot) is some(page) { @free(page) }
+  while @pages.first_hold_of(slot) is some(hold) { @release(hold) }
   @members.remove(slot)
   @processes[slot] = ProcessSlot {}
   @vacant_processes.push(slot)
@@ -123,12 +129,19 @@ pub fn Arbiter.take_page(edit self, process: Process, kind: Kind) -> Page fails 
   @pages.add(slot, group, kind)
 }
 
-// Ends a process's hold on a page.
-pub fn Arbiter.release_page(edit self, process: Process, page: Page) fails Refusal {
+// Lets another process hold a page. The page stays charged to the group that took it.
+pub fn Arbiter.share_page(edit self, process: Process, page: Page) fails Refusal {
   slot = @find_process(process)
   page_slot = @find_page(page)
-  if @pages.taker(page_slot) != slot { fail Refusal.not_held }
-  @free(page_slot)
+  if @pages.find_hold(slot, page_slot) is not none { fail Refusal.already_held }
+  if not @pages.add_share(slot, page_slot) { fail Refusal.too_many_shares }
+}
+
+// Ends a process's hold on a page, and frees the page if that was the last.
+pub fn Arbiter.release_page(edit self, process: Process, page: Page) fails Refusal {
+  slot = @find_process(process)
+  hold = @pages.find_hold(slot, @find_page(page)) else fail Refusal.not_held
+  @release(hold)
 }
 
 // The pages in use that are charged to a group or to those below it. It visits each such group.
@@ -142,7 +155,13 @@ pub fn Arbiter.charged_to(self, page: Page) -> Group? {
 // Whether a process still holds a page.
 pub fn Arbiter.holds(self, process: Process, page: Page) -> Bool {
   page_slot = @pages.find(page) else return false
-  @has_process(process) and @pages.taker(page_slot) == process.index
+  @has_process(process) and @pages.find_hold(process.index, page_slot) is not none
+}
+
+fn Arbiter.release(edit self, hold: u32) {
+  page = @pages.page_of(hold)
+  @pages.remove_hold(hold)
+  if not @pages.is_held(page) { @free(page) }
 }
 
 fn Arbiter.free(edit self, page: u32) {

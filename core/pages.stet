@@ -1,8 +1,18 @@
 // The pages that are in use, and which processes hold each.
+//
+// A hold is one process's use of one page. Most pages are never shared, so the hold of the process
+// that took a page is kept in the page's own slot, and has the page's number. Any other hold is a
+// share. Shares are numbered after the pages, and are found through a hash table.
 
 import ./chains { Chains }
 import ./groups { vacant }
 import ./stack { Stack }
+
+// The taker of a page that only its sharers still hold.
+const nobody: u32 = 0xffff_ffff
+
+// 2^64 divided by the golden ratio, which spreads out keys that are close together.
+const hash_multiplier: u64 = 0x9e37_79b9_7f4a_7c15
 
 // Refers to a page. Once that's freed, the handle never refers to another, though its index is
 // used again.
@@ -14,15 +24,37 @@ Page is Equal
 // one is kept for as long as a living process holds it.
 pub type Kind = essential | disposable
 
-type Slot { serial: Int = vacant, group: u32 = 0, kind: Kind = :essential, taker: u32 = 0 }
+type Slot {
+  serial: Int = vacant,
+  group: u32 = 0,
+  kind: Kind = :essential,
+  taker: u32 = nobody,
+  holds: u32 = 0,
+}
 
-pub type Pages { slots: List<Slot>, vacant_slots: Stack, by_process: Chains, last_serial: Int = 0 }
+type Share { page: u32 = 0, process: u32 = 0 }
 
-pub fn Pages.new(pages: Size, processes: Size) -> Pages {
+pub type Pages {
+  slots: List<Slot>,
+  vacant_slots: Stack,
+  shares: List<Share>,
+  vacant_shares: Stack,
+  holds_by_process: Chains,
+  shares_by_page: Chains,
+  // There are as many buckets as there's room for shares.
+  shares_by_bucket: Chains,
+  last_serial: Int = 0,
+}
+
+pub fn Pages.new(pages: Size, shares: Size, processes: Size) -> Pages {
   Pages {
     slots: List.filled(pages, Slot {}),
     vacant_slots: Stack.full(pages),
-    by_process: Chains.new(pages, processes),
+    shares: List.filled(shares, Share {}),
+    vacant_shares: Stack.full(shares),
+    holds_by_process: Chains.new(pages + shares, processes),
+    shares_by_page: Chains.new(shares, pages),
+    shares_by_bucket: Chains.new(shares, shares),
   }
 }
 
@@ -30,15 +62,39 @@ pub fn Pages.new(pages: Size, processes: Size) -> Pages {
 pub inline fn Pages.add(edit self, process: u32, group: u32, kind: Kind) -> Page {
   page = @vacant_slots.pop() else panic("the root's limit leaves a slot for every charge")
   @last_serial += 1
-  @slots[page] = Slot { serial: @last_serial, group, kind, taker: process }
-  @by_process.push(process, page)
+  @slots[page] = Slot { serial: @last_serial, group, kind, taker: process, holds: 1 }
+  @holds_by_process.push(process, page)
   Page { index: page, serial: @last_serial }
 }
 
-pub fn Pages.remove(edit self, page: u32) {
-  @by_process.remove(page)
+pub inline fn Pages.remove(edit self, page: u32) {
+  require not @is_held(page)
+
   @slots[page].serial = vacant
   @vacant_slots.push(page)
+}
+
+// Adds a hold for a process that doesn't have one. Returns false if there's no room for it.
+pub fn Pages.add_share(edit self, process: u32, page: u32) -> Bool {
+  share = @vacant_shares.pop() else return false
+  @shares[share] = Share { page, process }
+  @holds_by_process.push(process, @hold_for(share))
+  @shares_by_page.push(page, share)
+  @shares_by_bucket.push(@bucket(process, page), share)
+  @slots[page].holds += 1
+  true
+}
+
+pub inline fn Pages.remove_hold(edit self, hold: u32) {
+  @slots[@page_of(hold)].holds -= 1
+  @holds_by_process.remove(hold)
+  if @share_for(hold) is some(share) {
+    @shares_by_page.remove(share)
+    @shares_by_bucket.remove(share)
+    @vacant_shares.push(share)
+  } else {
+    @slots[hold].taker = nobody
+  }
 }
 
 // Returns the page's slot, or none if it has been freed.
@@ -46,8 +102,36 @@ pub fn Pages.find(self, page: Page) -> u32? {
   if @slots.get(page.index)?.serial == page.serial { page.index } else { none }
 }
 
+pub inline fn Pages.find_hold(self, process: u32, page: u32) -> u32? {
+  if @slots[page].taker == process { return page }
+  if @shares_by_page.first(page) is none { return none }
+
+  var next = @shares_by_bucket.first(@bucket(process, page))
+  while next is some(share) {
+    if @shares[share] == Share { page, process } { return @hold_for(share) }
+    next = @shares_by_bucket.next(share)
+  }
+
+  none
+}
+
 pub fn Pages.group(self, page: u32) -> u32 { @slots[page].group }
 
-pub fn Pages.taker(self, page: u32) -> u32 { @slots[page].taker }
+pub fn Pages.is_held(self, page: u32) -> Bool { @slots[page].holds > 0 }
 
-pub fn Pages.first_of(self, process: u32) -> u32? { @by_process.first(process) }
+pub fn Pages.first_hold_of(self, process: u32) -> u32? { @holds_by_process.first(process) }
+
+pub fn Pages.page_of(self, hold: u32) -> u32 {
+  if @share_for(hold) is some(share) { @shares[share].page } else { hold }
+}
+
+fn Pages.hold_for(self, share: u32) -> u32 { u32(@slots.size + share) }
+
+fn Pages.share_for(self, hold: u32) -> u32? {
+  if hold < @slots.size { none } else { u32(hold - @slots.size) }
+}
+
+fn Pages.bucket(self, process: u32, page: u32) -> u32 {
+  hash = ((u64(process) << 32) | u64(page)) *% hash_multiplier
+  u32(hash.mul_high(u64(@shares.size)))
+}

@@ -1,6 +1,6 @@
 import arbiter { Arbiter, Options }
 
-const small = Options { pages: 10, groups: 4, processes: 3 }
+const small = Options { pages: 10, groups: 4, processes: 3, shares: 0 }
 
 test "a page counts against its group and every ancestor, until it's released" {
   var memory = Arbiter.new(small)
@@ -63,7 +63,7 @@ test "a process can't release another's page" {
 }
 
 test "full tables are refused by name" {
-  var memory = Arbiter.new(Options { pages: 0, groups: 1, processes: 0 })
+  var memory = Arbiter.new(Options { pages: 0, groups: 1, processes: 0, shares: 0 })
   expect memory.add_group(memory.root()) fails :too_many_groups
   expect memory.add_process(memory.root()) fails :too_many_processes
   expect memory.remove_group(memory.root()) fails :group_in_use
