@@ -5,9 +5,12 @@
 
 pub module
 
+part pressure
+
 import ./core/chains { Chains }
 import ./core/groups { Groups, vacant }
 import ./core/pages { Pages }
+import ./core/reclaim { Planner }
 import ./core/stack { Stack }
 
 pub type Group = groups.Group
@@ -34,7 +37,16 @@ pub data Options {
   shares: Count,
   // How many pages a group charges ahead. This changes the speed, and never an answer.
   charge_batch: PositiveCount = 64,
+  // Reclaim frees up to the full group's limit divided by this, rounded up, so that the next few
+  // pages needn't reclaim again.
+  reclaim_divisor: PositiveCount = 128,
 }
+
+// What was done to make room for a page. A lost page's index may be given out again by the same
+// call.
+pub type Event =
+  // The process lost a disposable page. Each of the page's holders gets one of these.
+  | reclaimed(Process, Page)
 
 pub type Refusal =
   // This group is at its limit, and nothing could be freed in it.
@@ -75,16 +87,20 @@ pub unique type Arbiter {
   vacant_processes: Stack,
   // Each group's own processes.
   members: Chains,
+  planner: Planner,
+  reclaim_divisor: PositiveCount,
   last_process_serial: Int = 0,
 }
 
 pub fn Arbiter.new(options: Options) -> Arbiter {
   Arbiter {
     groups: Groups.new(options.groups, options.pages, options.charge_batch),
-    pages: Pages.new(options.pages, options.shares, options.processes),
+    pages: Pages.new(options.pages, options.shares, options.processes, options.groups),
     processes: List.filled(options.processes, ProcessSlot {}),
     vacant_processes: Stack.full(options.processes),
     members: Chains.new(options.processes, options.groups),
+    planner: Planner.new(options.groups),
+    reclaim_divisor: options.reclaim_divisor,
   }
 }
 
@@ -121,11 +137,17 @@ pub fn Arbiter.exit(edit self, process: Process) fails Refusal {
   @vacant_processes.push(slot)
 }
 
-// Gives a process a new page, and charges it to the process's group.
-pub fn Arbiter.take_page(edit self, process: Process, kind: Kind) -> Page fails Refusal {
+// Gives a process a new page, and charges it to the process's group. If a limit is in the way,
+// it makes room first, and calls `notify` with each thing that it does.
+pub fn Arbiter.take_page(edit self, process: Process, kind: Kind, notify: fn(Event)) -> Page
+    fails Refusal {
   slot = @find_process(process)
   group = @processes[slot].group
-  if @groups.charge(group) is :full(full) { fail Refusal.out_of_memory(@groups.handle(full)) }
+  if @groups.charge(group) is :full(full) {
+    if not @relieve(full, notify) { fail Refusal.out_of_memory(@groups.handle(full)) }
+    if @groups.charge(group) is :full(_) { panic("the freed page made room in every ancestor too") }
+  }
+
   @pages.add(slot, group, kind)
 }
 

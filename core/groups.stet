@@ -94,6 +94,16 @@ pub fn Groups.find(self, group: Group) -> u32? {
 
 pub fn Groups.depth(self, group: u32) -> Size { @nodes[group].depth }
 
+pub fn Groups.limit(self, group: u32) -> Int { @nodes[group].limit }
+
+pub fn Groups.parent(self, group: u32) -> u32 {
+  @nodes[group].parent else panic("nothing is above the root")
+}
+
+pub fn Groups.first_child(self, group: u32) -> u32? { @children.first(group) }
+
+pub fn Groups.next_sibling(self, group: u32) -> u32? { @children.next(group) }
+
 // Returns the group after this one, in a walk of `top` and all that's below it. The walk starts at
 // `top`, and comes to each group before its children.
 pub fn Groups.next_within(self, group: u32, top: u32) -> u32? {
@@ -102,7 +112,7 @@ pub fn Groups.next_within(self, group: u32, top: u32) -> u32? {
   var at = group
   while at != top {
     if @children.next(at) is some(sibling) { return sibling }
-    at = @nodes[at].parent else panic("the walk started at top")
+    at = @parent(at)
   }
 
   none
@@ -117,6 +127,13 @@ pub fn Groups.usage(self, top: u32) -> Int {
   }
 
   pages
+}
+
+pub fn Groups.pages_above_minimum(self, group: u32) -> Int {
+  // A stock would pass for pages in use, and let reclaim cut into the minimum.
+  require @stocked.is_empty()
+
+  max(@nodes[group].charged - @nodes[group].minimum, 0)
 }
 
 pub type Charge = charged | full(u32)

@@ -43,10 +43,13 @@ pub type Pages {
   shares_by_page: Chains,
   // There are as many buckets as there's room for shares.
   shares_by_bucket: Chains,
+  // Each group's disposable pages, oldest first.
+  queues: Chains,
+  disposable_counts: List<u32>,
   last_serial: Int = 0,
 }
 
-pub fn Pages.new(pages: Size, shares: Size, processes: Size) -> Pages {
+pub fn Pages.new(pages: Size, shares: Size, processes: Size, groups: Size) -> Pages {
   Pages {
     slots: List.filled(pages, Slot {}),
     vacant_slots: Stack.full(pages),
@@ -55,6 +58,8 @@ pub fn Pages.new(pages: Size, shares: Size, processes: Size) -> Pages {
     holds_by_process: Chains.new(pages + shares, processes),
     shares_by_page: Chains.new(shares, pages),
     shares_by_bucket: Chains.new(shares, shares),
+    queues: Chains.new(pages, groups),
+    disposable_counts: List.filled(groups, u32(0)),
   }
 }
 
@@ -64,12 +69,14 @@ pub inline fn Pages.add(edit self, process: u32, group: u32, kind: Kind) -> Page
   @last_serial += 1
   @slots[page] = Slot { serial: @last_serial, group, kind, taker: process, holds: 1 }
   @holds_by_process.push(process, page)
-  Page { index: page, serial: @last_serial }
+  @enqueue(page)
+  @handle(page)
 }
 
 pub inline fn Pages.remove(edit self, page: u32) {
   require not @is_held(page)
 
+  @dequeue(page)
   @slots[page].serial = vacant
   @vacant_slots.push(page)
 }
@@ -97,6 +104,8 @@ pub inline fn Pages.remove_hold(edit self, hold: u32) {
   }
 }
 
+pub fn Pages.handle(self, page: u32) -> Page { Page { index: page, serial: @slots[page].serial } }
+
 // Returns the page's slot, or none if it has been freed.
 pub fn Pages.find(self, page: Page) -> u32? {
   if @slots.get(page.index)?.serial == page.serial { page.index } else { none }
@@ -121,8 +130,36 @@ pub fn Pages.is_held(self, page: u32) -> Bool { @slots[page].holds > 0 }
 
 pub fn Pages.first_hold_of(self, process: u32) -> u32? { @holds_by_process.first(process) }
 
+pub fn Pages.first_hold_on(self, page: u32) -> u32? {
+  if @slots[page].taker != nobody { page } else { @hold_for(try @shares_by_page.first(page)) }
+}
+
+pub fn Pages.process_of(self, hold: u32) -> u32 {
+  if @share_for(hold) is some(share) { @shares[share].process } else { @slots[hold].taker }
+}
+
 pub fn Pages.page_of(self, hold: u32) -> u32 {
   if @share_for(hold) is some(share) { @shares[share].page } else { hold }
+}
+
+pub fn Pages.disposable_count(self, group: u32) -> Int { @disposable_counts[group] }
+
+pub fn Pages.oldest_disposable(self, group: u32) -> u32? { @queues.first(group) }
+
+inline fn Pages.enqueue(edit self, page: u32) {
+  slot = @slots[page]
+  if slot.kind is :disposable {
+    @queues.push(slot.group, page)
+    @disposable_counts[slot.group] += 1
+  }
+}
+
+inline fn Pages.dequeue(edit self, page: u32) {
+  slot = @slots[page]
+  if slot.kind is :disposable {
+    @queues.remove(page)
+    @disposable_counts[slot.group] -= 1
+  }
 }
 
 fn Pages.hold_for(self, share: u32) -> u32 { u32(@slots.size + share) }

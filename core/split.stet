@@ -6,7 +6,9 @@ pub type Amount = Int where 0 <= it <= 1 << 30
 // Chooses which parties are rounded up. Successive phases step by the golden ratio, so they cover
 // their range evenly, and over many splits each party gets its exact proportion. Without that, the
 // same party would pay for the rounding every time, and a small one might never pay at all.
-pub type Phase { turn: u32 = 0 }
+pub type Phase { turn: u32 }
+
+pub fn Phase.new() -> Phase { Phase { turn: 0 } }
 
 // What's rounded off one party's part is carried to the next, so that the parts add up.
 pub type Split {

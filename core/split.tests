@@ -10,7 +10,7 @@ test "the parts add up to the amount" (weights: List<u8>, wanted: u16, turn: u32
 }
 
 test "single pages are shared out in proportion over time" {
-  var phase = Phase {}, given = [0; 3]
+  var phase = Phase.new(), given = [0; 3]
   for _ in 0..1000 {
     var split = Split.new(1, 100, edit phase)
     for at, weight in [1, 29, 70] { given[at] += split.next(weight) }
@@ -20,7 +20,7 @@ test "single pages are shared out in proportion over time" {
 }
 
 test "the largest amounts don't overflow" {
-  var phase = Phase {}
+  var phase = Phase.new()
   var split = Split.new(1 << 30, 1 << 30, edit phase)
   expect split.next(1 << 30) == 1 << 30
 }

@@ -9,6 +9,8 @@ pub fn Stack.full(count: Size) -> Stack {
   Stack { items: List.filled_by(count, at => u32(count - 1 - at)), size: count }
 }
 
+pub fn Stack.is_empty(self) -> Bool { @size == 0 }
+
 pub fn Stack.push(edit self, item: u32) {
   @items[@size] = item
   @size += 1

@@ -1,4 +1,5 @@
 import arbiter { Arbiter, Options }
+import ./helpers { no_events }
 
 const small = Options { pages: 10, groups: 4, processes: 3, shares: 0 }
 
@@ -8,7 +9,7 @@ test "a page counts against its group and every ancestor, until it's released" {
   inner = memory.add_group(outer)
   other = memory.add_group(memory.root())
   process = memory.add_process(inner)
-  page = memory.take_page(process, :essential)
+  page = memory.take_page(process, :essential, no_events)
   expect memory.charged_to(page) == inner and memory.holds(process, page)
   expect memory.usage(inner) == 1 and memory.usage(outer) == 1 and memory.usage(memory.root()) == 1
   expect memory.usage(other) == 0
@@ -23,29 +24,30 @@ test "a refusal names the nearest group that's at its limit" {
   inner = memory.add_group(outer, limit: 2)
   above = memory.add_process(outer)
   below = memory.add_process(inner)
-  for process in [above, below, below] { _ = memory.take_page(process, :essential) }
-  expect memory.take_page(below, :essential) fails :out_of_memory(full) and full == inner
-  expect memory.take_page(above, :essential) fails :out_of_memory(full) and full == outer
+  for process in [above, below, below] { _ = memory.take_page(process, :essential, no_events) }
+  expect memory.take_page(below, :essential, no_events) fails :out_of_memory(full) and full == inner
+  expect memory.take_page(above, :essential, no_events) fails :out_of_memory(full) and full == outer
 }
 
 test "a group without a limit is never the one that's full" {
   var memory = Arbiter.new(small)
   process = memory.add_process(memory.add_group(memory.root()))
-  for _ in 0..10 { _ = memory.take_page(process, :essential) }
-  expect memory.take_page(process, :essential) fails :out_of_memory(full) and full == memory.root()
+  for _ in 0..10 { _ = memory.take_page(process, :essential, no_events) }
+  expect memory.take_page(process, :essential, no_events) fails :out_of_memory(full)
+    and full == memory.root()
 }
 
 test "an old handle isn't mistaken for what took its slot" {
   var memory = Arbiter.new(small)
   group = memory.add_group(memory.root())
   gone = memory.add_process(group)
-  freed = memory.take_page(gone, :essential)
+  freed = memory.take_page(gone, :essential, no_events)
   expect memory.remove_group(group) fails :group_in_use
   memory.exit(gone)
   memory.remove_group(group)
 
   process = memory.add_process(memory.add_group(memory.root()))
-  page = memory.take_page(process, :essential)
+  page = memory.take_page(process, :essential, no_events)
   expect process.index == gone.index and page.index == freed.index
   expect memory.release_page(process, freed) fails :unknown_page
   expect memory.release_page(gone, page) fails :unknown_process
@@ -57,7 +59,7 @@ test "a process can't release another's page" {
   var memory = Arbiter.new(small)
   owner = memory.add_process(memory.root())
   stranger = memory.add_process(memory.root())
-  page = memory.take_page(owner, :essential)
+  page = memory.take_page(owner, :essential, no_events)
   expect memory.release_page(stranger, page) fails :not_held
   expect memory.holds(owner, page)
 }

@@ -1,4 +1,5 @@
 import arbiter { Arbiter, Options }
+import ./helpers { no_events }
 
 const small = Options { pages: 10, groups: 3, processes: 3, shares: 1 }
 
@@ -8,7 +9,7 @@ test "a shared page is charged once, to the group that took it, until its last h
   away = memory.add_group(memory.root(), limit: 0)
   taker = memory.add_process(home)
   guest = memory.add_process(away)
-  page = memory.take_page(taker, :essential)
+  page = memory.take_page(taker, :essential, no_events)
   memory.share_page(guest, page)
   expect memory.usage(home) == 1 and memory.usage(away) == 0 and memory.usage(memory.root()) == 1
 
@@ -24,7 +25,7 @@ test "a process holds a page at most once" {
   var memory = Arbiter.new(small)
   taker = memory.add_process(memory.root())
   guest = memory.add_process(memory.root())
-  page = memory.take_page(taker, :essential)
+  page = memory.take_page(taker, :essential, no_events)
   memory.share_page(guest, page)
   expect memory.share_page(taker, page) fails :already_held
   expect memory.share_page(guest, page) fails :already_held
@@ -35,7 +36,7 @@ test "a process holds a page at most once" {
 
 test "a share's room is used again once it ends" {
   var memory = Arbiter.new(small)
-  page = memory.take_page(memory.add_process(memory.root()), :essential)
+  page = memory.take_page(memory.add_process(memory.root()), :essential, no_events)
   first = memory.add_process(memory.root())
   second = memory.add_process(memory.root())
   memory.share_page(first, page)
