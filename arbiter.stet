@@ -11,6 +11,7 @@ import ./core/chains { Chains }
 import ./core/groups { Groups, vacant }
 import ./core/pages { Pages }
 import ./core/reclaim { Planner }
+import ./core/scores { Scores }
 import ./core/stack { Stack }
 
 pub type Group = groups.Group
@@ -35,6 +36,8 @@ pub data Options {
   processes: Count,
   // The most holds at once that came from `share_page`.
   shares: Count,
+  // How far below the root a group may be. Each level costs four bytes a process.
+  depth: Count = 16,
   // How many pages a group charges ahead. This changes the speed, and never an answer.
   charge_batch: PositiveCount = 64,
   // Reclaim frees up to the full group's limit divided by this, rounded up, so that the next few
@@ -57,6 +60,7 @@ pub type Refusal =
   | not_held
   | already_held
   | group_in_use
+  | too_deep
   | too_many_groups
   | too_many_processes
   | too_many_shares
@@ -71,6 +75,7 @@ Refusal is Shown {
       :not_held => "the process doesn't hold the page"
       :already_held => "the process already holds the page"
       :group_in_use => "the group is the root, or still has groups, processes or pages"
+      :too_deep => "the group would be too far below the root (Options.depth)"
       :too_many_groups => "there's no room for another group (Options.groups)"
       :too_many_processes => "there's no room for another process (Options.processes)"
       :too_many_shares => "there's no room for another share (Options.shares)"
@@ -78,7 +83,7 @@ Refusal is Shown {
   }
 }
 
-type ProcessSlot { serial: Int = vacant, group: u32 = 0 }
+type ProcessSlot { serial: Int = vacant, group: u32 = 0, is_exempt: Bool = false }
 
 pub unique type Arbiter {
   groups: Groups,
@@ -87,7 +92,9 @@ pub unique type Arbiter {
   vacant_processes: Stack,
   // Each group's own processes.
   members: Chains,
+  scores: Scores,
   planner: Planner,
+  max_depth: Count,
   reclaim_divisor: PositiveCount,
   last_process_serial: Int = 0,
 }
@@ -99,7 +106,9 @@ pub fn Arbiter.new(options: Options) -> Arbiter {
     processes: List.filled(options.processes, ProcessSlot {}),
     vacant_processes: Stack.full(options.processes),
     members: Chains.new(options.processes, options.groups),
+    scores: Scores.new(options.processes, levels: min(options.depth + 1, options.groups)),
     planner: Planner.new(options.groups),
+    max_depth: options.depth,
     reclaim_divisor: options.reclaim_divisor,
   }
 }
@@ -110,7 +119,9 @@ pub fn Arbiter.root(self) -> Group { @groups.handle(groups.root) }
 // Adds a group. Its limit and its minimum both count the pages of the groups below it too.
 pub fn Arbiter.add_group(edit self, parent: Group, limit: Size? = none, minimum: Size = 0) -> Group
     fails Refusal {
-  @groups.add(@find_group(parent), limit, minimum) else fail Refusal.too_many_groups
+  slot = @find_group(parent)
+  if @groups.depth(slot) == @max_depth { fail Refusal.too_deep }
+  @groups.add(slot, limit, minimum) else fail Refusal.too_many_groups
 }
 
 // Removes a group that has no groups or processes in it, and no pages charged to it.
@@ -119,11 +130,13 @@ pub fn Arbiter.remove_group(edit self, group: Group) fails Refusal {
   if @members.first(slot) is not none or not @groups.remove(slot) { fail Refusal.group_in_use }
 }
 
-pub fn Arbiter.add_process(edit self, group: Group) -> Process fails Refusal {
+// Adds a process. One that's exempt is never killed, but its disposable pages can be reclaimed.
+pub fn Arbiter.add_process(edit self, group: Group, is_exempt: Bool = false) -> Process
+    fails Refusal {
   group_slot = @find_group(group)
   slot = @vacant_processes.pop() else fail Refusal.too_many_processes
   @last_process_serial += 1
-  @processes[slot] = ProcessSlot { serial: @last_process_serial, group: group_slot }
+  @processes[slot] = ProcessSlot { serial: @last_process_serial, group: group_slot, is_exempt }
   @members.push(group_slot, slot)
   @process_handle(slot)
 }
@@ -148,6 +161,7 @@ pub fn Arbiter.take_page(edit self, process: Process, kind: Kind, notify: fn(Eve
     if @groups.charge(group) is :full(_) { panic("the freed page made room in every ancestor too") }
   }
 
+  @scores.add(slot, @groups.depth(group))
   @pages.add(slot, group, kind)
 }
 
@@ -156,7 +170,10 @@ pub fn Arbiter.share_page(edit self, process: Process, page: Page) fails Refusal
   slot = @find_process(process)
   page_slot = @find_page(page)
   if @pages.find_hold(slot, page_slot) is not none { fail Refusal.already_held }
+
+  was_private_to = @pages.sole_holder(page_slot)
   if not @pages.add_share(slot, page_slot) { fail Refusal.too_many_shares }
+  @rescore(page_slot, was_private_to)
 }
 
 // Ends a process's hold on a page, and frees the page if that was the last.
@@ -180,10 +197,42 @@ pub fn Arbiter.holds(self, process: Process, page: Page) -> Bool {
   @has_process(process) and @pages.find_hold(process.index, page_slot) is not none
 }
 
+// How many pages a process's death would free for a group, or none if it couldn't be the victim of
+// that group's shortage.
+pub fn Arbiter.score(self, process: Process, group: Group) -> Int? fails Refusal {
+  slot = @find_process(process)
+  group_slot = @find_group(group)
+  if @may_kill(slot, group_slot) { @scores.within(slot, @groups.depth(group_slot)) } else { none }
+}
+
+fn Arbiter.may_kill(self, process: u32, full: u32) -> Bool {
+  slot = @processes[process]
+  not slot.is_exempt and @groups.is_within(slot.group, full)
+}
+
 fn Arbiter.release(edit self, hold: u32) {
   page = @pages.page_of(hold)
+  process = @pages.process_of(hold)
   @pages.remove_hold(hold)
+  @withdraw(process, page)
   if not @pages.is_held(page) { @free(page) }
+}
+
+// Stops counting a process among a page's living holders.
+inline fn Arbiter.withdraw(edit self, process: u32, page: u32) {
+  was_private_to = @pages.sole_holder(page)
+  @pages.remove_living(process, page)
+  @rescore(page, was_private_to)
+}
+
+// Brings the scores up to date, after a page has gained or lost a living holder.
+inline fn Arbiter.rescore(edit self, page: u32, was_private_to: u32?) {
+  if was_private_to is some(process) { @scores.remove(process, @level(process, page)) }
+  if @pages.sole_holder(page) is some(process) { @scores.add(process, @level(process, page)) }
+}
+
+fn Arbiter.level(self, process: u32, page: u32) -> Size {
+  @groups.common_depth(@processes[process].group, @pages.group(page))
 }
 
 fn Arbiter.free(edit self, page: u32) {

@@ -104,6 +104,23 @@ pub fn Groups.first_child(self, group: u32) -> u32? { @children.first(group) }
 
 pub fn Groups.next_sibling(self, group: u32) -> u32? { @children.next(group) }
 
+// Whether a group is `top`, or is somewhere below it.
+pub fn Groups.is_within(self, group: u32, top: u32) -> Bool {
+  var at = group
+  while at != top { at = @nodes[at].parent else return false }
+  true
+}
+
+// The depth of the lowest group that contains both.
+pub fn Groups.common_depth(self, first: u32, second: u32) -> Size {
+  var left = first, right = second
+  while left != right {
+    if @depth(left) >= @depth(right) { left = @parent(left) } else { right = @parent(right) }
+  }
+
+  @depth(left)
+}
+
 // Returns the group after this one, in a walk of `top` and all that's below it. The walk starts at
 // `top`, and comes to each group before its children.
 pub fn Groups.next_within(self, group: u32, top: u32) -> u32? {

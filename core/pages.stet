@@ -30,6 +30,10 @@ type Slot {
   kind: Kind = :essential,
   taker: u32 = nobody,
   holds: u32 = 0,
+  // How many living processes hold it, and their numbers XORed together. When there's one left,
+  // that's its number.
+  living: u32 = 0,
+  living_xor: u32 = 0,
 }
 
 type Share { page: u32 = 0, process: u32 = 0 }
@@ -67,7 +71,16 @@ pub fn Pages.new(pages: Size, shares: Size, processes: Size, groups: Size) -> Pa
 pub inline fn Pages.add(edit self, process: u32, group: u32, kind: Kind) -> Page {
   page = @vacant_slots.pop() else panic("the root's limit leaves a slot for every charge")
   @last_serial += 1
-  @slots[page] = Slot { serial: @last_serial, group, kind, taker: process, holds: 1 }
+  @slots[page] = Slot {
+    serial: @last_serial,
+    group,
+    kind,
+    taker: process,
+    holds: 1,
+    living: 1,
+    living_xor: process,
+  }
+
   @holds_by_process.push(process, page)
   @enqueue(page)
   @handle(page)
@@ -81,14 +94,17 @@ pub inline fn Pages.remove(edit self, page: u32) {
   @vacant_slots.push(page)
 }
 
-// Adds a hold for a process that doesn't have one. Returns false if there's no room for it.
+// Adds a hold for a living process that doesn't have one. Returns false if there's no room for it.
 pub fn Pages.add_share(edit self, process: u32, page: u32) -> Bool {
   share = @vacant_shares.pop() else return false
   @shares[share] = Share { page, process }
   @holds_by_process.push(process, @hold_for(share))
   @shares_by_page.push(page, share)
   @shares_by_bucket.push(@bucket(process, page), share)
-  @slots[page].holds += 1
+  edit slot = @slots[page]
+  slot.holds += 1
+  slot.living += 1
+  slot.living_xor ^= process
   true
 }
 
@@ -102,6 +118,13 @@ pub inline fn Pages.remove_hold(edit self, hold: u32) {
   } else {
     @slots[hold].taker = nobody
   }
+}
+
+// Stops counting a process among a page's living holders.
+pub inline fn Pages.remove_living(edit self, process: u32, page: u32) {
+  edit slot = @slots[page]
+  slot.living -= 1
+  slot.living_xor ^= process
 }
 
 pub fn Pages.handle(self, page: u32) -> Page { Page { index: page, serial: @slots[page].serial } }
@@ -127,6 +150,11 @@ pub inline fn Pages.find_hold(self, process: u32, page: u32) -> u32? {
 pub fn Pages.group(self, page: u32) -> u32 { @slots[page].group }
 
 pub fn Pages.is_held(self, page: u32) -> Bool { @slots[page].holds > 0 }
+
+// The process that a page is private to, if just one living process holds it.
+pub fn Pages.sole_holder(self, page: u32) -> u32? {
+  if @slots[page].living == 1 { @slots[page].living_xor } else { none }
+}
 
 pub fn Pages.first_hold_of(self, process: u32) -> u32? { @holds_by_process.first(process) }
 
