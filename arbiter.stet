@@ -50,10 +50,19 @@ pub data Options {
 pub type Event =
   // The process lost a disposable page. Each of the page's holders gets one of these.
   | reclaimed(Process, Page)
+  // The host should stop this process, and call `exit` when it has. Nothing waits for that.
+  | killed(Kill)
+  // A victim lost a page that no living process holds.
+  | stripped(Process, Page)
+
+// The victim, the group that was at its limit, and how many pages the death frees in that group.
+pub data Kill { victim: Process, group: Group, pages: Int }
 
 pub type Refusal =
   // This group is at its limit, and nothing could be freed in it.
   | out_of_memory(Group)
+  // The process is a victim, perhaps of this very call.
+  | killed
   | unknown_group
   | unknown_process
   | unknown_page
@@ -69,6 +78,7 @@ Refusal is Shown {
   fn text(self) -> Text {
     match self {
       :out_of_memory(group) => "group {group.index} is at its limit, and nothing can be freed"
+      :killed => "the process has been killed"
       :unknown_group => "the group has been removed"
       :unknown_process => "the process has exited"
       :unknown_page => "the page has been freed"
@@ -83,7 +93,12 @@ Refusal is Shown {
   }
 }
 
-type ProcessSlot { serial: Int = vacant, group: u32 = 0, is_exempt: Bool = false }
+type ProcessSlot {
+  serial: Int = vacant,
+  group: u32 = 0,
+  is_exempt: Bool = false,
+  is_killed: Bool = false,
+}
 
 pub unique type Arbiter {
   groups: Groups,
@@ -154,10 +169,11 @@ pub fn Arbiter.exit(edit self, process: Process) fails Refusal {
 // it makes room first, and calls `notify` with each thing that it does.
 pub fn Arbiter.take_page(edit self, process: Process, kind: Kind, notify: fn(Event)) -> Page
     fails Refusal {
-  slot = @find_process(process)
+  slot = @find_living(process)
   group = @processes[slot].group
   if @groups.charge(group) is :full(full) {
     if not @relieve(full, notify) { fail Refusal.out_of_memory(@groups.handle(full)) }
+    if @processes[slot].is_killed { fail Refusal.killed }
     if @groups.charge(group) is :full(_) { panic("the freed page made room in every ancestor too") }
   }
 
@@ -167,7 +183,7 @@ pub fn Arbiter.take_page(edit self, process: Process, kind: Kind, notify: fn(Eve
 
 // Lets another process hold a page. The page stays charged to the group that took it.
 pub fn Arbiter.share_page(edit self, process: Process, page: Page) fails Refusal {
-  slot = @find_process(process)
+  slot = @find_living(process)
   page_slot = @find_page(page)
   if @pages.find_hold(slot, page_slot) is not none { fail Refusal.already_held }
 
@@ -197,6 +213,11 @@ pub fn Arbiter.holds(self, process: Process, page: Page) -> Bool {
   @has_process(process) and @pages.find_hold(process.index, page_slot) is not none
 }
 
+// Whether a process has been killed, and has yet to exit.
+pub fn Arbiter.is_dying(self, process: Process) -> Bool {
+  @has_process(process) and @processes[process.index].is_killed
+}
+
 // How many pages a process's death would free for a group, or none if it couldn't be the victim of
 // that group's shortage.
 pub fn Arbiter.score(self, process: Process, group: Group) -> Int? fails Refusal {
@@ -207,14 +228,14 @@ pub fn Arbiter.score(self, process: Process, group: Group) -> Int? fails Refusal
 
 fn Arbiter.may_kill(self, process: u32, full: u32) -> Bool {
   slot = @processes[process]
-  not slot.is_exempt and @groups.is_within(slot.group, full)
+  not slot.is_exempt and not slot.is_killed and @groups.is_within(slot.group, full)
 }
 
 fn Arbiter.release(edit self, hold: u32) {
   page = @pages.page_of(hold)
   process = @pages.process_of(hold)
   @pages.remove_hold(hold)
-  @withdraw(process, page)
+  if not @processes[process].is_killed { @withdraw(process, page) }
   if not @pages.is_held(page) { @free(page) }
 }
 
@@ -249,6 +270,12 @@ fn Arbiter.find_page(self, page: Page) -> u32 { @pages.find(page) else fail Refu
 fn Arbiter.find_process(self, process: Process) -> u32 {
   if not @has_process(process) { fail Refusal.unknown_process }
   process.index
+}
+
+fn Arbiter.find_living(self, process: Process) -> u32 {
+  slot = @find_process(process)
+  if @processes[slot].is_killed { fail Refusal.killed }
+  slot
 }
 
 fn Arbiter.has_process(self, process: Process) -> Bool {

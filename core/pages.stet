@@ -24,10 +24,15 @@ Page is Equal
 // one is kept for as long as a living process holds it.
 pub type Kind = essential | disposable
 
+// Each group has two queues of pages that it could give up, oldest first. An abandoned page is one
+// that only victims hold.
+type Queue = disposable | abandoned
+
 type Slot {
   serial: Int = vacant,
   group: u32 = 0,
   kind: Kind = :essential,
+  queue: Queue? = none,
   taker: u32 = nobody,
   holds: u32 = 0,
   // How many living processes hold it, and their numbers XORed together. When there's one left,
@@ -47,7 +52,6 @@ pub type Pages {
   shares_by_page: Chains,
   // There are as many buckets as there's room for shares.
   shares_by_bucket: Chains,
-  // Each group's disposable pages, oldest first.
   queues: Chains,
   disposable_counts: List<u32>,
   last_serial: Int = 0,
@@ -62,7 +66,7 @@ pub fn Pages.new(pages: Size, shares: Size, processes: Size, groups: Size) -> Pa
     holds_by_process: Chains.new(pages + shares, processes),
     shares_by_page: Chains.new(shares, pages),
     shares_by_bucket: Chains.new(shares, shares),
-    queues: Chains.new(pages, groups),
+    queues: Chains.new(pages, 2 * groups),
     disposable_counts: List.filled(groups, u32(0)),
   }
 }
@@ -82,14 +86,14 @@ pub inline fn Pages.add(edit self, process: u32, group: u32, kind: Kind) -> Page
   }
 
   @holds_by_process.push(process, page)
-  @enqueue(page)
+  @queue_by_kind(page)
   @handle(page)
 }
 
 pub inline fn Pages.remove(edit self, page: u32) {
   require not @is_held(page)
 
-  @dequeue(page)
+  @move_to(page, none)
   @slots[page].serial = vacant
   @vacant_slots.push(page)
 }
@@ -101,6 +105,7 @@ pub fn Pages.add_share(edit self, process: u32, page: u32) -> Bool {
   @holds_by_process.push(process, @hold_for(share))
   @shares_by_page.push(page, share)
   @shares_by_bucket.push(@bucket(process, page), share)
+  if @is_abandoned(page) { @queue_by_kind(page) }
   edit slot = @slots[page]
   slot.holds += 1
   slot.living += 1
@@ -125,6 +130,7 @@ pub inline fn Pages.remove_living(edit self, process: u32, page: u32) {
   edit slot = @slots[page]
   slot.living -= 1
   slot.living_xor ^= process
+  if slot.living == 0 and slot.holds > 0 { @move_to(page, :abandoned) }
 }
 
 pub fn Pages.handle(self, page: u32) -> Page { Page { index: page, serial: @slots[page].serial } }
@@ -151,12 +157,17 @@ pub fn Pages.group(self, page: u32) -> u32 { @slots[page].group }
 
 pub fn Pages.is_held(self, page: u32) -> Bool { @slots[page].holds > 0 }
 
+pub fn Pages.is_abandoned(self, page: u32) -> Bool { @slots[page].queue == :abandoned }
+
 // The process that a page is private to, if just one living process holds it.
 pub fn Pages.sole_holder(self, page: u32) -> u32? {
   if @slots[page].living == 1 { @slots[page].living_xor } else { none }
 }
 
 pub fn Pages.first_hold_of(self, process: u32) -> u32? { @holds_by_process.first(process) }
+
+// The next hold of the same process.
+pub fn Pages.next_hold(self, hold: u32) -> u32? { @holds_by_process.next(hold) }
 
 pub fn Pages.first_hold_on(self, page: u32) -> u32? {
   if @slots[page].taker != nobody { page } else { @hold_for(try @shares_by_page.first(page)) }
@@ -172,23 +183,29 @@ pub fn Pages.page_of(self, hold: u32) -> u32 {
 
 pub fn Pages.disposable_count(self, group: u32) -> Int { @disposable_counts[group] }
 
-pub fn Pages.oldest_disposable(self, group: u32) -> u32? { @queues.first(group) }
-
-inline fn Pages.enqueue(edit self, page: u32) {
-  slot = @slots[page]
-  if slot.kind is :disposable {
-    @queues.push(slot.group, page)
-    @disposable_counts[slot.group] += 1
-  }
+pub fn Pages.oldest_disposable(self, group: u32) -> u32? {
+  @queues.first(queue_number(group, :disposable))
 }
 
-inline fn Pages.dequeue(edit self, page: u32) {
-  slot = @slots[page]
-  if slot.kind is :disposable {
-    @queues.remove(page)
-    @disposable_counts[slot.group] -= 1
-  }
+pub fn Pages.first_abandoned(self, group: u32) -> u32? {
+  @queues.first(queue_number(group, :abandoned))
 }
+
+// Puts a page where it belongs while a living process holds it.
+inline fn Pages.queue_by_kind(edit self, page: u32) {
+  @move_to(page, if @slots[page].kind is :disposable { :disposable } else { none })
+}
+
+inline fn Pages.move_to(edit self, page: u32, queue: Queue?) {
+  edit slot = @slots[page]
+  if slot.queue is not none { @queues.remove(page) }
+  if slot.queue == :disposable { @disposable_counts[slot.group] -= 1 }
+  slot.queue = queue
+  if queue is some(joined) { @queues.push(queue_number(slot.group, joined), page) }
+  if queue == :disposable { @disposable_counts[slot.group] += 1 }
+}
+
+fn queue_number(group: u32, queue: Queue) -> u32 { 2 * group + u32(Int(queue)) }
 
 fn Pages.hold_for(self, share: u32) -> u32 { u32(@slots.size + share) }
 

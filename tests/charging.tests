@@ -22,8 +22,8 @@ test "a refusal names the nearest group that's at its limit" {
   var memory = Arbiter.new(small)
   outer = memory.add_group(memory.root(), limit: 3)
   inner = memory.add_group(outer, limit: 2)
-  above = memory.add_process(outer)
-  below = memory.add_process(inner)
+  above = memory.add_process(outer, is_exempt: true)
+  below = memory.add_process(inner, is_exempt: true)
   for process in [above, below, below] { _ = memory.take_page(process, :essential, no_events) }
   expect memory.take_page(below, :essential, no_events) fails :out_of_memory(full) and full == inner
   expect memory.take_page(above, :essential, no_events) fails :out_of_memory(full) and full == outer
@@ -31,7 +31,7 @@ test "a refusal names the nearest group that's at its limit" {
 
 test "a group without a limit is never the one that's full" {
   var memory = Arbiter.new(small)
-  process = memory.add_process(memory.add_group(memory.root()))
+  process = memory.add_process(memory.add_group(memory.root()), is_exempt: true)
   for _ in 0..10 { _ = memory.take_page(process, :essential, no_events) }
   expect memory.take_page(process, :essential, no_events) fails :out_of_memory(full)
     and full == memory.root()
