@@ -1,0 +1,193 @@
+// Runs random calls on both an Arbiter and the model, and compares them after each one.
+import arbiter { Arbiter, Event, Kind, Options, Page, Process, Refusal }
+import random { Rng }
+import ./model { Model, ModelGroup, ModelPage, ModelProcess, Outcome }
+
+type Run {
+  options: Options,
+  memory: Arbiter,
+  model: Model,
+  rng: Rng,
+  outcomes: List<Outcome> = [],
+  events: List<Event> = [],
+}
+
+fn run(seed: Int, charge_batch: Int, steps: Size) -> Run {
+  var rng = random.new(seed)
+  options = Options {
+    pages: 4 + rng.below(20),
+    groups: 6,
+    processes: 7,
+    shares: rng.below(30),
+    depth: 3,
+    charge_batch,
+    reclaim_divisor: 1 + rng.below(12),
+  }
+
+  memory = Arbiter.new(options)
+  root = ModelGroup { handle: memory.root(), parent: none, limit: options.pages, minimum: 0 }
+  model = Model { groups: [root], reclaim_divisor: options.reclaim_divisor }
+  var state = Run { options, memory, model, rng }
+  for _ in 0..3 { state.add_group() }
+  for _ in 0..steps {
+    state.step()
+    state.compare()
+  }
+
+  state
+}
+
+fn Run.step(edit self) {
+  process = @rng.choice(@model.processes) else return @add_process()
+  match @rng.below(100) {
+    0..=2 => @add_group()
+    3..=5 => @remove_group()
+    6..=15 => @add_process()
+    16..=20 => {
+      @memory.exit(process.handle)
+      @model.release(process.handle, _ => true)
+      @model.processes.retain(other => other != process)
+    }
+    21..=45 => @share_page(process)
+    46..=60 => @release_page(process.handle)
+    61..=70 => @take_page(process, :disposable)
+    else => @take_page(process, :essential)
+  }
+}
+
+fn Run.any_group(edit self) -> ModelGroup { @model.groups[@rng.below(@model.groups.size)] }
+
+fn Run.add_group(edit self) {
+  parent = @any_group().handle
+  limit: Size? = if @rng.chance(0.5) { @rng.below(14) } else { none }
+  minimum = if @rng.chance(0.5) { @rng.below(8) } else { 0 }
+  if @model.path(parent).size > @options.depth {
+    expect @memory.add_group(parent) fails :too_deep
+  } else if @model.groups.size == @options.groups {
+    expect @memory.add_group(parent) fails :too_many_groups
+  } else {
+    handle = @memory.add_group(parent, limit, minimum)
+    @model.groups.push(ModelGroup { handle, parent, limit, minimum })
+  }
+}
+
+fn Run.remove_group(edit self) {
+  group = @any_group()
+  is_in_use = group.parent is none
+    or @model.groups.any(other => other.parent == group.handle)
+    or @model.processes.any(process => process.group == group.handle)
+    or @model.usage(group.handle) > 0
+
+  if is_in_use {
+    expect @memory.remove_group(group.handle) fails :group_in_use
+  } else {
+    @memory.remove_group(group.handle)
+    @model.groups.retain(other => other != group)
+  }
+}
+
+fn Run.add_process(edit self) {
+  group = @any_group().handle
+  is_exempt = @rng.chance(0.2)
+  if @model.processes.size == @options.processes {
+    expect @memory.add_process(group) fails :too_many_processes
+  } else {
+    handle = @memory.add_process(group, is_exempt)
+    @model.processes.push(ModelProcess { handle, group, is_exempt })
+  }
+}
+
+fn Run.share_page(edit self, process: ModelProcess) {
+  page = @rng.choice(@model.pages) else return
+  if process.is_killed {
+    expect @memory.share_page(process.handle, page.handle) fails :killed
+  } else if page.holders.has(process.handle) {
+    expect @memory.share_page(process.handle, page.handle) fails :already_held
+  } else if @model.pages.sum(each_page => each_page.sharers().size) == @options.shares {
+    expect @memory.share_page(process.handle, page.handle) fails :too_many_shares
+  } else {
+    @memory.share_page(process.handle, page.handle)
+    @model.share(process.handle, page)
+  }
+}
+
+fn Run.release_page(edit self, process: Process) {
+  page = @rng.choice(@model.pages) else return
+  if not page.holders.has(process) {
+    expect @memory.release_page(process, page.handle) fails :not_held
+  }
+
+  holder = page.holders[@rng.below(page.holders.size)]
+  @memory.release_page(holder, page.handle)
+  @model.release(holder, released => released == page.handle)
+}
+
+fn Run.take_page(edit self, process: ModelProcess, kind: Kind) {
+  var events = List<Event>(), refusal: Refusal? = none
+  page: Page? = some(@memory.take_page(process.handle, kind, event => events.push(event))) catch e {
+    refusal = e
+    none
+  }
+
+  @events.extend(events)
+  if process.is_killed {
+    expect refusal == :killed and events.is_empty()
+    return
+  }
+
+  outcome = @model.make_room(process.group, events)
+  @outcomes.push(outcome)
+  if outcome is :refused(full) {
+    expect refusal == :out_of_memory(full)
+  } else if @model.process(process.handle).is_killed {
+    expect refusal == :killed
+  } else {
+    handle = page else panic("a page was refused though there was room")
+    expect @model.pages.all(other => other.handle.index != handle.index)
+    taker = process.handle
+    @model.pages.push(ModelPage { handle, group: process.group, kind, taker, holders: [taker] })
+  }
+}
+
+fn Run.compare(self) {
+  for group in @model.groups {
+    usage = @memory.usage(group.handle)
+    expect usage == @model.usage(group.handle)
+    if group.limit is some(limit) { expect usage <= limit }
+  }
+
+  for page in @model.pages { expect @memory.charged_to(page.handle) == page.group }
+  for process in @model.processes {
+    expect @memory.is_dying(process.handle) == process.is_killed
+    for group in @model.groups {
+      expect @memory.score(process.handle, group.handle) == @model.score(process, group.handle)
+    }
+
+    for page in @model.pages {
+      expect @memory.holds(process.handle, page.handle) == page.holders.has(process.handle)
+    }
+  }
+}
+
+type Batch = Int where 1 <= it <= 8
+
+test "the arbiter agrees with the model" (seed: u32, batch: Batch) {
+  set_time_limit(120s)
+  _ = run(seed, batch, steps: 200)
+}
+
+test "the size of a batch changes nothing that happens" (seed: u32) {
+  set_time_limit(120s)
+  expect run(seed, 64, steps: 100).events == run(seed, 1, steps: 100).events
+}
+
+test "long runs agree too, and meet every kind of shortage" {
+  set_time_limit(120s)
+  var outcomes = List<Outcome>()
+  for seed in 0..10 { outcomes.extend(run(seed, 4, steps: 1500).outcomes) }
+  for outcome in [Outcome.stripped, :reclaimed, :killed] {
+    expect outcomes.count(seen => seen == outcome) >= 20
+  }
+
+  expect outcomes.count(seen => seen is :refused(_)) >= 20
+}
