@@ -134,6 +134,8 @@ pub fn Arbiter.root(self) -> Group { @groups.handle(groups.root) }
 // Adds a group. Its limit and its minimum both count the pages of the groups below it too.
 pub fn Arbiter.add_group(edit self, parent: Group, limit: Size? = none, minimum: Size = 0) -> Group
     fails Refusal {
+  claim never allocates
+
   slot = @find_group(parent)
   if @groups.depth(slot) == @max_depth { fail Refusal.too_deep }
   @groups.add(slot, limit, minimum) else fail Refusal.too_many_groups
@@ -141,6 +143,8 @@ pub fn Arbiter.add_group(edit self, parent: Group, limit: Size? = none, minimum:
 
 // Removes a group that has no groups or processes in it, and no pages charged to it.
 pub fn Arbiter.remove_group(edit self, group: Group) fails Refusal {
+  claim never allocates
+
   slot = @find_group(group)
   if @members.first(slot) is not none or not @groups.remove(slot) { fail Refusal.group_in_use }
 }
@@ -148,6 +152,8 @@ pub fn Arbiter.remove_group(edit self, group: Group) fails Refusal {
 // Adds a process. One that's exempt is never killed, but its disposable pages can be reclaimed.
 pub fn Arbiter.add_process(edit self, group: Group, is_exempt: Bool = false) -> Process
     fails Refusal {
+  claim never allocates
+
   group_slot = @find_group(group)
   slot = @vacant_processes.pop() else fail Refusal.too_many_processes
   @last_process_serial += 1
@@ -158,6 +164,8 @@ pub fn Arbiter.add_process(edit self, group: Group, is_exempt: Bool = false) -> 
 
 // Releases all that a process holds, and forgets it.
 pub fn Arbiter.exit(edit self, process: Process) fails Refusal {
+  claim never allocates
+
   slot = @find_process(process)
   while @pages.first_hold_of(slot) is some(hold) { @release(hold) }
   @members.remove(slot)
@@ -169,6 +177,15 @@ pub fn Arbiter.exit(edit self, process: Process) fails Refusal {
 // it makes room first, and calls `notify` with each thing that it does.
 pub fn Arbiter.take_page(edit self, process: Process, kind: Kind, notify: fn(Event)) -> Page
     fails Refusal {
+  claim never allocates
+  claim never frees
+
+  // One request kills at most one process, and only for a limit that stood in its way.
+  claim Arbiter.kill.calls.size <= 1
+  claim before Arbiter.kill(_, _, full, _) {
+    last Groups.charge(group: old @processes[process.index].group) returned :full(full)
+  }
+
   slot = @find_living(process)
   group = @processes[slot].group
   if @groups.charge(group) is :full(full) {
@@ -183,6 +200,8 @@ pub fn Arbiter.take_page(edit self, process: Process, kind: Kind, notify: fn(Eve
 
 // Lets another process hold a page. The page stays charged to the group that took it.
 pub fn Arbiter.share_page(edit self, process: Process, page: Page) fails Refusal {
+  claim never allocates
+
   slot = @find_living(process)
   page_slot = @find_page(page)
   if @pages.find_hold(slot, page_slot) is not none { fail Refusal.already_held }
@@ -194,6 +213,8 @@ pub fn Arbiter.share_page(edit self, process: Process, page: Page) fails Refusal
 
 // Ends a process's hold on a page, and frees the page if that was the last.
 pub fn Arbiter.release_page(edit self, process: Process, page: Page) fails Refusal {
+  claim never allocates
+
   slot = @find_process(process)
   hold = @pages.find_hold(slot, @find_page(page)) else fail Refusal.not_held
   @release(hold)

@@ -27,7 +27,7 @@ type Node {
   stock: Int = 0,
   // Whether this slot is on the `stocked` stack.
   is_stocked: Bool = false,
-}
+} where 0 <= stock and 0 <= charged <= limit
 
 pub type Groups {
   nodes: List<Node>,
@@ -106,8 +106,17 @@ pub fn Groups.next_sibling(self, group: u32) -> u32? { @children.next(group) }
 
 // Whether a group is `top`, or is somewhere below it.
 pub fn Groups.is_within(self, group: u32, top: u32) -> Bool {
+  claim if result { @contains(top, group) }
+
   var at = group
-  while at != top { at = @nodes[at].parent else return false }
+  spec var steps = Steps { count: 0 }
+  while at != top {
+    invariant steps.count >= 0 and @ancestor(group, steps.count) == at
+
+    at = @nodes[at].parent else return false
+    spec steps = Steps { count: steps.count + 1 }
+  }
+
   true
 }
 
@@ -226,4 +235,18 @@ fn Groups.add_charge(edit self, group: u32, pages: Int) {
     @nodes[at].charged += pages
     next = @nodes[at].parent
   }
+}
+
+// Whether going from parent to parent leads from a group to `top`.
+pub spec fn Groups.contains(self, top: u32, group: u32) -> Bool {
+  any steps: Steps { @ancestor(group, steps.count) == top }
+}
+
+// This has no upper limit, as a plain Int would.
+spec data Steps { count: Int }
+
+spec fn Groups.ancestor(self, group: u32, steps: Int) -> u32? {
+  if steps <= 0 { return group }
+  below = try @ancestor(group, steps - 1)
+  if below < @nodes.size { @nodes[below].parent } else { none }
 }
