@@ -252,7 +252,15 @@ fn Arbiter.may_kill(self, process: u32, full: u32) -> Bool {
   not slot.is_exempt and not slot.is_killed and @groups.is_within(slot.group, full)
 }
 
-fn Arbiter.release(edit self, hold: u32) {
+inline fn Arbiter.release(edit self, hold: u32) {
+  // Most holds are a living taker's, on a page that nobody shares.
+  if @pages.is_only_hold(hold) {
+    @scores.remove(@pages.process_of(hold), @groups.depth(@pages.group(hold)))
+    @pages.remove_hold(hold)
+    @free(hold)
+    return
+  }
+
   page = @pages.page_of(hold)
   process = @pages.process_of(hold)
   @pages.remove_hold(hold)
@@ -277,7 +285,7 @@ fn Arbiter.level(self, process: u32, page: u32) -> Size {
   @groups.common_depth(@processes[process].group, @pages.group(page))
 }
 
-fn Arbiter.free(edit self, page: u32) {
+inline fn Arbiter.free(edit self, page: u32) {
   @groups.uncharge(@pages.group(page))
   @pages.remove(page)
 }

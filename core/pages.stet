@@ -157,6 +157,11 @@ pub fn Pages.group(self, page: u32) -> u32 { @slots[page].group }
 
 pub fn Pages.is_held(self, page: u32) -> Bool { @slots[page].holds > 0 }
 
+// Whether a hold is its page's only one, and belongs to the living process that took the page.
+pub fn Pages.is_only_hold(self, hold: u32) -> Bool {
+  @slots.get(hold) is some(slot) and slot.holds == 1 and slot.living == 1
+}
+
 pub fn Pages.is_abandoned(self, page: u32) -> Bool { @slots[page].queue == :abandoned }
 
 // The process that a page is private to, if just one living process holds it.
