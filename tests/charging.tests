@@ -70,3 +70,17 @@ test "full tables are refused by name" {
   expect memory.add_process(memory.root()) fails :too_many_processes
   expect memory.remove_group(memory.root()) fails :group_in_use
 }
+
+test "the largest limits, minimums and batches work on a small machine" {
+  var memory = Arbiter.new(Options {
+    ..small,
+    depth: 1 << 30,
+    charge_batch: 1 << 30,
+    reclaim_divisor: 1 << 30,
+  })
+
+  group = memory.add_group(memory.root(), limit: 1 << 55, minimum: 1 << 55)
+  process = memory.add_process(group, is_exempt: true)
+  for _ in 0..10 { _ = memory.take_page(process, :disposable, no_events) }
+  expect memory.take_page(process, :essential, no_events) fails :out_of_memory(_)
+}
