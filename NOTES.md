@@ -24,3 +24,20 @@ SPEC.md is silent on these. Each has the answer that the package gives today.
 6. A victim loses its private pages even if it never exits, and no living process loses a page to
    another's death.
 7. The emergency path allocates nothing.
+
+## Other rules
+- If several groups on a path are at their limits, the shortage is the lowest one's.
+- A minimum protects against shortages above the group, and not against the group's own limit. It
+  protects pages from reclaim, and doesn't protect processes from being killed.
+- Reclaim frees up to 1/128 of the full group's limit at a time (`Options.reclaim_divisor`), and a
+  group's oldest disposable pages go first. It takes a shared page from all its holders, even exempt
+  ones and ones in other groups.
+- A page is private if just one living process holds it. A victim's hold doesn't count.
+- Between equal scores, the newest process is the victim.
+- A victim may release pages and exit, but can't take or share any.
+- A victim keeps its holds on pages that it shared with the living. Once they let go, such a page
+  stays charged until a shortage needs it or the victims release it. A living process may share it
+  before then, and it then counts as new.
+- A disposable page that everyone has released is freed, and isn't kept as a cache.
+- A group's limit and minimum, and a process's group and exemption, are fixed when they're added.
+- Each count in `Options` can be at most 2^30, since links are 32 bits wide.
