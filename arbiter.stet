@@ -174,12 +174,10 @@ pub fn Arbiter.exit(edit self, process: Process) fails Refusal {
 }
 
 // Gives a process a new page, and charges it to the process's group. If a limit is in the way,
-// it makes room first, and calls `notify` with each thing that it does.
+// it makes room first, and calls `notify` with each thing that it does. It allocates nothing
+// unless `notify` does, as proved.stet shows.
 pub fn Arbiter.take_page(edit self, process: Process, kind: Kind, notify: fn(Event)) -> Page
     fails Refusal {
-  claim never allocates
-  claim never frees
-
   // One request kills at most one process, and only for a limit that stood in its way.
   claim Arbiter.kill.calls.size <= 1
   claim before Arbiter.kill(_, _, full, _) {

@@ -3,7 +3,8 @@
 import ./arbiter { Arbiter, Kind, Page, Process, Refusal }
 import ./core/split { Amount, Phase, Split }
 
-// Whether a function that takes a closure allocates is only checked where something calls it.
+// Taking a page never touches the heap, even in an emergency. On `take_page` itself, these claims
+// would also bind every caller's `notify`.
 pub fn take_and_count(edit memory: Arbiter, process: Process, kind: Kind, edit events: Int) -> Page
     fails Refusal {
   claim never allocates
