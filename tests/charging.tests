@@ -1,4 +1,4 @@
-import arbiter { Arbiter, Options }
+import arbiter { Arbiter, Options, Refusal }
 import ./helpers { no_events }
 
 const small = Options { pages: 10, groups: 4, processes: 3, shares: 0 }
@@ -53,6 +53,7 @@ test "an old handle isn't mistaken for what took its slot" {
   expect memory.release_page(gone, page) fails :unknown_process
   expect memory.add_process(group) fails :unknown_group
   expect memory.holds(process, page) and not memory.holds(gone, page)
+  expect not memory.holds(process, freed)
 }
 
 test "a process can't release another's page" {
@@ -83,4 +84,8 @@ test "the largest limits, minimums and batches work on a small machine" {
   process = memory.add_process(group, is_exempt: true)
   for _ in 0..10 { _ = memory.take_page(process, :disposable, no_events) }
   expect memory.take_page(process, :essential, no_events) fails :out_of_memory(_)
+}
+
+test "a refusal for want of room names the option to raise" {
+  expect "{Refusal.too_many_shares}" == "there's no room for another share (Options.shares)"
 }
