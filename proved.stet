@@ -27,7 +27,6 @@ pub fn split_among(
   var split = Split.new(amount, total, edit phase), parts = List<Int>()
   spec start = split.carry
   for at, weight in weights {
-    invariant split.amount == amount and split.total == total
     invariant parts.sum() * total + split.carry == amount * weights[..at].sum() + start
 
     parts.push(split.next(weight))
