@@ -63,9 +63,9 @@ core of a shared server:
 
 | | |
 |-|-|
-| Take a page, four groups deep | 15 ns, or 45 ns without batching |
-| Take a page and release it | 20 ns |
-| Share or release a page at random, missing the cache | 150 to 190 ns |
+| Take a page, four groups deep | 18 ns, or 38 ns without batching |
+| Take a page and release it | 22 ns |
+| Share or release a page at random, missing the cache | 110 to 165 ns |
 | Take a page, reclaiming to make room | 70 ns on average |
 | Kill a process of 1,700 pages, and take them over | 0.3 ms |
 | Refuse a page | 0.2 ms |

@@ -2,8 +2,6 @@
 
 part of arbiter
 
-import hint
-
 // Frees at least one page within a group that's at its limit, or else returns false.
 fn Arbiter.relieve(edit self, full: u32, notify: fn(Event)) -> Bool {
   // Killing is the last resort.
@@ -12,7 +10,6 @@ fn Arbiter.relieve(edit self, full: u32, notify: fn(Event)) -> Bool {
       and last Arbiter.reclaim(full: full) returned 0
   }
 
-  hint.no_inline()
   if @strip_abandoned(full, notify) > 0 { return true }
   if @reclaim(full, notify) > 0 { return true }
   victim = @choose_victim(full) else return false

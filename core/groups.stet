@@ -3,7 +3,6 @@
 // A charge counts against a group and all its ancestors. So that most charges needn't walk the
 // tree, a group charges a batch at a time, and keeps what it hasn't used yet as its stock.
 
-import hint
 import ./chains { Chains }
 import ./stack { Stack }
 
@@ -190,7 +189,6 @@ pub fn Groups.drain(edit self) {
 
 // Charges as much of a batch as fits, or else returns the group that's in the way.
 fn Groups.restock(edit self, group: u32) -> u32? {
-  hint.no_inline()
   if @tightest(group).headroom == 0 { @drain() }
   tightest = @tightest(group)
   if tightest.headroom == 0 { return tightest.group }
