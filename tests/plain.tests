@@ -1,0 +1,208 @@
+// A plain arbiter, which searches lists for everything and calls none of the package's code.
+//
+// model.tests judges answers by the rules. This one also fixes what the rules leave open: which
+// index a page gets, how reclaim rounds, and the order of events. Everything is named by its index.
+import arbiter { Kind }
+
+pub type Note = reclaimed(Int, Int) | stripped(Int, Int) | killed(Int, Int, Int)
+pub type Answer = page(Int) | out_of_memory(Int) | killed
+
+type PlainGroup {
+  // The group and then each of its ancestors.
+  path: List<Int>,
+  limit: Size?,
+  minimum: Int,
+  children: List<Int> = [],
+  turn: u32 = 0,
+  usage: Int = 0,
+  disposable: List<Int> = [],
+  abandoned: List<Int> = [],
+}
+
+type PlainProcess {
+  group: Int,
+  is_exempt: Bool,
+  born: Int,
+  is_killed: Bool = false,
+  held: List<Int> = [],
+}
+
+type PlainPage { group: Int, kind: Kind, holders: List<Int> }
+
+// Each list is oldest first.
+pub type PlainArbiter {
+  reclaim_divisor: Int,
+  groups: Map<Int, PlainGroup>,
+  processes: Map<Int, PlainProcess> = Map(),
+  pages: Map<Int, PlainPage> = Map(),
+  freed: List<Int> = [],
+  births: Int = 0,
+}
+
+pub fn PlainArbiter.new(pages: Size, reclaim_divisor: Int) -> PlainArbiter {
+  root = PlainGroup { path: [0], limit: pages, minimum: 0 }
+  PlainArbiter { reclaim_divisor, groups: Map.of_pairs([(0, root)]) }
+}
+
+fn PlainArbiter.group(self, index: Int) -> edit PlainGroup {
+  @groups.get(index) else panic("no such group")
+}
+
+fn PlainArbiter.process(self, index: Int) -> edit PlainProcess {
+  @processes.get(index) else panic("no such process")
+}
+
+fn PlainArbiter.page(self, index: Int) -> edit PlainPage {
+  @pages.get(index) else panic("no such page")
+}
+
+pub fn PlainArbiter.add_group(edit self, group: Int, parent: Int, limit: Size?, minimum: Int) {
+  var path: List<Int> = [group]
+  path.extend(@group(parent).path)
+  @groups[group] = PlainGroup { path, limit, minimum }
+  @group(parent).children.push(group)
+}
+
+pub fn PlainArbiter.add_process(edit self, process: Int, group: Int, is_exempt: Bool) {
+  @births += 1
+  @processes[process] = PlainProcess { group, is_exempt, born: @births }
+}
+
+pub fn PlainArbiter.exit(edit self, process: Int) {
+  for page in copy @process(process).held { @release(process, page) }
+  _ = @processes.swap_remove(process)
+}
+
+pub fn PlainArbiter.usage(self, group: Int) -> Int { @group(group).usage }
+
+pub fn PlainArbiter.held(self, process: Int) -> [Int] { @process(process).held }
+
+pub fn PlainArbiter.is_killed(self, process: Int) -> Bool { @process(process).is_killed }
+
+pub fn PlainArbiter.score(self, process: Int, top: Int) -> Int? {
+  found = @process(process)
+  if found.is_exempt or found.is_killed or not @group(found.group).path.has(top) { return none }
+  found.held.count(page => @living(page) == 1 and @group(@page(page).group).path.has(top))
+}
+
+pub fn PlainArbiter.take_page(
+  edit self,
+  process: Int,
+  kind: Kind,
+  edit notes: List<Note>,
+) -> Answer {
+  if @is_killed(process) { return :killed }
+  group = @process(process).group
+  path = copy @group(group).path
+  if path.first_where(at => @group(at).limit == @usage(at)) is some(full) {
+    if not (@strip_abandoned(full, edit notes)
+        or @reclaim(full, edit notes)
+        or @kill(full, edit notes)) {
+      return :out_of_memory(full)
+    }
+
+    if @is_killed(process) { return :killed }
+  }
+
+  page = @freed.pop() else @pages.size
+  @pages[page] = PlainPage { group, kind, holders: [] }
+  for at in path { @group(at).usage += 1 }
+  @share(process, page)
+  :page(page)
+}
+
+pub fn PlainArbiter.share(edit self, process: Int, page: Int) {
+  if @living(page) == 0 {
+    is_disposable = @page(page).kind is :disposable
+    home = @page(page).group
+    @group(home).abandoned.retain(other => other != page)
+    if is_disposable { @group(home).disposable.push(page) }
+  }
+
+  @page(page).holders.push(process)
+  @process(process).held.push(page)
+}
+
+pub fn PlainArbiter.release(edit self, process: Int, page: Int) {
+  @page(page).holders.retain(holder => holder != process)
+  @process(process).held.retain(other => other != page)
+  @abandon_if_unused(page)
+  if not @page(page).holders.is_empty() { return }
+
+  home = @page(page).group
+  @group(home).abandoned.retain(other => other != page)
+  for at in copy @group(home).path { @group(at).usage -= 1 }
+  _ = @pages.swap_remove(page)
+  @freed.push(page)
+}
+
+fn PlainArbiter.living(self, page: Int) -> Int {
+  @page(page).holders.count(holder => not @is_killed(holder))
+}
+
+fn PlainArbiter.abandon_if_unused(edit self, page: Int) {
+  if @living(page) > 0 { return }
+  home = @page(page).group
+  @group(home).disposable.retain(other => other != page)
+  @group(home).abandoned.push_unique(page)
+}
+
+fn PlainArbiter.evict(edit self, page: Int, edit notes: List<Note>) {
+  is_stripped = @living(page) == 0
+  for holder in copy @page(page).holders {
+    notes.push(if is_stripped { :stripped(holder, page) } else { :reclaimed(holder, page) })
+    @release(holder, page)
+  }
+}
+
+fn PlainArbiter.strip_abandoned(edit self, top: Int, edit notes: List<Note>) -> Bool {
+  for page in copy @group(top).abandoned { @evict(page, edit notes) }
+  for child in copy @group(top).children { _ = @strip_abandoned(child, edit notes) }
+  not notes.is_empty()
+}
+
+fn PlainArbiter.available(self, top: Int) -> Int {
+  @group(top).disposable.size + @group(top).children.sum(child => @spare(child))
+}
+
+fn PlainArbiter.spare(self, top: Int) -> Int {
+  min(@available(top), max(@usage(top) - @group(top).minimum, 0))
+}
+
+fn PlainArbiter.reclaim(edit self, full: Int, edit notes: List<Note>) -> Bool {
+  quota = min(@usage(full).ceil_div(@reclaim_divisor), @available(full))
+  @give_up(full, quota, edit notes)
+  quota > 0
+}
+
+fn PlainArbiter.give_up(edit self, top: Int, quota: Int, edit notes: List<Note>) {
+  if quota == 0 { return }
+  total = @available(top)
+  turn = @group(top).turn +% 0x9e37_79b9
+  @group(top).turn = turn
+
+  var due = Int(turn) * total / (1 << 32), own = quota, parts = List<(Int, Int)>()
+  for child in @group(top).children {
+    due += @spare(child) * quota
+    parts.push((child, due / total))
+    own -= due / total
+    due %= total
+  }
+
+  for page in copy @group(top).disposable[..own] { @evict(page, edit notes) }
+  for (child, pages) in reverse parts { @give_up(child, pages, edit notes) }
+}
+
+fn PlainArbiter.kill(edit self, full: Int, edit notes: List<Note>) -> Bool {
+  ranks = @processes.map((index, process) => (@score(index, full) else 0, process.born, index))
+  (score, _, victim) = ranks.max() else return false
+  if score == 0 { return false }
+
+  notes.push(:killed(victim, full, score))
+  @process(victim).is_killed = true
+  for page in copy @process(victim).held {
+    if @living(page) == 0 { @evict(page, edit notes) }
+  }
+
+  true
+}
