@@ -22,6 +22,8 @@ type Node {
   depth: Size = 0,
   limit: Int = 0,
   minimum: Size = 0,
+  // How many groups are below it.
+  descendants: Int = 0,
   // The pages in use by this group and those below it, plus all of their stocks.
   charged: Int = 0,
   stock: Int = 0,
@@ -70,13 +72,15 @@ pub fn Groups.add(edit self, parent: u32, limit: Size?, minimum: Size) -> Group?
   }
 
   @children.push(parent, group)
+  @edit_path(parent, (edit node) => { node.descendants += 1 })
   @handle(group)
 }
 
 // Returns false, and leaves the group alone, if it's the root or has children or pages.
 pub fn Groups.remove(edit self, group: u32) -> Bool {
   if group == root or @children.first(group) is not none or @usage(group) > 0 { return false }
-  @drain()
+  @drain_all()
+  @edit_path(@parent(group), (edit node) => { node.descendants -= 1 })
   @children.remove(group)
   @nodes[group] = Node {}
   @vacant_slots.push(group)
@@ -157,7 +161,7 @@ pub fn Groups.usage(self, top: u32) -> Int {
 
 pub fn Groups.pages_above_minimum(self, group: u32) -> Int {
   // A stock would pass for pages in use, and let reclaim cut into the minimum.
-  require @stocked.is_empty()
+  require @nodes[group].stock == 0
 
   max(@nodes[group].charged - @nodes[group].minimum, 0)
 }
@@ -165,7 +169,7 @@ pub fn Groups.pages_above_minimum(self, group: u32) -> Int {
 pub type Charge = charged | full(u32)
 
 // Charges a page to a group. If there's no room, it returns the nearest group that's at its limit
-// instead, and leaves every stock empty.
+// instead, and leaves every stock within that one empty.
 pub inline fn Groups.charge(edit self, group: u32) -> Charge {
   if @nodes[group].stock == 0 and @restock(group) is some(full) { return :full(full) }
   @nodes[group].stock -= 1
@@ -179,8 +183,18 @@ pub inline fn Groups.uncharge(edit self, group: u32) {
   if @nodes[group].stock >= 2 * @batch { @return_stock(group, @batch) }
 }
 
-// Empties every stock, so that only pages which are in use are charged.
-pub fn Groups.drain(edit self) {
+// Empties the stocks within a group, so that it's only charged for pages which are in use.
+fn Groups.drain(edit self, top: u32) {
+  if @stocked.size <= @nodes[top].descendants { return @drain_all() }
+
+  var next: u32? = top
+  while next is some(group) {
+    if @nodes[group].stock > 0 { @return_stock(group, @nodes[group].stock) }
+    next = @next_within(group, top)
+  }
+}
+
+fn Groups.drain_all(edit self) {
   while @stocked.pop() is some(group) {
     @return_stock(group, @nodes[group].stock)
     @nodes[group].is_stocked = false
@@ -189,9 +203,12 @@ pub fn Groups.drain(edit self) {
 
 // Charges as much of a batch as fits, or else returns the group that's in the way.
 fn Groups.restock(edit self, group: u32) -> u32? {
-  if @tightest(group).headroom == 0 { @drain() }
-  tightest = @tightest(group)
-  if tightest.headroom == 0 { return tightest.group }
+  var tightest = @tightest(group)
+  if tightest.headroom == 0 {
+    @drain(tightest.group)
+    if @headroom(tightest.group) == 0 { return tightest.group }
+    tightest = @tightest(group)
+  }
 
   pages = min(@batch, tightest.headroom)
   @add_charge(group, pages)
@@ -230,9 +247,14 @@ fn Groups.return_stock(edit self, group: u32, pages: Int) {
 }
 
 fn Groups.add_charge(edit self, group: u32, pages: Int) {
+  @edit_path(group, (edit node) => { node.charged += pages })
+}
+
+// Changes a group, and then each of its ancestors.
+inline fn Groups.edit_path(edit self, group: u32, change: fn(edit Node)) {
   var next: u32? = group
   while next is some(at) {
-    @nodes[at].charged += pages
+    change(edit @nodes[at])
     next = @nodes[at].parent
   }
 }

@@ -77,3 +77,12 @@ test "a charge is refused exactly when pages in use reach a limit" (
     }
   }
 }
+
+test "a small group's shortage leaves other groups their stocks" {
+  var groups = Groups.new(3, root_limit: 100, batch: 8)
+  small = groups.added(root, 1)
+  other = groups.added(root, none)
+  for group in [other, small] { expect groups.charge(group) is :charged }
+  expect groups.charge(small) == :full(small)
+  expect groups.nodes[other].stock == 7
+}

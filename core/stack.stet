@@ -1,6 +1,6 @@
 // A stack of slot numbers, whose room is all set aside at the start.
 
-pub type Stack { items: List<u32>, size: Size } where size <= items.size
+pub type Stack { items: List<u32>, pub readonly size: Size } where size <= items.size
 
 pub fn Stack.empty(room: Size) -> Stack { Stack { items: List.filled(room, u32(0)), size: 0 } }
 
@@ -8,8 +8,6 @@ pub fn Stack.empty(room: Size) -> Stack { Stack { items: List.filled(room, u32(0
 pub fn Stack.full(count: Size) -> Stack {
   Stack { items: List.filled_by(count, at => u32(count - 1 - at)), size: count }
 }
-
-pub fn Stack.is_empty(self) -> Bool { @size == 0 }
 
 pub fn Stack.push(edit self, item: u32) {
   @items[@size] = item
