@@ -12,7 +12,7 @@ import ./core/groups { Groups, vacant }
 import ./core/pages { Pages }
 import ./core/reclaim { Planner }
 import ./core/scores { Scores }
-import ./core/stack { Stack }
+import ./core/pool { Pool }
 
 pub type Group = groups.Group
 pub type Page = pages.Page
@@ -104,7 +104,7 @@ pub unique type Arbiter {
   groups: Groups,
   pages: Pages,
   processes: List<ProcessSlot>,
-  vacant_processes: Stack,
+  vacant_processes: Pool,
   // Each group's own processes.
   members: Chains,
   scores: Scores,
@@ -119,7 +119,7 @@ pub fn Arbiter.new(options: Options) -> Arbiter {
     groups: Groups.new(options.groups, options.pages, options.charge_batch),
     pages: Pages.new(options.pages, options.shares, options.processes, options.groups),
     processes: List.filled(options.processes, ProcessSlot {}),
-    vacant_processes: Stack.full(options.processes),
+    vacant_processes: Pool.new(options.processes),
     members: Chains.new(options.processes, options.groups),
     scores: Scores.new(options.processes, levels: min(options.depth + 1, options.groups)),
     planner: Planner.new(options.groups),
@@ -155,7 +155,7 @@ pub fn Arbiter.add_process(edit self, group: Group, is_exempt: Bool = false) -> 
   claim never allocates
 
   group_slot = @find_group(group)
-  slot = @vacant_processes.pop() else fail Refusal.too_many_processes
+  slot = @vacant_processes.get() else fail Refusal.too_many_processes
   @last_process_serial += 1
   @processes[slot] = ProcessSlot { serial: @last_process_serial, group: group_slot, is_exempt }
   @members.push(group_slot, slot)
@@ -170,7 +170,7 @@ pub fn Arbiter.exit(edit self, process: Process) fails Refusal {
   while @pages.first_hold_of(slot) is some(hold) { @release(hold) }
   @members.remove(slot)
   @processes[slot] = ProcessSlot {}
-  @vacant_processes.push(slot)
+  @vacant_processes.put(slot)
 }
 
 // Gives a process a new page, and charges it to the process's group. If a limit is in the way,

@@ -4,6 +4,7 @@
 // tree, a group charges a batch at a time, and keeps what it hasn't used yet as its stock.
 
 import ./chains { Chains }
+import ./pool { Pool }
 import ./stack { Stack }
 
 pub const root: u32 = 0
@@ -33,7 +34,7 @@ type Node {
 
 pub type Groups {
   nodes: List<Node>,
-  vacant_slots: Stack,
+  vacant_slots: Pool,
   children: Chains,
   // Every group that has a stock is here, so that draining doesn't have to visit the others.
   stocked: Stack,
@@ -47,21 +48,21 @@ pub fn Groups.new(room: Size, root_limit: Size, batch: Size) -> Groups {
 
   var groups = Groups {
     nodes: List.filled(room, Node {}),
-    vacant_slots: Stack.full(room),
+    vacant_slots: Pool.new(room),
     children: Chains.new(room, room),
     stocked: Stack.empty(room),
     batch,
     last_serial: 1,
   }
 
-  _ = groups.vacant_slots.pop()
+  _ = groups.vacant_slots.get()
   groups.nodes[root] = Node { serial: 1, limit: root_limit }
   groups
 }
 
 // Returns none if there's no room for another group.
 pub fn Groups.add(edit self, parent: u32, limit: Size?, minimum: Size) -> Group? {
-  group = try @vacant_slots.pop()
+  group = try @vacant_slots.get()
   @last_serial += 1
   @nodes[group] = Node {
     serial: @last_serial,
@@ -83,7 +84,7 @@ pub fn Groups.remove(edit self, group: u32) -> Bool {
   @edit_path(@parent(group), (edit node) => { node.descendants -= 1 })
   @children.remove(group)
   @nodes[group] = Node {}
-  @vacant_slots.push(group)
+  @vacant_slots.put(group)
   true
 }
 

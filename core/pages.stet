@@ -6,7 +6,7 @@
 
 import ./chains { Chains }
 import ./groups { vacant }
-import ./stack { Stack }
+import ./pool { Pool }
 
 // The taker of a page that only its sharers still hold.
 const nobody: u32 = 0xffff_ffff
@@ -45,9 +45,9 @@ type Share { page: u32 = 0, process: u32 = 0 }
 
 pub type Pages {
   slots: List<Slot>,
-  vacant_slots: Stack,
+  vacant_slots: Pool,
   shares: List<Share>,
-  vacant_shares: Stack,
+  vacant_shares: Pool,
   holds_by_process: Chains,
   shares_by_page: Chains,
   // There are as many buckets as there's room for shares.
@@ -60,9 +60,9 @@ pub type Pages {
 pub fn Pages.new(pages: Size, shares: Size, processes: Size, groups: Size) -> Pages {
   Pages {
     slots: List.filled(pages, Slot {}),
-    vacant_slots: Stack.full(pages),
+    vacant_slots: Pool.new(pages),
     shares: List.filled(shares, Share {}),
-    vacant_shares: Stack.full(shares),
+    vacant_shares: Pool.new(shares),
     holds_by_process: Chains.new(pages + shares, processes),
     shares_by_page: Chains.new(shares, pages),
     shares_by_bucket: Chains.new(shares, shares),
@@ -73,7 +73,7 @@ pub fn Pages.new(pages: Size, shares: Size, processes: Size, groups: Size) -> Pa
 
 // Adds a page that has been charged to the group, and that the process holds.
 pub inline fn Pages.add(edit self, process: u32, group: u32, kind: Kind) -> Page {
-  page = @vacant_slots.pop() else panic("the root's limit leaves a slot for every charge")
+  page = @vacant_slots.get() else panic("the root's limit leaves a slot for every charge")
   @last_serial += 1
   @slots[page] = Slot {
     serial: @last_serial,
@@ -95,12 +95,12 @@ pub inline fn Pages.remove(edit self, page: u32) {
 
   @move_to(page, none)
   @slots[page].serial = vacant
-  @vacant_slots.push(page)
+  @vacant_slots.put(page)
 }
 
 // Adds a hold for a living process that doesn't have one. Returns false if there's no room for it.
 pub fn Pages.add_share(edit self, process: u32, page: u32) -> Bool {
-  share = @vacant_shares.pop() else return false
+  share = @vacant_shares.get() else return false
   @shares[share] = Share { page, process }
   @holds_by_process.push(process, @hold_for(share))
   @shares_by_page.push(page, share)
@@ -119,7 +119,7 @@ pub inline fn Pages.remove_hold(edit self, hold: u32) {
   if @share_for(hold) is some(share) {
     @shares_by_page.remove(share)
     @shares_by_bucket.remove(share)
-    @vacant_shares.push(share)
+    @vacant_shares.put(share)
   } else {
     @slots[hold].taker = nobody
   }

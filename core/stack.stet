@@ -4,11 +4,6 @@ pub type Stack { items: List<u32>, pub readonly size: Size } where size <= items
 
 pub fn Stack.empty(room: Size) -> Stack { Stack { items: List.filled(room, u32(0)), size: 0 } }
 
-// Holds every number below the count, with 0 on top. This is how a table's vacant slots start.
-pub fn Stack.full(count: Size) -> Stack {
-  Stack { items: List.filled_by(count, at => u32(count - 1 - at)), size: count }
-}
-
 pub fn Stack.push(edit self, item: u32) {
   @items[@size] = item
   @size += 1
