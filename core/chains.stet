@@ -26,6 +26,12 @@ pub fn Chains.remove(edit self, node: u32) {
   @join(@links[node].previous ^ node, @links[node].next ^ node)
 }
 
+// Takes a node off its list, in such a way that removing it later does nothing.
+pub fn Chains.detach(edit self, node: u32) {
+  @remove(node)
+  @links[node] = Link {}
+}
+
 pub fn Chains.first(self, list: u32) -> u32? { @next(@node_count + list) }
 
 pub fn Chains.next(self, node: u32) -> u32? {

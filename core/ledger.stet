@@ -1,0 +1,287 @@
+// Keeps each process's entries in the order that they were written, in about four bytes each.
+//
+// A process fills a block of 64 places, and then starts another. An entry keeps its place for life,
+// and is a word and a few flags. The flags are bits of the block's masks, so that one cache line
+// answers for 64 entries, and removing any of them is one store.
+//
+// The words are all in one list. It starts with a buffer for each process's open block. The words
+// of closed blocks follow, with the removed ones squeezed out. When a third of that part is waste,
+// it's compacted, a little each time that a block is closed.
+
+import ./chains { Chains }
+import ./groups { vacant }
+import ./pool { Pool }
+
+const block_size = 64
+
+// A closed block's words come after its number and their count.
+const header_size = 2
+
+// How many words are compacted for each block that's closed. This is far more than a block adds, so
+// the list hardly grows during a pass.
+const compaction_step = 1024
+
+pub type Position = Int where 0 <= it < block_size
+pub data Place { block: u32, at: Position }
+
+pub fn Place.span(self) -> Span { Span { block: @block, mask: u64(1) << @at } }
+
+fn Place.is_in(self, mask: u64) -> Bool { (mask >> @at) & 1 != 0 }
+
+// Some of the places in one block. A loop visits them oldest first.
+pub data Span { block: u32 = 0, mask: u64 = 0 }
+
+pub Span is Iterator {
+  inline fn next(edit self) -> Place? {
+    if @mask == 0 { return none }
+    at = @mask.trailing_zeros()
+    @mask &= @mask - 1
+    Place { block: @block, at }
+  }
+}
+
+pub fn Span.size(self) -> Int { @mask.count_ones() }
+
+pub fn Span.includes(self, place: Place) -> Bool { place.is_in(@mask) }
+
+// Consecutive entries of one block. Unlike a Span, it can be kept after they've been removed.
+pub data Run { first_serial: Int = vacant, block: u32 = 0, size: u32 = 0 }
+
+type Block {
+  // The serial of its first place, which is a multiple of the block's size. The others count up
+  // from that, and no serial is ever used again.
+  serial: Int = vacant,
+  used: u64 = 0,
+  // The flags, which only mean anything for places that are in use.
+  linked: u64 = 0,
+  queued: u64 = 0,
+  released: u64 = 0,
+  // The places that have words, and where the first of those is.
+  stored: u64 = 0,
+  start: Size = 0,
+  process: u32 = 0,
+  group: u32 = 0,
+}
+
+// A process's open block, and how many places it has filled there. With none filled, it has none.
+type Cursor { block: u32 = 0, filled: u32 = 0 }
+
+// A pass has moved all that's worth keeping from below `from` to below `to`.
+type Compaction { from: Size, to: Size }
+
+pub type Ledger {
+  blocks: List<Block>,
+  vacant_blocks: Pool,
+  blocks_by_process: Chains,
+  cursors: List<Cursor>,
+  words: List<u32>,
+  buffers_end: Size,
+  words_end: Size,
+  // The words that all entries and their headers would take, with no waste.
+  words_needed: Int = 0,
+  compaction: Compaction? = none,
+  last_serial: Int = 0,
+}
+
+pub fn Ledger.new(entries: Size, processes: Size) -> Ledger {
+  // At worst, each entry is the last one left in its block.
+  blocks = min(entries + processes, Int(u32.max_value()) - processes)
+  buffers_end = processes * block_size
+  most_needed = entries + blocks * header_size
+  Ledger {
+    blocks: List.filled(blocks, Block {}),
+    vacant_blocks: Pool.new(blocks),
+    blocks_by_process: Chains.new(blocks, processes),
+    cursors: List.filled(processes, Cursor {}),
+    words: List.filled(buffers_end + 2 * most_needed + compaction_step, u32(0)),
+    buffers_end,
+    words_end: buffers_end,
+  }
+}
+
+// Adds an entry with no flags. A process has to give the same group each time, until it's retired.
+pub inline fn Ledger.append(edit self, process: u32, group: u32, word: u32) -> Place {
+  if @cursors[process].filled % block_size == 0 { @open(process, group) }
+  edit cursor = @cursors[process]
+  place = Place { block: cursor.block, at: cursor.filled }
+  cursor.filled += 1
+  @words[Int(process) * block_size + place.at] = word
+  @blocks[place.block].used |= place.span().mask
+  @words_needed += 1
+  place
+}
+
+// Removes one or more entries.
+pub inline fn Ledger.remove(edit self, span: Span) {
+  edit block = @blocks[span.block]
+  block.used &= ~span.mask
+  @words_needed -= span.size()
+  if (block.used == 0) & (block.start >= @buffers_end) { @free(span.block) }
+}
+
+// Lets a process's number be used again. The entries that it leaves keep their places.
+pub fn Ledger.retire(edit self, process: u32) {
+  @close(process)
+  while @blocks_by_process.first(process) is some(block) { @blocks_by_process.detach(block) }
+}
+
+pub inline fn Ledger.serial(self, place: Place) -> Int { @blocks[place.block].serial + place.at }
+
+// Returns the entry that has this serial, unless it has been removed.
+pub inline fn Ledger.find(self, block: u32, serial: Int) -> Place? {
+  found = try @blocks.get(block)
+  place = Place { block, at: position(serial) }
+  if found.serial == serial - place.at and place.is_in(found.used) { place } else { none }
+}
+
+pub fn position(serial: Int) -> Position { serial & (block_size - 1) }
+
+pub fn Ledger.process(self, block: u32) -> u32 { @blocks[block].process }
+
+pub fn Ledger.group(self, block: u32) -> u32 { @blocks[block].group }
+
+pub inline fn Ledger.word(self, place: Place) -> u32 { @words[@offset(place)] }
+
+// Replaces an entry's word, and says whether the new one is a link to some other table.
+pub inline fn Ledger.rewrite(edit self, place: Place, word: u32, is_linked: Bool) {
+  @words[@offset(place)] = word
+  set_flag(edit @blocks[place.block].linked, place, is_linked)
+}
+
+pub fn Ledger.is_linked(self, place: Place) -> Bool { place.is_in(@blocks[place.block].linked) }
+
+pub fn Ledger.is_queued(self, place: Place) -> Bool { place.is_in(@blocks[place.block].queued) }
+
+pub fn Ledger.is_released(self, place: Place) -> Bool { place.is_in(@blocks[place.block].released) }
+
+pub inline fn Ledger.set_queued(edit self, place: Place, is_queued: Bool) {
+  set_flag(edit @blocks[place.block].queued, place, is_queued)
+}
+
+pub fn Ledger.mark_released(edit self, place: Place) {
+  set_flag(edit @blocks[place.block].released, place, true)
+}
+
+inline fn set_flag(edit flags: u64, place: Place, is_set: Bool) {
+  if is_set { flags |= place.span().mask } else { flags &= ~place.span().mask }
+}
+
+pub fn Ledger.first_block(self, process: u32) -> u32? { @blocks_by_process.first(process) }
+
+// The next block of the same process.
+pub fn Ledger.next_block(self, block: u32) -> u32? { @blocks_by_process.next(block) }
+
+pub fn Ledger.entries(self, block: u32) -> Span { Span { block, mask: @blocks[block].used } }
+
+pub fn Ledger.linked(self, span: Span) -> Span {
+  Span { ..span, mask: span.mask & @blocks[span.block].linked }
+}
+
+pub fn Ledger.unlinked(self, span: Span) -> Span {
+  Span { ..span, mask: span.mask & ~@blocks[span.block].linked }
+}
+
+pub fn Ledger.queued(self, span: Span) -> Span {
+  Span { ..span, mask: span.mask & @blocks[span.block].queued }
+}
+
+// Those of a run's entries that are still there.
+pub inline fn Ledger.remaining(self, run: Run) -> Span {
+  block = @blocks[run.block]
+  first = position(run.first_serial)
+  if block.serial != run.first_serial - first { return Span { block: run.block } }
+  all = (u64.max_value() >> (block_size - Int(run.size))) << first
+  Span { block: run.block, mask: block.used & all }
+}
+
+pub fn Ledger.prefetch_block(self, block: u32) { @blocks.prefetch(block) }
+
+pub inline fn Ledger.prefetch_words(self, span: Span) {
+  if span.mask == 0 { return }
+  first = @offset(Place { block: span.block, at: span.mask.trailing_zeros() })
+  last = @offset(Place { block: span.block, at: span.mask.bit_width() - 1 })
+  for at in [first, (first + last) / 2, last] { @words.prefetch(at) }
+}
+
+inline fn Ledger.offset(self, place: Place) -> Int { @blocks[place.block].offset(place.at) }
+
+inline fn Block.offset(self, at: Position) -> Int {
+  @start + (@stored & ((u64(1) << at) - 1)).count_ones()
+}
+
+fn Ledger.open(edit self, process: u32, group: u32) {
+  @close(process)
+  block = @vacant_blocks.get() else panic("there's a block for every entry and every process")
+  @last_serial += block_size
+  start = Int(process) * block_size
+  @blocks[block] = Block { serial: @last_serial, stored: u64.max_value(), start, process, group }
+  @blocks_by_process.push(process, block)
+  @cursors[process] = Cursor { block }
+  @words_needed += header_size
+}
+
+fn Ledger.close(edit self, process: u32) {
+  cursor = replace(edit @cursors[process], Cursor {})
+  if cursor.filled == 0 { return }
+  if @blocks[cursor.block].used == 0 { return @free(cursor.block) }
+
+  @words_end = @pack(cursor.block, @words_end)
+  if @compaction is some(pass) {
+    @compact(pass)
+  } else if 2 * (@words_end - @buffers_end) > 3 * @words_needed {
+    @compact(Compaction { from: @buffers_end, to: @buffers_end })
+  }
+}
+
+fn Ledger.free(edit self, block: u32) {
+  @blocks[block] = Block {}
+  @blocks_by_process.remove(block)
+  @vacant_blocks.put(block)
+  @words_needed -= header_size
+}
+
+// Moves a block's words, which mustn't be overwritten before they're read. Returns where they end.
+fn Ledger.pack(edit self, number: u32, to: Size) -> Size {
+  block = @blocks[number]
+  kept = @entries(number)
+  start = to + header_size
+  @words[to] = number
+  @words[to + 1] = u32(kept.size())
+  if block.stored == block.used {
+    @words.copy_items(block.start, start, kept.size())
+  } else {
+    var end = start
+    for place in kept {
+      @words[end] = @words[block.offset(place.at)]
+      end += 1
+    }
+  }
+
+  @blocks[number].stored = kept.mask
+  @blocks[number].start = start
+  start + kept.size()
+}
+
+fn Ledger.compact(edit self, pass: Compaction) {
+  var from = pass.from, to = pass.to, stop = pass.from
+  while stop < min(from + compaction_step, @words_end) {
+    @prefetch_block(@words[stop])
+    stop += header_size + Int(@words[stop + 1])
+  }
+
+  while from < stop {
+    block = @words[from]
+    start = from + header_size
+    from = start + @words[from + 1]
+
+    // Otherwise the block has been freed since these words were written.
+    if @blocks[block].start == start { to = @pack(block, to) }
+  }
+
+  if from < @words_end {
+    @compaction = Compaction { from, to }
+  } else {
+    @compaction = none
+    @words_end = to
+  }
+}
