@@ -1,0 +1,158 @@
+// Each group's disposable pages, oldest first, as runs of the ledger's entries.
+//
+// A queue isn't told when a page leaves it. An entry counts for as long as it's in the ledger and
+// flagged as queued, and runs that have none left are swept out when they pile up.
+
+import ./ledger { Ledger, Place, Run, Span, position }
+import ./pool { Pool }
+
+const chunk_size = 8
+
+type Queue {
+  // The newest run, which may still grow. It's empty if the queue is.
+  newest: Run = Run {},
+  // The others are in a chain of chunks, from the first of these slots to the last.
+  first: Size = 0,
+  last: Size = 0,
+  size: Size = 0,
+  sweep_at: Size = 0,
+}
+
+pub type Queues {
+  queues: List<Queue>,
+  runs: List<Run>,
+  next_chunks: List<u32>,
+  vacant_chunks: Pool,
+  // How many runs are in chunks, and how many may be.
+  size: Size = 0,
+  room: Size,
+}
+
+pub fn Queues.new(pages: Size, groups: Size) -> Queues {
+  // Sweeping leaves at most a run for each page, so it frees at least half of this.
+  room = 2 * pages + groups
+  chunks = room.ceil_div(chunk_size) + 2 * groups
+  Queues {
+    queues: List.filled(groups, Queue {}),
+    runs: List.filled(chunks * chunk_size, Run {}),
+    next_chunks: List.filled(chunks, u32(0)),
+    vacant_chunks: Pool.new(chunks),
+    room,
+  }
+}
+
+// Queues an entry, which has to be the newest in its block.
+pub inline fn Queues.push(edit self, group: u32, place: Place, edit entries: Ledger) {
+  serial = entries.serial(place)
+  first_serial = @queues[group].newest.first_serial
+  if first_serial - position(first_serial) == serial - place.at {
+    @queues[group].newest.size = u32(serial - first_serial + 1)
+  } else {
+    @start_run(group, Run { first_serial: serial, block: place.block, size: 1 }, entries)
+  }
+
+  entries.set_queued(place, true)
+}
+
+// Takes a group's oldest pages off its queue: at least one, and no more than are wanted.
+pub fn Queues.pop(edit self, group: u32, wanted: Int, entries: Ledger) -> Span {
+  require wanted > 0
+
+  loop {
+    edit queue = @queues[group]
+    edit run = if queue.size > 0 { @runs[queue.first] } else { queue.newest }
+    if run.size == 0 { panic("a quota is at most the group's pages") }
+    span = entries.queued(entries.remaining(run))
+    if span.size() > wanted {
+      var rest = copy span
+      for _ in 0..wanted { _ = rest.next() }
+      passed = rest.mask.trailing_zeros() - position(run.first_serial)
+      run.first_serial += passed
+      run.size -= u32(passed)
+      return Span { ..span, mask: span.mask ^ rest.mask }
+    }
+
+    if @queues[group].size == 0 {
+      @queues[group].newest = Run {}
+    } else {
+      _ = @pop_run(group)
+      if @queues[group].first % chunk_size == 0 { @prefetch_blocks(group, entries) }
+    }
+
+    if span.mask != 0 { return span }
+  }
+}
+
+// Starts to load what the next few pops will read.
+pub fn Queues.prefetch_blocks(self, group: u32, entries: Ledger) {
+  queue = @queues[group]
+  end = min(queue.first + queue.size, (queue.first + 1).round_up(chunk_size))
+  for run in @runs[queue.first..end] { entries.prefetch_block(run.block) }
+  if queue.first + queue.size > end {
+    next = Int(@next_chunks[queue.first / chunk_size]) * chunk_size
+    @runs.prefetch(next)
+    @runs.prefetch(next + chunk_size - 1)
+  }
+}
+
+fn Queues.start_run(edit self, group: u32, run: Run, entries: Ledger) {
+  finished = replace(edit @queues[group].newest, run)
+  if finished.size == 0 { return }
+
+  if @size == @room {
+    for other in 0..@queues.size { @sweep(u32(other), entries) }
+  } else if @queues[group].size > @queues[group].sweep_at {
+    @sweep(group, entries)
+  }
+
+  @push_run(group, finished)
+}
+
+fn Queues.sweep(edit self, group: u32, entries: Ledger) {
+  var pages = 0
+  for _ in 0..@queues[group].size {
+    run = @pop_run(group)
+    left = entries.queued(entries.remaining(run)).size()
+    if left > 0 { @push_run(group, run) }
+    pages += left
+  }
+
+  // The queue has to double first, so sweeping costs each run a constant amount.
+  @queues[group].sweep_at = max(2 * @queues[group].size, pages) + chunk_size
+}
+
+fn Queues.push_run(edit self, group: u32, run: Run) {
+  edit queue = @queues[group]
+  if queue.size == 0 or (queue.last + 1) % chunk_size == 0 {
+    chunk = @vacant_chunks.get() else panic("only a queue's first and last chunks have gaps")
+    start = Int(chunk) * chunk_size
+    if queue.size == 0 {
+      queue.first = start
+    } else {
+      @next_chunks[queue.last / chunk_size] = chunk
+    }
+
+    queue.last = start
+  } else {
+    queue.last += 1
+  }
+
+  @runs[queue.last] = run
+  queue.size += 1
+  @size += 1
+}
+
+inline fn Queues.pop_run(edit self, group: u32) -> Run {
+  edit queue = @queues[group]
+  run = @runs[queue.first]
+  chunk = queue.first / chunk_size
+  queue.first += 1
+  queue.size -= 1
+  @size -= 1
+  if queue.size == 0 or queue.first % chunk_size == 0 {
+    @vacant_chunks.put(u32(chunk))
+    queue.first = Int(@next_chunks[chunk]) * chunk_size
+  }
+
+  run
+}

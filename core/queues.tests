@@ -1,0 +1,29 @@
+import random
+
+type Queued { group: u32, place: Place }
+
+test "pages come off oldest first, whichever have left" (seed: u32, room: u8, pops: u8) {
+  set_time_limit(120s)
+  pages = Int(room) + 1
+  var entries = Ledger.new(pages, processes: 4), queues = Queues.new(pages, groups: 2)
+  var model = List<Queued>(), rng = random.new(seed)
+  for _ in 0..1000 {
+    if model.size == pages { entries.remove(model.remove(rng.below(pages)).place.span()) }
+    process = u32(rng.below(4))
+    group = process % 2
+    place = entries.append(process, group, word: 0)
+    queues.push(group, place, edit entries)
+    model.push(Queued { group, place })
+    if rng.below(1000) >= pops { continue }
+
+    wanted = 1 + rng.below(4)
+    span = queues.pop(group, wanted, entries)
+    expect 1 <= span.size() <= wanted
+    for popped in span {
+      oldest = model.find_where(page => page.group == group) else panic("too many came off")
+      expect model.remove(oldest).place == popped
+    }
+
+    entries.remove(span)
+  }
+}
