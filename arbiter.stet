@@ -9,7 +9,8 @@ part pressure
 
 import ./core/chains { Chains }
 import ./core/groups { Groups, vacant }
-import ./core/pages { Pages }
+import ./core/ledger { Place, Span }
+import ./core/pages { Hold, Pages, Standing }
 import ./core/reclaim { Planner }
 import ./core/scores { Scores }
 import ./core/pool { Pool }
@@ -167,7 +168,14 @@ pub fn Arbiter.exit(edit self, process: Process) fails Refusal {
   claim never allocates
 
   slot = @find_process(process)
-  while @pages.first_hold_of(slot) is some(hold) { @release(hold) }
+  var next = @pages.first_block(slot)
+  while next is some(block) {
+    next = @pages.next_block(block)
+    @release_all(slot, @pages.in_block(block))
+  }
+
+  @pages.retire(slot)
+  @scores.clear(slot, @groups.depth(@processes[slot].group))
   @members.remove(slot)
   @processes[slot] = ProcessSlot {}
   @vacant_processes.put(slot)
@@ -192,7 +200,8 @@ pub fn Arbiter.take_page(edit self, process: Process, kind: Kind, notify: fn(Eve
     if @groups.charge(group) is :full(_) { panic("the freed page made room in every ancestor too") }
   }
 
-  @scores.add(slot, @groups.depth(group))
+  @scores.add(slot, height: 0)
+  @groups.count_disposable(group, Int(kind is :disposable))
   @pages.add(slot, group, kind)
 }
 
@@ -201,12 +210,24 @@ pub fn Arbiter.share_page(edit self, process: Process, page: Page) fails Refusal
   claim never allocates
 
   slot = @find_living(process)
-  page_slot = @find_page(page)
-  if @pages.find_hold(slot, page_slot) is not none { fail Refusal.already_held }
+  place = @find_page(page)
+  if @pages.find_hold(slot, place) is not none { fail Refusal.already_held }
+  if not @pages.can_add_share() { fail Refusal.too_many_shares }
 
-  was_private_to = @pages.sole_holder(page_slot)
-  if not @pages.add_share(slot, page_slot) { fail Refusal.too_many_shares }
-  @rescore(page_slot, was_private_to)
+  if @pages.is_plain(place) {
+    @scores.remove(@pages.taker(place.block), height: 0)
+  } else {
+    match @pages.living(place) {
+      :nobody => {
+        @scores.add(slot, @height(slot, place))
+        @recount(place, from: :abandoned, to: @pages.revive(place))
+      }
+      :one(holder) => @scores.remove(holder, @height(holder, place))
+      :several => {}
+    }
+  }
+
+  @pages.add_share(slot, @processes[slot].group, place)
 }
 
 // Ends a process's hold on a page, and frees the page if that was the last.
@@ -214,8 +235,13 @@ pub fn Arbiter.release_page(edit self, process: Process, page: Page) fails Refus
   claim never allocates
 
   slot = @find_process(process)
-  hold = @pages.find_hold(slot, @find_page(page)) else fail Refusal.not_held
-  @release(hold)
+  place = @find_page(page)
+  if @pages.is_plain(place) and @pages.taker(place.block) == slot {
+    @pages.recycle(place)
+    @free_plain(slot, place.span())
+  } else {
+    @release(slot, @pages.find_hold(slot, place) else fail Refusal.not_held)
+  }
 }
 
 // The pages in use that are charged to a group or to those below it. It visits each such group.
@@ -228,8 +254,8 @@ pub fn Arbiter.charged_to(self, page: Page) -> Group? {
 
 // Whether a process still holds a page.
 pub fn Arbiter.holds(self, process: Process, page: Page) -> Bool {
-  page_slot = @pages.find(page) else return false
-  @has_process(process) and @pages.find_hold(process.index, page_slot) is not none
+  place = @pages.find(page) else return false
+  @has_process(process) and @pages.find_hold(process.index, place) is not none
 }
 
 // Whether a process has been killed, and has yet to exit.
@@ -242,7 +268,7 @@ pub fn Arbiter.is_dying(self, process: Process) -> Bool {
 pub fn Arbiter.score(self, process: Process, group: Group) -> Int? fails Refusal {
   slot = @find_process(process)
   group_slot = @find_group(group)
-  if @may_kill(slot, group_slot) { @scores.within(slot, @groups.depth(group_slot)) } else { none }
+  if @may_kill(slot, group_slot) { @private_within(slot, group_slot) } else { none }
 }
 
 fn Arbiter.may_kill(self, process: u32, full: u32) -> Bool {
@@ -250,49 +276,87 @@ fn Arbiter.may_kill(self, process: u32, full: u32) -> Bool {
   not slot.is_exempt and not slot.is_killed and @groups.is_within(slot.group, full)
 }
 
-inline fn Arbiter.release(edit self, hold: u32) {
-  // Most holds are a living taker's, on a page that nobody shares.
-  if @pages.is_only_hold(hold) {
-    @scores.remove(@pages.process_of(hold), @groups.depth(@pages.group(hold)))
-    @pages.remove_hold(hold)
-    @free(hold)
-    return
+// How many of a process's private pages are charged within a group that it's in.
+fn Arbiter.private_within(self, process: u32, top: u32) -> Int {
+  @scores.within(process, @groups.depth(@processes[process].group) - @groups.depth(top))
+}
+
+// Ends the holds that some of a process's entries stand for.
+fn Arbiter.release_all(edit self, process: u32, entries: Span) {
+  plain = @pages.plain(entries)
+  for entry in entries {
+    if plain.includes(entry) {
+      @pages.recycle(entry)
+    } else if @pages.hold_at(entry) is some(hold) {
+      @release(process, hold)
+    }
   }
 
-  page = @pages.page_of(hold)
-  process = @pages.process_of(hold)
+  @free_plain(process, plain)
+}
+
+// Ends a process's hold on a page that isn't plain.
+fn Arbiter.release(edit self, process: u32, hold: Hold) {
+  page = hold.page
   @pages.remove_hold(hold)
-  if not @processes[process].is_killed { @withdraw(process, page) }
-  if not @pages.is_held(page) { @free(page) }
+  is_held = @pages.is_held(page)
+  if not @processes[process].is_killed {
+    match @pages.living(page) {
+      :nobody => {
+        @scores.remove(process, @height(process, page))
+        if is_held { @recount(page, from: @pages.abandon(page), to: :abandoned) }
+      }
+      :one(holder) => @scores.add(holder, @height(holder, page))
+      :several => {}
+    }
+  }
+
+  if not is_held {
+    @free(page, (_, _) => {})
+  }
 }
 
-// Stops counting a process among a page's living holders.
-inline fn Arbiter.withdraw(edit self, process: u32, page: u32) {
-  was_private_to = @pages.sole_holder(page)
-  @pages.remove_living(process, page)
-  @rescore(page, was_private_to)
+// The height at which a page counts in a process's score.
+inline fn Arbiter.height(self, process: u32, page: Place) -> Size {
+  group = @processes[process].group
+  @groups.depth(group) - @groups.common_depth(group, @pages.group(page))
 }
 
-// Brings the scores up to date, after a page has gained or lost a living holder.
-inline fn Arbiter.rescore(edit self, page: u32, was_private_to: u32?) {
-  if was_private_to is some(process) { @scores.remove(process, @level(process, page)) }
-  if @pages.sole_holder(page) is some(process) { @scores.add(process, @level(process, page)) }
+// Frees some of a process's plain pages, once they've been recycled.
+inline fn Arbiter.free_plain(edit self, process: u32, plain: Span) {
+  if plain.mask == 0 { return }
+  group = @processes[process].group
+  @scores.remove(process, height: 0, pages: plain.size())
+  @groups.count_disposable(group, -@pages.remove_plain(plain))
+  @groups.uncharge(group, plain.size())
 }
 
-fn Arbiter.level(self, process: u32, page: u32) -> Size {
-  @groups.common_depth(@processes[process].group, @pages.group(page))
+// Takes a page that isn't plain from any holders that it has left, and frees it.
+inline fn Arbiter.free(edit self, page: Place, on_loss: fn(Process, Page)) {
+  group = @pages.group(page)
+  standing = @pages.remove(page, (holder, lost) => {
+    on_loss(Process { index: holder, serial: @processes[holder].serial }, lost)
+  })
+
+  @count(group, standing, -1)
+  @groups.uncharge(group)
 }
 
-inline fn Arbiter.free(edit self, page: u32) {
-  @groups.uncharge(@pages.group(page))
-  @pages.remove(page)
+fn Arbiter.recount(edit self, page: Place, from: Standing, to: Standing) {
+  @count(@pages.group(page), from, -1)
+  @count(@pages.group(page), to, 1)
+}
+
+inline fn Arbiter.count(edit self, group: u32, standing: Standing, change: Int) {
+  @groups.count_disposable(group, if standing is :disposable { change } else { 0 })
+  if standing is :abandoned { @groups.count_abandoned(group, change) }
 }
 
 fn Arbiter.find_group(self, group: Group) -> u32 {
   @groups.find(group) else fail Refusal.unknown_group
 }
 
-fn Arbiter.find_page(self, page: Page) -> u32 { @pages.find(page) else fail Refusal.unknown_page }
+fn Arbiter.find_page(self, page: Page) -> Place { @pages.find(page) else fail Refusal.unknown_page }
 
 fn Arbiter.find_process(self, process: Process) -> u32 {
   if not @has_process(process) { fail Refusal.unknown_process }

@@ -21,7 +21,7 @@ fn Arbiter.relieve(edit self, full: u32, notify: fn(Event)) -> Bool {
 // was. These are pages that a victim shared when it was killed, with processes that have let go.
 fn Arbiter.strip_abandoned(edit self, full: u32, notify: fn(Event)) -> Size {
   var stripped = 0, next: u32? = full
-  while next is some(group) {
+  while @groups.abandoned_within(full) > 0 and next is some(group) {
     while @pages.first_abandoned(group) is some(page) {
       @strip(page, notify)
       stripped += 1
@@ -36,16 +36,34 @@ fn Arbiter.strip_abandoned(edit self, full: u32, notify: fn(Event)) -> Size {
 // Drops disposable pages within the group, and returns how many.
 fn Arbiter.reclaim(edit self, full: u32, notify: fn(Event)) -> Size {
   wanted = @groups.limit(full).ceil_div(@reclaim_divisor)
-  found = @planner.plan(@groups, @pages, full, wanted)
+  found = @planner.plan(@groups, full, wanted)
   while @planner.next(@groups) is some(quota) {
-    for _ in 0..quota.pages {
-      page =
-        @pages.oldest_disposable(quota.group) else panic("a quota is at most the group's pages")
-      @evict(page, (process, lost) => notify(:reclaimed(process, lost)))
+    var left = quota.pages
+    while left > 0 {
+      oldest = @pages.pop_disposable(quota.group, left)
+      left -= oldest.size()
+      @drop(oldest, (process, lost) => notify(:reclaimed(process, lost)))
     }
   }
 
   found
+}
+
+// Takes disposable pages away from each of their holders.
+fn Arbiter.drop(edit self, entries: Span, on_loss: fn(Process, Page)) {
+  plain = @pages.plain(entries)
+  taker = @pages.taker(entries.block)
+  for entry in entries {
+    if plain.includes(entry) {
+      on_loss(@process_handle(taker), @pages.recycle(entry))
+    } else {
+      page = @pages.page_queued_at(entry)
+      if @pages.living(page) is :one(holder) { @scores.remove(holder, @height(holder, page)) }
+      @free(page, on_loss)
+    }
+  }
+
+  @free_plain(taker, plain)
 }
 
 // Finds the process whose death would free the most pages for the group, if any would free one. A
@@ -53,12 +71,11 @@ fn Arbiter.reclaim(edit self, full: u32, notify: fn(Event)) -> Size {
 fn Arbiter.choose_victim(self, full: u32) -> u32? {
   claim if result is some(chosen) { @is_fair_victim(chosen, full) }
 
-  depth = @groups.depth(full)
   var victim: u32? = none, best = (0, 0), next_group: u32? = full
   while next_group is some(group) {
     var next_member = @members.first(group)
     while next_member is some(process) {
-      score = @scores.within(process, depth)
+      score = @private_within(process, full)
       rank = (score, @processes[process].serial)
       if score > 0 and rank > best and @may_kill(process, full) {
         victim = process
@@ -82,32 +99,41 @@ fn Arbiter.kill(edit self, victim: u32, full: u32, notify: fn(Event)) {
   notify(:killed(Kill {
     victim: @process_handle(victim),
     group: @groups.handle(full),
-    pages: @scores.within(victim, @groups.depth(full)),
+    pages: @private_within(victim, full),
   }))
 
   @processes[victim].is_killed = true
-  var next = @pages.first_hold_of(victim)
-  while next is some(hold) {
-    next = @pages.next_hold(hold)
-    page = @pages.page_of(hold)
-    @withdraw(victim, page)
-    if @pages.is_abandoned(page) { @strip(page, notify) }
+  @pages.mark_victim(victim)
+  var next = @pages.first_block(victim)
+  while next is some(block) {
+    next = @pages.next_block(block)
+    @withdraw_all(victim, @pages.in_block(block), notify)
   }
 }
 
-fn Arbiter.strip(edit self, page: u32, notify: fn(Event)) {
-  require @pages.is_abandoned(page)
+// Stops counting some of a victim's holds, and strips the pages that no living process is left
+// with.
+fn Arbiter.withdraw_all(edit self, victim: u32, entries: Span, notify: fn(Event)) {
+  plain = @pages.plain(entries)
+  for entry in entries {
+    if plain.includes(entry) {
+      notify(:stripped(@process_handle(victim), @pages.recycle(entry)))
+    } else if @pages.hold_at(entry) is some(hold) {
+      @pages.withdraw(hold)
+      match @pages.living(hold.page) {
+        :nobody => @strip(hold.page, notify)
+        :one(holder) => @scores.add(holder, @height(holder, hold.page))
+        :several => {}
+      }
+    }
+  }
 
-  @evict(page, (process, lost) => notify(:stripped(process, lost)))
+  @free_plain(victim, plain)
 }
 
-// Takes a page away from each of its holders, and so frees it.
-fn Arbiter.evict(edit self, page: u32, on_loss: fn(Process, Page)) {
-  handle = @pages.handle(page)
-  while @pages.first_hold_on(page) is some(hold) {
-    on_loss(@process_handle(@pages.process_of(hold)), handle)
-    @release(hold)
-  }
+fn Arbiter.strip(edit self, page: Place, notify: fn(Event)) {
+  if @pages.living(page) is not :nobody { panic("only a page that victims alone hold is stripped") }
+  @free(page, (process, lost) => notify(:stripped(process, lost)))
 }
 
 // What has to be true of every process that's killed.

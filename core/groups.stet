@@ -28,6 +28,10 @@ type Node {
   // The pages in use by this group and those below it, plus all of their stocks.
   charged: Int = 0,
   stock: Int = 0,
+  // The disposable pages that are charged to the group itself.
+  disposable: Int = 0,
+  // The pages that only victims hold, in this group and those below it.
+  abandoned: Int = 0,
   // Whether this slot is on the `stocked` stack.
   is_stocked: Bool = false,
 } where 0 <= stock and 0 <= charged <= limit
@@ -167,6 +171,18 @@ pub fn Groups.pages_above_minimum(self, group: u32) -> Int {
   max(@nodes[group].charged - @nodes[group].minimum, 0)
 }
 
+pub fn Groups.disposable(self, group: u32) -> Int { @nodes[group].disposable }
+
+pub fn Groups.count_disposable(edit self, group: u32, pages: Int) {
+  @nodes[group].disposable += pages
+}
+
+pub fn Groups.abandoned_within(self, top: u32) -> Int { @nodes[top].abandoned }
+
+pub fn Groups.count_abandoned(edit self, group: u32, pages: Int) {
+  @edit_path(group, (edit node) => { node.abandoned += pages })
+}
+
 pub type Charge = charged | full(u32)
 
 // Charges a page to a group. If there's no room, it returns the nearest group that's at its limit
@@ -177,11 +193,11 @@ pub inline fn Groups.charge(edit self, group: u32) -> Charge {
   :charged
 }
 
-pub inline fn Groups.uncharge(edit self, group: u32) {
-  @add_stock(group, 1)
+pub inline fn Groups.uncharge(edit self, group: u32, pages: Int = 1) {
+  @add_stock(group, pages)
 
   // One batch is kept, so that a group which takes and releases in turn never walks the tree.
-  if @nodes[group].stock >= 2 * @batch { @return_stock(group, @batch) }
+  if @nodes[group].stock >= 2 * @batch { @return_stock(group, @nodes[group].stock - @batch) }
 }
 
 // Empties the stocks within a group, so that it's only charged for pages which are in use.

@@ -52,7 +52,8 @@ type Block {
   // from that, and no serial is ever used again.
   serial: Int = vacant,
   used: u64 = 0,
-  // The flags, which only mean anything for places that are in use.
+  // The flags of the places in use: whose words are links to other tables, which are in a queue of
+  // disposable pages, and which the process has let go of.
   linked: u64 = 0,
   queued: u64 = 0,
   released: u64 = 0,
@@ -142,10 +143,10 @@ pub fn Ledger.group(self, block: u32) -> u32 { @blocks[block].group }
 
 pub inline fn Ledger.word(self, place: Place) -> u32 { @words[@offset(place)] }
 
-// Replaces an entry's word, and says whether the new one is a link to some other table.
-pub inline fn Ledger.rewrite(edit self, place: Place, word: u32, is_linked: Bool) {
-  @words[@offset(place)] = word
-  set_flag(edit @blocks[place.block].linked, place, is_linked)
+// Returns the word that the entry had.
+pub inline fn Ledger.replace_word(edit self, place: Place, word: u32) -> u32 {
+  offset = @offset(place)
+  replace(edit @words[offset], word)
 }
 
 pub fn Ledger.is_linked(self, place: Place) -> Bool { place.is_in(@blocks[place.block].linked) }
@@ -156,6 +157,10 @@ pub fn Ledger.is_released(self, place: Place) -> Bool { place.is_in(@blocks[plac
 
 pub inline fn Ledger.set_queued(edit self, place: Place, is_queued: Bool) {
   set_flag(edit @blocks[place.block].queued, place, is_queued)
+}
+
+pub fn Ledger.mark_linked(edit self, place: Place) {
+  set_flag(edit @blocks[place.block].linked, place, true)
 }
 
 pub fn Ledger.mark_released(edit self, place: Place) {

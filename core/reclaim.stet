@@ -5,7 +5,6 @@
 // then divided from the top down, in proportion to it.
 
 import ./groups { Groups }
-import ./pages { Pages }
 import ./split { Phase, Split }
 import ./stack { Stack }
 
@@ -32,11 +31,11 @@ pub fn Planner.new(groups: Size) -> Planner {
 
 // Plans to reclaim up to `wanted` pages within `top`, and returns how many it found. The caller
 // then has to call `next` until that returns none.
-pub fn Planner.plan(edit self, groups: Groups, pages: Pages, top: u32, wanted: Int) -> Int {
+pub fn Planner.plan(edit self, groups: Groups, top: u32, wanted: Int) -> Int {
   var next: u32? = top
   while next is some(group) {
     edit row = @rows[group]
-    row.own = pages.disposable_count(group)
+    row.own = groups.disposable(group)
     row.available = row.own
     @pending.push(group)
     next = groups.next_within(group, top)

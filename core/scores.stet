@@ -1,24 +1,32 @@
 // Counts each process's private pages, so that a victim can be chosen without visiting any page.
 //
 // A private page only helps a group that it's charged within, and one that came by sharing may be
-// charged anywhere. So each is counted at a level: the depth of the lowest group that contains both
-// the process and the charge. It then helps those of the process's groups that are at that depth or
-// nearer the root.
+// charged anywhere. So each is counted at a height: how far above the process's own group is the
+// lowest one that contains the charge. It then helps the groups from that one up to the root.
 
-pub type Scores { counts: List<u32>, levels: Size }
+// There's a row for each height. Nearly all pages are in the first, which stays in the cache.
+pub type Scores { counts: List<u32>, processes: Size }
 
 pub fn Scores.new(processes: Size, levels: Size) -> Scores {
-  Scores { counts: List.filled(processes * levels, u32(0)), levels }
+  Scores { counts: List.filled(processes * levels, u32(0)), processes }
 }
 
-pub fn Scores.add(edit self, process: u32, level: Size) { @counts[process * @levels + level] += 1 }
-
-pub fn Scores.remove(edit self, process: u32, level: Size) {
-  @counts[process * @levels + level] -= 1
+pub inline fn Scores.add(edit self, process: u32, height: Size) {
+  @counts[height * @processes + process] += 1
 }
 
-// The process's private pages that are charged within its group or ancestor at that depth.
-pub fn Scores.within(self, process: u32, depth: Size) -> Int {
-  row = process * @levels
-  @counts[row + depth..row + @levels].sum(count => Int(count))
+pub inline fn Scores.remove(edit self, process: u32, height: Size, pages: Size = 1) {
+  @counts[height * @processes + process] -= u32(pages)
+}
+
+// The process's private pages that are charged within its group or ancestor at that height.
+pub fn Scores.within(self, process: u32, height: Size) -> Int {
+  var pages = 0
+  for row in 0..=height { pages += @counts[row * @processes + process] }
+  pages
+}
+
+// Forgets the pages of a process whose group is at that depth.
+pub fn Scores.clear(edit self, process: u32, depth: Size) {
+  for row in 0..=depth { @counts[row * @processes + process] = 0 }
 }

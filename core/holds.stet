@@ -1,0 +1,341 @@
+// The pages that have been shared.
+//
+// A hold is one process's use of one page. The taker's is the page's own entry, until that's
+// flagged as released. Any other is a share, which has a record here and an entry in the sharer's
+// ledger.
+//
+// A shared page's word starts a short chain, which runs through its shares, oldest first, and ends
+// with its index. A page that outgrows that, or is abandoned, gets a detail and a roster instead.
+
+part of pages
+
+const longest_chain = 8
+
+// What a linked entry's word, or a share's `next`, leads to.
+type Link =
+  | index(u32)
+  | share(u32)
+  | detail(u32)
+  // The entry is no page, but marks this share's place among its process's holds.
+  | borrowed(u32)
+
+// No table has more than 2^30 slots, which leaves two bits for the case.
+const number_bits = 30
+
+inline fn Link.encode(self) -> u32 {
+  match self {
+    :index(number) => number
+    :share(number) => (1 << number_bits) | number
+    :detail(number) => (2 << number_bits) | number
+    :borrowed(number) => (3 << number_bits) | number
+  }
+}
+
+inline fn Link.decode(word: u32) -> Link {
+  number = word & ((1 << number_bits) - 1)
+  match word >> number_bits {
+    0 => :index(number)
+    1 => :share(number)
+    2 => :detail(number)
+    else => :borrowed(number)
+  }
+}
+
+// Its two places are taken apart, so that it fits in 16 bytes.
+type Share {
+  // The next link of the chain, or the share's number as a member of a roster.
+  next: u32 = 0,
+  page_block: u32 = 0,
+  entry_block: u32 = 0,
+  page_at: u8 = 0,
+  entry_at: u8 = 0,
+  // The low bits of the process's number, so that a search seldom has to read the entry's block.
+  process_tag: u8 = 0,
+  is_living: Bool = false,
+}
+
+fn Share.page(self) -> Place { Place { block: @page_block, at: @page_at } }
+
+fn Share.entry(self) -> Place { Place { block: @entry_block, at: @entry_at } }
+
+type Detail {
+  index: u32 = 0,
+  page_block: u32 = 0,
+  page_at: u8 = 0,
+  is_disposable: Bool = false,
+  is_abandoned: Bool = false,
+  // A disposable page that's shared after it was abandoned counts as new, but can't change its
+  // place. So a stand-in is queued for it, which is the only entry of its block.
+  has_stand_in: Bool = false,
+  stand_in_block: u32 = 0,
+  // How many living processes have shares, and their numbers XORed together. When there's one left,
+  // that's its number.
+  living: u32 = 0,
+  living_xor: u32 = 0,
+}
+
+fn Detail.page(self) -> Place { Place { block: @page_block, at: @page_at } }
+
+// It has no share if it's the taker's.
+pub data Hold { page: Place, share: u32? }
+
+// The living processes that hold a page. If there's just one, the page is private to it.
+pub type Living = nobody | one(u32) | several
+
+pub inline fn Pages.living(self, page: Place) -> Living {
+  taker = @taker(page.block)
+  has_taker = not @entries.is_released(page) and not @is_victim[taker]
+  var link = @link(page)
+  if link is :detail(number) {
+    detail = @details[number]
+    if detail.living > 0 {
+      return if has_taker or detail.living > 1 { :several } else { :one(detail.living_xor) }
+    }
+  }
+
+  var found: u32? = none
+  while link is :share(number) {
+    share = @shares[number]
+    if share.is_living {
+      if has_taker or found is not none { return :several }
+      found = share.entry_block
+    }
+
+    link = Link.decode(share.next)
+  }
+
+  if found is some(block) { return :one(@entries.process(block)) }
+  if has_taker { :one(taker) } else { :nobody }
+}
+
+pub inline fn Pages.find_hold(self, process: u32, page: Place) -> Hold? {
+  if @taker(page.block) == process and not @entries.is_released(page) {
+    return Hold { page, share: none }
+  }
+
+  if @is_plain(page) { return none }
+
+  var link = @link(page)
+  while link is :share(share) {
+    if @shares[share].process_tag == u8.wrap(process) and @sharer(share) == process {
+      return Hold { page, share }
+    }
+
+    link = Link.decode(@shares[share].next)
+  }
+
+  :detail(detail) = link else return none
+  Hold { page, share: try @rosters.find(detail, process) }
+}
+
+// The hold that one of a process's entries stands for, unless it has been released.
+pub inline fn Pages.hold_at(self, entry: Place) -> Hold? {
+  if @entries.is_released(entry) { return none }
+  :borrowed(share) = @link(entry) else return Hold { page: entry, share: none }
+  Hold { page: @shares[share].page(), share }
+}
+
+// The page that an entry was queued for, which is another if the entry is a stand-in.
+pub inline fn Pages.page_queued_at(self, entry: Place) -> Place {
+  if @link(entry) is :detail(detail) { @details[detail].page() } else { entry }
+}
+
+pub inline fn Pages.is_held(self, page: Place) -> Bool {
+  if not @entries.is_released(page) { return true }
+  link = @link(page)
+  link is :share(_) or (link is :detail(detail) and @rosters.first(detail) is not none)
+}
+
+pub fn Pages.first_abandoned(self, group: u32) -> Place? {
+  @details[try @abandoned.first(group)].page()
+}
+
+pub fn Pages.can_add_share(self) -> Bool { not @vacant_shares.is_empty() }
+
+// Adds a hold for a living process of that group, which doesn't have one.
+pub inline fn Pages.add_share(edit self, process: u32, group: u32, page: Place) {
+  share = @vacant_shares.get() else panic("the caller has seen that there's room")
+  entry = @entries.append(process, group, Link.borrowed(share).encode())
+  @entries.mark_linked(entry)
+  @shares[share] = Share {
+    page_block: page.block,
+    entry_block: entry.block,
+    page_at: u8(page.at),
+    entry_at: u8(entry.at),
+    process_tag: u8.wrap(process),
+    is_living: true,
+  }
+
+  var last: u32? = none
+  if not @is_plain(page) {
+    var link = @link(page), length = 0
+    while link is :share(other) {
+      last = other
+      length += 1
+      link = Link.decode(@shares[other].next)
+    }
+
+    if link is :detail(_) or length == longest_chain { return @enroll(@detail_for(page), share) }
+  }
+
+  @shares[share].next = @relink(page, last, Link.share(share).encode())
+  @entries.mark_linked(page)
+}
+
+// Ends a hold on a page that isn't plain.
+pub inline fn Pages.remove_hold(edit self, hold: Hold) {
+  share = hold.share else return @entries.mark_released(hold.page)
+  var link = @link(hold.page)
+  if link is :detail(_) {
+    if @shares[share].is_living { @withdraw(hold) }
+    @rosters.remove(@shares[share].next)
+  } else {
+    var previous: u32? = none
+    while link is :share(other) and other != share {
+      previous = other
+      link = Link.decode(@shares[other].next)
+    }
+
+    _ = @relink(hold.page, previous, @shares[share].next)
+  }
+
+  @free_share(share)
+}
+
+// Stops counting a victim's hold among the living ones.
+pub fn Pages.withdraw(edit self, hold: Hold) {
+  share = hold.share else return
+  @shares[share].is_living = false
+  if @link(hold.page) is :detail(detail) {
+    @details[detail].living -= 1
+    @details[detail].living_xor ^= @sharer(share)
+  }
+}
+
+// Marks a page whose last living holder has let go, and returns how it stood before.
+pub fn Pages.abandon(edit self, page: Place) -> Standing {
+  detail = @detail_for(page)
+  before = @unlist(detail)
+  @details[detail].is_abandoned = true
+  @abandoned.push(@group(page), detail)
+  before
+}
+
+// Makes an abandoned page as good as new, and returns how it now stands.
+pub fn Pages.revive(edit self, page: Place) -> Standing {
+  detail = @detail_for(page)
+  _ = @unlist(detail)
+  if not @details[detail].is_disposable { return :kept }
+
+  writer = u32(@is_victim.size)
+  stand_in = @entries.append(writer, @group(page), Link.detail(detail).encode())
+  @entries.mark_linked(stand_in)
+  @entries.retire(writer)
+  @disposable.push(@group(page), stand_in, edit @entries)
+  @details[detail].has_stand_in = true
+  @details[detail].stand_in_block = stand_in.block
+  :disposable
+}
+
+// Takes a page that isn't plain from each of its holders, frees it, and returns how it stood.
+pub inline fn Pages.remove(edit self, page: Place, on_loss: fn(u32, Page)) -> Standing {
+  first = @link(page)
+  handle = @handle(page, @index_after(first))
+  if not @entries.is_released(page) { on_loss(@taker(page.block), handle) }
+
+  var link = first, standing: Standing = if @entries.is_queued(page) { :disposable } else { :kept }
+  while link is :share(share) {
+    on_loss(@sharer(share), handle)
+    link = Link.decode(@shares[share].next)
+    @free_share(share)
+  }
+
+  if link is :detail(detail) {
+    standing = @remove_detail(detail, process => on_loss(process, handle))
+  }
+
+  @entries.remove(page.span())
+  @indexes.put(handle.index)
+  standing
+}
+
+fn Pages.remove_detail(edit self, detail: u32, on_loss: fn(u32)) -> Standing {
+  while @rosters.first(detail) is some(share) {
+    on_loss(@sharer(share))
+    @rosters.remove(@shares[share].next)
+    @free_share(share)
+  }
+
+  @vacant_details.put(detail)
+  @unlist(detail)
+}
+
+// Leaves a page neither abandoned nor queued, and returns how it stood before.
+fn Pages.unlist(edit self, number: u32) -> Standing {
+  edit detail = @details[number]
+  if replace(edit detail.is_abandoned, false) {
+    @abandoned.remove(number)
+    return :abandoned
+  }
+
+  if replace(edit detail.has_stand_in, false) {
+    @entries.remove(@entries.entries(detail.stand_in_block))
+  }
+
+  @entries.set_queued(detail.page(), false)
+  if detail.is_disposable { :disposable } else { :kept }
+}
+
+// Returns a page's detail. If it has none yet, this makes one, and moves its chain to a roster.
+fn Pages.detail_for(edit self, page: Place) -> u32 {
+  var link = @link(page)
+  if link is :detail(existing) { return existing }
+
+  detail = @vacant_details.get() else panic("there's a detail for every page")
+  @details[detail] = Detail {
+    index: @index_after(link),
+    page_block: page.block,
+    page_at: u8(page.at),
+    is_disposable: @entries.is_queued(page),
+  }
+
+  while link is :share(share) {
+    link = Link.decode(@shares[share].next)
+    @enroll(detail, share)
+  }
+
+  _ = @relink(page, none, Link.detail(detail).encode())
+  detail
+}
+
+fn Pages.enroll(edit self, detail: u32, share: u32) {
+  process = @sharer(share)
+  @shares[share].next = @rosters.add(detail, process, share)
+  if @shares[share].is_living {
+    @details[detail].living += 1
+    @details[detail].living_xor ^= process
+  }
+}
+
+// Replaces the link that follows one of a page's shares, or else its first. Returns the old one.
+inline fn Pages.relink(edit self, page: Place, previous: u32?, word: u32) -> u32 {
+  share = previous else return @entries.replace_word(page, word)
+  replace(edit @shares[share].next, word)
+}
+
+inline fn Pages.free_share(edit self, share: u32) {
+  @entries.remove(@shares[share].entry().span())
+  @vacant_shares.put(share)
+}
+
+inline fn Pages.index_after(self, first: Link) -> u32 {
+  var link = first
+  while link is :share(share) { link = Link.decode(@shares[share].next) }
+  if link is :index(index) { return index }
+  :detail(detail) = link else panic("a chain ends with an index or a detail")
+  @details[detail].index
+}
+
+inline fn Pages.link(self, entry: Place) -> Link { Link.decode(@entries.word(entry)) }
+
+inline fn Pages.sharer(self, share: u32) -> u32 { @entries.process(@shares[share].entry_block) }
