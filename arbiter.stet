@@ -10,7 +10,7 @@ part pressure
 import ./core/chains { Chains }
 import ./core/groups { Groups, vacant }
 import ./core/ledger { Place, Span }
-import ./core/pages { Hold, Pages, Standing }
+import ./core/pages { Hold, Pages, Standing, batch_size }
 import ./core/reclaim { Planner }
 import ./core/scores { Scores }
 import ./core/pool { Pool }
@@ -168,12 +168,8 @@ pub fn Arbiter.exit(edit self, process: Process) fails Refusal {
   claim never allocates
 
   slot = @find_process(process)
-  var next = @pages.first_block(slot)
-  while next is some(block) {
-    next = @pages.next_block(block)
-    @release_all(slot, @pages.in_block(block))
-  }
-
+  var walk = @pages.walk(slot)
+  while @pages.next_entries(edit walk) is some(entries) { @release_all(slot, entries) }
   @pages.retire(slot)
   @scores.clear(slot, @groups.depth(@processes[slot].group))
   @members.remove(slot)

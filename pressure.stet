@@ -37,16 +37,41 @@ fn Arbiter.strip_abandoned(edit self, full: u32, notify: fn(Event)) -> Size {
 fn Arbiter.reclaim(edit self, full: u32, notify: fn(Event)) -> Size {
   wanted = @groups.limit(full).ceil_div(@reclaim_divisor)
   found = @planner.plan(@groups, full, wanted)
-  while @planner.next(@groups) is some(quota) {
-    var left = quota.pages
-    while left > 0 {
-      oldest = @pages.pop_disposable(quota.group, left)
-      left -= oldest.size()
-      @drop(oldest, (process, lost) => notify(:reclaimed(process, lost)))
+  var groups_due = [u32(0); batch_size], quotas = [0; batch_size], size = batch_size
+  while size == batch_size {
+    size = 0
+    while size < batch_size and @planner.next(@groups) is some(quota) {
+      groups_due[size] = quota.group
+      quotas[size] = quota.pages
+      size += Int(quota.pages > 0)
+    }
+
+    if size > 0 {
+      @drop_oldest(groups_due[..size], edit quotas[..size], notify)
     }
   }
 
   found
+}
+
+// Drops each group's quota of its oldest disposable pages, a batch at a time.
+fn Arbiter.drop_oldest(edit self, groups_due: [u32], edit quotas: [Int], notify: fn(Event)) {
+  @pages.prefetch_queues(groups_due)
+  var spans = [Span {}; batch_size], at = 0
+  while at < quotas.size {
+    var size = 0
+    while size < batch_size and at < quotas.size {
+      spans[size] = @pages.pop_disposable(groups_due[at], quotas[at])
+      quotas[at] -= spans[size].size()
+      size += 1
+      if quotas[at] == 0 { at += 1 }
+    }
+
+    @pages.prefetch_pages(spans[..size])
+    for span in spans[..size] {
+      @drop(span, (process, lost) => notify(:reclaimed(process, lost)))
+    }
+  }
 }
 
 // Takes disposable pages away from each of their holders.
@@ -104,11 +129,8 @@ fn Arbiter.kill(edit self, victim: u32, full: u32, notify: fn(Event)) {
 
   @processes[victim].is_killed = true
   @pages.mark_victim(victim)
-  var next = @pages.first_block(victim)
-  while next is some(block) {
-    next = @pages.next_block(block)
-    @withdraw_all(victim, @pages.in_block(block), notify)
-  }
+  var walk = @pages.walk(victim)
+  while @pages.next_entries(edit walk) is some(entries) { @withdraw_all(victim, entries, notify) }
 }
 
 // Stops counting some of a victim's holds, and strips the pages that no living process is left

@@ -22,6 +22,8 @@ type Link =
 // No table has more than 2^30 slots, which leaves two bits for the case.
 const number_bits = 30
 
+fn target(word: u32) -> u32 { word & ((1 << number_bits) - 1) }
+
 inline fn Link.encode(self) -> u32 {
   match self {
     :index(number) => number
@@ -32,7 +34,7 @@ inline fn Link.encode(self) -> u32 {
 }
 
 inline fn Link.decode(word: u32) -> Link {
-  number = word & ((1 << number_bits) - 1)
+  number = target(word)
   match word >> number_bits {
     0 => :index(number)
     1 => :share(number)

@@ -12,7 +12,7 @@ import ./chains { Chains }
 import ./groups { vacant }
 import ./pool { Pool }
 
-const block_size = 64
+pub const block_size = 64
 
 // A closed block's words come after its number and their count.
 const header_size = 2
@@ -200,6 +200,8 @@ pub inline fn Ledger.remaining(self, run: Run) -> Span {
 }
 
 pub fn Ledger.prefetch_block(self, block: u32) { @blocks.prefetch(block) }
+
+pub inline fn Ledger.prefetch_word(self, place: Place) { @words.prefetch(@offset(place)) }
 
 pub inline fn Ledger.prefetch_words(self, span: Span) {
   if span.mask == 0 { return }

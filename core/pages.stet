@@ -7,10 +7,10 @@
 // Most pages are never shared. Such a page is plain: its entry's word is its index, its taker is
 // alive and holds it, and nothing else is kept about it. holds.stet deals with the others.
 
-part holds
+part holds, prefetch
 
 import ./chains { Chains }
-import ./ledger { Ledger, Place, Span }
+import ./ledger { Ledger, Place, Span, block_size }
 import ./pool { Pool }
 import ./queues { Queues }
 import ./rosters { Rosters }
@@ -41,6 +41,8 @@ pub type Pages {
   // The details of each group's abandoned pages, oldest first.
   abandoned: Chains,
   is_victim: List<Bool>,
+  // Scratch space for prefetching.
+  links_ahead: List<u32>,
 }
 
 pub fn Pages.new(pages: Size, shares: Size, processes: Size, groups: Size) -> Pages {
@@ -57,6 +59,7 @@ pub fn Pages.new(pages: Size, shares: Size, processes: Size, groups: Size) -> Pa
     rosters: Rosters.new(pages, shares),
     abandoned: Chains.new(pages, groups),
     is_victim: List.filled(processes, false),
+    links_ahead: List.filled(batch_size * block_size, u32(0)),
   }
 }
 
@@ -94,12 +97,18 @@ pub inline fn Pages.remove_plain(edit self, span: Span) -> Int {
   disposable
 }
 
-// A process's pages and shares are in a list of blocks, in the order that it came by them.
-pub fn Pages.first_block(self, process: u32) -> u32? { @entries.first_block(process) }
+// A walk over a process's entries, in the order that it came by its pages and shares.
+pub type Walk { block: u32?, steps: Size = 0 }
 
-pub fn Pages.next_block(self, block: u32) -> u32? { @entries.next_block(block) }
+pub fn Pages.walk(self, process: u32) -> Walk { Walk { block: @entries.first_block(process) } }
 
-pub fn Pages.in_block(self, block: u32) -> Span { @entries.entries(block) }
+// Returns the entries of the next block. The caller may remove those, but no later ones.
+pub fn Pages.next_entries(edit self, edit walk: Walk) -> Span? {
+  block = try walk.block
+  if walk.steps % batch_size == 0 { @prefetch_holds(block) }
+  walk = Walk { block: @entries.next_block(block), steps: walk.steps + 1 }
+  @entries.entries(block)
+}
 
 pub fn Pages.mark_victim(edit self, process: u32) { @is_victim[process] = true }
 

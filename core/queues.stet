@@ -83,8 +83,20 @@ pub fn Queues.pop(edit self, group: u32, wanted: Int, entries: Ledger) -> Span {
   }
 }
 
-// Starts to load what the next few pops will read.
-pub fn Queues.prefetch_blocks(self, group: u32, entries: Ledger) {
+// Starts to load what the next few pops from each group will read.
+pub fn Queues.prefetch(self, groups: [u32], entries: Ledger) {
+  for group in groups { @queues.prefetch(group) }
+  for group in groups {
+    first = @queues[group].first
+    @runs.prefetch(first)
+    @runs.prefetch(first | (chunk_size - 1))
+    @next_chunks.prefetch(first / chunk_size)
+  }
+
+  for group in groups { @prefetch_blocks(group, entries) }
+}
+
+fn Queues.prefetch_blocks(self, group: u32, entries: Ledger) {
   queue = @queues[group]
   end = min(queue.first + queue.size, (queue.first + 1).round_up(chunk_size))
   for run in @runs[queue.first..end] { entries.prefetch_block(run.block) }
