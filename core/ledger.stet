@@ -4,9 +4,12 @@
 // and is a word and a few flags. The flags are bits of the block's masks, so that one cache line
 // answers for 64 entries, and removing any of them is one store.
 //
-// The words are all in one list. It starts with a buffer for each process's open block. The words
-// of closed blocks follow, with the removed ones squeezed out. When a third of that part is waste,
-// it's compacted, a little each time that a block is closed.
+// The words are all in one list, which has three parts:
+// - The nursery is a ring of buffers, where a block's serial chooses its buffer. So a recent
+//   entry's word can be loaded along with its block, and most short-lived entries are never moved.
+// - Each process has a spare buffer, for when its turn in the nursery is taken by an open block.
+// - Older blocks follow, with the removed words squeezed out. When a third of this part is waste,
+//   it's compacted, a little each time that a block joins it.
 
 import ./chains { Chains }
 import ./groups { vacant }
@@ -14,10 +17,13 @@ import ./pool { Pool }
 
 pub const block_size = 64
 
-// A closed block's words come after its number and their count.
+// The most buffers in the nursery, which then takes 8 MB. A larger one would only be faster.
+const largest_nursery = 1 << 15
+
+// An older block's words come after its number and their count.
 const header_size = 2
 
-// How many words are compacted for each block that's closed. This is far more than a block adds, so
+// How many words are compacted for each block that's added. This is far more than a block adds, so
 // the list hardly grows during a pass.
 const compaction_step = 1024
 
@@ -75,6 +81,8 @@ pub type Ledger {
   vacant_blocks: Pool,
   blocks_by_process: Chains,
   cursors: List<Cursor>,
+  // The block that last had each buffer of the nursery. Their number is a power of two.
+  nursery: List<u32>,
   words: List<u32>,
   buffers_end: Size,
   words_end: Size,
@@ -87,13 +95,15 @@ pub type Ledger {
 pub fn Ledger.new(entries: Size, processes: Size) -> Ledger {
   // At worst, each entry is the last one left in its block.
   blocks = min(entries + processes, Int(u32.max_value()) - processes)
-  buffers_end = processes * block_size
+  nursery_size = min(2 << processes.bit_width(), largest_nursery)
+  buffers_end = (nursery_size + processes) * block_size
   most_needed = entries + blocks * header_size
   Ledger {
     blocks: List.filled(blocks, Block {}),
     vacant_blocks: Pool.new(blocks),
     blocks_by_process: Chains.new(blocks, processes),
     cursors: List.filled(processes, Cursor {}),
+    nursery: List.filled(nursery_size, u32(0)),
     words: List.filled(buffers_end + 2 * most_needed + compaction_step, u32(0)),
     buffers_end,
     words_end: buffers_end,
@@ -106,8 +116,9 @@ pub inline fn Ledger.append(edit self, process: u32, group: u32, word: u32) -> P
   edit cursor = @cursors[process]
   place = Place { block: cursor.block, at: cursor.filled }
   cursor.filled += 1
-  @words[Int(process) * block_size + place.at] = word
-  @blocks[place.block].used |= place.span().mask
+  edit block = @blocks[place.block]
+  block.used |= place.span().mask
+  @words[block.start + place.at] = word
   @words_needed += 1
   place
 }
@@ -117,7 +128,7 @@ pub inline fn Ledger.remove(edit self, span: Span) {
   edit block = @blocks[span.block]
   block.used &= ~span.mask
   @words_needed -= span.size()
-  if (block.used == 0) & (block.start >= @buffers_end) { @free(span.block) }
+  if block.used == 0 and not @is_open(span.block) { @free(span.block) }
 }
 
 // Lets a process's number be used again. The entries that it leaves keep their places.
@@ -130,6 +141,7 @@ pub inline fn Ledger.serial(self, place: Place) -> Int { @blocks[place.block].se
 
 // Returns the entry that has this serial, unless it has been removed.
 pub inline fn Ledger.find(self, block: u32, serial: Int) -> Place? {
+  @words.prefetch(@nursery_offset(serial))
   found = try @blocks.get(block)
   place = Place { block, at: position(serial) }
   if found.serial == serial - place.at and place.is_in(found.used) { place } else { none }
@@ -216,23 +228,56 @@ inline fn Block.offset(self, at: Position) -> Int {
   @start + (@stored & ((u64(1) << at) - 1)).count_ones()
 }
 
+inline fn Ledger.nursery_offset(self, serial: Int) -> Int {
+  serial & (@nursery.size * block_size - 1)
+}
+
+fn Ledger.is_open(self, block: u32) -> Bool {
+  cursor = @cursors[@blocks[block].process]
+  cursor.block == block and cursor.filled > 0
+}
+
 fn Ledger.open(edit self, process: u32, group: u32) {
   @close(process)
   block = @vacant_blocks.get() else panic("there's a block for every entry and every process")
   @last_serial += block_size
-  start = Int(process) * block_size
+  start = @claim_buffer(block) else ((@nursery.size + process) * block_size)
   @blocks[block] = Block { serial: @last_serial, stored: u64.max_value(), start, process, group }
   @blocks_by_process.push(process, block)
   @cursors[process] = Cursor { block }
   @words_needed += header_size
 }
 
+// Gives the newest block its buffer in the nursery, unless that's still being filled.
+fn Ledger.claim_buffer(edit self, block: u32) -> Size? {
+  start = @nursery_offset(@last_serial)
+  buffer = start / block_size
+  earlier = @nursery[buffer]
+  if @blocks[earlier].serial != vacant and @blocks[earlier].start == start {
+    if @is_open(earlier) { return none }
+    @move_out(earlier)
+  }
+
+  @nursery[buffer] = block
+  next = @nursery_offset(start + block_size)
+  @prefetch_block(@nursery[next / block_size])
+  for at in 0..block_size by 16 { @words.prefetch(next + at) }
+  start
+}
+
 fn Ledger.close(edit self, process: u32) {
   cursor = replace(edit @cursors[process], Cursor {})
   if cursor.filled == 0 { return }
-  if @blocks[cursor.block].used == 0 { return @free(cursor.block) }
+  if @blocks[cursor.block].used == 0 {
+    @free(cursor.block)
+  } else if @blocks[cursor.block].start >= @nursery.size * block_size {
+    @move_out(cursor.block)
+  }
+}
 
-  @words_end = @pack(cursor.block, @words_end)
+// Moves a block's words out of their buffer.
+fn Ledger.move_out(edit self, block: u32) {
+  @words_end = @pack(block, @words_end)
   if @compaction is some(pass) {
     @compact(pass)
   } else if 2 * (@words_end - @buffers_end) > 3 * @words_needed {
