@@ -27,17 +27,22 @@ type Node {
   descendants: Int = 0,
   // The pages in use by this group and those below it, plus all of their stocks.
   charged: Int = 0,
-  stock: Int = 0,
-  // The disposable pages that are charged to the group itself.
-  disposable: Int = 0,
   // The pages that only victims hold, in this group and those below it.
   abandoned: Int = 0,
+} where 0 <= charged <= limit
+
+// All that most calls need of a group. It's kept apart and small, to stay in the cache.
+type Account {
+  stock: u32 = 0,
+  // The disposable pages that are charged to the group itself.
+  disposable: u32 = 0,
   // Whether this slot is on the `stocked` stack.
   is_stocked: Bool = false,
-} where 0 <= stock and 0 <= charged <= limit
+}
 
 pub type Groups {
   nodes: List<Node>,
+  accounts: List<Account>,
   vacant_slots: Pool,
   children: Chains,
   // Every group that has a stock is here, so that draining doesn't have to visit the others.
@@ -52,6 +57,7 @@ pub fn Groups.new(room: Size, root_limit: Size, batch: Size) -> Groups {
 
   var groups = Groups {
     nodes: List.filled(room, Node {}),
+    accounts: List.filled(room, Account {}),
     vacant_slots: Pool.new(room),
     children: Chains.new(room, room),
     stocked: Stack.empty(room),
@@ -157,7 +163,7 @@ pub fn Groups.next_within(self, group: u32, top: u32) -> u32? {
 pub fn Groups.usage(self, top: u32) -> Int {
   var pages = @nodes[top].charged, next: u32? = top
   while next is some(group) {
-    pages -= @nodes[group].stock
+    pages -= @accounts[group].stock
     next = @next_within(group, top)
   }
 
@@ -166,15 +172,15 @@ pub fn Groups.usage(self, top: u32) -> Int {
 
 pub fn Groups.pages_above_minimum(self, group: u32) -> Int {
   // A stock would pass for pages in use, and let reclaim cut into the minimum.
-  require @nodes[group].stock == 0
+  require @accounts[group].stock == 0
 
   max(@nodes[group].charged - @nodes[group].minimum, 0)
 }
 
-pub fn Groups.disposable(self, group: u32) -> Int { @nodes[group].disposable }
+pub fn Groups.disposable(self, group: u32) -> Int { @accounts[group].disposable }
 
-pub fn Groups.count_disposable(edit self, group: u32, pages: Int) {
-  @nodes[group].disposable += pages
+pub inline fn Groups.count_disposable(edit self, group: u32, pages: Int) {
+  @accounts[group].disposable = u32(@accounts[group].disposable + pages)
 }
 
 pub fn Groups.abandoned_within(self, top: u32) -> Int { @nodes[top].abandoned }
@@ -183,13 +189,18 @@ pub fn Groups.count_abandoned(edit self, group: u32, pages: Int) {
   @edit_path(group, (edit node) => { node.abandoned += pages })
 }
 
+pub fn Groups.prefetch(self, group: u32) {
+  @accounts.prefetch(group)
+  @nodes.prefetch(group)
+}
+
 pub type Charge = charged | full(u32)
 
 // Charges a page to a group. If there's no room, it returns the nearest group that's at its limit
 // instead, and leaves every stock within that one empty.
 pub inline fn Groups.charge(edit self, group: u32) -> Charge {
-  if @nodes[group].stock == 0 and @restock(group) is some(full) { return :full(full) }
-  @nodes[group].stock -= 1
+  if @accounts[group].stock == 0 and @restock(group) is some(full) { return :full(full) }
+  @accounts[group].stock -= 1
   :charged
 }
 
@@ -197,7 +208,7 @@ pub inline fn Groups.uncharge(edit self, group: u32, pages: Int = 1) {
   @add_stock(group, pages)
 
   // One batch is kept, so that a group which takes and releases in turn never walks the tree.
-  if @nodes[group].stock >= 2 * @batch { @return_stock(group, @nodes[group].stock - @batch) }
+  if @accounts[group].stock >= 2 * @batch { @return_stock(group, @accounts[group].stock - @batch) }
 }
 
 // Empties the stocks within a group, so that it's only charged for pages which are in use.
@@ -206,15 +217,15 @@ fn Groups.drain(edit self, top: u32) {
 
   var next: u32? = top
   while next is some(group) {
-    if @nodes[group].stock > 0 { @return_stock(group, @nodes[group].stock) }
+    if @accounts[group].stock > 0 { @return_stock(group, @accounts[group].stock) }
     next = @next_within(group, top)
   }
 }
 
 fn Groups.drain_all(edit self) {
   while @stocked.pop() is some(group) {
-    @return_stock(group, @nodes[group].stock)
-    @nodes[group].is_stocked = false
+    @return_stock(group, @accounts[group].stock)
+    @accounts[group].is_stocked = false
   }
 }
 
@@ -250,16 +261,16 @@ fn Groups.tightest(self, group: u32) -> Bottleneck {
 fn Groups.headroom(self, group: u32) -> Int { @nodes[group].limit - @nodes[group].charged }
 
 inline fn Groups.add_stock(edit self, group: u32, pages: Int) {
-  edit node = @nodes[group]
-  node.stock += pages
-  if not node.is_stocked {
-    node.is_stocked = true
+  edit account = @accounts[group]
+  account.stock += u32(pages)
+  if not account.is_stocked {
+    account.is_stocked = true
     @stocked.push(group)
   }
 }
 
 fn Groups.return_stock(edit self, group: u32, pages: Int) {
-  @nodes[group].stock -= pages
+  @accounts[group].stock -= u32(pages)
   @add_charge(group, -pages)
 }
 

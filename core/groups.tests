@@ -84,5 +84,5 @@ test "a small group's shortage leaves other groups their stocks" {
   other = groups.added(root, none)
   for group in [other, small] { expect groups.charge(group) is :charged }
   expect groups.charge(small) == :full(small)
-  expect groups.nodes[other].stock == 7
+  expect groups.accounts[other].stock == 7
 }

@@ -233,7 +233,7 @@ pub fn Pages.revive(edit self, page: Place) -> Standing {
   stand_in = @entries.append(writer, @group(page), Link.detail(detail).encode())
   @entries.mark_linked(stand_in)
   @entries.retire(writer)
-  @disposable.push(@group(page), stand_in, edit @entries)
+  @disposable.add(@group(page), stand_in, true, edit @entries)
   @details[detail].has_stand_in = true
   @details[detail].stand_in_block = stand_in.block
   :disposable
@@ -284,7 +284,7 @@ fn Pages.unlist(edit self, number: u32) -> Standing {
     @entries.remove(@entries.entries(detail.stand_in_block))
   }
 
-  @entries.set_queued(detail.page(), false)
+  @entries.unmark_queued(detail.page())
   if detail.is_disposable { :disposable } else { :kept }
 }
 

@@ -30,7 +30,9 @@ const compaction_step = 1024
 pub type Position = Int where 0 <= it < block_size
 pub data Place { block: u32, at: Position }
 
-pub fn Place.span(self) -> Span { Span { block: @block, mask: u64(1) << @at } }
+pub fn Place.span(self) -> Span { Span { block: @block, mask: @bit() } }
+
+fn Place.bit(self) -> u64 { u64(1) << @at }
 
 fn Place.is_in(self, mask: u64) -> Bool { (mask >> @at) & 1 != 0 }
 
@@ -71,7 +73,7 @@ type Block {
 }
 
 // A process's open block, and how many places it has filled there. With none filled, it has none.
-type Cursor { block: u32 = 0, filled: u32 = 0 }
+type Cursor { block: u32 = 0, buffer: u32 = 0, filled: u32 = 0 }
 
 // A pass has moved all that's worth keeping from below `from` to below `to`.
 type Compaction { from: Size, to: Size }
@@ -116,9 +118,8 @@ pub inline fn Ledger.append(edit self, process: u32, group: u32, word: u32) -> P
   edit cursor = @cursors[process]
   place = Place { block: cursor.block, at: cursor.filled }
   cursor.filled += 1
-  edit block = @blocks[place.block]
-  block.used |= place.span().mask
-  @words[block.start + place.at] = word
+  @words[Int(cursor.buffer) * block_size + place.at] = word
+  @blocks[place.block].used |= place.bit()
   @words_needed += 1
   place
 }
@@ -167,20 +168,16 @@ pub fn Ledger.is_queued(self, place: Place) -> Bool { place.is_in(@blocks[place.
 
 pub fn Ledger.is_released(self, place: Place) -> Bool { place.is_in(@blocks[place.block].released) }
 
-pub inline fn Ledger.set_queued(edit self, place: Place, is_queued: Bool) {
-  set_flag(edit @blocks[place.block].queued, place, is_queued)
+pub inline fn Ledger.mark_queued_if(edit self, place: Place, is_queued: Bool) {
+  @blocks[place.block].queued |= u64(Int(is_queued)) << place.at
 }
 
-pub fn Ledger.mark_linked(edit self, place: Place) {
-  set_flag(edit @blocks[place.block].linked, place, true)
-}
+pub fn Ledger.unmark_queued(edit self, place: Place) { @blocks[place.block].queued &= ~place.bit() }
+
+pub fn Ledger.mark_linked(edit self, place: Place) { @blocks[place.block].linked |= place.bit() }
 
 pub fn Ledger.mark_released(edit self, place: Place) {
-  set_flag(edit @blocks[place.block].released, place, true)
-}
-
-inline fn set_flag(edit flags: u64, place: Place, is_set: Bool) {
-  if is_set { flags |= place.span().mask } else { flags &= ~place.span().mask }
+  @blocks[place.block].released |= place.bit()
 }
 
 pub fn Ledger.first_block(self, process: u32) -> u32? { @blocks_by_process.first(process) }
@@ -213,6 +210,16 @@ pub inline fn Ledger.remaining(self, run: Run) -> Span {
 
 pub fn Ledger.prefetch_block(self, block: u32) { @blocks.prefetch(block) }
 
+pub inline fn Ledger.prefetch_open_block(self, process: u32) {
+  cursor = @cursors[process]
+  @prefetch_block(cursor.block)
+  @prefetch_buffer(Int(cursor.buffer) * block_size)
+}
+
+inline fn Ledger.prefetch_buffer(self, start: Size) {
+  for line in 0..4 { @words.prefetch(start + line * (block_size / 4)) }
+}
+
 pub inline fn Ledger.prefetch_word(self, place: Place) { @words.prefetch(@offset(place)) }
 
 pub inline fn Ledger.prefetch_words(self, span: Span) {
@@ -244,7 +251,7 @@ fn Ledger.open(edit self, process: u32, group: u32) {
   start = @claim_buffer(block) else ((@nursery.size + process) * block_size)
   @blocks[block] = Block { serial: @last_serial, stored: u64.max_value(), start, process, group }
   @blocks_by_process.push(process, block)
-  @cursors[process] = Cursor { block }
+  @cursors[process] = Cursor { block, buffer: u32(start / block_size) }
   @words_needed += header_size
 }
 
@@ -261,7 +268,7 @@ fn Ledger.claim_buffer(edit self, block: u32) -> Size? {
   @nursery[buffer] = block
   next = @nursery_offset(start + block_size)
   @prefetch_block(@nursery[next / block_size])
-  for at in 0..block_size by 16 { @words.prefetch(next + at) }
+  @prefetch_buffer(next)
   start
 }
 

@@ -68,7 +68,7 @@ pub inline fn Pages.add(edit self, process: u32, group: u32, kind: Kind) -> Page
   index = @indexes.get() else panic("the root's limit leaves an index for every charge")
   page = @entries.append(process, group, index)
   handle = @handle(page, index)
-  if kind is :disposable { @disposable.push(group, page, edit @entries) }
+  @disposable.add(group, page, kind is :disposable, edit @entries)
   handle
 }
 

@@ -3,7 +3,7 @@
 // A queue isn't told when a page leaves it. An entry counts for as long as it's in the ledger and
 // flagged as queued, and runs that have none left are swept out when they pile up.
 
-import ./ledger { Ledger, Place, Run, Span, position }
+import ./ledger { Ledger, Place, Run, Span, block_size, position }
 import ./pool { Pool }
 
 const chunk_size = 8
@@ -41,17 +41,23 @@ pub fn Queues.new(pages: Size, groups: Size) -> Queues {
   }
 }
 
-// Queues an entry, which has to be the newest in its block.
-pub inline fn Queues.push(edit self, group: u32, place: Place, edit entries: Ledger) {
+// Queues an entry if it's disposable. It has to be the newest in its block. Kinds come in no
+// predictable order, so the usual path doesn't branch on that, and a run may cover both.
+pub inline fn Queues.add(
+  edit self,
+  group: u32,
+  place: Place,
+  is_disposable: Bool,
+  edit entries: Ledger,
+) {
   serial = entries.serial(place)
-  first_serial = @queues[group].newest.first_serial
-  if first_serial - position(first_serial) == serial - place.at {
-    @queues[group].newest.size = u32(serial - first_serial + 1)
-  } else {
+  entries.mark_queued_if(place, is_disposable)
+  edit newest = @queues[group].newest
+  if (newest.first_serial ^ serial) < block_size {
+    newest.size = u32(serial - newest.first_serial + 1)
+  } else if is_disposable {
     @start_run(group, Run { first_serial: serial, block: place.block, size: 1 }, entries)
   }
-
-  entries.set_queued(place, true)
 }
 
 // Takes a group's oldest pages off its queue: at least one, and no more than are wanted.
@@ -82,6 +88,9 @@ pub fn Queues.pop(edit self, group: u32, wanted: Int, entries: Ledger) -> Span {
     if span.mask != 0 { return span }
   }
 }
+
+// Starts to load what `add` will change.
+pub fn Queues.prefetch_end(self, group: u32) { @runs.prefetch(@queues[group].last + 1) }
 
 // Starts to load what the next few pops from each group will read.
 pub fn Queues.prefetch(self, groups: [u32], entries: Ledger) {

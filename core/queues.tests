@@ -12,7 +12,7 @@ test "pages come off oldest first, whichever have left" (seed: u32, room: u8, po
     process = u32(rng.below(4))
     group = process % 2
     place = entries.append(process, group, word: 0)
-    queues.push(group, place, edit entries)
+    queues.add(group, place, true, edit entries)
     model.push(Queued { group, place })
     if rng.below(1000) >= pops { continue }
 

@@ -1,6 +1,6 @@
 // A stack of slot numbers, whose room is all set aside at the start.
 
-pub type Stack { items: List<u32>, pub readonly size: Size } where size <= items.size
+pub type Stack { items: List<u32>, pub readonly size: Int } where 0 <= size <= items.size
 
 pub fn Stack.empty(room: Size) -> Stack { Stack { items: List.filled(room, u32(0)), size: 0 } }
 
