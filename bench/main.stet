@@ -11,7 +11,7 @@ const tenant_depth = 4
 
 type Machine { memory: Arbiter, processes: List<Process> = [] }
 
-fn Machine.new(charge_batch: Int = 64) -> Machine {
+fn Machine.new(charge_batch: Int = 64, reclaim_divisor: Int = 128) -> Machine {
   var machine = Machine {
     memory: Arbiter.new(Options {
       pages: machine_pages,
@@ -19,6 +19,7 @@ fn Machine.new(charge_batch: Int = 64) -> Machine {
       processes: process_count + 1,
       shares: machine_pages / 4,
       charge_batch,
+      reclaim_divisor,
     }),
   }
 
@@ -99,6 +100,42 @@ fn time_reclaim() {
   report("take a page, reclaiming to make room", start, machine_pages)
 }
 
+fn time_small_reclaims() {
+  var machine = Machine.new(reclaim_divisor: machine_pages)
+  _ = machine.fill(:disposable)
+  start = Clock.monotonic()
+  for turn in 0..10_000 {
+    _ = machine.memory.take_page(machine.taker(turn), :disposable, _ => {})
+  }
+
+  report("take a page, reclaiming one at a time", start, 10_000)
+}
+
+fn time_without_bursts() {
+  var machine = Machine.new()
+  start = Clock.monotonic()
+  for turn in 0..2 * machine_pages {
+    _ = machine.memory.take_page(machine.processes[turn % process_count], :disposable, _ => {})
+  }
+
+  report("fill and reclaim, with no bursts", start, 2 * machine_pages)
+}
+
+fn time_tiny_machines() {
+  start = Clock.monotonic()
+  for _ in 0..10_000 {
+    var memory = Arbiter.new(Options { pages: 8, groups: 2, processes: 2, shares: 2 })
+    process = memory.add_process(memory.root())
+    for _ in 0..10 {
+      _ = memory.take_page(process, :disposable, _ => {})
+    }
+
+    memory.exit(process)
+  }
+
+  report("make, fill and empty a machine of 8 pages", start, 10_000)
+}
+
 fn time_kills() {
   var machine = Machine.new(), kills = 0
   _ = machine.fill(:essential)
@@ -124,5 +161,8 @@ fn main() {
   time_churn()
   time_sharing()
   time_reclaim()
+  time_small_reclaims()
+  time_without_bursts()
   time_kills()
+  time_tiny_machines()
 }

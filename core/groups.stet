@@ -2,6 +2,10 @@
 //
 // A charge counts against a group and all its ancestors. So that most charges needn't walk the
 // tree, a group charges a batch at a time, and keeps what it hasn't used yet as its stock.
+//
+// What a group can spare for reclaim is its own disposable pages plus what its children can spare,
+// but no more than it has above its minimum. That's brought up to date when stocks are drained, so
+// a shortage only visits the groups that have changed.
 
 import ./chains { Chains }
 import ./pool { Pool }
@@ -24,11 +28,14 @@ type Node {
   limit: Int = 0,
   minimum: Size = 0,
   // How many groups are below it.
-  descendants: Int = 0,
+  descendants: u32 = 0,
   // The pages in use by this group and those below it, plus all of their stocks.
   charged: Int = 0,
   // The pages that only victims hold, in this group and those below it.
-  abandoned: Int = 0,
+  abandoned: u32 = 0,
+  spare: u32 = 0,
+  // The sum of its children's.
+  spare_below: u32 = 0,
 } where 0 <= charged <= limit
 
 // All that most calls need of a group. It's kept apart and small, to stay in the cache.
@@ -36,8 +43,10 @@ type Account {
   stock: u32 = 0,
   // The disposable pages that are charged to the group itself.
   disposable: u32 = 0,
-  // Whether this slot is on the `stocked` stack.
-  is_stocked: Bool = false,
+  // Whether those have changed since the group was settled.
+  has_changed: Bool = false,
+  // Whether this slot is on the `changed` stack.
+  is_listed: Bool = false,
 }
 
 pub type Groups {
@@ -45,8 +54,8 @@ pub type Groups {
   accounts: List<Account>,
   vacant_slots: Pool,
   children: Chains,
-  // Every group that has a stock is here, so that draining doesn't have to visit the others.
-  stocked: Stack,
+  // Every group that has changed is here, so that draining doesn't have to visit the others.
+  changed: Stack,
   batch: Size,
   last_serial: Int = 0,
 }
@@ -60,7 +69,7 @@ pub fn Groups.new(room: Size, root_limit: Size, batch: Size) -> Groups {
     accounts: List.filled(room, Account {}),
     vacant_slots: Pool.new(room),
     children: Chains.new(room, room),
-    stocked: Stack.empty(room),
+    changed: Stack.empty(room),
     batch,
     last_serial: 1,
   }
@@ -170,23 +179,27 @@ pub fn Groups.usage(self, top: u32) -> Int {
   pages
 }
 
-pub fn Groups.pages_above_minimum(self, group: u32) -> Int {
+pub fn Groups.spare(self, group: u32) -> Int {
   // A stock would pass for pages in use, and let reclaim cut into the minimum.
-  require @accounts[group].stock == 0
+  require not @accounts[group].has_changed
 
-  max(@nodes[group].charged - @nodes[group].minimum, 0)
+  @nodes[group].spare
 }
+
+// What a group could spare but for its own minimum, which doesn't protect it from its own limit.
+pub fn Groups.available(self, group: u32) -> Int { @disposable(group) + @nodes[group].spare_below }
 
 pub fn Groups.disposable(self, group: u32) -> Int { @accounts[group].disposable }
 
 pub inline fn Groups.count_disposable(edit self, group: u32, pages: Int) {
   @accounts[group].disposable = u32(@accounts[group].disposable + pages)
+  @note_change(group)
 }
 
 pub fn Groups.abandoned_within(self, top: u32) -> Int { @nodes[top].abandoned }
 
 pub fn Groups.count_abandoned(edit self, group: u32, pages: Int) {
-  @edit_path(group, (edit node) => { node.abandoned += pages })
+  @edit_path(group, (edit node) => { node.abandoned = u32(node.abandoned + pages) })
 }
 
 pub fn Groups.prefetch(self, group: u32) {
@@ -213,19 +226,37 @@ pub inline fn Groups.uncharge(edit self, group: u32, pages: Int = 1) {
 
 // Empties the stocks within a group, so that it's only charged for pages which are in use.
 fn Groups.drain(edit self, top: u32) {
-  if @stocked.size <= @nodes[top].descendants { return @drain_all() }
+  if @changed.size <= @nodes[top].descendants { return @drain_all() }
 
   var next: u32? = top
   while next is some(group) {
-    if @accounts[group].stock > 0 { @return_stock(group, @accounts[group].stock) }
+    @settle(group)
     next = @next_within(group, top)
   }
 }
 
 fn Groups.drain_all(edit self) {
-  while @stocked.pop() is some(group) {
-    @return_stock(group, @accounts[group].stock)
-    @accounts[group].is_stocked = false
+  while @changed.pop() is some(group) {
+    @settle(group)
+    @accounts[group].is_listed = false
+  }
+}
+
+// Gives back a group's stock, and works out again what it and its ancestors can spare.
+fn Groups.settle(edit self, group: u32) {
+  if not replace(edit @accounts[group].has_changed, false) { return }
+
+  stock = replace(edit @accounts[group].stock, 0)
+  var next: u32? = group, gained = 0
+  while next is some(at) {
+    edit node = @nodes[at]
+    node.charged -= stock
+    node.spare_below = u32(node.spare_below + gained)
+    available = Int(@accounts[at].disposable) + node.spare_below
+    spare = min(available, max(node.charged - node.minimum, 0))
+    gained = spare - node.spare
+    node.spare = u32(spare)
+    next = node.parent
   }
 }
 
@@ -261,12 +292,15 @@ fn Groups.tightest(self, group: u32) -> Bottleneck {
 fn Groups.headroom(self, group: u32) -> Int { @nodes[group].limit - @nodes[group].charged }
 
 inline fn Groups.add_stock(edit self, group: u32, pages: Int) {
+  @accounts[group].stock += u32(pages)
+  @note_change(group)
+}
+
+inline fn Groups.note_change(edit self, group: u32) {
   edit account = @accounts[group]
-  account.stock += u32(pages)
-  if not account.is_stocked {
-    account.is_stocked = true
-    @stocked.push(group)
-  }
+  if account.has_changed { return }
+  account.has_changed = true
+  if not replace(edit account.is_listed, true) { @changed.push(group) }
 }
 
 fn Groups.return_stock(edit self, group: u32, pages: Int) {
