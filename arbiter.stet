@@ -113,8 +113,6 @@ pub unique type Arbiter {
   max_depth: Count,
   reclaim_divisor: PositiveCount,
   last_process_serial: Int = 0,
-  // The process that made the last call, whose records are in the cache.
-  last_caller: u32 = 0,
 }
 
 pub fn Arbiter.new(options: Options) -> Arbiter {
@@ -191,7 +189,6 @@ pub fn Arbiter.take_page(edit self, process: Process, kind: Kind, notify: fn(Eve
   }
 
   slot = @find_living(process)
-  @note_caller(slot)
   group = @processes[slot].group
   if @groups.charge(group) is :full(full) {
     if not @relieve(full, notify) { fail Refusal.out_of_memory(@groups.handle(full)) }
@@ -209,7 +206,6 @@ pub fn Arbiter.share_page(edit self, process: Process, page: Page) fails Refusal
   claim never allocates
 
   slot = @find_living(process)
-  @note_caller(slot)
   place = @find_page(page)
   if @pages.find_hold(slot, place) is not none { fail Refusal.already_held }
   if not @pages.can_add_share() { fail Refusal.too_many_shares }
@@ -235,7 +231,6 @@ pub fn Arbiter.release_page(edit self, process: Process, page: Page) fails Refus
   claim never allocates
 
   slot = @find_process(process)
-  @note_caller(slot)
   place = @find_page(page)
   if @pages.is_plain(place) and @pages.taker(place.block) == slot {
     @pages.recycle(place)
@@ -270,19 +265,6 @@ pub fn Arbiter.score(self, process: Process, group: Group) -> Int? fails Refusal
   slot = @find_process(process)
   group_slot = @find_group(group)
   if @may_kill(slot, group_slot) { @private_within(slot, group_slot) } else { none }
-}
-
-// A process's calls come in bursts, so the first one starts to load all that they'll need.
-inline fn Arbiter.note_caller(edit self, process: u32) {
-  if process != @last_caller { @start_burst(process) }
-}
-
-fn Arbiter.start_burst(edit self, process: u32) {
-  @last_caller = process
-  group = @processes[process].group
-  @scores.prefetch(process)
-  @groups.prefetch(group)
-  @pages.prefetch_process(process, group)
 }
 
 fn Arbiter.may_kill(self, process: u32, full: u32) -> Bool {

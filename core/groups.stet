@@ -202,11 +202,6 @@ pub fn Groups.count_abandoned(edit self, group: u32, pages: Int) {
   @edit_path(group, (edit node) => { node.abandoned = u32(node.abandoned + pages) })
 }
 
-pub fn Groups.prefetch(self, group: u32) {
-  @accounts.prefetch(group)
-  @nodes.prefetch(group)
-}
-
 pub type Charge = charged | full(u32)
 
 // Charges a page to a group. If there's no room, it returns the nearest group that's at its limit

@@ -43,16 +43,16 @@ inline fn Link.decode(word: u32) -> Link {
   }
 }
 
-// Its two places are taken apart, so that it fits in 16 bytes.
+// Its two places are taken apart, so that it fits in 20 bytes.
 type Share {
-  // The next link of the chain, or the share's number as a member of a roster.
+  // The next link of the chain, or the share's number as a member of a roster. A vacant share has
+  // the next vacant one XORed with its own number plus 1, so that zeros link the whole table.
   next: u32 = 0,
+  process: u32 = 0,
   page_block: u32 = 0,
   entry_block: u32 = 0,
   page_at: u8 = 0,
   entry_at: u8 = 0,
-  // The low bits of the process's number, so that a search seldom has to read the entry's block.
-  process_tag: u8 = 0,
   is_living: Bool = false,
 }
 
@@ -100,13 +100,13 @@ pub inline fn Pages.living(self, page: Place) -> Living {
     share = @shares[number]
     if share.is_living {
       if has_taker or found is not none { return :several }
-      found = share.entry_block
+      found = share.process
     }
 
     link = Link.decode(share.next)
   }
 
-  if found is some(block) { return :one(@entries.process(block)) }
+  if found is some(sharer) { return :one(sharer) }
   if has_taker { :one(taker) } else { :nobody }
 }
 
@@ -119,10 +119,7 @@ pub inline fn Pages.find_hold(self, process: u32, page: Place) -> Hold? {
 
   var link = @link(page)
   while link is :share(share) {
-    if @shares[share].process_tag == u8.wrap(process) and @sharer(share) == process {
-      return Hold { page, share }
-    }
-
+    if @sharer(share) == process { return Hold { page, share } }
     link = Link.decode(@shares[share].next)
   }
 
@@ -152,19 +149,21 @@ pub fn Pages.first_abandoned(self, group: u32) -> Place? {
   @details[try @abandoned.first(group)].page()
 }
 
-pub fn Pages.can_add_share(self) -> Bool { not @vacant_shares.is_empty() }
+pub fn Pages.can_add_share(self) -> Bool { @first_vacant_share < @shares.size }
 
-// Adds a hold for a living process of that group, which doesn't have one.
+// Adds a hold for a living process of that group, which doesn't have one. There has to be room.
 pub inline fn Pages.add_share(edit self, process: u32, group: u32, page: Place) {
-  share = @vacant_shares.get() else panic("the caller has seen that there's room")
+  share = @first_vacant_share
+  @first_vacant_share = @shares[share].next ^ (share + 1)
+  @shares.prefetch(@first_vacant_share)
   entry = @entries.append(process, group, Link.borrowed(share).encode())
   @entries.mark_linked(entry)
   @shares[share] = Share {
+    process,
     page_block: page.block,
     entry_block: entry.block,
     page_at: u8(page.at),
     entry_at: u8(entry.at),
-    process_tag: u8.wrap(process),
     is_living: true,
   }
 
@@ -327,7 +326,8 @@ inline fn Pages.relink(edit self, page: Place, previous: u32?, word: u32) -> u32
 
 inline fn Pages.free_share(edit self, share: u32) {
   @entries.remove(@shares[share].entry().span())
-  @vacant_shares.put(share)
+  @shares[share].next = @first_vacant_share ^ (share + 1)
+  @first_vacant_share = share
 }
 
 inline fn Pages.index_after(self, first: Link) -> u32 {
@@ -340,4 +340,4 @@ inline fn Pages.index_after(self, first: Link) -> u32 {
 
 inline fn Pages.link(self, entry: Place) -> Link { Link.decode(@entries.word(entry)) }
 
-inline fn Pages.sharer(self, share: u32) -> u32 { @entries.process(@shares[share].entry_block) }
+inline fn Pages.sharer(self, share: u32) -> u32 { @shares[share].process }

@@ -17,6 +17,9 @@ import ./pool { Pool }
 
 pub const block_size = 64
 
+// How many words fit in a line of the cache.
+const words_per_line = 16
+
 // The most buffers in the nursery, which then takes 8 MB. A larger one would only be faster.
 const largest_nursery = 1 << 15
 
@@ -210,16 +213,6 @@ pub inline fn Ledger.remaining(self, run: Run) -> Span {
 
 pub fn Ledger.prefetch_block(self, block: u32) { @blocks.prefetch(block) }
 
-pub inline fn Ledger.prefetch_open_block(self, process: u32) {
-  cursor = @cursors[process]
-  @prefetch_block(cursor.block)
-  @prefetch_buffer(Int(cursor.buffer) * block_size)
-}
-
-inline fn Ledger.prefetch_buffer(self, start: Size) {
-  for line in 0..4 { @words.prefetch(start + line * (block_size / 4)) }
-}
-
 pub inline fn Ledger.prefetch_word(self, place: Place) { @words.prefetch(@offset(place)) }
 
 pub inline fn Ledger.prefetch_words(self, span: Span) {
@@ -247,6 +240,7 @@ fn Ledger.is_open(self, block: u32) -> Bool {
 fn Ledger.open(edit self, process: u32, group: u32) {
   @close(process)
   block = @vacant_blocks.get() else panic("there's a block for every entry and every process")
+  @prefetch_block(@vacant_blocks.upcoming())
   @last_serial += block_size
   start = @claim_buffer(block) else ((@nursery.size + process) * block_size)
   @blocks[block] = Block { serial: @last_serial, stored: u64.max_value(), start, process, group }
@@ -268,7 +262,7 @@ fn Ledger.claim_buffer(edit self, block: u32) -> Size? {
   @nursery[buffer] = block
   next = @nursery_offset(start + block_size)
   @prefetch_block(@nursery[next / block_size])
-  @prefetch_buffer(next)
+  for at in 0..block_size by words_per_line { @words.prefetch(next + at) }
   start
 }
 

@@ -33,7 +33,8 @@ pub type Pages {
   entries: Ledger,
   disposable: Queues,
   shares: List<Share>,
-  vacant_shares: Pool,
+  // This is past the last share if none is vacant.
+  first_vacant_share: u32 = 0,
   details: List<Detail>,
   vacant_details: Pool,
   // The shares of each page that has a detail.
@@ -53,7 +54,6 @@ pub fn Pages.new(pages: Size, shares: Size, processes: Size, groups: Size) -> Pa
     entries: Ledger.new(pages + shares + stand_ins, processes + 1),
     disposable: Queues.new(pages, groups),
     shares: List.filled(shares, Share {}),
-    vacant_shares: Pool.new(shares),
     details: List.filled(pages, Detail {}),
     vacant_details: Pool.new(pages),
     rosters: Rosters.new(pages, shares),

@@ -3,7 +3,7 @@
 
 import ./stack { Stack }
 
-pub type Pool { returned: Stack, pub readonly issued: Size = 0, room: Size }
+pub type Pool { returned: Stack, issued: u32 = 0, room: Size }
 
 pub fn Pool.new(room: Size) -> Pool { Pool { returned: Stack.empty(room), room } }
 
@@ -11,9 +11,10 @@ pub inline fn Pool.get(edit self) -> u32? {
   if @returned.pop() is some(number) { return number }
   if @issued == @room { return none }
   @issued += 1
-  u32(@issued - 1)
+  @issued - 1
 }
 
 pub inline fn Pool.put(edit self, number: u32) { @returned.push(number) }
 
-pub fn Pool.is_empty(self) -> Bool { @returned.size == 0 and @issued == @room }
+// The number that would go out next, for prefetching. It's past the table's end if none would.
+pub fn Pool.upcoming(self) -> u32 { @returned.peek() else @issued }

@@ -2,7 +2,7 @@ test "a pool gives out each number once, and then what was put back" {
   var pool = Pool.new(2)
   expect pool.get() == 0
   expect pool.get() == 1
-  expect pool.is_empty() and pool.get() is none
+  expect pool.upcoming() == 2 and pool.get() is none
   pool.put(0)
   expect pool.get() == 0
 }

@@ -1,4 +1,4 @@
-// Loads what's about to be used into the cache. Nothing here changes an answer.
+// Loads what's about to be freed into the cache. Nothing here changes an answer.
 //
 // Freeing a shared page follows several links, and each would miss the cache. So these go over a
 // batch of pages once for each link, which lets the misses overlap.
@@ -7,12 +7,6 @@ part of pages
 
 // The most spans in a batch.
 pub const batch_size = 16
-
-// Prepares for a process's next few calls.
-pub inline fn Pages.prefetch_process(self, process: u32, group: u32) {
-  @entries.prefetch_open_block(process)
-  @disposable.prefetch_end(group)
-}
 
 // Prepares for `pop_disposable` on each of these groups.
 pub fn Pages.prefetch_queues(self, groups: [u32]) { @disposable.prefetch(groups, @entries) }

@@ -89,9 +89,6 @@ pub fn Queues.pop(edit self, group: u32, wanted: Int, entries: Ledger) -> Span {
   }
 }
 
-// Starts to load what `add` will change.
-pub fn Queues.prefetch_end(self, group: u32) { @runs.prefetch(@queues[group].last + 1) }
-
 // Starts to load what the next few pops from each group will read.
 pub fn Queues.prefetch(self, groups: [u32], entries: Ledger) {
   for group in groups { @queues.prefetch(group) }

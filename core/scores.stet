@@ -26,8 +26,6 @@ pub fn Scores.within(self, process: u32, height: Size) -> Int {
   pages
 }
 
-pub fn Scores.prefetch(self, process: u32) { @counts.prefetch(process) }
-
 // Forgets the pages of a process whose group is at that depth.
 pub fn Scores.clear(edit self, process: u32, depth: Size) {
   for row in 0..=depth { @counts[row * @processes + process] = 0 }

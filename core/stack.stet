@@ -9,6 +9,8 @@ pub fn Stack.push(edit self, item: u32) {
   @size += 1
 }
 
+pub fn Stack.peek(self) -> u32? { @items.get(@size - 1) }
+
 pub fn Stack.pop(edit self) -> u32? {
   if @size == 0 { return none }
   @size -= 1
