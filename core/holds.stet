@@ -139,6 +139,11 @@ pub inline fn Pages.page_queued_at(self, entry: Place) -> Place {
   if @link(entry) is :detail(detail) { @details[detail].page() } else { entry }
 }
 
+inline fn Pages.is_shared_page(self, entry: Place) -> Bool {
+  link = @link(entry)
+  if link is :detail(detail) { @details[detail].page() == entry } else { link is not :borrowed(_) }
+}
+
 pub inline fn Pages.is_held(self, page: Place) -> Bool {
   if not @entries.is_released(page) { return true }
   link = @link(page)

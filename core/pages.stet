@@ -73,7 +73,12 @@ pub inline fn Pages.add(edit self, process: u32, group: u32, kind: Kind) -> Page
 }
 
 // Returns the page's place, or none if it has been freed.
-pub inline fn Pages.find(self, page: Page) -> Place? { @entries.find(page.block, page.serial) }
+pub inline fn Pages.find(self, page: Page) -> Place? {
+  entry = try @entries.find(page.block, page.serial)
+
+  // Another arbiter's handle could lead to an entry that's no page.
+  if @is_plain(entry) or @is_shared_page(entry) { entry } else { none }
+}
 
 pub fn Pages.group(self, page: Place) -> u32 { @entries.group(page.block) }
 

@@ -47,3 +47,13 @@ test "a share's room is used again once it ends" {
   memory.share_page(second, page)
   expect memory.holds(second, page)
 }
+
+test "another arbiter's page isn't mistaken for a share" {
+  var memory = Arbiter.new(small), other = Arbiter.new(small)
+  page = memory.take_page(memory.add_process(memory.root()), :essential, no_events)
+  guest = memory.add_process(memory.root())
+  memory.share_page(guest, page)
+  _ = other.take_page(other.add_process(other.root()), :essential, no_events)
+  foreign = other.take_page(other.add_process(other.root()), :essential, no_events)
+  expect memory.release_page(guest, foreign) fails :unknown_page
+}
