@@ -1,5 +1,5 @@
 // Runs the built package at sizes that the model can't reach.
-import arbiter { Arbiter, Options, Process }
+import arbiter { Arbiter, Options, Page, Process }
 
 fn ensure(is_true: Bool, what: Str) {
   if not is_true { panic("expected that {what}") }
@@ -58,7 +58,56 @@ fn crowd_a_deep_group() {
   ensure(told == crowd + 1 and memory.charged_to(page) is none, "every holder loses the page")
 }
 
+// A process keeps one page of every 64 that it takes, which needs the most room that a page can.
+fn keep_pages_far_apart() {
+  pages = 1 << 18
+  var memory = Arbiter.new(Options { pages, groups: 1, processes: 1, shares: 0 })
+  process = memory.add_process(memory.root())
+  var kept = Deque<Page>()
+  for turn in 0..4 * 64 * pages {
+    page = memory.take_page(process, :disposable, event => {
+      ensure(event is :reclaimed(_, lost) and kept.pop_front() == lost, "the oldest page goes")
+    })
+
+    if turn % 64 == 0 { kept.push_back(page) } else { memory.release_page(process, page) }
+  }
+
+  ensure(memory.usage(memory.root()) == kept.size, "just the kept pages are charged")
+}
+
+// Nearly every page is left to a stuck victim, and then shared again in the opposite order.
+fn revive_every_page() {
+  count = 1 << 16
+  var memory = Arbiter.new(Options { pages: count + 1, groups: 2, processes: 2, shares: count })
+  group = memory.add_group(memory.root(), minimum: count + 1)
+  stuck = memory.add_process(group)
+  heir = memory.add_process(group, is_exempt: true)
+  var pages = List<Page>()
+  for _ in 0..count {
+    pages.push(memory.take_page(stuck, :disposable, _ => {}))
+  }
+
+  for page in pages { memory.share_page(heir, page) }
+  for process in [stuck, heir] {
+    _ = memory.take_page(process, :essential, _ => {})
+  }
+
+  ensure(memory.is_dying(stuck), "the taker is killed for its one private page")
+
+  for _ in 0..4 {
+    for page in pages { memory.release_page(heir, page) }
+    for page in reverse pages { memory.share_page(heir, page) }
+  }
+
+  memory.exit(stuck)
+  ensure(pages.all(page => memory.holds(heir, page)), "the heir keeps every page")
+  memory.exit(heir)
+  memory.remove_group(group)
+}
+
 fn main() {
   take_over_a_machine()
   crowd_a_deep_group()
+  keep_pages_far_apart()
+  revive_every_page()
 }
