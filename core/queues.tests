@@ -27,3 +27,18 @@ test "pages come off oldest first, whichever have left" (seed: u32, room: u8, po
     entries.remove(span)
   }
 }
+
+test "runs that idle groups have left behind make room for others" {
+  var entries = Ledger.new(100, processes: 2), queues = Queues.new(pages: 100, groups: 20)
+  for group in 0..20 {
+    var places = List<Place>()
+    for at in 0..100 {
+      places.push(entries.append(u32(at % 2), u32(group), word: 0))
+      queues.add(u32(group), places[at], true, edit entries)
+    }
+
+    expect queues.pop(u32(group), 1, entries) == places[0].span()
+    for place in places { entries.remove(place.span()) }
+    for process in [u32(0), 1] { entries.retire(process) }
+  }
+}
