@@ -11,6 +11,10 @@ SPEC.md is silent on these. Each has the answer that the package gives today.
   limit when it had asked for nothing.
 - **May children's minimums add up to more than their parent's?** Yes, and each is honored in full.
   So minimums that are too generous turn reclaim into kills, and whoever sets them is trusted.
+- **Does "allocates nothing" also rule out touching memory for the first time?** No. Every table is
+  allocated when the arbiter is made, but the system backs each part only when it's first written,
+  which may be in an emergency. Writing them all at the start would take over ten times the memory
+  that a busy host needs.
 
 ## Rules that must always hold
 1. Every page in use is charged to exactly one group, and no group uses more than its limit.

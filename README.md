@@ -8,8 +8,8 @@ its limit, the arbiter makes room by the first of these that frees anything:
 3. It kills the process in that group whose death frees the most there, and strips its private
    pages at once, even if it never exits.
 
-If none does, the request is refused. All the arbiter's memory is set aside when it's made: about
-60 bytes a page, and 44 for each share that you make room for.
+If none does, the request is refused. The arbiter allocates all its tables when it's made, and never
+again.
 
 ## Using it
 Add it with `stet add DIR local/arbiter`, where DIR is this folder.
@@ -57,21 +57,37 @@ A call that's refused fails with a `Refusal`. Expect `:out_of_memory(group)` and
 is refused, and each handle's `index` is a small number that suits your own tables. Use a handle
 only with the arbiter that made it. NOTES.md has the finer rules.
 
-## Speed
-bench/main.stet times a machine with 16 million pages, 4,000 groups and 10,000 processes. On one
-core of a shared server:
+## Speed and memory
+bench/busy.stet makes a container host of 16 million pages, 4,011 groups and 9,000 processes, fills
+it, makes 100 million calls in bursts, and empties it. On one core of a shared server, where a cache
+miss costs 150 ns, that takes about 19 s and 366 MB. A third of the time is the host's own code.
+
+bench/main.stet times one kind of call at a time, on a machine of that size:
 
 | | |
 |-|-|
-| Take a page, four groups deep | 18 ns, or 38 ns without batching |
-| Take a page and release it | 22 ns |
-| Share or release a page at random, missing the cache | 110 to 165 ns |
-| Take a page, reclaiming to make room | 70 ns on average |
-| Kill a process of 1,700 pages, and take them over | 0.3 ms |
-| Refuse a page | 0.2 ms |
+| Take a page, four groups deep | 29 ns, or 58 ns without batching |
+| Take a page and release it | 43 ns |
+| Share a page at random, missing the cache | 200 ns |
+| Release a shared page at random | 475 ns |
+| Exit, for each page held | 55 ns |
+| Take a page, reclaiming to make room | 57 ns on average, or 120 ns with no bursts |
+| Kill a process of 1,700 pages, and take them over | 0.25 ms |
+| Refuse a page, when the whole machine is full | 0.2 ms |
 
-Each shortage visits every group within the one that's full, and their processes too if there's
-nothing to reclaim. It visits no page but those that it frees, or that the victim holds.
+Reclaim visits the groups that have changed, and the children of those that give. A shortage visits
+every group within the full one if victims have left pages there, and their processes too if there's
+nothing to reclaim.
+
+The tables are sized for the worst case, which is about 180 bytes of address space for each page
+and 260 for each share in `Options`. The system only backs the parts that have been used. The busy
+host uses 22 bytes a page, counting its shares. A process that keeps just one of every 64 pages
+that it takes costs about 110 bytes a page.
+
+A page's record sits beside those that its process took before and after it. core/pages.stet and
+core/ledger.stet explain the layout. package.counts tells the compiler which paths are busy, and
+only affects speed. After changing those paths, take it again:
+`stet build bench/busy.stet --profile --for-package -- tmp/busy`.
 
 ## What's proved
 - A victim is never exempt, is never a victim already, and is in the group that the charge failed
@@ -83,10 +99,13 @@ nothing to reclaim. It visits no page but those that it frees, or that the victi
 - When pages are divided by weight, the parts add up, none exceeds its weight, and each is less
   than a page from its exact proportion. Working out the weights is only tested.
 
-**Checked as it runs:** a group's charge never passes its limit, and a page is never stripped unless
-it's marked as held only by victims. Indexes and sums that aren't proved are checked too.
+**Checked as it runs:** a group's charge never passes its limit, and a page that has been shared is
+never stripped while a holder is recorded as living. Indexes and sums that aren't proved are checked
+too.
 
 **Only tested,** against a plain model after every call of random workloads: that each page is
 charged to exactly one group, that a charge fails on the right group, that batching changes no
 answer, that minimums are kept, that the victim is the one that frees the most, and that exactly its
-private pages are stripped.
+private pages are stripped. Each page's index, reclaim's rounding and the order of events are
+compared with a plain arbiter (tests/plain.tests), and with a recorded hash of a fifth of the busy
+host (test/busy.stet).
