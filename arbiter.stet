@@ -139,7 +139,9 @@ pub fn Arbiter.add_group(edit self, parent: Group, limit: Size? = none, minimum:
 
   slot = @find_group(parent)
   if @groups.depth(slot) == @max_depth { fail Refusal.too_deep }
-  @groups.add(slot, limit, minimum) else fail Refusal.too_many_groups
+  group = @groups.add(slot, limit, minimum) else fail Refusal.too_many_groups
+  @planner.prepare(group.index)
+  group
 }
 
 // Removes a group that has no groups or processes in it, and no pages charged to it.
@@ -160,6 +162,7 @@ pub fn Arbiter.add_process(edit self, group: Group, is_exempt: Bool = false) -> 
   @last_process_serial += 1
   @processes[slot] = ProcessSlot { serial: @last_process_serial, group: group_slot, is_exempt }
   @members.push(group_slot, slot)
+  @scores.clear(slot, @groups.depth(group_slot))
   @process_handle(slot)
 }
 
@@ -171,7 +174,6 @@ pub fn Arbiter.exit(edit self, process: Process) fails Refusal {
   var walk = @pages.walk(slot)
   while @pages.next_entries(edit walk) is some(entries) { @release_all(slot, entries) }
   @pages.retire(slot)
-  @scores.clear(slot, @groups.depth(@processes[slot].group))
   @members.remove(slot)
   @processes[slot] = ProcessSlot {}
   @vacant_processes.put(slot)

@@ -92,6 +92,7 @@ pub fn Groups.add(edit self, parent: u32, limit: Size?, minimum: Size) -> Group?
   }
 
   @children.push(parent, group)
+  @changed.prepare(group)
   @edit_path(parent, (edit node) => { node.descendants += 1 })
   @handle(group)
 }

@@ -10,6 +10,7 @@ pub fn Pool.new(room: Size) -> Pool { Pool { returned: Stack.empty(room), room }
 pub inline fn Pool.get(edit self) -> u32? {
   if @returned.pop() is some(number) { return number }
   if @issued == @room { return none }
+  @returned.prepare(@issued)
   @issued += 1
   @issued - 1
 }

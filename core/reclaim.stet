@@ -23,6 +23,12 @@ pub fn Planner.new(groups: Size) -> Planner {
   Planner { rows: List.filled(groups, Row { phase: Phase.new() }), pending: Stack.empty(groups) }
 }
 
+// Has the system back a new group's part of the tables, so that planning takes no memory.
+pub fn Planner.prepare(edit self, group: u32) {
+  @rows[group].quota = 0
+  @pending.prepare(group)
+}
+
 // Plans to reclaim up to `wanted` pages within `top`, which has been drained, and returns how many
 // it found. The caller then has to call `next` until that returns none.
 pub fn Planner.plan(edit self, groups: Groups, top: u32, wanted: Int) -> Int {

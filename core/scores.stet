@@ -26,7 +26,8 @@ pub fn Scores.within(self, process: u32, height: Size) -> Int {
   pages
 }
 
-// Forgets the pages of a process whose group is at that depth.
+// Starts the counts of a process whose group is at that depth. Doing this as it's added, and not as
+// it exits, means that an emergency is never the first to write to them.
 pub fn Scores.clear(edit self, process: u32, depth: Size) {
   for row in 0..=depth { @counts[row * @processes + process] = 0 }
 }

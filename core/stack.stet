@@ -4,6 +4,11 @@ pub type Stack { items: List<u32>, pub readonly size: Int } where 0 <= size <= i
 
 pub fn Stack.empty(room: Size) -> Stack { Stack { items: List.filled(room, u32(0)), size: 0 } }
 
+// Has the system back a slot now, so that pushing to it in an emergency takes no memory.
+pub fn Stack.prepare(edit self, slot: u32) {
+  if slot >= @size { @items[slot] = 0 }
+}
+
 pub fn Stack.push(edit self, item: u32) {
   @items[@size] = item
   @size += 1

@@ -1,0 +1,130 @@
+// Measures how much memory the system has to find during one emergency. `never allocates` only
+// covers the heap, and a table that's written for the first time takes memory too.
+import arbiter { Arbiter, Kind, Options, Page, Process }
+import io
+
+// The page that was asked for needs records, which may start a new system page in a few tables.
+const allowed_kilobytes = 64
+
+fn resident_kilobytes() -> Int {
+  report = io.read_text("/proc/self/smaps_rollup")
+  lines = report.lines()
+  line = lines.first_where(line => line.starts_with("Anonymous:")) else panic("it has no such line")
+  line.words().get(1)?.to_int() else panic("the line has no number")
+}
+
+// Asks a full machine for a page, which has to cause that many events.
+fn measure(what: Str, edit memory: Arbiter, asker: Process, events: Int) {
+  var seen = 0
+  before = resident_kilobytes()
+  _ = memory.take_page(asker, :essential, _ => { seen += 1 })
+  growth = resident_kilobytes() - before
+  Console.print("{what}: {growth} KB")
+  if seen != events { panic("there were {seen} events, and not {events}") }
+  if growth > allowed_kilobytes { panic("the emergency took memory") }
+}
+
+fn take_one(edit memory: Arbiter, process: Process, kind: Kind) -> ignorable Page {
+  memory.take_page(process, kind, _ => {})
+}
+
+fn kill_a_hog() -> Arbiter {
+  pages = 1 << 24
+  var memory = Arbiter.new(Options { pages, groups: 1, processes: 2, shares: 0 })
+  hog = memory.add_process(memory.root())
+  asker = memory.add_process(memory.root())
+  for _ in 0..pages { take_one(edit memory, hog, :essential) }
+  measure("kill a process that has every page", edit memory, asker, events: pages + 1)
+  memory
+}
+
+fn reclaim_from_many_groups() -> Arbiter {
+  groups = 1 << 16
+  pages = 32 * groups
+  var memory = Arbiter.new(Options {
+    pages,
+    groups: groups + 1,
+    processes: 2 * groups + 1,
+    shares: 0,
+    reclaim_divisor: 1,
+  })
+
+  for _ in 0..groups {
+    group = memory.add_group(memory.root())
+    pair = [memory.add_process(group), memory.add_process(group)]
+    for turn in 0..pages / groups { take_one(edit memory, pair[turn % 2], :disposable) }
+  }
+
+  asker = memory.add_process(memory.root())
+  measure("reclaim from many groups", edit memory, asker, events: pages)
+  memory
+}
+
+fn reclaim_crowded_pages() -> Arbiter {
+  pages = 1 << 17
+  crowd = 10
+  var memory = Arbiter.new(Options {
+    pages,
+    groups: 1,
+    processes: crowd,
+    shares: pages * crowd,
+    reclaim_divisor: 1,
+  })
+
+  var holders = List<Process>()
+  for _ in 0..crowd { holders.push(memory.add_process(memory.root())) }
+  for _ in 0..pages {
+    page = take_one(edit memory, holders[0], :disposable)
+    for holder in holders[1..] { memory.share_page(holder, page) }
+  }
+
+  measure("reclaim pages that many share", edit memory, holders[0], events: pages * crowd)
+  memory
+}
+
+// A victim's death makes a page private to each of many outsiders, who then let go of them.
+fn leave_pages_to_heirs() -> Arbiter {
+  count = 1 << 18
+  var memory =
+    Arbiter.new(Options { pages: count + 1, groups: 2, processes: count + 2, shares: count })
+  victim = memory.add_process(memory.root())
+  asker = memory.add_process(memory.root())
+  away = memory.add_group(memory.root())
+  var heirs = List<Process>()
+  for _ in 0..count { heirs.push(memory.add_process(away)) }
+  for heir in heirs {
+    memory.share_page(heir, take_one(edit memory, victim, :essential))
+  }
+
+  take_one(edit memory, victim, :essential)
+  measure("kill a process that has many heirs", edit memory, asker, events: 2)
+
+  for heir in heirs { memory.exit(heir) }
+  measure("strip what a victim was left with", edit memory, asker, events: count)
+  memory
+}
+
+// Only Linux says what's resident, and it's too coarse if every table gets huge pages.
+fn can_measure() -> Bool {
+  huge_pages = io.read_text(
+    "/sys/kernel/mm/transparent_hugepage/enabled"
+  ) catch io.Error { reason: :missing, .. } {
+    ""
+  }
+
+  io.exists("/proc/self/smaps_rollup") and not huge_pages.contains("[always]")
+}
+
+fn main() {
+  if not can_measure() and Env.get("SKIP_FILE") is some(file) {
+    return io.save("{file}", "resident memory can't be measured finely here")
+  }
+
+  // All are kept until the end, or one would get another's tables, which are already backed.
+  _kept = [
+    kill_a_hog(),
+    reclaim_from_many_groups(),
+    reclaim_crowded_pages(),
+    leave_pages_to_heirs(),
+  ]
+}
