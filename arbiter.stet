@@ -8,14 +8,15 @@ pub module
 part pressure
 
 import ./core/chains { Chains }
-import ./core/groups { Groups, vacant }
+import ./core/groups { Groups }
 import ./core/ledger { Place, Span }
 import ./core/pages { Hold, Pages, Standing, batch_size }
 import ./core/reclaim { Planner }
 import ./core/scores { Scores }
 import ./core/pool { Pool }
+import ./core/tree { vacant }
 
-pub type Group = groups.Group
+pub type Group = tree.Group
 pub type Page = pages.Page
 pub type Kind = pages.Kind
 
@@ -130,7 +131,7 @@ pub fn Arbiter.new(options: Options) -> Arbiter {
 }
 
 // The group that stands for the whole machine.
-pub fn Arbiter.root(self) -> Group { @groups.handle(groups.root) }
+pub fn Arbiter.root(self) -> Group { @groups.tree.handle(tree.root) }
 
 // Adds a group. Its limit and its minimum both count the pages of the groups below it too.
 pub fn Arbiter.add_group(edit self, parent: Group, limit: Size? = none, minimum: Size = 0) -> Group
@@ -138,10 +139,10 @@ pub fn Arbiter.add_group(edit self, parent: Group, limit: Size? = none, minimum:
   claim never allocates
 
   slot = @find_group(parent)
-  if @groups.depth(slot) == @max_depth { fail Refusal.too_deep }
+  if @groups.tree.depth(slot) == @max_depth { fail Refusal.too_deep }
   group = @groups.add(slot, limit, minimum) else fail Refusal.too_many_groups
-  @planner.prepare(group.index)
-  group
+  @planner.prepare(group)
+  @groups.tree.handle(group)
 }
 
 // Removes a group that has no groups or processes in it, and no pages charged to it.
@@ -162,7 +163,7 @@ pub fn Arbiter.add_process(edit self, group: Group, is_exempt: Bool = false) -> 
   @last_process_serial += 1
   @processes[slot] = ProcessSlot { serial: @last_process_serial, group: group_slot, is_exempt }
   @members.push(group_slot, slot)
-  @scores.clear(slot, @groups.depth(group_slot))
+  @scores.clear(slot, @groups.tree.depth(group_slot))
   @process_handle(slot)
 }
 
@@ -193,7 +194,7 @@ pub fn Arbiter.take_page(edit self, process: Process, kind: Kind, notify: fn(Eve
   slot = @find_living(process)
   group = @processes[slot].group
   if @groups.charge(group) is :full(full) {
-    if not @relieve(full, notify) { fail Refusal.out_of_memory(@groups.handle(full)) }
+    if not @relieve(full, notify) { fail Refusal.out_of_memory(@groups.tree.handle(full)) }
     if @processes[slot].is_killed { fail Refusal.killed }
     if @groups.charge(group) is :full(_) { panic("the freed page made room in every ancestor too") }
   }
@@ -247,7 +248,7 @@ pub fn Arbiter.usage(self, group: Group) -> Int fails Refusal { @groups.usage(@f
 
 // The group that a page is charged to, or none if the page has been freed.
 pub fn Arbiter.charged_to(self, page: Page) -> Group? {
-  @groups.handle(@pages.group(try @pages.find(page)))
+  @groups.tree.handle(@pages.group(try @pages.find(page)))
 }
 
 // Whether a process still holds a page.
@@ -271,12 +272,12 @@ pub fn Arbiter.score(self, process: Process, group: Group) -> Int? fails Refusal
 
 fn Arbiter.may_kill(self, process: u32, full: u32) -> Bool {
   slot = @processes[process]
-  not slot.is_exempt and not slot.is_killed and @groups.is_within(slot.group, full)
+  not slot.is_exempt and not slot.is_killed and @groups.tree.is_within(slot.group, full)
 }
 
 // How many of a process's private pages are charged within a group that it's in.
 fn Arbiter.private_within(self, process: u32, top: u32) -> Int {
-  @scores.within(process, @groups.depth(@processes[process].group) - @groups.depth(top))
+  @scores.within(process, @groups.tree.depth(@processes[process].group) - @groups.tree.depth(top))
 }
 
 // Ends the holds that some of a process's entries stand for.
@@ -317,7 +318,7 @@ fn Arbiter.release(edit self, process: u32, hold: Hold) {
 // The height at which a page counts in a process's score.
 inline fn Arbiter.height(self, process: u32, page: Place) -> Size {
   group = @processes[process].group
-  @groups.depth(group) - @groups.common_depth(group, @pages.group(page))
+  @groups.tree.depth(group) - @groups.tree.common_depth(group, @pages.group(page))
 }
 
 // Frees some of a process's plain pages, once they've been recycled.
@@ -351,7 +352,7 @@ inline fn Arbiter.count(edit self, group: u32, standing: Standing, change: Int) 
 }
 
 fn Arbiter.find_group(self, group: Group) -> u32 {
-  @groups.find(group) else fail Refusal.unknown_group
+  @groups.tree.find(group) else fail Refusal.unknown_group
 }
 
 fn Arbiter.find_page(self, page: Page) -> Place { @pages.find(page) else fail Refusal.unknown_page }

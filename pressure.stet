@@ -27,7 +27,7 @@ fn Arbiter.strip_abandoned(edit self, full: u32, notify: fn(Event)) -> Size {
       stripped += 1
     }
 
-    next = @groups.next_within(group, full)
+    next = @groups.tree.next_within(group, full)
   }
 
   stripped
@@ -110,7 +110,7 @@ fn Arbiter.choose_victim(self, full: u32) -> u32? {
       next_member = @members.next(process)
     }
 
-    next_group = @groups.next_within(group, full)
+    next_group = @groups.tree.next_within(group, full)
   }
 
   victim
@@ -123,7 +123,7 @@ fn Arbiter.kill(edit self, victim: u32, full: u32, notify: fn(Event)) {
 
   notify(:killed(Kill {
     victim: @process_handle(victim),
-    group: @groups.handle(full),
+    group: @groups.tree.handle(full),
     pages: @private_within(victim, full),
   }))
 
@@ -163,5 +163,5 @@ spec fn Arbiter.is_fair_victim(self, victim: u32, full: u32) -> Bool {
   victim < @processes.size
     and not @processes[victim].is_exempt
     and not @processes[victim].is_killed
-    and @groups.contains(full, @processes[victim].group)
+    and @groups.tree.contains(full, @processes[victim].group)
 }

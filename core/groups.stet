@@ -7,28 +7,12 @@
 // but no more than it has above its minimum. That's brought up to date when stocks are drained, so
 // a shortage only visits the groups that have changed.
 
-import ./chains { Chains }
-import ./pool { Pool }
 import ./stack { Stack }
-
-pub const root: u32 = 0
-
-// The serial of a slot that has nothing in it. Real serials count up from 1, and are never reused.
-pub const vacant = 0
-
-// Refers to a group. Once that's removed, the handle never refers to another.
-pub type Group { pub readonly index: u32, serial: Int }
-
-Group is Equal
+import ./tree { Tree, root }
 
 type Node {
-  serial: Int = vacant,
-  parent: u32? = none,
-  depth: Size = 0,
   limit: Int = 0,
   minimum: Size = 0,
-  // How many groups are below it.
-  descendants: u32 = 0,
   // The pages in use by this group and those below it, plus all of their stocks.
   charged: Int = 0,
   // The pages that only victims hold, in this group and those below it.
@@ -50,131 +34,64 @@ type Account {
 }
 
 pub type Groups {
+  pub readonly tree: Tree,
   nodes: List<Node>,
   accounts: List<Account>,
-  vacant_slots: Pool,
-  children: Chains,
   // Every group that has changed is here, so that draining doesn't have to visit the others.
   changed: Stack,
   batch: Size,
-  last_serial: Int = 0,
 }
+  claim @tree.is_sound()
 
 // Makes a tree that has only its root, and room for `room` groups in all.
 pub fn Groups.new(room: Size, root_limit: Size, batch: Size) -> Groups {
   require room >= 1, batch >= 1
 
   var groups = Groups {
+    tree: Tree.new(room),
     nodes: List.filled(room, Node {}),
     accounts: List.filled(room, Account {}),
-    vacant_slots: Pool.new(room),
-    children: Chains.new(room, room),
     changed: Stack.empty(room),
     batch,
-    last_serial: 1,
   }
 
-  _ = groups.vacant_slots.get()
-  groups.nodes[root] = Node { serial: 1, limit: root_limit }
+  groups.nodes[root] = Node { limit: root_limit }
   groups
 }
 
 // Returns none if there's no room for another group.
-pub fn Groups.add(edit self, parent: u32, limit: Size?, minimum: Size) -> Group? {
-  group = try @vacant_slots.get()
-  @last_serial += 1
+pub fn Groups.add(edit self, parent: u32, limit: Size?, minimum: Size) -> u32? {
+  proved require @tree.has(parent)
+
+  group = try @tree.add(parent)
   @nodes[group] = Node {
-    serial: @last_serial,
-    parent,
-    depth: @depth(parent) + 1,
     limit: if limit is some(pages) { pages } else { Int.max_value() },
     minimum,
   }
 
-  @children.push(parent, group)
   @changed.prepare(group)
-  @edit_path(parent, (edit node) => { node.descendants += 1 })
-  @handle(group)
+  group
 }
 
 // Returns false, and leaves the group alone, if it's the root or has children or pages.
 pub fn Groups.remove(edit self, group: u32) -> Bool {
-  if group == root or @children.first(group) is not none or @usage(group) > 0 { return false }
+  if group == root or @tree.first_child(group) is not none or @usage(group) > 0 { return false }
   @drain_all()
-  @edit_path(@parent(group), (edit node) => { node.descendants -= 1 })
-  @children.remove(group)
+  @tree.remove(group)
   @nodes[group] = Node {}
-  @vacant_slots.put(group)
   true
 }
-
-pub fn Groups.handle(self, group: u32) -> Group {
-  Group { index: group, serial: @nodes[group].serial }
-}
-
-// Returns the group's slot, or none if it has been removed.
-pub fn Groups.find(self, group: Group) -> u32? {
-  if @nodes.get(group.index)?.serial == group.serial { group.index } else { none }
-}
-
-pub fn Groups.depth(self, group: u32) -> Size { @nodes[group].depth }
 
 pub fn Groups.limit(self, group: u32) -> Int { @nodes[group].limit }
-
-pub fn Groups.parent(self, group: u32) -> u32 {
-  @nodes[group].parent else panic("nothing is above the root")
-}
-
-pub fn Groups.first_child(self, group: u32) -> u32? { @children.first(group) }
-
-pub fn Groups.next_sibling(self, group: u32) -> u32? { @children.next(group) }
-
-// Whether a group is `top`, or is somewhere below it.
-pub fn Groups.is_within(self, group: u32, top: u32) -> Bool {
-  claim if result { @contains(top, group) }
-
-  var at = group
-  spec var steps = Steps { count: 0 }
-  while at != top {
-    invariant steps.count >= 0 and @ancestor(group, steps.count) == at
-
-    at = @nodes[at].parent else return false
-    spec steps = Steps { count: steps.count + 1 }
-  }
-
-  true
-}
-
-// The depth of the lowest group that contains both.
-pub fn Groups.common_depth(self, first: u32, second: u32) -> Size {
-  var left = first, right = second
-  while left != right {
-    if @depth(left) >= @depth(right) { left = @parent(left) } else { right = @parent(right) }
-  }
-
-  @depth(left)
-}
-
-// Returns the group after this one, in a walk of `top` and all that's below it. The walk starts at
-// `top`, and comes to each group before its children.
-pub fn Groups.next_within(self, group: u32, top: u32) -> u32? {
-  if @children.first(group) is some(child) { return child }
-
-  var at = group
-  while at != top {
-    if @children.next(at) is some(sibling) { return sibling }
-    at = @parent(at)
-  }
-
-  none
-}
 
 // The pages that are really in use by a group and those below it.
 pub fn Groups.usage(self, top: u32) -> Int {
   var pages = @nodes[top].charged, next: u32? = top
   while next is some(group) {
+    invariant if next is some(at) { @tree.contains(top, at) }
+
     pages -= @accounts[group].stock
-    next = @next_within(group, top)
+    next = @tree.next_within(group, top)
   }
 
   pages
@@ -222,12 +139,14 @@ pub inline fn Groups.uncharge(edit self, group: u32, pages: Int = 1) {
 
 // Empties the stocks within a group, so that it's only charged for pages which are in use.
 fn Groups.drain(edit self, top: u32) {
-  if @changed.size <= @nodes[top].descendants { return @drain_all() }
+  if @changed.size <= @tree.descendants(top) { return @drain_all() }
 
   var next: u32? = top
   while next is some(group) {
+    invariant if next is some(at) { @tree.contains(top, at) }
+
     @settle(group)
-    next = @next_within(group, top)
+    next = @tree.next_within(group, top)
   }
 }
 
@@ -252,7 +171,7 @@ fn Groups.settle(edit self, group: u32) {
     spare = min(available, max(node.charged - node.minimum, 0))
     gained = spare - node.spare
     node.spare = u32(spare)
-    next = node.parent
+    next = @tree.above(at)
   }
 }
 
@@ -276,7 +195,7 @@ data Bottleneck { group: u32, headroom: Int }
 // Finds which of a group and its ancestors is closest to its limit. A tie goes to the nearest.
 fn Groups.tightest(self, group: u32) -> Bottleneck {
   var tightest = Bottleneck { group, headroom: @headroom(group) }, at = group
-  while @nodes[at].parent is some(parent) {
+  while @tree.above(at) is some(parent) {
     at = parent
     headroom = @headroom(at)
     if headroom < tightest.headroom { tightest = Bottleneck { group: at, headroom } }
@@ -313,20 +232,6 @@ inline fn Groups.edit_path(edit self, group: u32, change: fn(edit Node)) {
   var next: u32? = group
   while next is some(at) {
     change(edit @nodes[at])
-    next = @nodes[at].parent
+    next = @tree.above(at)
   }
-}
-
-// Whether going from parent to parent leads from a group to `top`.
-pub spec fn Groups.contains(self, top: u32, group: u32) -> Bool {
-  any steps: Steps { @ancestor(group, steps.count) == top }
-}
-
-// This has no upper limit, as a plain Int would.
-spec data Steps { count: Int }
-
-spec fn Groups.ancestor(self, group: u32, steps: Int) -> u32? {
-  if steps <= 0 { return group }
-  below = try @ancestor(group, steps - 1)
-  if below < @nodes.size { @nodes[below].parent } else { none }
 }

@@ -1,5 +1,5 @@
 fn Groups.added(edit self, parent: u32, limit: Size?) -> u32 {
-  (@add(parent, limit, minimum: 0) else panic("the test left room")).index
+  @add(parent, limit, minimum: 0) else panic("the test left room")
 }
 
 test "a batch is charged to the ancestors once, and then used up" {
@@ -25,7 +25,7 @@ test "only an empty group is removed, and its handle then finds nothing" {
   var groups = Groups.new(3, root_limit: 10, batch: 4)
   parent = groups.added(root, none)
   child = groups.added(parent, none)
-  handle = groups.handle(child)
+  handle = groups.tree.handle(child)
   expect groups.add(root, none, 0) is none
   expect groups.charge(child) is :charged
   expect not groups.remove(child)
@@ -35,7 +35,7 @@ test "only an empty group is removed, and its handle then finds nothing" {
   expect groups.remove(child)
   expect groups.nodes[root].charged == 0
   expect groups.added(root, none) == child
-  expect groups.find(handle) is none
+  expect groups.tree.find(handle) is none
 }
 
 // The tree has groups 1 and 4 under the root, and 2 and 3 under 1.

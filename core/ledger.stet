@@ -12,8 +12,8 @@
 //   it's compacted, a little each time that a block joins it.
 
 import ./chains { Chains }
-import ./groups { vacant }
 import ./pool { Pool }
+import ./tree { vacant }
 
 pub const block_size = 64
 

@@ -40,10 +40,10 @@ pub fn Planner.plan(edit self, groups: Groups, top: u32, wanted: Int) -> Int {
 pub fn Planner.next(edit self, groups: Groups) -> Quota? {
   group = try @pending.pop()
   var split = Split.new(@rows[group].quota, groups.available(group), edit @rows[group].phase)
-  var next = groups.first_child(group)
+  var next = groups.tree.first_child(group)
   while next is some(child) {
     @assign(child, split.next(groups.spare(child)))
-    next = groups.next_sibling(child)
+    next = groups.tree.next_sibling(child)
   }
 
   Quota { group, pages: split.next(groups.disposable(group)) }
