@@ -311,7 +311,7 @@ fn Arbiter.release(edit self, process: u32, hold: Hold) {
   }
 
   if not is_held {
-    @free(page, (_, _) => {})
+    @free(page, @pages.group(page), (_, _) => {})
   }
 }
 
@@ -326,14 +326,13 @@ inline fn Arbiter.free_plain(edit self, process: u32, plain: Span) {
   if plain.mask == 0 { return }
   group = @processes[process].group
   @scores.remove(process, height: 0, pages: plain.size())
-  @groups.count_disposable(group, -@pages.remove_plain(plain))
+  @groups.count_disposable(group, -@pages.remove_plain(plain, group))
   @groups.uncharge(group, plain.size())
 }
 
 // Takes a page that isn't plain from any holders that it has left, and frees it.
-inline fn Arbiter.free(edit self, page: Place, on_loss: fn(Process, Page)) {
-  group = @pages.group(page)
-  standing = @pages.remove(page, (holder, lost) => {
+inline fn Arbiter.free(edit self, page: Place, group: u32, on_loss: fn(Process, Page)) {
+  standing = @pages.remove(page, group, (holder, lost) => {
     on_loss(Process { index: holder, serial: @processes[holder].serial }, lost)
   })
 

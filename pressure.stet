@@ -84,7 +84,7 @@ fn Arbiter.drop(edit self, entries: Span, on_loss: fn(Process, Page)) {
     } else {
       page = @pages.page_queued_at(entry)
       if @pages.living(page) is :one(holder) { @scores.remove(holder, @height(holder, page)) }
-      @free(page, on_loss)
+      @free(page, @pages.group(page), on_loss)
     }
   }
 
@@ -136,6 +136,9 @@ fn Arbiter.kill(edit self, victim: u32, full: u32, notify: fn(Event)) {
 // Stops counting some of a victim's holds, and strips the pages that no living process is left
 // with.
 fn Arbiter.withdraw_all(edit self, victim: u32, entries: Span, notify: fn(Event)) {
+  // Nobody but its taker holds a plain page, so this one check covers all those in the block.
+  if @pages.taker(entries.block) != victim { panic("only a victim's own pages are stripped") }
+
   plain = @pages.plain(entries)
   for entry in entries {
     if plain.includes(entry) {
@@ -155,7 +158,7 @@ fn Arbiter.withdraw_all(edit self, victim: u32, entries: Span, notify: fn(Event)
 
 fn Arbiter.strip(edit self, page: Place, notify: fn(Event)) {
   if @pages.living(page) is not :nobody { panic("only a page that victims alone hold is stripped") }
-  @free(page, (process, lost) => notify(:stripped(process, lost)))
+  @free(page, @pages.group(page), (process, lost) => notify(:stripped(process, lost)))
 }
 
 // What has to be true of every process that's killed.

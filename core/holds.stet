@@ -1,7 +1,7 @@
 // The pages that have been shared.
 //
-// A hold is one process's use of one page. The taker's is the page's own entry, until that's
-// flagged as released. Any other is a share, which has a record here and an entry in the sharer's
+// A hold is one process's use of one page. The taker's is the page's own entry, while that's
+// flagged as held. Any other is a share, which has a record here and a marker in the sharer's
 // ledger.
 //
 // A shared page's word starts a short chain, which runs through its shares, oldest first, and ends
@@ -86,7 +86,7 @@ pub type Living = nobody | one(u32) | several
 
 pub inline fn Pages.living(self, page: Place) -> Living {
   taker = @taker(page.block)
-  has_taker = not @entries.is_released(page) and not @is_victim[taker]
+  has_taker = @entries.is_held(page) and not @is_victim[taker]
   var link = @link(page)
   if link is :detail(number) {
     detail = @details[number]
@@ -111,9 +111,7 @@ pub inline fn Pages.living(self, page: Place) -> Living {
 }
 
 pub inline fn Pages.find_hold(self, process: u32, page: Place) -> Hold? {
-  if @taker(page.block) == process and not @entries.is_released(page) {
-    return Hold { page, share: none }
-  }
+  if @taker(page.block) == process and @entries.is_held(page) { return Hold { page, share: none } }
 
   if @is_plain(page) { return none }
 
@@ -129,8 +127,8 @@ pub inline fn Pages.find_hold(self, process: u32, page: Place) -> Hold? {
 
 // The hold that one of a process's entries stands for, unless it has been released.
 pub inline fn Pages.hold_at(self, entry: Place) -> Hold? {
-  if @entries.is_released(entry) { return none }
-  :borrowed(share) = @link(entry) else return Hold { page: entry, share: none }
+  if @entries.is_held(entry) { return Hold { page: entry, share: none } }
+  :borrowed(share) = @link(entry) else return none
   Hold { page: @shares[share].page(), share }
 }
 
@@ -139,13 +137,8 @@ pub inline fn Pages.page_queued_at(self, entry: Place) -> Place {
   if @link(entry) is :detail(detail) { @details[detail].page() } else { entry }
 }
 
-inline fn Pages.is_shared_page(self, entry: Place) -> Bool {
-  link = @link(entry)
-  if link is :detail(detail) { @details[detail].page() == entry } else { link is not :borrowed(_) }
-}
-
 pub inline fn Pages.is_held(self, page: Place) -> Bool {
-  if not @entries.is_released(page) { return true }
+  if @entries.is_held(page) { return true }
   link = @link(page)
   link is :share(_) or (link is :detail(detail) and @rosters.first(detail) is not none)
 }
@@ -161,8 +154,7 @@ pub inline fn Pages.add_share(edit self, process: u32, group: u32, page: Place) 
   share = @first_vacant_share
   @first_vacant_share = @shares[share].next ^ (share + 1)
   @shares.prefetch(@first_vacant_share)
-  entry = @entries.append(process, group, Link.borrowed(share).encode())
-  @entries.mark_linked(entry)
+  entry = @entries.append(process, group, Link.borrowed(share).encode(), is_page: false)
   @shares[share] = Share {
     process,
     page_block: page.block,
@@ -185,12 +177,12 @@ pub inline fn Pages.add_share(edit self, process: u32, group: u32, page: Place) 
   }
 
   @shares[share].next = @relink(page, last, Link.share(share).encode())
-  @entries.mark_linked(page)
+  @entries.mark_shared(page)
 }
 
 // Ends a hold on a page that isn't plain.
 pub inline fn Pages.remove_hold(edit self, hold: Hold) {
-  share = hold.share else return @entries.mark_released(hold.page)
+  share = hold.share else return @entries.unmark_held(hold.page)
   var link = @link(hold.page)
   if link is :detail(_) {
     if @shares[share].is_living { @withdraw(hold) }
@@ -234,8 +226,7 @@ pub fn Pages.revive(edit self, page: Place) -> Standing {
   if not @details[detail].is_disposable { return :kept }
 
   writer = u32(@is_victim.size)
-  stand_in = @entries.append(writer, @group(page), Link.detail(detail).encode())
-  @entries.mark_linked(stand_in)
+  stand_in = @entries.append(writer, @group(page), Link.detail(detail).encode(), is_page: false)
   @entries.retire(writer)
   @disposable.add(@group(page), stand_in, true, edit @entries)
   @details[detail].has_stand_in = true
@@ -244,10 +235,10 @@ pub fn Pages.revive(edit self, page: Place) -> Standing {
 }
 
 // Takes a page that isn't plain from each of its holders, frees it, and returns how it stood.
-pub inline fn Pages.remove(edit self, page: Place, on_loss: fn(u32, Page)) -> Standing {
+pub inline fn Pages.remove(edit self, page: Place, group: u32, on_loss: fn(u32, Page)) -> Standing {
   first = @link(page)
   handle = @handle(page, @index_after(first))
-  if not @entries.is_released(page) { on_loss(@taker(page.block), handle) }
+  if @entries.is_held(page) { on_loss(@taker(page.block), handle) }
 
   var link = first, standing: Standing = if @entries.is_queued(page) { :disposable } else { :kept }
   while link is :share(share) {
@@ -260,7 +251,7 @@ pub inline fn Pages.remove(edit self, page: Place, on_loss: fn(u32, Page)) -> St
     standing = @remove_detail(detail, process => on_loss(process, handle))
   }
 
-  @entries.remove(page.span())
+  @entries.remove_pages(page.span(), group)
   @indexes.put(handle.index)
   standing
 }
@@ -285,7 +276,7 @@ fn Pages.unlist(edit self, number: u32) -> Standing {
   }
 
   if replace(edit detail.has_stand_in, false) {
-    @entries.remove(@entries.entries(detail.stand_in_block))
+    @entries.remove_marker(Place { block: detail.stand_in_block, at: 0 })
   }
 
   @entries.unmark_queued(detail.page())
@@ -330,7 +321,7 @@ inline fn Pages.relink(edit self, page: Place, previous: u32?, word: u32) -> u32
 }
 
 inline fn Pages.free_share(edit self, share: u32) {
-  @entries.remove(@shares[share].entry().span())
+  @entries.remove_marker(@shares[share].entry())
   @shares[share].next = @first_vacant_share ^ (share + 1)
   @first_vacant_share = share
 }

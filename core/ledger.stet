@@ -4,6 +4,9 @@
 // and is a word and a few flags. The flags are bits of the block's masks, so that one cache line
 // answers for 64 entries, and removing any of them is one store.
 //
+// An entry is a page if it's flagged as held or as shared. One with neither flag is a marker, which
+// keeps the place of a record in another table.
+//
 // The words are all in one list, which has three parts:
 // - The nursery is a ring of buffers, where a block's serial chooses its buffer. So a recent
 //   entry's word can be loaded along with its block, and most short-lived entries are never moved.
@@ -63,17 +66,21 @@ type Block {
   // from that, and no serial is ever used again.
   serial: Int = vacant,
   used: u64 = 0,
-  // The flags of the places in use: whose words are links to other tables, which are in a queue of
-  // disposable pages, and which the process has let go of.
-  linked: u64 = 0,
+  // The flags of the places in use: the pages that the process still holds, those that have ever
+  // been shared, and the entries that are in a queue of disposable pages.
+  held: u64 = 0,
+  shared: u64 = 0,
   queued: u64 = 0,
-  released: u64 = 0,
   // The places that have words, and where the first of those is.
   stored: u64 = 0,
   start: Size = 0,
   process: u32 = 0,
   group: u32 = 0,
 }
+
+fn Block.pages(self) -> u64 { @used & (@held | @shared) }
+
+fn Block.plain(self) -> u64 { @held & ~@shared }
 
 // A process's open block, and how many places it has filled there. With none filled, it has none.
 type Cursor { block: u32 = 0, buffer: u32 = 0, filled: u32 = 0 }
@@ -91,8 +98,9 @@ pub type Ledger {
   words: List<u32>,
   buffers_end: Size,
   words_end: Size,
-  // The words that all entries and their headers would take, with no waste.
-  words_needed: Int = 0,
+  // How many entries there are, and how many the tables were sized for.
+  size: Int = 0,
+  room: Size,
   compaction: Compaction? = none,
   last_serial: Int = 0,
 }
@@ -112,26 +120,50 @@ pub fn Ledger.new(entries: Size, processes: Size) -> Ledger {
     words: List.filled(buffers_end + 2 * most_needed + compaction_step, u32(0)),
     buffers_end,
     words_end: buffers_end,
+    room: entries,
   }
 }
 
-// Adds an entry with no flags. A process has to give the same group each time, until it's retired.
-pub inline fn Ledger.append(edit self, process: u32, group: u32, word: u32) -> Place {
+// Adds a page that the process holds, or else a marker.
+pub inline fn Ledger.append(
+  edit self,
+  process: u32,
+  group: u32,
+  word: u32,
+  is_page: Bool = true,
+) -> Place {
+  if @size == @room { panic("there's room for every page, share and stand-in") }
   if @cursors[process].filled % block_size == 0 { @open(process, group) }
   edit cursor = @cursors[process]
   place = Place { block: cursor.block, at: cursor.filled }
   cursor.filled += 1
   @words[Int(cursor.buffer) * block_size + place.at] = word
-  @blocks[place.block].used |= place.bit()
-  @words_needed += 1
+  edit block = @blocks[place.block]
+  if block.group != group { panic("a process keeps its group until it's retired") }
+  block.used |= place.bit()
+  if is_page { block.held |= place.bit() }
+  @size += 1
   place
 }
 
-// Removes one or more entries.
-pub inline fn Ledger.remove(edit self, span: Span) {
+// Removes one or more of a group's pages.
+pub inline fn Ledger.remove_pages(edit self, span: Span, group: u32) {
+  block = @blocks[span.block]
+  if span.mask == 0 or span.mask & ~block.pages() != 0 { panic("only a page in use is freed") }
+  if block.group != group { panic("a page is freed from the group that it's charged to") }
+  @remove(span)
+}
+
+pub inline fn Ledger.remove_marker(edit self, place: Place) {
+  block = @blocks[place.block]
+  if not place.is_in(block.used & ~block.pages()) { panic("a record leads to its own marker") }
+  @remove(place.span())
+}
+
+inline fn Ledger.remove(edit self, span: Span) {
   edit block = @blocks[span.block]
   block.used &= ~span.mask
-  @words_needed -= span.size()
+  @size -= span.size()
   if block.used == 0 and not @is_open(span.block) { @free(span.block) }
 }
 
@@ -143,12 +175,12 @@ pub fn Ledger.retire(edit self, process: u32) {
 
 pub inline fn Ledger.serial(self, place: Place) -> Int { @blocks[place.block].serial + place.at }
 
-// Returns the entry that has this serial, unless it has been removed.
+// Returns the page that has this serial, unless it has been removed.
 pub inline fn Ledger.find(self, block: u32, serial: Int) -> Place? {
   @words.prefetch(@nursery_offset(serial))
   found = try @blocks.get(block)
   place = Place { block, at: position(serial) }
-  if found.serial == serial - place.at and place.is_in(found.used) { place } else { none }
+  if found.serial == serial - place.at and place.is_in(found.pages()) { place } else { none }
 }
 
 pub fn position(serial: Int) -> Position { serial & (block_size - 1) }
@@ -165,11 +197,11 @@ pub inline fn Ledger.replace_word(edit self, place: Place, word: u32) -> u32 {
   replace(edit @words[offset], word)
 }
 
-pub fn Ledger.is_linked(self, place: Place) -> Bool { place.is_in(@blocks[place.block].linked) }
+pub fn Ledger.is_plain(self, place: Place) -> Bool { place.is_in(@blocks[place.block].plain()) }
 
 pub fn Ledger.is_queued(self, place: Place) -> Bool { place.is_in(@blocks[place.block].queued) }
 
-pub fn Ledger.is_released(self, place: Place) -> Bool { place.is_in(@blocks[place.block].released) }
+pub fn Ledger.is_held(self, place: Place) -> Bool { place.is_in(@blocks[place.block].held) }
 
 pub inline fn Ledger.mark_queued_if(edit self, place: Place, is_queued: Bool) {
   @blocks[place.block].queued |= u64(Int(is_queued)) << place.at
@@ -177,10 +209,17 @@ pub inline fn Ledger.mark_queued_if(edit self, place: Place, is_queued: Bool) {
 
 pub fn Ledger.unmark_queued(edit self, place: Place) { @blocks[place.block].queued &= ~place.bit() }
 
-pub fn Ledger.mark_linked(edit self, place: Place) { @blocks[place.block].linked |= place.bit() }
+pub fn Ledger.mark_shared(edit self, page: Place) {
+  edit block = @blocks[page.block]
+  if not page.is_in(block.pages()) { panic("only a page in use is shared") }
+  block.shared |= page.bit()
+}
 
-pub fn Ledger.mark_released(edit self, place: Place) {
-  @blocks[place.block].released |= place.bit()
+// Notes that a shared page's taker has let go of it.
+pub fn Ledger.unmark_held(edit self, page: Place) {
+  edit block = @blocks[page.block]
+  if not page.is_in(block.shared) { panic("a plain page is freed when its taker lets go") }
+  block.held &= ~page.bit()
 }
 
 pub fn Ledger.first_block(self, process: u32) -> u32? { @blocks_by_process.first(process) }
@@ -190,12 +229,13 @@ pub fn Ledger.next_block(self, block: u32) -> u32? { @blocks_by_process.next(blo
 
 pub fn Ledger.entries(self, block: u32) -> Span { Span { block, mask: @blocks[block].used } }
 
+// The entries whose words are links to other tables.
 pub fn Ledger.linked(self, span: Span) -> Span {
-  Span { ..span, mask: span.mask & @blocks[span.block].linked }
+  Span { ..span, mask: span.mask & ~@blocks[span.block].plain() }
 }
 
-pub fn Ledger.unlinked(self, span: Span) -> Span {
-  Span { ..span, mask: span.mask & ~@blocks[span.block].linked }
+pub fn Ledger.plain(self, span: Span) -> Span {
+  Span { ..span, mask: span.mask & @blocks[span.block].plain() }
 }
 
 pub fn Ledger.queued(self, span: Span) -> Span {
@@ -246,7 +286,6 @@ fn Ledger.open(edit self, process: u32, group: u32) {
   @blocks[block] = Block { serial: @last_serial, stored: u64.max_value(), start, process, group }
   @blocks_by_process.push(process, block)
   @cursors[process] = Cursor { block, buffer: u32(start / block_size) }
-  @words_needed += header_size
 }
 
 // Gives the newest block its buffer in the nursery, unless that's still being filled.
@@ -281,16 +320,18 @@ fn Ledger.move_out(edit self, block: u32) {
   @words_end = @pack(block, @words_end)
   if @compaction is some(pass) {
     @compact(pass)
-  } else if 2 * (@words_end - @buffers_end) > 3 * @words_needed {
+  } else if 2 * (@words_end - @buffers_end) > 3 * @words_needed() {
     @compact(Compaction { from: @buffers_end, to: @buffers_end })
   }
 }
+
+// The words that all entries and their headers would take, with no waste.
+fn Ledger.words_needed(self) -> Int { @size + header_size * @vacant_blocks.out() }
 
 fn Ledger.free(edit self, block: u32) {
   @blocks[block] = Block {}
   @blocks_by_process.remove(block)
   @vacant_blocks.put(block)
-  @words_needed -= header_size
 }
 
 // Moves a block's words, which mustn't be overwritten before they're read. Returns where they end.

@@ -33,7 +33,7 @@ fn churn(seed: Int, room: Size, steps: Size, survival: F64) -> Int {
     if model.size == room {
       gone = model.remove(if rng.chance(survival) { rng.below(room) } else { room - 1 })
       expect ledger.word(gone.place) == gone.word
-      ledger.remove(gone.place.span())
+      ledger.remove_pages(gone.place.span(), group: 0)
       expect ledger.find(gone.place.block, gone.serial) is none
     }
 
@@ -70,10 +70,23 @@ test "there's room for every entry to be alone in its block" {
   for word in 0..20_000 {
     if places.size == 2000 and places.pop_front() is some(oldest) {
       expect ledger.word(oldest) == word - 2000
-      ledger.remove(oldest.span())
+      ledger.remove_pages(oldest.span(), group: 0)
     }
 
     places.push_back(ledger.append(0, group: 0, word: u32(word)))
     ledger.retire(0)
   }
+}
+
+test "a page is found until it's removed, whoever holds it, and a marker never is" {
+  var ledger = Ledger.new(entries: 2, processes: 1)
+  page = ledger.append(0, group: 7, word: 0)
+  marker = ledger.append(0, group: 7, word: 0, is_page: false)
+  expect ledger.find(marker.block, ledger.serial(marker)) is none
+  expect ledger.plain(ledger.entries(page.block)) == page.span()
+
+  ledger.mark_shared(page)
+  ledger.unmark_held(page)
+  ledger.remove_marker(marker)
+  expect ledger.find(page.block, ledger.serial(page)) == page and not ledger.is_plain(page)
 }

@@ -73,20 +73,15 @@ pub inline fn Pages.add(edit self, process: u32, group: u32, kind: Kind) -> Page
 }
 
 // Returns the page's place, or none if it has been freed.
-pub inline fn Pages.find(self, page: Page) -> Place? {
-  entry = try @entries.find(page.block, page.serial)
-
-  // Another arbiter's handle could lead to an entry that's no page.
-  if @is_plain(entry) or @is_shared_page(entry) { entry } else { none }
-}
+pub inline fn Pages.find(self, page: Page) -> Place? { @entries.find(page.block, page.serial) }
 
 pub fn Pages.group(self, page: Place) -> u32 { @entries.group(page.block) }
 
 pub fn Pages.taker(self, block: u32) -> u32 { @entries.process(block) }
 
-pub fn Pages.is_plain(self, page: Place) -> Bool { not @entries.is_linked(page) }
+pub fn Pages.is_plain(self, page: Place) -> Bool { @entries.is_plain(page) }
 
-pub fn Pages.plain(self, span: Span) -> Span { @entries.unlinked(span) }
+pub fn Pages.plain(self, span: Span) -> Span { @entries.plain(span) }
 
 // Frees a plain page's index. The caller then has to remove the page, and can do many at once.
 pub inline fn Pages.recycle(edit self, page: Place) -> ignorable Page {
@@ -96,9 +91,9 @@ pub inline fn Pages.recycle(edit self, page: Place) -> ignorable Page {
 }
 
 // Removes one or more plain pages that have been recycled, and returns how many were disposable.
-pub inline fn Pages.remove_plain(edit self, span: Span) -> Int {
+pub inline fn Pages.remove_plain(edit self, span: Span, group: u32) -> Int {
   disposable = @entries.queued(span).size()
-  @entries.remove(span)
+  @entries.remove_pages(span, group)
   disposable
 }
 

@@ -47,7 +47,7 @@ pub inline fn Pool.put(edit self, number: u32) {
 pub fn Pool.upcoming(self) -> u32 { @returned.peek() else @issued }
 
 // How many numbers have gone out and not come back.
-pub spec fn Pool.out(self) -> Int { @issued - @returned.size }
+pub fn Pool.out(self) -> Int { @issued - @returned.size }
 
 pub spec fn Pool.is_out(self, number: u32) -> Bool {
   number < @issued and not @returned.list().has(number)

@@ -8,7 +8,11 @@ test "pages come off oldest first, whichever have left" (seed: u32, room: u8, po
   var entries = Ledger.new(pages, processes: 4), queues = Queues.new(pages, groups: 2)
   var model = List<Queued>(), rng = random.new(seed)
   for _ in 0..1000 {
-    if model.size == pages { entries.remove(model.remove(rng.below(pages)).place.span()) }
+    if model.size == pages {
+      gone = model.remove(rng.below(pages))
+      entries.remove_pages(gone.place.span(), gone.group)
+    }
+
     process = u32(rng.below(4))
     group = process % 2
     place = entries.append(process, group, word: 0)
@@ -24,7 +28,7 @@ test "pages come off oldest first, whichever have left" (seed: u32, room: u8, po
       expect model.remove(oldest).place == popped
     }
 
-    entries.remove(span)
+    entries.remove_pages(span, group)
   }
 }
 
@@ -38,7 +42,7 @@ test "runs that idle groups have left behind make room for others" {
     }
 
     expect queues.pop(u32(group), 1, entries) == places[0].span()
-    for place in places { entries.remove(place.span()) }
+    for place in places { entries.remove_pages(place.span(), u32(group)) }
     for process in [u32(0), 1] { entries.retire(process) }
   }
 }
