@@ -236,6 +236,8 @@ pub fn Pages.revive(edit self, page: Place) -> Standing {
 
 // Takes a page that isn't plain from each of its holders, frees it, and returns how it stood.
 pub inline fn Pages.remove(edit self, page: Place, group: u32, on_loss: fn(u32, Page)) -> Standing {
+  claim @has_gained(old self, group, -1)
+
   first = @link(page)
   handle = @handle(page, @index_after(first))
   if @entries.is_held(page) { on_loss(@taker(page.block), handle) }

@@ -14,6 +14,8 @@
 // - Older blocks follow, with the removed words squeezed out. When a third of this part is waste,
 //   it's compacted, a little each time that a block joins it.
 
+part proofs/ledger
+
 import ./chains { Chains }
 import ./pool { Pool }
 import ./tree { vacant }
@@ -82,6 +84,42 @@ fn Block.pages(self) -> u64 { @used & (@held | @shared) }
 
 fn Block.plain(self) -> u64 { @held & ~@shared }
 
+inline fn Block.fill(edit self, place: Place, is_page: Bool) {
+  proved require @is_blank_from(place.at)
+  claim @is_blank_from(place.at + 1)
+  claim @entry_count() == (old self).entry_count() + 1
+  claim @page_count() == (old self).page_count() + Int(is_page)
+
+  spec pages = @pages()
+  proof gains_a_place(@used, place.at)
+  proof gains_a_place(pages, place.at)
+  @used |= place.bit()
+  if is_page { @held |= place.bit() }
+  prove @pages() == if is_page { pages | place.bit() } else { pages }
+}
+
+inline fn Block.clear(edit self, span: Span) {
+  proved require span.mask & ~@used == 0
+  claim @stays_blank(old self) and @entry_count() == (old self).entry_count() - span.size()
+  claim @page_count() == (old self).page_count() - (span.mask & (old self).pages()).count_ones()
+
+  @used &= ~span.mask
+}
+
+inline fn Block.mark_shared(edit self, page: Place) {
+  claim @stays_blank(old self) and @has_counts_of(old self)
+
+  if not page.is_in(@pages()) { panic("only a page in use is shared") }
+  @shared |= page.bit()
+}
+
+inline fn Block.unmark_held(edit self, page: Place) {
+  claim @stays_blank(old self) and @has_counts_of(old self)
+
+  if not page.is_in(@shared) { panic("a plain page is freed when its taker lets go") }
+  @held &= ~page.bit()
+}
+
 // A process's open block, and how many places it has filled there. With none filled, it has none.
 type Cursor { block: u32 = 0, buffer: u32 = 0, filled: u32 = 0 }
 
@@ -106,6 +144,9 @@ pub type Ledger {
 }
 
 pub fn Ledger.new(entries: Size, processes: Size) -> Ledger {
+  claim result.is_sound()
+  claim every group: u32 { result.pages_in(group) == 0 }
+
   // At worst, each entry is the last one left in its block.
   blocks = min(entries + processes, Int(u32.max_value()) - processes)
   nursery_size = min(2 << processes.bit_width(), largest_nursery)
@@ -132,7 +173,13 @@ pub inline fn Ledger.append(
   word: u32,
   is_page: Bool = true,
 ) -> Place {
-  if @size == @room { panic("there's room for every page, share and stand-in") }
+  proved require @is_sound()
+  claim @is_sound()
+  claim every other: u32 {
+    @pages_in(other) == (old self).pages_in(other) + Int(is_page and other == group)
+  }
+
+  if @size >= @room { panic("there's room for every page, share and stand-in") }
   if @cursors[process].filled % block_size == 0 { @open(process, group) }
   edit cursor = @cursors[process]
   place = Place { block: cursor.block, at: cursor.filled }
@@ -140,14 +187,19 @@ pub inline fn Ledger.append(
   @words[Int(cursor.buffer) * block_size + place.at] = word
   edit block = @blocks[place.block]
   if block.group != group { panic("a process keeps its group until it's retired") }
-  block.used |= place.bit()
-  if is_page { block.held |= place.bit() }
+  block.fill(place, is_page)
   @size += 1
   place
 }
 
 // Removes one or more of a group's pages.
 pub inline fn Ledger.remove_pages(edit self, span: Span, group: u32) {
+  proved require @is_sound()
+  claim @is_sound()
+  claim every other: u32 {
+    @pages_in(other) == (old self).pages_in(other) - if other == group { span.size() } else { 0 }
+  }
+
   block = @blocks[span.block]
   if span.mask == 0 or span.mask & ~block.pages() != 0 { panic("only a page in use is freed") }
   if block.group != group { panic("a page is freed from the group that it's charged to") }
@@ -155,20 +207,37 @@ pub inline fn Ledger.remove_pages(edit self, span: Span, group: u32) {
 }
 
 pub inline fn Ledger.remove_marker(edit self, place: Place) {
+  proved require @is_sound()
+  claim @is_sound() and @has_pages_of(old self)
+
   block = @blocks[place.block]
   if not place.is_in(block.used & ~block.pages()) { panic("a record leads to its own marker") }
   @remove(place.span())
 }
 
 inline fn Ledger.remove(edit self, span: Span) {
+  proved require @is_sound()
+  proved require span.block < @blocks.size and span.mask != 0
+  proved require span.mask & ~@blocks[span.block].used == 0
+  spec was = old @blocks[span.block]
+  claim @is_sound()
+  claim every other: u32 {
+    @pages_in(other)
+      == (old self).pages_in(other)
+        - if other == was.group { (span.mask & was.pages()).count_ones() } else { 0 }
+  }
+
   edit block = @blocks[span.block]
-  block.used &= ~span.mask
+  block.clear(span)
   @size -= span.size()
   if block.used == 0 and not @is_open(span.block) { @free(span.block) }
 }
 
 // Lets a process's number be used again. The entries that it leaves keep their places.
 pub fn Ledger.retire(edit self, process: u32) {
+  proved require @is_sound()
+  claim @is_sound() and @has_pages_of(old self)
+
   @close(process)
   while @blocks_by_process.first(process) is some(block) { @blocks_by_process.detach(block) }
 }
@@ -193,6 +262,9 @@ pub inline fn Ledger.word(self, place: Place) -> u32 { @words[@offset(place)] }
 
 // Returns the word that the entry had.
 pub inline fn Ledger.replace_word(edit self, place: Place, word: u32) -> u32 {
+  proved require @is_sound()
+  claim @is_sound() and @has_pages_of(old self)
+
   offset = @offset(place)
   replace(edit @words[offset], word)
 }
@@ -204,22 +276,32 @@ pub fn Ledger.is_queued(self, place: Place) -> Bool { place.is_in(@blocks[place.
 pub fn Ledger.is_held(self, place: Place) -> Bool { place.is_in(@blocks[place.block].held) }
 
 pub inline fn Ledger.mark_queued_if(edit self, place: Place, is_queued: Bool) {
+  proved require @is_sound()
+  claim @is_sound() and @has_pages_of(old self)
+
   @blocks[place.block].queued |= u64(Int(is_queued)) << place.at
 }
 
-pub fn Ledger.unmark_queued(edit self, place: Place) { @blocks[place.block].queued &= ~place.bit() }
+pub fn Ledger.unmark_queued(edit self, place: Place) {
+  proved require @is_sound()
+  claim @is_sound() and @has_pages_of(old self)
+
+  @blocks[place.block].queued &= ~place.bit()
+}
 
 pub fn Ledger.mark_shared(edit self, page: Place) {
-  edit block = @blocks[page.block]
-  if not page.is_in(block.pages()) { panic("only a page in use is shared") }
-  block.shared |= page.bit()
+  proved require @is_sound()
+  claim @is_sound() and @has_pages_of(old self)
+
+  @blocks[page.block].mark_shared(page)
 }
 
 // Notes that a shared page's taker has let go of it.
 pub fn Ledger.unmark_held(edit self, page: Place) {
-  edit block = @blocks[page.block]
-  if not page.is_in(block.shared) { panic("a plain page is freed when its taker lets go") }
-  block.held &= ~page.bit()
+  proved require @is_sound()
+  claim @is_sound() and @has_pages_of(old self)
+
+  @blocks[page.block].unmark_held(page)
 }
 
 pub fn Ledger.first_block(self, process: u32) -> u32? { @blocks_by_process.first(process) }
@@ -278,27 +360,44 @@ fn Ledger.is_open(self, block: u32) -> Bool {
 }
 
 fn Ledger.open(edit self, process: u32, group: u32) {
+  proved require @is_sound()
+  proved require @size < @room
+  claim @has_pages_of(old self) and @size == old @size
+  claim process < @cursors.size and @cursors[process].filled == 0 and @can_fill(process)
+  claim @is_sound_but_for(@cursors[process].block)
+
   @close(process)
-  block = @vacant_blocks.get() else panic("there's a block for every entry and every process")
-  @prefetch_block(@vacant_blocks.upcoming())
   @last_serial += block_size
-  start = @claim_buffer(block) else ((@nursery.size + process) * block_size)
+  start = @claim_buffer() else ((@nursery.size + process) * block_size)
+  proof has_a_block_to_spare(self)
+  block = @vacant_blocks.get() else @run_out_of_blocks()
+  @prefetch_block(@vacant_blocks.upcoming())
+  if start < @nursery.size * block_size { @nursery[start / block_size] = block }
   @blocks[block] = Block { serial: @last_serial, stored: u64.max_value(), start, process, group }
   @blocks_by_process.push(process, block)
   @cursors[process] = Cursor { block, buffer: u32(start / block_size) }
 }
 
-// Gives the newest block its buffer in the nursery, unless that's still being filled.
-fn Ledger.claim_buffer(edit self, block: u32) -> Size? {
+fn Ledger.run_out_of_blocks(self) -> never {
+  // There are always enough, unless the worst case has more than 32 bits can number.
+  proved require @room + 2 * @cursors.size > u32.max_value()
+
+  panic("there are no more numbers for blocks")
+}
+
+// Empties the next block's buffer in the nursery, unless that's still being filled.
+fn Ledger.claim_buffer(edit self) -> Size? {
+  proved require @is_sound()
+  claim @is_sound() and @has_pages_of(old self) and @size == old @size
+  claim if result is some(found) { found < @buffers_end }
+
   start = @nursery_offset(@last_serial)
-  buffer = start / block_size
-  earlier = @nursery[buffer]
+  earlier = @nursery[start / block_size]
   if @blocks[earlier].serial != vacant and @blocks[earlier].start == start {
     if @is_open(earlier) { return none }
     @move_out(earlier)
   }
 
-  @nursery[buffer] = block
   next = @nursery_offset(start + block_size)
   @prefetch_block(@nursery[next / block_size])
   for at in 0..block_size by words_per_line { @words.prefetch(next + at) }
@@ -306,6 +405,10 @@ fn Ledger.claim_buffer(edit self, block: u32) -> Size? {
 }
 
 fn Ledger.close(edit self, process: u32) {
+  proved require @is_sound()
+  claim @is_sound() and @has_pages_of(old self) and @size == old @size
+  claim process < @cursors.size and @cursors[process].filled == 0
+
   cursor = replace(edit @cursors[process], Cursor {})
   if cursor.filled == 0 { return }
   if @blocks[cursor.block].used == 0 {
@@ -317,6 +420,10 @@ fn Ledger.close(edit self, process: u32) {
 
 // Moves a block's words out of their buffer.
 fn Ledger.move_out(edit self, block: u32) {
+  proved require @is_sound()
+  proved require @is_closed(block)
+  claim @is_sound() and @has_pages_of(old self)
+
   @words_end = @pack(block, @words_end)
   if @compaction is some(pass) {
     @compact(pass)
@@ -329,6 +436,9 @@ fn Ledger.move_out(edit self, block: u32) {
 fn Ledger.words_needed(self) -> Int { @size + header_size * @vacant_blocks.out() }
 
 fn Ledger.free(edit self, block: u32) {
+  proved require @is_sound_but_for(block) and @is_closed(block) and @blocks[block].used == 0
+  claim @is_sound() and @has_pages_of(old self)
+
   @blocks[block] = Block {}
   @blocks_by_process.remove(block)
   @vacant_blocks.put(block)
@@ -336,6 +446,9 @@ fn Ledger.free(edit self, block: u32) {
 
 // Moves a block's words, which mustn't be overwritten before they're read. Returns where they end.
 fn Ledger.pack(edit self, number: u32, to: Size) -> Size {
+  proved require @has_sound_blocks(none) and @is_closed(number)
+  claim @has_sound_blocks(none) and @has_pages_of(old self)
+
   block = @blocks[number]
   kept = @entries(number)
   start = to + header_size
@@ -357,6 +470,9 @@ fn Ledger.pack(edit self, number: u32, to: Size) -> Size {
 }
 
 fn Ledger.compact(edit self, pass: Compaction) {
+  proved require @has_sound_blocks(none) and pass.from >= @buffers_end
+  claim @is_sound() and @has_pages_of(old self)
+
   var from = pass.from, to = pass.to, stop = pass.from
   while stop < min(from + compaction_step, @words_end) {
     @prefetch_block(@words[stop])
@@ -364,6 +480,8 @@ fn Ledger.compact(edit self, pass: Compaction) {
   }
 
   while from < stop {
+    invariant @has_sound_blocks(none) and @has_pages_of(old self) and from >= @buffers_end
+
     block = @words[from]
     start = from + header_size
     from = start + @words[from + 1]
@@ -378,4 +496,15 @@ fn Ledger.compact(edit self, pass: Compaction) {
     @compaction = none
     @words_end = to
   }
+}
+
+// How many pages in use are charged to a group. Each is in one block, which has one group.
+pub spec fn Ledger.pages_in(self, group: u32) -> Int {
+  claim result >= 0
+
+  @blocks.sum(block => if block.group == group { block.page_count() } else { 0 })
+}
+
+pub spec fn Ledger.has_pages_of(self, other: Ledger) -> Bool {
+  every group: u32 { @pages_in(group) == other.pages_in(group) }
 }

@@ -45,8 +45,12 @@ pub type Pages {
   // Scratch space for prefetching.
   links_ahead: List<u32>,
 }
+  claim @entries.is_sound()
+  claim every method except [add, remove, remove_plain] { @entries.has_pages_of(old @entries) }
 
 pub fn Pages.new(pages: Size, shares: Size, processes: Size, groups: Size) -> Pages {
+  claim every group: u32 { result.count(group) == 0 }
+
   // A page with a stand-in has a share too. One extra process writes the stand-ins.
   stand_ins = min(pages, shares)
   Pages {
@@ -65,6 +69,8 @@ pub fn Pages.new(pages: Size, shares: Size, processes: Size, groups: Size) -> Pa
 
 // Adds a page that has been charged to the group, and that the process holds.
 pub inline fn Pages.add(edit self, process: u32, group: u32, kind: Kind) -> Page {
+  claim @has_gained(old self, group, 1)
+
   index = @indexes.get() else panic("the root's limit leaves an index for every charge")
   page = @entries.append(process, group, index)
   handle = @handle(page, index)
@@ -92,6 +98,8 @@ pub inline fn Pages.recycle(edit self, page: Place) -> ignorable Page {
 
 // Removes one or more plain pages that have been recycled, and returns how many were disposable.
 pub inline fn Pages.remove_plain(edit self, span: Span, group: u32) -> Int {
+  claim @has_gained(old self, group, -span.size())
+
   disposable = @entries.queued(span).size()
   @entries.remove_pages(span, group)
   disposable
@@ -125,4 +133,14 @@ pub fn Pages.pop_disposable(edit self, group: u32, wanted: Int) -> Span {
 
 inline fn Pages.handle(self, page: Place, index: u32) -> Page {
   Page { index, block: page.block, serial: @entries.serial(page) }
+}
+
+// How many pages in use are charged to a group.
+pub spec fn Pages.count(self, group: u32) -> Int { @entries.pages_in(group) }
+
+// Whether one group has that many more pages than before, and each other has as many.
+pub spec fn Pages.has_gained(self, before: Pages, group: u32, pages: Int) -> Bool {
+  every other: u32 {
+    @count(other) == before.count(other) + if other == group { pages } else { 0 }
+  }
 }

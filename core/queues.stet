@@ -50,6 +50,9 @@ pub inline fn Queues.add(
   is_disposable: Bool,
   edit entries: Ledger,
 ) {
+  proved require entries.is_sound()
+  claim entries.is_sound() and entries.has_pages_of(old entries)
+
   serial = entries.serial(place)
   entries.mark_queued_if(place, is_disposable)
   edit newest = @queues[group].newest
