@@ -428,6 +428,7 @@ fn Ledger.move_out(edit self, block: u32) {
   if @compaction is some(pass) {
     @compact(pass)
   } else if 2 * (@words_end - @buffers_end) > 3 * @words_needed() {
+    proof needs_no_more_than_the_most(self, @buffers_end)
     @compact(Compaction { from: @buffers_end, to: @buffers_end })
   }
 }
@@ -447,7 +448,15 @@ fn Ledger.free(edit self, block: u32) {
 // Moves a block's words, which mustn't be overwritten before they're read. Returns where they end.
 fn Ledger.pack(edit self, number: u32, to: Size) -> Size {
   proved require @has_sound_blocks(none) and @is_closed(number)
-  claim @has_sound_blocks(none) and @has_pages_of(old self)
+
+  // There's always room for a whole block.
+  proved require to + header_size + block_size <= @words.size
+  claim @has_sound_blocks(none) and @has_pages_of(old self) and @words.size == old @words.size
+  claim result == to + header_size + (old @blocks[number]).entry_count()
+  claim every from: Size {
+    @needed_after(from)
+      <= (old self).needed_after(from) + if to + header_size > from { result - to } else { 0 }
+  }
 
   block = @blocks[number]
   kept = @entries(number)
@@ -470,7 +479,8 @@ fn Ledger.pack(edit self, number: u32, to: Size) -> Size {
 }
 
 fn Ledger.compact(edit self, pass: Compaction) {
-  proved require @has_sound_blocks(none) and pass.from >= @buffers_end
+  proved require @has_sound_blocks(none) and @keeps_pace(pass, credit: header_size + block_size)
+  proved require @words.size == @buffers_end + 2 * @most_needed() + compaction_step
   claim @is_sound() and @has_pages_of(old self)
 
   var from = pass.from, to = pass.to, stop = pass.from
@@ -480,14 +490,18 @@ fn Ledger.compact(edit self, pass: Compaction) {
   }
 
   while from < stop {
-    invariant @has_sound_blocks(none) and @has_pages_of(old self) and from >= @buffers_end
+    invariant @has_sound_blocks(none) and @has_pages_of(old self)
+    invariant @words.size == old @words.size and @buffers_end <= to <= from
+    invariant to + @needed_after(from) <= pass.to + (old self).needed_after(pass.from)
 
     block = @words[from]
     start = from + header_size
     from = start + @words[from + 1]
+    proof moves_past(self, start - header_size, from, block)
 
     // Otherwise the block has been freed since these words were written.
     if @blocks[block].start == start { to = @pack(block, to) }
+    if to > from { panic("a block never outgrows its header's count") }
   }
 
   if from < @words_end {

@@ -7,7 +7,43 @@ pub spec fn Ledger.is_sound(self) -> Bool { @is_sound_but_for(none) }
 // The loose block is about to be filled or freed, so it may be empty without being open.
 spec fn Ledger.is_sound_but_for(self, loose: u32?) -> Bool {
   @has_sound_blocks(loose)
-    and (if @compaction is some(pass) { pass.from >= @buffers_end } else { true })
+    and @words.size == @buffers_end + 2 * @most_needed() + compaction_step
+    and match @compaction {
+      some(pass) => @keeps_pace(pass, credit: 0)
+      none => 0 <= 2 * (@words_end - @buffers_end) <= 3 * @most_needed() + 256
+    }
+}
+
+// A pass reads over eight words for each one that's added meanwhile. That bounds how far the list
+// grows during the pass, and how long it will be afterward. The credit is for words that have just
+// been added, for which the pass has yet to take its step.
+spec fn Ledger.keeps_pace(self, pass: Compaction, credit: Int) -> Bool {
+  progress = pass.from - @buffers_end + 8 * credit
+  @buffers_end <= pass.to <= pass.from <= @words_end
+    and 8 * (@words_end - @buffers_end) <= 4 * (3 * @most_needed() + 256) + progress
+    and 8 * (pass.to - @buffers_end + @needed_after(pass.from)) <= 8 * @most_needed() + progress
+}
+
+spec fn Ledger.most_needed(self) -> Int { @room + header_size * @blocks.size }
+
+// The words that the blocks beyond some point would take, once they're packed.
+spec fn Ledger.needed_after(self, from: Int) -> Int {
+  claim result >= 0
+
+  @blocks.sum(block => if block.start > from { header_size + block.entry_count() } else { 0 })
+}
+
+proof fn needs_no_more_than_the_most(ledger: Ledger, from: Int) {
+  require ledger.has_sound_blocks(none)
+  claim ledger.needed_after(from) <= ledger.most_needed()
+}
+
+proof fn moves_past(ledger: Ledger, from: Int, next: Int, number: u32) {
+  require from <= next
+  claim ledger.needed_after(next) <= ledger.needed_after(from)
+  claim if ledger.blocks.get(number) is some(block) and from < block.start <= next {
+    ledger.needed_after(next) + header_size + block.entry_count() <= ledger.needed_after(from)
+  }
 }
 
 spec fn Ledger.has_sound_blocks(self, loose: u32?) -> Bool {
@@ -18,6 +54,7 @@ spec fn Ledger.has_sound_blocks(self, loose: u32?) -> Bool {
     and @vacant_blocks.room == @blocks.size
     and @vacant_blocks.out() == @blocks.count(block => block.serial != vacant)
     and @size == @blocks.sum(block => block.entry_count())
+    and @size <= @room
     and @last_serial >= 0
     and (every number: u32 { @is_accounted_for(number, loose) })
     and every process: u32 {
