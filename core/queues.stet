@@ -18,6 +18,10 @@ type Queue {
   sweep_at: Size = 0,
 }
 
+spec fn Queue.chunks(self) -> Int {
+  if @size == 0 { 0 } else { (@first % chunk_size + @size + chunk_size - 1) / chunk_size }
+}
+
 pub type Queues {
   queues: List<Queue>,
   runs: List<Run>,
@@ -27,6 +31,13 @@ pub type Queues {
   size: Size = 0,
   room: Size,
 }
+  // Only a queue's first and last chunks have gaps, so two extra for each are enough.
+  claim @vacant_chunks.room * chunk_size >= @room + 2 * chunk_size * @queues.size
+  claim @vacant_chunks.out() == @queues.sum(queue => queue.chunks())
+  claim @size == @queues.sum(queue => queue.size)
+  claim every queue in @queues {
+    queue.size == 0 or (queue.last + 1) % chunk_size == (queue.first + queue.size) % chunk_size
+  }
 
 pub fn Queues.new(pages: Size, groups: Size) -> Queues {
   // Sweeping leaves at most a run for each page, so it frees at least half of this.
@@ -143,9 +154,11 @@ fn Queues.sweep(edit self, group: u32, entries: Ledger) {
 }
 
 fn Queues.push_run(edit self, group: u32, run: Run) {
+  if @size >= @room { panic("sweeping leaves at most a run for each page") }
+  proof has_few_gaps(@queues)
   edit queue = @queues[group]
   if queue.size == 0 or (queue.last + 1) % chunk_size == 0 {
-    chunk = @vacant_chunks.get() else panic("only a queue's first and last chunks have gaps")
+    chunk = @vacant_chunks.get() else run_out_of_chunks()
     start = Int(chunk) * chunk_size
     if queue.size == 0 {
       queue.first = start
@@ -176,4 +189,16 @@ inline fn Queues.pop_run(edit self, group: u32) -> Run {
   }
 
   run
+}
+
+fn run_out_of_chunks() -> never {
+  // Nothing can reach this.
+  proved require false
+
+  panic("there are no more chunks")
+}
+
+proof fn has_few_gaps(queues: [Queue]) {
+  claim chunk_size * queues.sum(queue => queue.chunks())
+    <= queues.sum(queue => queue.size) + 2 * (chunk_size - 1) * queues.size
 }
