@@ -7,7 +7,7 @@ pub module
 
 part pressure
 
-import ./core/chains { Chains }
+import ./core/chains { Chains, no_list }
 import ./core/groups { Groups }
 import ./core/ledger { Place, Span }
 import ./core/pages { Hold, Pages, Standing, batch_size }
@@ -115,6 +115,24 @@ pub unique type Arbiter {
   reclaim_divisor: PositiveCount,
   last_process_serial: Int = 0,
 }
+  // Every page in use is charged to exactly one group, and no group is charged for anything else.
+  claim every group: u32 { @groups.used_by(group) == @pages.count(group) }
+  // Each process is a member of its group, which keeps that from being removed.
+  claim @members.is_sound() and @members.node_count == @processes.size
+  claim @vacant_processes.is_sound() and @last_process_serial >= 0
+  claim every process: u32 {
+    if @processes.get(process) is some(slot) and slot.serial != vacant {
+      @vacant_processes.is_out(process)
+        and @members.list_of(process) == slot.group
+        and @groups.tree.has(slot.group)
+    } else {
+      not @vacant_processes.is_out(process) and @members.list_of(process) == no_list
+    }
+  }
+  claim every method except [add_group, remove_group] { @groups.has_settings_of(old @groups) }
+  claim every method except [add_process, exit, take_page, relieve, kill] {
+    identical(@processes, old @processes)
+  }
 
 pub fn Arbiter.new(options: Options) -> Arbiter {
   Arbiter {
@@ -185,8 +203,21 @@ pub fn Arbiter.exit(edit self, process: Process) fails Refusal {
 // unless `notify` does, as proved.stet shows.
 pub fn Arbiter.take_page(edit self, process: Process, kind: Kind, notify: fn(Event)) -> Page
     fails Refusal {
+  spec asker = old @processes.get(process.index)?.group else tree.root
+  spec was = old @groups
+
+  // Nothing is taken from anyone, and nobody is refused for want of memory, unless pages that are
+  // in use fill a group that the process is in. The shortage is then the lowest such group's.
+  claim before Arbiter.relieve(_, full, _) { was.is_shortage(full, asker) }
+  claim if fails :out_of_memory(full) { was.is_shortage(full.index, asker) }
+  claim if (old self).find_living(process) succeeds
+      and every top: u32 { not was.is_in_the_way(top, asker) } {
+    succeeds and @pages.has_gained(old @pages, asker, 1)
+  }
+
   // One request kills at most one process, and only for a limit that stood in its way.
   claim Arbiter.kill.calls.size <= 1
+  claim before Arbiter.kill(_, _, full, _) { was.is_shortage(full, asker) }
   claim before Arbiter.kill(_, _, full, _) {
     last Groups.charge(group: old @processes[process.index].group) returned :full(full)
   }
@@ -244,7 +275,14 @@ pub fn Arbiter.release_page(edit self, process: Process, page: Page) fails Refus
 }
 
 // The pages in use that are charged to a group or to those below it. It visits each such group.
-pub fn Arbiter.usage(self, group: Group) -> Int fails Refusal { @groups.usage(@find_group(group)) }
+pub fn Arbiter.usage(self, group: Group) -> Int fails Refusal {
+  // It's exact, whatever has been batched, and is never over the limit.
+  claim if succeeds {
+    result == @groups.used_within(group.index) and result <= @groups.limit_of(group.index)
+  }
+
+  @groups.usage(@find_group(group))
+}
 
 // The group that a page is charged to, or none if the page has been freed.
 pub fn Arbiter.charged_to(self, page: Page) -> Group? {
@@ -336,8 +374,8 @@ inline fn Arbiter.free(edit self, page: Place, group: u32, on_loss: fn(Process, 
     on_loss(Process { index: holder, serial: @processes[holder].serial }, lost)
   })
 
-  @count(group, standing, -1)
   @groups.uncharge(group)
+  @count(group, standing, -1)
 }
 
 fn Arbiter.recount(edit self, page: Place, from: Standing, to: Standing) {
@@ -368,7 +406,7 @@ fn Arbiter.find_living(self, process: Process) -> u32 {
 }
 
 fn Arbiter.has_process(self, process: Process) -> Bool {
-  @processes.get(process.index)?.serial == process.serial
+  process.serial != vacant and @processes.get(process.index)?.serial == process.serial
 }
 
 fn Arbiter.process_handle(self, process: u32) -> Process {

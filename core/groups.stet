@@ -7,8 +7,9 @@
 // but no more than it has above its minimum. That's brought up to date when stocks are drained, so
 // a shortage only visits the groups that have changed.
 
+import ./counts { Counts, ignores_an_empty_leaf, is_zero_if_all_are }
 import ./stack { Stack }
-import ./tree { Tree, root }
+import ./tree { Tree, climbs, nests, root }
 
 type Node {
   limit: Int = 0,
@@ -40,30 +41,60 @@ pub type Groups {
   // Every group that has changed is here, so that draining doesn't have to visit the others.
   changed: Stack,
   batch: Size,
+  // The pages that each group has been charged for and hasn't given back, and its stock.
+  in_use: ProofOnly<Counts>,
+  stocks: ProofOnly<Counts>,
 }
-  claim @tree.is_sound()
+  claim @tree.is_sound() and @nodes.size == @tree.room() and @accounts.size == @tree.room()
+  claim @in_use.fits(@tree) and @stocks.fits(@tree)
+  claim every group: u32 { @stocks.of(group) == account_in(@accounts, group).stock }
+  claim every top: u32 {
+    top >= @nodes.size
+      or @nodes[top].charged == @in_use.within(@tree, top) + @stocks.within(@tree, top)
+  }
+  // Draining finds every stock.
+  claim every account in @accounts { account.stock == 0 or account.has_changed }
+  claim every account in @accounts { account.is_listed or not account.has_changed }
+  claim every group: u32 {
+    not account_in(@accounts, group).is_listed or @changed.list().has(group)
+  }
+  claim every method except [add, remove] { @has_settings_of(old self) }
+  claim every method except [charge, uncharge] { @has_usage_of(old self) }
 
 // Makes a tree that has only its root, and room for `room` groups in all.
 pub fn Groups.new(room: Size, root_limit: Size, batch: Size) -> Groups {
   require room >= 1, batch >= 1
+  claim result.limit_of(root) == root_limit
+  claim every group: u32 { result.used_by(group) == 0 }
 
-  var groups = Groups {
-    tree: Tree.new(room),
-    nodes: List.filled(room, Node {}),
+  tree = Tree.new(room)
+  var nodes = List.filled(room, Node {})
+  nodes[root] = Node { limit: root_limit }
+  prove every top: u32 { Counts.zero(room).within(tree, top) == 0 } by {
+    is_zero_if_all_are(Counts.zero(room), tree, top)
+  }
+
+  Groups {
+    tree,
+    nodes,
     accounts: List.filled(room, Account {}),
     changed: Stack.empty(room),
     batch,
+    in_use: proof_only(Counts.zero(room)),
+    stocks: proof_only(Counts.zero(room)),
   }
-
-  groups.nodes[root] = Node { limit: root_limit }
-  groups
 }
 
 // Returns none if there's no room for another group.
 pub fn Groups.add(edit self, parent: u32, limit: Size?, minimum: Size) -> u32? {
   proved require @tree.has(parent)
+  claim @tree.extends(old @tree, result)
 
-  group = try @tree.add(parent)
+  spec smaller = @tree
+  added = @tree.add(parent)
+  proof ignores_an_empty_leaf(@in_use, @tree, smaller, added)
+  proof ignores_an_empty_leaf(@stocks, @tree, smaller, added)
+  group = try added
   @nodes[group] = Node {
     limit: if limit is some(pages) { pages } else { Int.max_value() },
     minimum,
@@ -75,9 +106,15 @@ pub fn Groups.add(edit self, parent: u32, limit: Size?, minimum: Size) -> u32? {
 
 // Returns false, and leaves the group alone, if it's the root or has children or pages.
 pub fn Groups.remove(edit self, group: u32) -> Bool {
+  claim (old @tree).extends(@tree, if result { group } else { none })
+
   if group == root or @tree.first_child(group) is not none or @usage(group) > 0 { return false }
   @drain_all()
+  spec larger = @tree
+  proof is_zero_if_all_are(@in_use, larger, group)
   @tree.remove(group)
+  proof ignores_an_empty_leaf(@in_use, larger, @tree, group)
+  proof ignores_an_empty_leaf(@stocks, larger, @tree, group)
   @nodes[group] = Node {}
   true
 }
@@ -86,14 +123,26 @@ pub fn Groups.limit(self, group: u32) -> Int { @nodes[group].limit }
 
 // The pages that are really in use by a group and those below it.
 pub fn Groups.usage(self, top: u32) -> Int {
+  claim result == @used_within(top) and result <= @limit_of(top)
+
   var pages = @nodes[top].charged, next: u32? = top
+  spec var left = @stocks
   while next is some(group) {
     invariant if next is some(at) { @tree.contains(top, at) }
+    invariant left.fits(@tree) and pages == @used_within(top) + left.within(@tree, top)
+    invariant every other: u32 {
+      if @tree.contains(top, other) {
+        left.of(other) == if @tree.is_ahead(top, next, other) { @stocks.of(other) } else { 0 }
+      }
+    }
 
     pages -= @accounts[group].stock
+    spec left = left.plus(group, -@stocks.of(group))
     next = @tree.next_within(group, top)
   }
 
+  proof is_zero_if_all_are(left, @tree, top)
+  proof is_zero_if_all_are(@stocks, @tree, top)
   pages
 }
 
@@ -117,7 +166,7 @@ pub inline fn Groups.count_disposable(edit self, group: u32, pages: Int) {
 pub fn Groups.abandoned_within(self, top: u32) -> Int { @nodes[top].abandoned }
 
 pub fn Groups.count_abandoned(edit self, group: u32, pages: Int) {
-  @edit_path(group, (edit node) => { node.abandoned = u32(node.abandoned + pages) })
+  add_along_path(edit @nodes, @tree, group, abandoned: pages)
 }
 
 pub type Charge = charged | full(u32)
@@ -125,25 +174,45 @@ pub type Charge = charged | full(u32)
 // Charges a page to a group. If there's no room, it returns the nearest group that's at its limit
 // instead, and leaves every stock within that one empty.
 pub inline fn Groups.charge(edit self, group: u32) -> Charge {
+  proved require @tree.has(group)
+  claim match result {
+    :charged => @has_gained(old self, group, 1)
+    :full(full) => @has_usage_of(old self) and @is_shortage(full, group) and @is_drained(full)
+  }
+
   if @accounts[group].stock == 0 and @restock(group) is some(full) { return :full(full) }
   @accounts[group].stock -= 1
+  @stocks = proof_only(@stocks.plus(group, -1))
+  @in_use = proof_only(@in_use.plus(group, 1))
   :charged
 }
 
 pub inline fn Groups.uncharge(edit self, group: u32, pages: Int = 1) {
-  @add_stock(group, pages)
+  proved require pages <= @used_by(group)
+  claim @has_gained(old self, group, -pages)
+
+  @note_change(group)
+  @accounts[group].stock += u32(pages)
+  @stocks = proof_only(@stocks.plus(group, pages))
+  @in_use = proof_only(@in_use.plus(group, -pages))
 
   // One batch is kept, so that a group which takes and releases in turn never walks the tree.
-  if @accounts[group].stock >= 2 * @batch { @return_stock(group, @accounts[group].stock - @batch) }
+  if @accounts[group].stock >= 2 * @batch { @add_stock(group, @batch - @accounts[group].stock) }
 }
 
 // Empties the stocks within a group, so that it's only charged for pages which are in use.
 fn Groups.drain(edit self, top: u32) {
+  claim @is_drained(top)
+
   if @changed.size <= @tree.descendants(top) { return @drain_all() }
 
   var next: u32? = top
   while next is some(group) {
+    invariant @has_settings_of(old self) and @has_usage_of(old self)
     invariant if next is some(at) { @tree.contains(top, at) }
+    invariant every other: u32 {
+      if @tree.contains(top, other) and @has_changed(other) { @tree.is_ahead(top, next, other) }
+    }
 
     @settle(group)
     next = @tree.next_within(group, top)
@@ -151,42 +220,74 @@ fn Groups.drain(edit self, top: u32) {
 }
 
 fn Groups.drain_all(edit self) {
-  while @changed.pop() is some(group) {
+  claim every group: u32 { not @has_changed(group) }
+
+  while @changed.peek() is some(group) {
+    invariant @has_settings_of(old self) and @has_usage_of(old self)
+
     @settle(group)
     @accounts[group].is_listed = false
+    _ = @changed.pop()
   }
 }
 
 // Gives back a group's stock, and works out again what it and its ancestors can spare.
 fn Groups.settle(edit self, group: u32) {
+  claim every other: u32 {
+    @has_changed(other) == (other != group and (old self).has_changed(other))
+  }
+
   if not replace(edit @accounts[group].has_changed, false) { return }
 
   stock = replace(edit @accounts[group].stock, 0)
+  @stocks = proof_only(@stocks.plus(group, -Int(stock)))
+  settle_path(edit @nodes, @accounts, @tree, group, stock)
+}
+
+inline fn settle_path(edit nodes: [Node], accounts: [Account], tree: Tree, group: u32, stock: u32) {
+  proved require tree.is_sound()
+  claim every top: u32 {
+    node_in(nodes, top).is_moved(node_in(old nodes, top), tree.contains(top, group), -Int(stock), 0)
+  }
+
   var next: u32? = group, gained = 0
   while next is some(at) {
-    edit node = @nodes[at]
+    invariant every top: u32 { not tree.is_on_path(top, next) or tree.contains(top, group) }
+    invariant every top: u32 {
+      node_in(nodes, top)
+        .is_moved(node_in(old nodes, top), tree.is_passed(top, group, next), -Int(stock), 0)
+    }
+
+    proof climbs(tree, at)
+    edit node = nodes[at]
     node.charged -= stock
     node.spare_below = u32(node.spare_below + gained)
-    available = Int(@accounts[at].disposable) + node.spare_below
+    available = Int(accounts[at].disposable) + node.spare_below
     spare = min(available, max(node.charged - node.minimum, 0))
     gained = spare - node.spare
     node.spare = u32(spare)
-    next = @tree.above(at)
+    next = tree.above(at)
   }
 }
 
 // Charges as much of a batch as fits, or else returns the group that's in the way.
 fn Groups.restock(edit self, group: u32) -> u32? {
+  proved require @tree.has(group)
+  claim if result is some(full) { @is_shortage(full, group) and @is_drained(full) }
+
   var tightest = @tightest(group)
   if tightest.headroom == 0 {
+    prove every top: u32 { @stocks.within(@tree, top) >= 0 } by {
+      is_zero_if_all_are(@stocks, @tree, top)
+    }
+
     @drain(tightest.group)
+    proof is_zero_if_all_are(@stocks, @tree, tightest.group)
     if @headroom(tightest.group) == 0 { return tightest.group }
     tightest = @tightest(group)
   }
 
-  pages = min(@batch, tightest.headroom)
-  @add_charge(group, pages)
-  @add_stock(group, pages)
+  @add_stock(group, min(@batch, tightest.headroom))
   none
 }
 
@@ -194,44 +295,140 @@ data Bottleneck { group: u32, headroom: Int }
 
 // Finds which of a group and its ancestors is closest to its limit. A tie goes to the nearest.
 fn Groups.tightest(self, group: u32) -> Bottleneck {
-  var tightest = Bottleneck { group, headroom: @headroom(group) }, at = group
-  while @tree.above(at) is some(parent) {
-    at = parent
+  claim @is_tightest(result, group, none)
+
+  var tightest = Bottleneck { group, headroom: @headroom(group) }, next = @tree.above(group)
+  proof climbs(@tree, group)
+  while next is some(at) {
+    invariant @is_tightest(tightest, group, next)
+    invariant every top: u32 {
+      if @tree.is_on_path(top, next) {
+        @tree.contains(top, group) and @tree.contains(top, tightest.group)
+      }
+    }
+
+    proof climbs(@tree, at)
     headroom = @headroom(at)
     if headroom < tightest.headroom { tightest = Bottleneck { group: at, headroom } }
+    next = @tree.above(at)
   }
 
   tightest
 }
 
+spec fn Groups.is_tightest(self, found: Bottleneck, group: u32, next: u32?) -> Bool {
+  @tree.contains(found.group, group)
+    and found.group < @nodes.size
+    and found.headroom == @nodes[found.group].limit - @nodes[found.group].charged
+    and every top: u32 {
+      headroom = @limit_of(top) - node_in(@nodes, top).charged
+      if @tree.is_passed(top, group, next) {
+        top < @nodes.size and headroom >= found.headroom + Int(not @tree.contains(top, found.group))
+      }
+    }
+}
+
 fn Groups.headroom(self, group: u32) -> Int { @nodes[group].limit - @nodes[group].charged }
 
-inline fn Groups.add_stock(edit self, group: u32, pages: Int) {
-  @accounts[group].stock += u32(pages)
+// Charges a group and its ancestors for more stock, or for less.
+fn Groups.add_stock(edit self, group: u32, pages: Int) {
+  proved require pages <= 0 or @tree.has(group)
+
   @note_change(group)
+  @accounts[group].stock = u32(@accounts[group].stock + pages)
+  @stocks = proof_only(@stocks.plus(group, pages))
+  add_along_path(edit @nodes, @tree, group, charged: pages)
 }
 
 inline fn Groups.note_change(edit self, group: u32) {
+  claim @has_changed(group)
+
   edit account = @accounts[group]
   if account.has_changed { return }
   account.has_changed = true
   if not replace(edit account.is_listed, true) { @changed.push(group) }
 }
 
-fn Groups.return_stock(edit self, group: u32, pages: Int) {
-  @accounts[group].stock -= u32(pages)
-  @add_charge(group, -pages)
-}
+// Adds to the totals of a group, and of each of its ancestors.
+inline fn add_along_path(
+  edit nodes: [Node],
+  tree: Tree,
+  group: u32,
+  charged: Int = 0,
+  abandoned: Int = 0,
+) {
+  proved require tree.is_sound()
+  claim every top: u32 {
+    node_in(nodes, top)
+      .is_moved(node_in(old nodes, top), tree.contains(top, group), charged, abandoned)
+  }
 
-fn Groups.add_charge(edit self, group: u32, pages: Int) {
-  @edit_path(group, (edit node) => { node.charged += pages })
-}
-
-// Changes a group, and then each of its ancestors.
-inline fn Groups.edit_path(edit self, group: u32, change: fn(edit Node)) {
   var next: u32? = group
   while next is some(at) {
-    change(edit @nodes[at])
-    next = @tree.above(at)
+    invariant every top: u32 { not tree.is_on_path(top, next) or tree.contains(top, group) }
+    invariant every top: u32 {
+      node_in(nodes, top)
+        .is_moved(node_in(old nodes, top), tree.is_passed(top, group, next), charged, abandoned)
+    }
+
+    proof climbs(tree, at)
+    edit node = nodes[at]
+    node.charged += charged
+    node.abandoned = u32(node.abandoned + abandoned)
+    next = tree.above(at)
   }
+}
+
+pub spec fn Groups.used_by(self, group: u32) -> Int { @in_use.of(group) }
+
+pub spec fn Groups.used_within(self, top: u32) -> Int { @in_use.within(@tree, top) }
+
+pub spec fn Groups.limit_of(self, group: u32) -> Int { node_in(@nodes, group).limit }
+
+pub spec fn Groups.minimum_of(self, group: u32) -> Int { node_in(@nodes, group).minimum }
+
+// Whether `top` contains a group, and has as many pages in use as it may. Stocks don't count.
+pub spec fn Groups.is_in_the_way(self, top: u32, group: u32) -> Bool {
+  @tree.contains(top, group) and @used_within(top) == @limit_of(top)
+}
+
+// Whether `full` is the lowest of the groups whose limits keep a group from having another page.
+pub spec fn Groups.is_shortage(self, full: u32, group: u32) -> Bool {
+  @is_in_the_way(full, group)
+    and every top: u32 { not @is_in_the_way(top, group) or @tree.contains(top, full) }
+}
+
+pub spec fn Groups.is_drained(self, top: u32) -> Bool {
+  every group: u32 { not (@tree.contains(top, group) and @has_changed(group)) }
+}
+
+pub spec fn Groups.has_settings_of(self, other: Groups) -> Bool {
+  identical(@tree, other.tree) and every group: u32 {
+    @limit_of(group) == other.limit_of(group) and @minimum_of(group) == other.minimum_of(group)
+  }
+}
+
+pub spec fn Groups.has_usage_of(self, other: Groups) -> Bool { identical(@in_use, other.in_use) }
+
+// Whether one group uses that many more pages than before, and each other uses as many.
+pub spec fn Groups.has_gained(self, before: Groups, group: u32, pages: Int) -> Bool {
+  group < @tree.room() and identical(@in_use, before.in_use.plus(group, pages))
+}
+
+spec fn Groups.has_changed(self, group: u32) -> Bool { account_in(@accounts, group).has_changed }
+
+spec fn node_in(nodes: [Node], group: u32) -> Node {
+  if group < nodes.size { nodes[group] } else { Node {} }
+}
+
+spec fn account_in(accounts: [Account], group: u32) -> Account {
+  if group < accounts.size { accounts[group] } else { Account {} }
+}
+
+// Whether a node has the settings that it had, and its totals have grown just if it's on the path.
+spec fn Node.is_moved(self, before: Node, is_on_path: Bool, charged: Int, abandoned: Int) -> Bool {
+  @limit == before.limit
+    and @minimum == before.minimum
+    and @charged == before.charged + (if is_on_path { charged } else { 0 })
+    and @abandoned == before.abandoned + (if is_on_path { abandoned } else { 0 })
 }

@@ -23,7 +23,7 @@ type Node {
   descendants: u32 = 0,
 }
 
-pub type Tree { nodes: List<Node>, vacant_slots: Pool, children: Chains, last_serial: Size }
+pub type Tree { nodes: List<Node>, vacant_slots: Pool, children: Chains, last_serial: Int }
 
 // Makes a tree that has only its root, and room for `room` groups in all.
 pub fn Tree.new(room: Size) -> Tree {
@@ -203,6 +203,15 @@ pub spec fn Tree.contains(self, top: u32, group: u32) -> Bool {
       and @contains(top, parent))
 }
 
+// Whether a climb to the root has yet to deal with `top`, when it comes to `next`.
+pub spec fn Tree.is_on_path(self, top: u32, next: u32?) -> Bool {
+  next is some(at) and @contains(top, at)
+}
+
+pub spec fn Tree.is_passed(self, top: u32, start: u32, next: u32?) -> Bool {
+  @contains(top, start) and not @is_on_path(top, next)
+}
+
 // Whether a group is `next`, or one of its later siblings.
 pub spec fn Tree.is_sibling_from(self, next: u32?, group: u32) -> Bool {
   next is some(first)
@@ -237,6 +246,7 @@ pub spec fn Tree.is_sound(self) -> Bool {
   @children.is_sound()
     and @children.node_count == @nodes.size
     and @vacant_slots.is_sound()
+    and @last_serial > 0
     and @has(root)
     and (every group: u32 { @vacant_slots.is_out(group) == @has(group) })
     and (every group: u32 {
