@@ -7,10 +7,11 @@ pub module
 
 part pressure
 
+import ./core/abandoned { Abandoned, fits_larger, fits_smaller }
 import ./core/chains { Chains, no_list }
 import ./core/groups { Groups }
 import ./core/ledger { Place, Span }
-import ./core/pages { Hold, Pages, Standing, batch_size }
+import ./core/pages { Change, Hold, Pages, Standing, batch_size }
 import ./core/reclaim { Planner }
 import ./core/scores { Scores }
 import ./core/pool { Pool }
@@ -105,6 +106,7 @@ type ProcessSlot {
 pub unique type Arbiter {
   groups: Groups,
   pages: Pages,
+  abandoned: Abandoned,
   processes: List<ProcessSlot>,
   vacant_processes: Pool,
   // Each group's own processes.
@@ -117,6 +119,7 @@ pub unique type Arbiter {
 }
   // Every page in use is charged to exactly one group, and no group is charged for anything else.
   claim every group: u32 { @groups.used_by(group) == @pages.count(group) }
+  claim @abandoned.fits(@groups.tree)
   // Each process is a member of its group, which keeps that from being removed.
   claim @members.is_sound() and @members.node_count == @processes.size
   claim @vacant_processes.is_sound() and @last_process_serial >= 0
@@ -135,8 +138,10 @@ pub unique type Arbiter {
   }
 
 pub fn Arbiter.new(options: Options) -> Arbiter {
+  groups = Groups.new(options.groups, options.pages, options.charge_batch)
   Arbiter {
-    groups: Groups.new(options.groups, options.pages, options.charge_batch),
+    abandoned: Abandoned.new(options.pages, groups.tree),
+    groups,
     pages: Pages.new(options.pages, options.shares, options.processes, options.groups),
     processes: List.filled(options.processes, ProcessSlot {}),
     vacant_processes: Pool.new(options.processes),
@@ -158,7 +163,10 @@ pub fn Arbiter.add_group(edit self, parent: Group, limit: Size? = none, minimum:
 
   slot = @find_group(parent)
   if @groups.tree.depth(slot) == @max_depth { fail Refusal.too_deep }
-  group = @groups.add(slot, limit, minimum) else fail Refusal.too_many_groups
+  spec smaller = @groups.tree
+  added = @groups.add(slot, limit, minimum)
+  proof fits_larger(@abandoned, @groups.tree, smaller, added)
+  group = added else fail Refusal.too_many_groups
   @planner.prepare(group)
   @groups.tree.handle(group)
 }
@@ -168,7 +176,14 @@ pub fn Arbiter.remove_group(edit self, group: Group) fails Refusal {
   claim never allocates
 
   slot = @find_group(group)
-  if @members.first(slot) is not none or not @groups.remove(slot) { fail Refusal.group_in_use }
+  if @members.first(slot) is not none or @abandoned.has_any_within(@groups.tree, slot) {
+    fail Refusal.group_in_use
+  }
+
+  spec larger = @groups.tree
+  is_removed = @groups.remove(slot)
+  proof fits_smaller(@abandoned, larger, @groups.tree, if is_removed { slot } else { none })
+  if not is_removed { fail Refusal.group_in_use }
 }
 
 // Adds a process. One that's exempt is never killed, but its disposable pages can be reclaimed.
@@ -250,7 +265,7 @@ pub fn Arbiter.share_page(edit self, process: Process, page: Page) fails Refusal
     match @pages.living(place) {
       :nobody => {
         @scores.add(slot, @height(slot, place))
-        @recount(place, from: :abandoned, to: @pages.revive(place))
+        @recount(place, @pages.revive(place))
       }
       :one(holder) => @scores.remove(holder, @height(holder, place))
       :several => {}
@@ -341,7 +356,7 @@ fn Arbiter.release(edit self, process: u32, hold: Hold) {
     match @pages.living(page) {
       :nobody => {
         @scores.remove(process, @height(process, page))
-        if is_held { @recount(page, from: @pages.abandon(page), to: :abandoned) }
+        if is_held { @recount(page, @pages.abandon(page)) }
       }
       :one(holder) => @scores.add(holder, @height(holder, page))
       :several => {}
@@ -378,14 +393,19 @@ inline fn Arbiter.free(edit self, page: Place, group: u32, on_loss: fn(Process, 
   @count(group, standing, -1)
 }
 
-fn Arbiter.recount(edit self, page: Place, from: Standing, to: Standing) {
-  @count(@pages.group(page), from, -1)
-  @count(@pages.group(page), to, 1)
+fn Arbiter.recount(edit self, page: Place, change: Change) {
+  @count(@pages.group(page), change.from, -1)
+  @count(@pages.group(page), change.to, 1)
 }
 
 inline fn Arbiter.count(edit self, group: u32, standing: Standing, change: Int) {
   @groups.count_disposable(group, if standing is :disposable { change } else { 0 })
-  if standing is :abandoned { @groups.count_abandoned(group, change) }
+  :abandoned(page) = standing else return
+  if change > 0 {
+    @abandoned.add(@groups.tree, group, page)
+  } else {
+    @abandoned.remove(@groups.tree, page)
+  }
 }
 
 fn Arbiter.find_group(self, group: Group) -> u32 {

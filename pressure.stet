@@ -20,10 +20,25 @@ fn Arbiter.relieve(edit self, full: u32, notify: fn(Event)) -> Bool {
 // Takes what earlier victims still have to give within the group, and returns how many pages that
 // was. These are pages that a victim shared when it was killed, with processes that have let go.
 fn Arbiter.strip_abandoned(edit self, full: u32, notify: fn(Event)) -> Size {
+  claim if result == 0 {
+    identical(self, old self) and @abandoned.has_none_within(@groups.tree, full)
+  }
+
+  spec tree = @groups.tree
   var stripped = 0, next: u32? = full
-  while @groups.abandoned_within(full) > 0 and next is some(group) {
-    while @pages.first_abandoned(group) is some(page) {
-      @strip(page, notify)
+  while @abandoned.has_any_within(@groups.tree, full) and next is some(group) {
+    invariant if next is some(at) { tree.contains(full, at) }
+    invariant stripped > 0 or identical(self, old self)
+    invariant stripped > 0 or every other: u32 {
+      if tree.contains(full, other) {
+        tree.is_ahead(full, next, other) or @abandoned.has_none_in(other)
+      }
+    }
+
+    while @abandoned.first(group) is some(detail) {
+      invariant stripped > 0 or identical(self, old self)
+
+      @strip(@pages.page_with_detail(detail), notify)
       stripped += 1
     }
 
@@ -35,8 +50,12 @@ fn Arbiter.strip_abandoned(edit self, full: u32, notify: fn(Event)) -> Size {
 
 // Drops disposable pages within the group, and returns how many.
 fn Arbiter.reclaim(edit self, full: u32, notify: fn(Event)) -> Size {
+  claim if result == 0 { identical(self, Arbiter { ..old self, planner: @planner }) }
+
   wanted = @groups.limit(full).ceil_div(@reclaim_divisor)
   found = @planner.plan(@groups, full, wanted)
+  if found == 0 { return 0 }
+
   var groups_due = [u32(0); batch_size], quotas = [0; batch_size], size = batch_size
   while size == batch_size {
     size = 0
@@ -120,6 +139,9 @@ fn Arbiter.choose_victim(self, full: u32) -> u32? {
 // keeps its holds on the rest, but those no longer keep a page in memory.
 fn Arbiter.kill(edit self, victim: u32, full: u32, notify: fn(Event)) {
   proved require @is_fair_victim(victim, full)
+
+  // No group within the full one has a page listed as left to earlier victims.
+  proved require @abandoned.has_none_within(@groups.tree, full)
 
   notify(:killed(Kill {
     victim: @process_handle(victim),

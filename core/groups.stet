@@ -16,8 +16,6 @@ type Node {
   minimum: Size = 0,
   // The pages in use by this group and those below it, plus all of their stocks.
   charged: Int = 0,
-  // The pages that only victims hold, in this group and those below it.
-  abandoned: u32 = 0,
   spare: u32 = 0,
   // The sum of its children's.
   spare_below: u32 = 0,
@@ -163,12 +161,6 @@ pub inline fn Groups.count_disposable(edit self, group: u32, pages: Int) {
   @note_change(group)
 }
 
-pub fn Groups.abandoned_within(self, top: u32) -> Int { @nodes[top].abandoned }
-
-pub fn Groups.count_abandoned(edit self, group: u32, pages: Int) {
-  add_along_path(edit @nodes, @tree, group, abandoned: pages)
-}
-
 pub type Charge = charged | full(u32)
 
 // Charges a page to a group. If there's no room, it returns the nearest group that's at its limit
@@ -247,7 +239,7 @@ fn Groups.settle(edit self, group: u32) {
 inline fn settle_path(edit nodes: [Node], accounts: [Account], tree: Tree, group: u32, stock: u32) {
   proved require tree.is_sound()
   claim every top: u32 {
-    node_in(nodes, top).is_moved(node_in(old nodes, top), tree.contains(top, group), -Int(stock), 0)
+    node_in(nodes, top).is_moved(node_in(old nodes, top), tree.contains(top, group), -Int(stock))
   }
 
   var next: u32? = group, gained = 0
@@ -255,7 +247,7 @@ inline fn settle_path(edit nodes: [Node], accounts: [Account], tree: Tree, group
     invariant every top: u32 { not tree.is_on_path(top, next) or tree.contains(top, group) }
     invariant every top: u32 {
       node_in(nodes, top)
-        .is_moved(node_in(old nodes, top), tree.is_passed(top, group, next), -Int(stock), 0)
+        .is_moved(node_in(old nodes, top), tree.is_passed(top, group, next), -Int(stock))
     }
 
     proof climbs(tree, at)
@@ -337,7 +329,7 @@ fn Groups.add_stock(edit self, group: u32, pages: Int) {
   @note_change(group)
   @accounts[group].stock = u32(@accounts[group].stock + pages)
   @stocks = proof_only(@stocks.plus(group, pages))
-  add_along_path(edit @nodes, @tree, group, charged: pages)
+  charge_path(edit @nodes, @tree, group, pages)
 }
 
 inline fn Groups.note_change(edit self, group: u32) {
@@ -349,32 +341,22 @@ inline fn Groups.note_change(edit self, group: u32) {
   if not replace(edit account.is_listed, true) { @changed.push(group) }
 }
 
-// Adds to the totals of a group, and of each of its ancestors.
-inline fn add_along_path(
-  edit nodes: [Node],
-  tree: Tree,
-  group: u32,
-  charged: Int = 0,
-  abandoned: Int = 0,
-) {
+// Charges a group, and each of its ancestors.
+inline fn charge_path(edit nodes: [Node], tree: Tree, group: u32, pages: Int) {
   proved require tree.is_sound()
   claim every top: u32 {
-    node_in(nodes, top)
-      .is_moved(node_in(old nodes, top), tree.contains(top, group), charged, abandoned)
+    node_in(nodes, top).is_moved(node_in(old nodes, top), tree.contains(top, group), pages)
   }
 
   var next: u32? = group
   while next is some(at) {
     invariant every top: u32 { not tree.is_on_path(top, next) or tree.contains(top, group) }
     invariant every top: u32 {
-      node_in(nodes, top)
-        .is_moved(node_in(old nodes, top), tree.is_passed(top, group, next), charged, abandoned)
+      node_in(nodes, top).is_moved(node_in(old nodes, top), tree.is_passed(top, group, next), pages)
     }
 
     proof climbs(tree, at)
-    edit node = nodes[at]
-    node.charged += charged
-    node.abandoned = u32(node.abandoned + abandoned)
+    nodes[at].charged += pages
     next = tree.above(at)
   }
 }
@@ -425,10 +407,9 @@ spec fn account_in(accounts: [Account], group: u32) -> Account {
   if group < accounts.size { accounts[group] } else { Account {} }
 }
 
-// Whether a node has the settings that it had, and its totals have grown just if it's on the path.
-spec fn Node.is_moved(self, before: Node, is_on_path: Bool, charged: Int, abandoned: Int) -> Bool {
+// Whether a node has the settings that it had, and its charge has grown just if it's on the path.
+spec fn Node.is_moved(self, before: Node, is_on_path: Bool, charged: Int) -> Bool {
   @limit == before.limit
     and @minimum == before.minimum
     and @charged == before.charged + (if is_on_path { charged } else { 0 })
-    and @abandoned == before.abandoned + (if is_on_path { abandoned } else { 0 })
 }

@@ -143,9 +143,7 @@ pub inline fn Pages.is_held(self, page: Place) -> Bool {
   link is :share(_) or (link is :detail(detail) and @rosters.first(detail) is not none)
 }
 
-pub fn Pages.first_abandoned(self, group: u32) -> Place? {
-  @details[try @abandoned.first(group)].page()
-}
+pub fn Pages.page_with_detail(self, detail: u32) -> Place { @details[detail].page() }
 
 pub fn Pages.can_add_share(self) -> Bool { @first_vacant_share < @shares.size }
 
@@ -210,20 +208,19 @@ pub fn Pages.withdraw(edit self, hold: Hold) {
   }
 }
 
-// Marks a page whose last living holder has let go, and returns how it stood before.
-pub fn Pages.abandon(edit self, page: Place) -> Standing {
+// Marks a page whose last living holder has let go.
+pub fn Pages.abandon(edit self, page: Place) -> Change {
   detail = @detail_for(page)
-  before = @unlist(detail)
+  from = @unlist(detail)
   @details[detail].is_abandoned = true
-  @abandoned.push(@group(page), detail)
-  before
+  Change { from, to: :abandoned(detail) }
 }
 
-// Makes an abandoned page as good as new, and returns how it now stands.
-pub fn Pages.revive(edit self, page: Place) -> Standing {
+// Makes an abandoned page as good as new.
+pub fn Pages.revive(edit self, page: Place) -> Change {
   detail = @detail_for(page)
-  _ = @unlist(detail)
-  if not @details[detail].is_disposable { return :kept }
+  from = @unlist(detail)
+  if not @details[detail].is_disposable { return Change { from, to: :kept } }
 
   writer = u32(@is_victim.size)
   stand_in = @entries.append(writer, @group(page), Link.detail(detail).encode(), is_page: false)
@@ -231,7 +228,7 @@ pub fn Pages.revive(edit self, page: Place) -> Standing {
   @disposable.add(@group(page), stand_in, true, edit @entries)
   @details[detail].has_stand_in = true
   @details[detail].stand_in_block = stand_in.block
-  :disposable
+  Change { from, to: :disposable }
 }
 
 // Takes a page that isn't plain from each of its holders, frees it, and returns how it stood.
@@ -272,10 +269,7 @@ fn Pages.remove_detail(edit self, detail: u32, on_loss: fn(u32)) -> Standing {
 // Leaves a page neither abandoned nor queued, and returns how it stood before.
 fn Pages.unlist(edit self, number: u32) -> Standing {
   edit detail = @details[number]
-  if replace(edit detail.is_abandoned, false) {
-    @abandoned.remove(number)
-    return :abandoned
-  }
+  if replace(edit detail.is_abandoned, false) { return :abandoned(number) }
 
   if replace(edit detail.has_stand_in, false) {
     @entries.remove_marker(Place { block: detail.stand_in_block, at: 0 })

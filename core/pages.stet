@@ -9,7 +9,6 @@
 
 part holds, prefetch
 
-import ./chains { Chains }
 import ./ledger { Ledger, Place, Span, block_size }
 import ./pool { Pool }
 import ./queues { Queues }
@@ -25,8 +24,10 @@ Page is Equal
 // one is kept for as long as a living process holds it.
 pub type Kind = essential | disposable
 
-// Whether a page could be given up. An abandoned one is held only by victims.
-pub type Standing = kept | disposable | abandoned
+// Whether a page could be given up. An abandoned one is held only by victims, and comes with its
+// detail's number.
+pub type Standing = kept | disposable | abandoned(u32)
+pub data Change { from: Standing, to: Standing }
 
 pub type Pages {
   indexes: Pool,
@@ -39,8 +40,6 @@ pub type Pages {
   vacant_details: Pool,
   // The shares of each page that has a detail.
   rosters: Rosters,
-  // The details of each group's abandoned pages, oldest first.
-  abandoned: Chains,
   is_victim: List<Bool>,
   // Scratch space for prefetching.
   links_ahead: List<u32>,
@@ -61,7 +60,6 @@ pub fn Pages.new(pages: Size, shares: Size, processes: Size, groups: Size) -> Pa
     details: List.filled(pages, Detail {}),
     vacant_details: Pool.new(pages),
     rosters: Rosters.new(pages, shares),
-    abandoned: Chains.new(pages, groups),
     is_victim: List.filled(processes, false),
     links_ahead: List.filled(batch_size * block_size, u32(0)),
   }

@@ -46,7 +46,7 @@ pub fn Tree.new(room: Size) -> Tree {
 // Returns the new group's slot, or none if there's no room for it.
 pub fn Tree.add(edit self, parent: u32) -> u32? {
   proved require @is_sound() and @has(parent)
-  claim @is_sound() and @room() == (old self).room()
+  claim @is_sound()
   claim if result is some(group) { @parent_of(group) == parent and group < @room() }
   claim @extends(old self, result)
 
@@ -61,7 +61,7 @@ pub fn Tree.add(edit self, parent: u32) -> u32? {
 // Removes a group that isn't the root, and has no children.
 pub fn Tree.remove(edit self, group: u32) {
   proved require @is_sound() and @is_leaf(group)
-  claim @is_sound() and @room() == (old self).room()
+  claim @is_sound()
   claim (old self).extends(self, group)
 
   parent = @parent(group)
@@ -81,6 +81,10 @@ fn count_descendants(edit nodes: [Node], parent: u32, change: Int) {
   }
 }
 
+pub fn Tree.room(self) -> Size { @nodes.size }
+
+pub fn Tree.has(self, group: u32) -> Bool { group < @nodes.size and @nodes[group].serial != vacant }
+
 pub fn Tree.handle(self, group: u32) -> Group {
   Group { index: group, serial: @nodes[group].serial }
 }
@@ -89,8 +93,7 @@ pub fn Tree.handle(self, group: u32) -> Group {
 pub fn Tree.find(self, group: Group) -> u32? {
   claim if result is some(slot) { slot == group.index and @has(slot) }
 
-  is_there = group.serial != vacant and @nodes.get(group.index)?.serial == group.serial
-  if is_there { group.index } else { none }
+  if @has(group.index) and @nodes[group.index].serial == group.serial { group.index } else { none }
 }
 
 pub fn Tree.depth(self, group: u32) -> Size { @nodes[group].depth }
@@ -187,10 +190,6 @@ pub fn Tree.next_within(self, group: u32, top: u32) -> u32? {
   none
 }
 
-pub spec fn Tree.room(self) -> Int { @nodes.size }
-
-pub spec fn Tree.has(self, group: u32) -> Bool { @node(group).serial != vacant }
-
 pub spec fn Tree.parent_of(self, group: u32) -> u32? { @node(group).parent }
 
 // Whether going from parent to parent leads from a group to `top`.
@@ -226,7 +225,7 @@ pub spec fn Tree.is_ahead(self, top: u32, next: u32?, group: u32) -> Bool {
 
 // Whether this is the other tree, but for that new leaf, if there is one.
 pub spec fn Tree.extends(self, other: Tree, leaf: u32?) -> Bool {
-  every group: u32 {
+  @room() == other.room() and every group: u32 {
     if leaf == group {
       @has(group) and not other.has(group)
     } else {
