@@ -2,7 +2,7 @@
 // number.
 
 import ./chains { Chains, no_list }
-import ./counts { Counts, ignores_an_empty_leaf, is_zero_if_all_are }
+import ./counts { Counts, ignores_an_empty_leaf, is_zero_if_all_are, starts_at_zero }
 import ./tree { Tree, climbs }
 
 // The group whose list a page is on, if it's on one.
@@ -26,10 +26,7 @@ pub type Abandoned {
 pub fn Abandoned.new(pages: Size, tree: Tree) -> Abandoned {
   claim result.fits(tree)
 
-  prove every top: u32 { Counts.zero(tree.room()).within(tree, top) == 0 } by {
-    is_zero_if_all_are(Counts.zero(tree.room()), tree, top)
-  }
-
+  proof starts_at_zero(tree)
   Abandoned {
     lists: Chains.new(pages, tree.room()),
     homes: List.filled(pages, Home {}),

@@ -1,6 +1,6 @@
 // A number for each group, and its totals up the tree. Only proofs use this.
 
-import ./tree { Tree, only_groups_nest, stays_put }
+import ./tree { Tree, only_groups_nest, moves_no_group }
 
 pub spec type Counts { values: List<Int> }
 
@@ -42,6 +42,17 @@ spec fn Counts.part_within(self, tree: Tree, top: u32, at: Int) -> Int {
   if 0 <= at <= u32.max_value() and tree.contains(top, u32(at)) { @of(u32(at)) } else { 0 }
 }
 
+// The total for a group's children.
+pub spec fn Counts.below(self, tree: Tree, parent: u32) -> Int {
+  opaque
+
+  range_list(0, @room()).sum(at => @part_below(tree, parent, at))
+}
+
+spec fn Counts.part_below(self, tree: Tree, parent: u32, at: Int) -> Int {
+  if 0 <= at <= u32.max_value() and tree.parent_of(u32(at)) == parent { @of(u32(at)) } else { 0 }
+}
+
 // Whether no count is negative, and only the tree's groups have any.
 pub spec fn Counts.fits(self, tree: Tree) -> Bool {
   @room() == tree.room()
@@ -65,6 +76,27 @@ pub proof fn adds_along_path(counts: Counts, tree: Tree, group: u32, amount: Int
   }
 }
 
+pub proof fn adds_to_parent(counts: Counts, tree: Tree, group: u32, amount: Int, top: u32) {
+  about counts.plus(group, amount).below(tree, top)
+  claim counts.plus(group, amount).below(tree, top)
+    == counts.below(tree, top)
+      + if group < counts.room() and tree.parent_of(group) == top { amount } else { 0 }
+
+  if group < counts.room() {
+    sum_differs_at(
+      range_list(0, counts.room()),
+      group,
+      at => counts.part_below(tree, top, at),
+      at => counts.plus(group, amount).part_below(tree, top, at),
+    )
+  }
+}
+
+pub proof fn starts_at_zero(tree: Tree) {
+  claim every top: u32 { Counts.zero(tree.room()).within(tree, top) == 0 }
+  claim every top: u32 { Counts.zero(tree.room()).below(tree, top) == 0 }
+}
+
 pub proof fn is_zero_if_all_are(counts: Counts, tree: Tree, top: u32) {
   require counts.fits(tree)
   claim counts.within(tree, top) >= 0
@@ -79,16 +111,13 @@ pub proof fn is_zero_if_all_are(counts: Counts, tree: Tree, top: u32) {
 
 pub proof fn ignores_an_empty_leaf(counts: Counts, larger: Tree, smaller: Tree, leaf: u32?) {
   require smaller.is_sound(), larger.extends(smaller, leaf), counts.fits(smaller)
-  claim every top: u32 { counts.within(larger, top) == counts.within(smaller, top) } by {
-    prove every group: u32 {
-      leaf == group or larger.contains(top, group) == smaller.contains(top, group)
-    } by {
-      stays_put(larger, smaller, leaf, top, group)
-    }
+  claim every top: u32 { counts.within(larger, top) == counts.within(smaller, top) }
+  claim every top: u32 { counts.below(larger, top) == counts.below(smaller, top) }
+  claim if leaf is some(top) {
+    counts.within(smaller, top) == 0 and counts.below(smaller, top) == 0
   }
 
-  claim if leaf is some(top) { counts.within(smaller, top) == 0 }
-
+  moves_no_group(larger, smaller, leaf)
   if leaf is some(top) {
     prove every group: u32 { not smaller.contains(top, group) or counts.of(group) == 0 } by {
       only_groups_nest(smaller, top, group)

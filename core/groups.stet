@@ -7,9 +7,9 @@
 // but no more than it has above its minimum. That's brought up to date when stocks are drained, so
 // a shortage only visits the groups that have changed.
 
-import ./counts { Counts, ignores_an_empty_leaf, is_zero_if_all_are }
+import ./counts { Counts, ignores_an_empty_leaf, is_zero_if_all_are, starts_at_zero }
 import ./stack { Stack }
-import ./tree { Tree, climbs, nests, root }
+import ./tree { Tree, climbs, nests, root, moves_no_group }
 
 type Node {
   limit: Int = 0,
@@ -39,9 +39,11 @@ pub type Groups {
   // Every group that has changed is here, so that draining doesn't have to visit the others.
   changed: Stack,
   batch: Size,
-  // The pages that each group has been charged for and hasn't given back, and its stock.
+  // The pages that each group has been charged for and hasn't given back, its stock, and what it
+  // can spare.
   in_use: ProofOnly<Counts>,
   stocks: ProofOnly<Counts>,
+  spares: ProofOnly<Counts>,
 }
   claim @tree.is_sound() and @nodes.size == @tree.room() and @accounts.size == @tree.room()
   claim @in_use.fits(@tree) and @stocks.fits(@tree)
@@ -56,6 +58,12 @@ pub type Groups {
   claim every group: u32 {
     not account_in(@accounts, group).is_listed or @changed.list().has(group)
   }
+  // What a group can spare is up to date, unless something within it has changed.
+  claim @spares.fits(@tree) and has_spares(@nodes, @spares, @tree, none, 0)
+  claim every top: u32 {
+    not @is_drained(top) or is_up_to_date(@nodes, @accounts, top)
+  }
+  claim every group: u32 { @tree.has(group) or node_in(@nodes, group).limit == 0 }
   claim every method except [add, remove] { @has_settings_of(old self) }
   claim every method except [charge, uncharge] { @has_usage_of(old self) }
 
@@ -68,10 +76,7 @@ pub fn Groups.new(room: Size, root_limit: Size, batch: Size) -> Groups {
   tree = Tree.new(room)
   var nodes = List.filled(room, Node {})
   nodes[root] = Node { limit: root_limit }
-  prove every top: u32 { Counts.zero(room).within(tree, top) == 0 } by {
-    is_zero_if_all_are(Counts.zero(room), tree, top)
-  }
-
+  proof starts_at_zero(tree)
   Groups {
     tree,
     nodes,
@@ -80,6 +85,7 @@ pub fn Groups.new(room: Size, root_limit: Size, batch: Size) -> Groups {
     batch,
     in_use: proof_only(Counts.zero(room)),
     stocks: proof_only(Counts.zero(room)),
+    spares: proof_only(Counts.zero(room)),
   }
 }
 
@@ -92,6 +98,8 @@ pub fn Groups.add(edit self, parent: u32, limit: Size?, minimum: Size) -> u32? {
   added = @tree.add(parent)
   proof ignores_an_empty_leaf(@in_use, @tree, smaller, added)
   proof ignores_an_empty_leaf(@stocks, @tree, smaller, added)
+  proof ignores_an_empty_leaf(@spares, @tree, smaller, added)
+  proof moves_no_group(@tree, smaller, added)
   group = try added
   @nodes[group] = Node {
     limit: if limit is some(pages) { pages } else { Int.max_value() },
@@ -110,9 +118,12 @@ pub fn Groups.remove(edit self, group: u32) -> Bool {
   @drain_all()
   spec larger = @tree
   proof is_zero_if_all_are(@in_use, larger, group)
+  proof is_zero_if_all_are(@stocks, larger, group)
+  prove @spares.of(group) == 0
   @tree.remove(group)
   proof ignores_an_empty_leaf(@in_use, larger, @tree, group)
   proof ignores_an_empty_leaf(@stocks, larger, @tree, group)
+  proof ignores_an_empty_leaf(@spares, larger, @tree, group)
   @nodes[group] = Node {}
   true
 }
@@ -147,18 +158,25 @@ pub fn Groups.usage(self, top: u32) -> Int {
 pub fn Groups.spare(self, group: u32) -> Int {
   // A stock would pass for pages in use, and let reclaim cut into the minimum.
   require not @accounts[group].has_changed
+  claim result == @spares.of(group)
+  claim if @is_drained(group) { result == min(@available(group), @above_minimum(group)) }
 
+  proof is_zero_if_all_are(@stocks, @tree, group)
   @nodes[group].spare
 }
 
 // What a group could spare but for its own minimum, which doesn't protect it from its own limit.
-pub fn Groups.available(self, group: u32) -> Int { @disposable(group) + @nodes[group].spare_below }
+pub fn Groups.available(self, group: u32) -> Int {
+  claim result == @disposable(group) + @spares.below(@tree, group)
+
+  @disposable(group) + @nodes[group].spare_below
+}
 
 pub fn Groups.disposable(self, group: u32) -> Int { @accounts[group].disposable }
 
 pub inline fn Groups.count_disposable(edit self, group: u32, pages: Int) {
-  @accounts[group].disposable = u32(@accounts[group].disposable + pages)
   @note_change(group)
+  @accounts[group].disposable = u32(@accounts[group].disposable + pages)
 }
 
 pub type Charge = charged | full(u32)
@@ -233,17 +251,39 @@ fn Groups.settle(edit self, group: u32) {
 
   stock = replace(edit @accounts[group].stock, 0)
   @stocks = proof_only(@stocks.plus(group, -Int(stock)))
-  settle_path(edit @nodes, @accounts, @tree, group, stock)
+  settle_path(edit @nodes, edit @spares, @accounts, @tree, group, stock)
 }
 
-inline fn settle_path(edit nodes: [Node], accounts: [Account], tree: Tree, group: u32, stock: u32) {
-  proved require tree.is_sound()
+inline fn settle_path(
+  edit nodes: [Node],
+  edit spares: ProofOnly<Counts>,
+  accounts: [Account],
+  tree: Tree,
+  group: u32,
+  stock: u32,
+) {
+  proved require tree.is_sound() and spares.fits(tree) and has_spares(nodes, spares, tree, none, 0)
+  proved require every other: u32 { tree.has(other) or node_in(nodes, other).limit == 0 }
+  claim spares.fits(tree) and has_spares(nodes, spares, tree, none, 0)
+  claim every top: u32 {
+    if tree.contains(top, group) or is_up_to_date(old nodes, accounts, top) {
+      is_up_to_date(nodes, accounts, top)
+    }
+  }
+
   claim every top: u32 {
     node_in(nodes, top).is_moved(node_in(old nodes, top), tree.contains(top, group), -Int(stock))
   }
 
   var next: u32? = group, gained = 0
   while next is some(at) {
+    invariant spares.fits(tree) and has_spares(nodes, spares, tree, next, gained)
+    invariant every top: u32 {
+      if tree.is_passed(top, group, next) or is_up_to_date(old nodes, accounts, top) {
+        is_up_to_date(nodes, accounts, top)
+      }
+    }
+
     invariant every top: u32 { not tree.is_on_path(top, next) or tree.contains(top, group) }
     invariant every top: u32 {
       node_in(nodes, top)
@@ -258,6 +298,7 @@ inline fn settle_path(edit nodes: [Node], accounts: [Account], tree: Tree, group
     spare = min(available, max(node.charged - node.minimum, 0))
     gained = spare - node.spare
     node.spare = u32(spare)
+    spares = proof_only(spares.plus(at, gained))
     next = tree.above(at)
   }
 }
@@ -369,6 +410,10 @@ pub spec fn Groups.limit_of(self, group: u32) -> Int { node_in(@nodes, group).li
 
 pub spec fn Groups.minimum_of(self, group: u32) -> Int { node_in(@nodes, group).minimum }
 
+pub spec fn Groups.above_minimum(self, group: u32) -> Int {
+  max(@used_within(group) - @minimum_of(group), 0)
+}
+
 // Whether `top` contains a group, and has as many pages in use as it may. Stocks don't count.
 pub spec fn Groups.is_in_the_way(self, top: u32, group: u32) -> Bool {
   @tree.contains(top, group) and @used_within(top) == @limit_of(top)
@@ -412,4 +457,20 @@ spec fn Node.is_moved(self, before: Node, is_on_path: Bool, charged: Int) -> Boo
   @limit == before.limit
     and @minimum == before.minimum
     and @charged == before.charged + (if is_on_path { charged } else { 0 })
+}
+
+// Whether each node has its own and its children's spares, except that `next` has yet to gain some.
+spec fn has_spares(nodes: [Node], spares: Counts, tree: Tree, next: u32?, gained: Int) -> Bool {
+  nodes.size == tree.room() and every top: u32 {
+    top >= nodes.size
+      or (nodes[top].spare == spares.of(top)
+        and nodes[top].spare_below + (if next == top { gained } else { 0 })
+          == spares.below(tree, top))
+  }
+}
+
+spec fn is_up_to_date(nodes: [Node], accounts: [Account], group: u32) -> Bool {
+  node = node_in(nodes, group)
+  available = Int(account_in(accounts, group).disposable) + node.spare_below
+  node.spare == min(available, max(node.charged - node.minimum, 0))
 }

@@ -85,8 +85,18 @@ pub proof fn root_contains(tree: Tree, group: u32) {
   if tree.parent_of(group) is some(parent) { root_contains(tree, parent) }
 }
 
-// Adding a leaf moves no other group.
-pub proof fn stays_put(larger: Tree, smaller: Tree, leaf: u32?, top: u32, group: u32) {
+pub proof fn moves_no_group(larger: Tree, smaller: Tree, leaf: u32?) {
+  require smaller.is_sound(), larger.extends(smaller, leaf)
+  claim every top: u32 {
+    every group: u32 {
+      leaf == group or larger.contains(top, group) == smaller.contains(top, group)
+    }
+  } by {
+    stays_put(larger, smaller, leaf, top, group)
+  }
+}
+
+proof fn stays_put(larger: Tree, smaller: Tree, leaf: u32?, top: u32, group: u32) {
   require smaller.is_sound(), larger.extends(smaller, leaf)
   decreases smaller.level(group)
   claim leaf == group or larger.contains(top, group) == smaller.contains(top, group)
