@@ -12,10 +12,10 @@ import ./core/chains { Chains, no_list }
 import ./core/groups { Groups }
 import ./core/ledger { Place, Span }
 import ./core/pages { Change, Hold, Pages, Standing, batch_size }
-import ./core/reclaim { Planner }
+import ./core/reclaim { Planner, Quota, taken_within }
 import ./core/scores { Scores }
 import ./core/pool { Pool }
-import ./core/tree { vacant }
+import ./core/tree { Tree, vacant }
 
 pub type Group = tree.Group
 pub type Page = pages.Page
@@ -283,7 +283,7 @@ pub fn Arbiter.release_page(edit self, process: Process, page: Page) fails Refus
   place = @find_page(page)
   if @pages.is_plain(place) and @pages.taker(place.block) == slot {
     @pages.recycle(place)
-    @free_plain(slot, place.span())
+    @free_plain(slot, @processes[slot].group, place.span())
   } else {
     @release(slot, @pages.find_hold(slot, place) else fail Refusal.not_held)
   }
@@ -344,7 +344,7 @@ fn Arbiter.release_all(edit self, process: u32, entries: Span) {
     }
   }
 
-  @free_plain(process, plain)
+  @free_plain(process, @processes[process].group, plain)
 }
 
 // Ends a process's hold on a page that isn't plain.
@@ -375,9 +375,10 @@ inline fn Arbiter.height(self, process: u32, page: Place) -> Size {
 }
 
 // Frees some of a process's plain pages, once they've been recycled.
-inline fn Arbiter.free_plain(edit self, process: u32, plain: Span) {
+inline fn Arbiter.free_plain(edit self, process: u32, group: u32, plain: Span) {
+  claim @groups.has_lost(old @groups, group, plain.size())
+
   if plain.mask == 0 { return }
-  group = @processes[process].group
   @scores.remove(process, height: 0, pages: plain.size())
   @groups.count_disposable(group, -@pages.remove_plain(plain, group))
   @groups.uncharge(group, plain.size())
@@ -385,6 +386,8 @@ inline fn Arbiter.free_plain(edit self, process: u32, plain: Span) {
 
 // Takes a page that isn't plain from any holders that it has left, and frees it.
 inline fn Arbiter.free(edit self, page: Place, group: u32, on_loss: fn(Process, Page)) {
+  claim @groups.has_lost(old @groups, group, 1)
+
   standing = @pages.remove(page, group, (holder, lost) => {
     on_loss(Process { index: holder, serial: @processes[holder].serial }, lost)
   })
@@ -399,6 +402,8 @@ fn Arbiter.recount(edit self, page: Place, change: Change) {
 }
 
 inline fn Arbiter.count(edit self, group: u32, standing: Standing, change: Int) {
+  claim @groups.has_usage_of(old @groups)
+
   @groups.count_disposable(group, if standing is :disposable { change } else { 0 })
   :abandoned(page) = standing else return
   if change > 0 {

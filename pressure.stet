@@ -4,7 +4,10 @@ part of arbiter
 
 // Frees at least one page within a group that's at its limit, or else returns false.
 fn Arbiter.relieve(edit self, full: u32, notify: fn(Event)) -> Bool {
+  proved require @groups.is_drained(full)
+
   // Killing is the last resort.
+  claim Arbiter.kill.calls.size <= 1
   claim before Arbiter.kill(_, _, _, _) {
     last Arbiter.strip_abandoned(full: full) returned 0
       and last Arbiter.reclaim(full: full) returned 0
@@ -50,64 +53,108 @@ fn Arbiter.strip_abandoned(edit self, full: u32, notify: fn(Event)) -> Size {
 
 // Drops disposable pages within the group, and returns how many.
 fn Arbiter.reclaim(edit self, full: u32, notify: fn(Event)) -> Size {
-  claim if result == 0 { identical(self, Arbiter { ..old self, planner: @planner }) }
+  proved require @groups.is_drained(full)
+  spec was = old @groups
 
-  wanted = @groups.limit(full).ceil_div(@reclaim_divisor)
-  found = @planner.plan(@groups, full, wanted)
-  if found == 0 { return 0 }
-
-  var groups_due = [u32(0); batch_size], quotas = [0; batch_size], size = batch_size
-  while size == batch_size {
-    size = 0
-    while size < batch_size and @planner.next(@groups) is some(quota) {
-      groups_due[size] = quota.group
-      quotas[size] = quota.pages
-      size += Int(quota.pages > 0)
-    }
-
-    if size > 0 {
-      @drop_oldest(groups_due[..size], edit quotas[..size], notify)
-    }
+  // No group that's below the full one, or beside it, is taken under its minimum.
+  claim every top: u32 {
+    was.tree.contains(top, full)
+      or @groups.used_within(top) >= min(was.used_within(top), was.minimum_of(top))
   }
 
+  // It frees all that's wanted, or else all that can be spared.
+  claim result == min(was.limit(full).ceil_div(old @reclaim_divisor), was.available(full))
+  claim @groups.used_within(full) == was.used_within(full) - result
+  claim if result == 0 { identical(self, Arbiter { ..old self, planner: @planner }) }
+
+  found = @planner.plan(@groups, full, wanted: @groups.limit(full).ceil_div(@reclaim_divisor))
+  if found > 0 { @drop_oldest(notify) }
   found
 }
 
-// Drops each group's quota of its oldest disposable pages, a batch at a time.
-fn Arbiter.drop_oldest(edit self, groups_due: [u32], edit quotas: [Int], notify: fn(Event)) {
-  @pages.prefetch_queues(groups_due)
-  var spans = [Span {}; batch_size], at = 0
-  while at < quotas.size {
+// Drops each planned quota of a group's oldest disposable pages, a batch at a time.
+fn Arbiter.drop_oldest(edit self, notify: fn(Event)) {
+  spec due = old @planner.due.list()
+  spec was = old @groups
+  spec tree = was.tree
+  claim every top: u32 {
+    @groups.used_within(top) == was.used_within(top) - taken_within(due, tree, top)
+  }
+
+  var spans = [Span {}; batch_size], parts = [Quota {}; batch_size], at = 0, popped = 0
+  while at < @planner.due.size {
+    invariant @planner.due.list() == due and 0 <= at <= due.size
+    invariant every top: u32 {
+      @groups.used_within(top) == was.used_within(top) - taken_so_far(due, at, popped, tree, top)
+    }
+
+    spec before = @groups
     var size = 0
-    while size < batch_size and at < quotas.size {
-      spans[size] = @pages.pop_disposable(groups_due[at], quotas[at])
-      quotas[at] -= spans[size].size()
+    while size < batch_size and at < @planner.due.size {
+      invariant 0 <= at <= due.size and every i in 0..size { parts[i].pages == spans[i].size() }
+      invariant every top: u32 {
+        before.used_within(top) - taken_within(parts[..size], tree, top)
+          == was.used_within(top) - taken_so_far(due, at, popped, tree, top)
+      }
+
+      quota = @planner.due.list()[at]
+      if at % batch_size == 0 and popped == 0 { @prefetch_queues(at) }
+      spans[size] = @pages.pop_disposable(quota.group, quota.pages - popped)
+      parts[size] = Quota { group: quota.group, pages: u32(spans[size].size()) }
+      popped += parts[size].pages
       size += 1
-      if quotas[at] == 0 { at += 1 }
+      if popped == quota.pages { (at, popped) = (at + 1, 0) }
     }
 
     @pages.prefetch_pages(spans[..size])
-    for span in spans[..size] {
-      @drop(span, (process, lost) => notify(:reclaimed(process, lost)))
+    for i in 0..size {
+      invariant @planner.due.list() == due
+      invariant every top: u32 {
+        @groups.used_within(top) == before.used_within(top) - taken_within(parts[..i], tree, top)
+      }
+
+      @drop(spans[i], parts[i].group, (process, lost) => notify(:reclaimed(process, lost)))
     }
   }
 }
 
-// Takes disposable pages away from each of their holders.
-fn Arbiter.drop(edit self, entries: Span, on_loss: fn(Process, Page)) {
+// What's taken within `top` by the quotas before `at`, and by that many pages of the next.
+spec fn taken_so_far(due: [Quota], at: Int, pages: Int, tree: Tree, top: u32) -> Int {
+  taken_within(due[..max(0, min(at, due.size))], tree, top)
+    + if 0 <= at < due.size and tree.contains(top, due[at].group) { pages } else { 0 }
+}
+
+// Prepares for a batch of the plan's quotas, from this one on.
+fn Arbiter.prefetch_queues(self, first: Size) {
+  quotas = @planner.due.list()[first..].first_items(batch_size)
+  var groups_due = [u32(0); batch_size]
+  for at, quota in quotas { groups_due[at] = quota.group }
+  @pages.prefetch_queues(groups_due[..quotas.size])
+}
+
+// Takes some of a group's disposable pages away from each of their holders.
+fn Arbiter.drop(edit self, entries: Span, group: u32, on_loss: fn(Process, Page)) {
+  claim @groups.has_lost(old @groups, group, entries.size())
+
   plain = @pages.plain(entries)
   taker = @pages.taker(entries.block)
   for entry in entries {
+    invariant @groups.has_lost(
+      old @groups,
+      group,
+      entries.size_without(plain) - _rest.size_without(plain),
+    )
+
     if plain.includes(entry) {
       on_loss(@process_handle(taker), @pages.recycle(entry))
     } else {
       page = @pages.page_queued_at(entry)
       if @pages.living(page) is :one(holder) { @scores.remove(holder, @height(holder, page)) }
-      @free(page, @pages.group(page), on_loss)
+      @free(page, group, on_loss)
     }
   }
 
-  @free_plain(taker, plain)
+  @free_plain(taker, group, plain)
 }
 
 // Finds the process whose death would free the most pages for the group, if any would free one. A
@@ -143,6 +190,9 @@ fn Arbiter.kill(edit self, victim: u32, full: u32, notify: fn(Event)) {
   // No group within the full one has a page listed as left to earlier victims.
   proved require @abandoned.has_none_within(@groups.tree, full)
 
+  // Nor has the full group anything to spare for reclaim.
+  proved require @groups.is_drained(full) and min(@groups.available(full), @groups.limit(full)) == 0
+
   notify(:killed(Kill {
     victim: @process_handle(victim),
     group: @groups.tree.handle(full),
@@ -175,7 +225,7 @@ fn Arbiter.withdraw_all(edit self, victim: u32, entries: Span, notify: fn(Event)
     }
   }
 
-  @free_plain(victim, plain)
+  @free_plain(victim, @processes[victim].group, plain)
 }
 
 fn Arbiter.strip(edit self, page: Place, notify: fn(Event)) {

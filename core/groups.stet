@@ -37,7 +37,7 @@ pub type Groups {
   nodes: List<Node>,
   accounts: List<Account>,
   // Every group that has changed is here, so that draining doesn't have to visit the others.
-  changed: Stack,
+  changed: Stack<u32>,
   batch: Size,
   // The pages that each group has been charged for and hasn't given back, its stock, and what it
   // can spare.
@@ -81,7 +81,7 @@ pub fn Groups.new(room: Size, root_limit: Size, batch: Size) -> Groups {
     tree,
     nodes,
     accounts: List.filled(room, Account {}),
-    changed: Stack.empty(room),
+    changed: Stack.empty(room, blank: u32(0)),
     batch,
     in_use: proof_only(Counts.zero(room)),
     stocks: proof_only(Counts.zero(room)),
@@ -106,7 +106,7 @@ pub fn Groups.add(edit self, parent: u32, limit: Size?, minimum: Size) -> u32? {
     minimum,
   }
 
-  @changed.prepare(group)
+  @changed.prepare(group, blank: 0)
   group
 }
 
@@ -158,8 +158,8 @@ pub fn Groups.usage(self, top: u32) -> Int {
 pub fn Groups.spare(self, group: u32) -> Int {
   // A stock would pass for pages in use, and let reclaim cut into the minimum.
   require not @accounts[group].has_changed
-  claim result == @spares.of(group)
-  claim if @is_drained(group) { result == min(@available(group), @above_minimum(group)) }
+  proved require @is_drained(group)
+  claim result == @spares.of(group) and result == min(@available(group), @above_minimum(group))
 
   proof is_zero_if_all_are(@stocks, @tree, group)
   @nodes[group].spare
@@ -199,7 +199,7 @@ pub inline fn Groups.charge(edit self, group: u32) -> Charge {
 
 pub inline fn Groups.uncharge(edit self, group: u32, pages: Int = 1) {
   proved require pages <= @used_by(group)
-  claim @has_gained(old self, group, -pages)
+  claim @has_gained(old self, group, -pages) and @has_lost(old self, group, pages)
 
   @note_change(group)
   @accounts[group].stock += u32(pages)
@@ -440,6 +440,14 @@ pub spec fn Groups.has_usage_of(self, other: Groups) -> Bool { identical(@in_use
 // Whether one group uses that many more pages than before, and each other uses as many.
 pub spec fn Groups.has_gained(self, before: Groups, group: u32, pages: Int) -> Bool {
   group < @tree.room() and identical(@in_use, before.in_use.plus(group, pages))
+}
+
+// Whether the totals are lower than before by that many of one group's pages.
+pub spec fn Groups.has_lost(self, before: Groups, group: u32, pages: Int) -> Bool {
+  every top: u32 {
+    @used_within(top)
+      == before.used_within(top) - if before.tree.contains(top, group) { pages } else { 0 }
+  }
 }
 
 spec fn Groups.has_changed(self, group: u32) -> Bool { account_in(@accounts, group).has_changed }

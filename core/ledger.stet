@@ -49,6 +49,14 @@ pub data Span { block: u32 = 0, mask: u64 = 0 }
 
 pub Span is Iterator {
   inline fn next(edit self) -> Place? {
+    claim every other: Span {
+      match result {
+        some(place) =>
+          @size_without(other) == (old self).size_without(other) - Int(not other.includes(place))
+        none => (old self).size_without(other) == 0 and @mask == 0
+      }
+    }
+
     if @mask == 0 { return none }
     at = @mask.trailing_zeros()
     @mask &= @mask - 1
@@ -57,6 +65,14 @@ pub Span is Iterator {
 }
 
 pub fn Span.size(self) -> Int { @mask.count_ones() }
+
+pub spec fn Span.size_without(self, other: Span) -> Int {
+  opaque
+
+  claim if other.mask & ~@mask == 0 { result == @size() - other.size() }
+
+  (@mask & ~other.mask).count_ones()
+}
 
 pub fn Span.includes(self, place: Place) -> Bool { place.is_in(@mask) }
 

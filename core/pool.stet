@@ -3,13 +3,13 @@
 
 import ./stack { Stack }
 
-pub type Pool { returned: Stack, issued: u32 = 0, pub readonly room: Size }
+pub type Pool { returned: Stack<u32>, issued: u32 = 0, pub readonly room: Size }
 
 pub fn Pool.new(room: Size) -> Pool {
   claim result.is_sound() and result.room == room and result.out() == 0
   claim every number: u32 { not result.is_out(number) }
 
-  Pool { returned: Stack.empty(room), room }
+  Pool { returned: Stack.empty(room, blank: u32(0)), room }
 }
 
 pub inline fn Pool.get(edit self) -> u32? {
@@ -27,7 +27,7 @@ pub inline fn Pool.get(edit self) -> u32? {
 
   if @returned.pop() is some(number) { return number }
   if @issued == @room { return none }
-  @returned.prepare(@issued)
+  @returned.prepare(@issued, blank: 0)
   @issued += 1
   @issued - 1
 }

@@ -61,6 +61,22 @@ pub proof fn nests(tree: Tree, top: u32, middle: u32, group: u32) {
   }
 }
 
+pub proof fn children_nest(tree: Tree, parent: u32) {
+  require tree.is_sound()
+  claim every child: u32 {
+    every other: u32 {
+      if tree.parent_of(child) == parent {
+        not tree.contains(child, parent)
+          and tree.contains(other, child) == (other == child or tree.contains(other, parent))
+          and (tree.contains(parent, other) or not tree.contains(child, other))
+      }
+    }
+  } by {
+    climbs(tree, child)
+    nests(tree, parent, child, other)
+  }
+}
+
 pub proof fn has_no_cycle(tree: Tree, top: u32, group: u32) {
   claim if tree.contains(top, group) and tree.contains(group, top) { top == group }
 
