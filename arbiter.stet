@@ -132,12 +132,22 @@ pub unique type Arbiter {
       not @vacant_processes.is_out(process) and @members.list_of(process) == no_list
     }
   }
+  // A process keeps its group and its exemption until it exits.
+  claim every method {
+    every at, slot in old @processes {
+      slot.serial == vacant
+        or (@processes.get(at) is some(now)
+          and (now.serial == vacant or now == ProcessSlot { ..slot, is_killed: now.is_killed }))
+    }
+  }
   claim every method except [add_group, remove_group] { @groups.has_settings_of(old @groups) }
   claim every method except [add_process, exit, take_page, relieve, kill] {
     identical(@processes, old @processes)
   }
 
 pub fn Arbiter.new(options: Options) -> Arbiter {
+  claim result.groups.limit_of(tree.root) == options.pages
+
   groups = Groups.new(options.groups, options.pages, options.charge_batch)
   Arbiter {
     abandoned: Abandoned.new(options.pages, groups.tree),
@@ -161,6 +171,14 @@ pub fn Arbiter.add_group(edit self, parent: Group, limit: Size? = none, minimum:
     fails Refusal {
   claim never allocates
 
+  // The group has the parent, limit and minimum that were asked for, and the others keep theirs.
+  claim @groups.extends(old @groups, if succeeds { result.index } else { none })
+  claim if succeeds {
+    @groups.tree.parent_of(result.index) == parent.index
+      and @groups.minimum_of(result.index) == minimum
+      and (limit is none or limit == @groups.limit_of(result.index))
+  }
+
   slot = @find_group(parent)
   if @groups.tree.depth(slot) == @max_depth { fail Refusal.too_deep }
   spec smaller = @groups.tree
@@ -174,6 +192,7 @@ pub fn Arbiter.add_group(edit self, parent: Group, limit: Size? = none, minimum:
 // Removes a group that has no groups or processes in it, and no pages charged to it.
 pub fn Arbiter.remove_group(edit self, group: Group) fails Refusal {
   claim never allocates
+  claim (old @groups).extends(@groups, if succeeds { group.index } else { none })
 
   slot = @find_group(group)
   if @members.first(slot) is not none or @abandoned.has_any_within(@groups.tree, slot) {
@@ -190,6 +209,10 @@ pub fn Arbiter.remove_group(edit self, group: Group) fails Refusal {
 pub fn Arbiter.add_process(edit self, group: Group, is_exempt: Bool = false) -> Process
     fails Refusal {
   claim never allocates
+  claim if succeeds {
+    @processes[result.index].group == group.index
+      and @processes[result.index].is_exempt == is_exempt
+  }
 
   group_slot = @find_group(group)
   slot = @vacant_processes.get() else fail Refusal.too_many_processes
@@ -229,6 +252,9 @@ pub fn Arbiter.take_page(edit self, process: Process, kind: Kind, notify: fn(Eve
       and every top: u32 { not was.is_in_the_way(top, asker) } {
     succeeds and @pages.has_gained(old @pages, asker, 1)
   }
+
+  // The page is charged to the process's own group.
+  claim if succeeds { @charged_to(result)?.index == asker }
 
   // One request kills at most one process, and only for a limit that stood in its way.
   claim Arbiter.kill.calls.size <= 1
@@ -301,6 +327,11 @@ pub fn Arbiter.usage(self, group: Group) -> Int fails Refusal {
 
 // The group that a page is charged to, or none if the page has been freed.
 pub fn Arbiter.charged_to(self, page: Page) -> Group? {
+  // A page's group is still there, and is paying for it.
+  claim if result is some(group) {
+    @groups.tree.has(group.index) and @groups.used_by(group.index) > 0
+  }
+
   @groups.tree.handle(@pages.group(try @pages.find(page)))
 }
 

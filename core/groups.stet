@@ -92,7 +92,12 @@ pub fn Groups.new(room: Size, root_limit: Size, batch: Size) -> Groups {
 // Returns none if there's no room for another group.
 pub fn Groups.add(edit self, parent: u32, limit: Size?, minimum: Size) -> u32? {
   proved require @tree.has(parent)
-  claim @tree.extends(old @tree, result)
+  claim @extends(old self, result)
+  claim if result is some(leaf) {
+    @tree.parent_of(leaf) == parent
+      and @minimum_of(leaf) == minimum
+      and @limit_of(leaf) == if limit is some(pages) { pages } else { Int.max_value() }
+  }
 
   spec smaller = @tree
   added = @tree.add(parent)
@@ -112,7 +117,7 @@ pub fn Groups.add(edit self, parent: u32, limit: Size?, minimum: Size) -> u32? {
 
 // Returns false, and leaves the group alone, if it's the root or has children or pages.
 pub fn Groups.remove(edit self, group: u32) -> Bool {
-  claim (old @tree).extends(@tree, if result { group } else { none })
+  claim (old self).extends(self, if result { group } else { none })
 
   if group == root or @tree.first_child(group) is not none or @usage(group) > 0 { return false }
   @drain_all()
@@ -430,8 +435,19 @@ pub spec fn Groups.is_drained(self, top: u32) -> Bool {
 }
 
 pub spec fn Groups.has_settings_of(self, other: Groups) -> Bool {
-  identical(@tree, other.tree) and every group: u32 {
-    @limit_of(group) == other.limit_of(group) and @minimum_of(group) == other.minimum_of(group)
+  identical(@tree, other.tree) and @has_limits_of(other, but_for: none)
+}
+
+// Whether these are the other's groups, but for that new leaf, if there is one.
+pub spec fn Groups.extends(self, other: Groups, leaf: u32?) -> Bool {
+  @tree.extends(other.tree, leaf) and @has_limits_of(other, but_for: leaf)
+}
+
+spec fn Groups.has_limits_of(self, other: Groups, but_for: u32?) -> Bool {
+  every group: u32 {
+    but_for == group
+      or (@limit_of(group) == other.limit_of(group)
+        and @minimum_of(group) == other.minimum_of(group))
   }
 }
 

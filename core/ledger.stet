@@ -102,7 +102,7 @@ fn Block.plain(self) -> u64 { @held & ~@shared }
 
 inline fn Block.fill(edit self, place: Place, is_page: Bool) {
   proved require @is_blank_from(place.at)
-  claim @is_blank_from(place.at + 1)
+  claim @is_blank_from(place.at + 1) and place.is_in(@pages()) == is_page
   claim @entry_count() == (old self).entry_count() + 1
   claim @page_count() == (old self).page_count() + Int(is_page)
 
@@ -195,6 +195,9 @@ pub inline fn Ledger.append(
     @pages_in(other) == (old self).pages_in(other) + Int(is_page and other == group)
   }
 
+  claim @group(result.block) == group
+  claim if is_page { @find(result.block, @serial(result)) == result }
+
   if @size >= @room { panic("there's room for every page, share and stand-in") }
   if @cursors[process].filled % block_size == 0 { @open(process, group) }
   edit cursor = @cursors[process]
@@ -262,6 +265,8 @@ pub inline fn Ledger.serial(self, place: Place) -> Int { @blocks[place.block].se
 
 // Returns the page that has this serial, unless it has been removed.
 pub inline fn Ledger.find(self, block: u32, serial: Int) -> Place? {
+  claim if result is some(page) { page.block == block and @pages_in(@group(block)) > 0 }
+
   @words.prefetch(@nursery_offset(serial))
   found = try @blocks.get(block)
   place = Place { block, at: position(serial) }

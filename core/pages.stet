@@ -68,6 +68,7 @@ pub fn Pages.new(pages: Size, shares: Size, processes: Size, groups: Size) -> Pa
 // Adds a page that has been charged to the group, and that the process holds.
 pub inline fn Pages.add(edit self, process: u32, group: u32, kind: Kind) -> Page {
   claim @has_gained(old self, group, 1)
+  claim @find(result) is some(found) and @group(found) == group
 
   index = @indexes.get() else panic("the root's limit leaves an index for every charge")
   page = @entries.append(process, group, index)

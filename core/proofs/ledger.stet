@@ -56,6 +56,7 @@ spec fn Ledger.has_sound_blocks(self, loose: u32?) -> Bool {
     and @size == @blocks.sum(block => block.entry_count())
     and @size <= @room
     and @last_serial >= 0
+    and @last_serial % block_size == 0
     and (every number: u32 { @is_accounted_for(number, loose) })
     and every process: u32 {
       process >= @cursors.size or @cursors[process].filled == 0 or @can_fill(process)
@@ -86,6 +87,7 @@ spec fn Ledger.can_fill(self, process: u32) -> Bool {
   cursor = @cursors.get(process) else return false
   block = @blocks.get(cursor.block) else return false
   block.serial != vacant
+    and block.serial % block_size == 0
     and block.process == process
     and block.start < @buffers_end
     and block.is_blank_from(cursor.filled)
