@@ -132,6 +132,8 @@ pub unique type Arbiter {
       not @vacant_processes.is_out(process) and @members.list_of(process) == no_list
     }
   }
+  // An exempt process is never a victim.
+  claim every slot in @processes { not (slot.is_exempt and slot.is_killed) }
   // A process keeps its group and its exemption until it exits.
   claim every method {
     every at, slot in old @processes {
@@ -361,6 +363,8 @@ fn Arbiter.may_kill(self, process: u32, full: u32) -> Bool {
 
 // How many of a process's private pages are charged within a group that it's in.
 fn Arbiter.private_within(self, process: u32, top: u32) -> Int {
+  claim result == @score_of(process, top)
+
   @scores.within(process, @groups.tree.depth(@processes[process].group) - @groups.tree.depth(top))
 }
 

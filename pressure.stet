@@ -162,10 +162,31 @@ fn Arbiter.drop(edit self, entries: Span, group: u32, on_loss: fn(Process, Page)
 fn Arbiter.choose_victim(self, full: u32) -> u32? {
   claim if result is some(chosen) { @is_fair_victim(chosen, full) }
 
+  // Nobody who could have been chosen has a higher score. That scores are right is only tested.
+  claim result is none or @score_of(result, full) > 0
+  claim every other: u32 { @is_no_better(other, @score_of(result, full), full) }
+
+  spec tree = @groups.tree
   var victim: u32? = none, best = (0, 0), next_group: u32? = full
   while next_group is some(group) {
+    invariant best.0 == @score_of(victim, full) and (victim is none or best.0 > 0)
+    invariant every other: u32 {
+      @is_no_better(other, best.0, full) or tree.is_ahead(full, next_group, @processes[other].group)
+    }
+
     var next_member = @members.first(group)
     while next_member is some(process) {
+      invariant best.0 == @score_of(victim, full) and (victim is none or best.0 > 0)
+      invariant if next_member is some(at) { @members.list_of(at) == group }
+      invariant every other: u32 {
+        @is_no_better(other, best.0, full)
+          or if @processes[other].group == group {
+            next_member is some(at) and (other == at or @members.rank(other) > @members.rank(at))
+          } else {
+            tree.is_ahead(full, group, @processes[other].group)
+          }
+      }
+
       score = @private_within(process, full)
       rank = (score, @processes[process].serial)
       if score > 0 and rank > best and @may_kill(process, full) {
@@ -236,7 +257,18 @@ fn Arbiter.strip(edit self, page: Place, notify: fn(Event)) {
 // What has to be true of every process that's killed.
 spec fn Arbiter.is_fair_victim(self, victim: u32, full: u32) -> Bool {
   victim < @processes.size
+    and @processes[victim].serial != vacant
     and not @processes[victim].is_exempt
     and not @processes[victim].is_killed
     and @groups.tree.contains(full, @processes[victim].group)
+}
+
+spec fn Arbiter.score_of(self, victim: u32?, full: u32) -> Int {
+  process = victim else return 0
+  slot = @processes.get(process) else return 0
+  @scores.total(process, @groups.tree.level(slot.group) - @groups.tree.level(full))
+}
+
+spec fn Arbiter.is_no_better(self, process: u32, score: Int, full: u32) -> Bool {
+  not @is_fair_victim(process, full) or @score_of(process, full) <= score
 }

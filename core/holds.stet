@@ -111,6 +111,9 @@ pub inline fn Pages.living(self, page: Place) -> Living {
 }
 
 pub inline fn Pages.find_hold(self, process: u32, page: Place) -> Hold? {
+  // Nobody but its taker holds a plain page, so stripping a victim's takes nothing from the living.
+  claim if @is_plain(page) { (result is not none) == (@taker(page.block) == process) }
+
   if @taker(page.block) == process and @entries.is_held(page) { return Hold { page, share: none } }
 
   if @is_plain(page) { return none }

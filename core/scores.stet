@@ -21,8 +21,15 @@ pub inline fn Scores.remove(edit self, process: u32, height: Size, pages: Size =
 
 // The process's private pages that are charged within its group or ancestor at that height.
 pub fn Scores.within(self, process: u32, height: Size) -> Int {
+  claim result == @total(process, height)
+
   var pages = 0
-  for row in 0..=height { pages += @counts[row * @processes + process] }
+  for row in 0..height + 1 {
+    invariant pages == @total(process, row - 1)
+
+    pages += @counts[row * @processes + process]
+  }
+
   pages
 }
 
@@ -30,4 +37,11 @@ pub fn Scores.within(self, process: u32, height: Size) -> Int {
 // it exits, means that an emergency is never the first to write to them.
 pub fn Scores.clear(edit self, process: u32, depth: Size) {
   for row in 0..=depth { @counts[row * @processes + process] = 0 }
+}
+
+pub spec fn Scores.total(self, process: u32, height: Int) -> Int {
+  decreases height + 1
+
+  if height < 0 { return 0 }
+  @total(process, height - 1) + (@counts.get(height * @processes + process) else 0)
 }

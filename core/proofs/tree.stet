@@ -6,7 +6,7 @@ spec fn Tree.node(self, group: u32) -> Node {
   if group < @nodes.size { @nodes[group] } else { Node {} }
 }
 
-spec fn Tree.level(self, group: u32) -> Int { @node(group).depth }
+pub spec fn Tree.level(self, group: u32) -> Int { @node(group).depth }
 
 spec fn Node.is_placed_as(self, other: Node) -> Bool {
   @serial == other.serial and @parent == other.parent and @depth == other.depth
