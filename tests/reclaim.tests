@@ -64,3 +64,29 @@ test "a shared page is reclaimed from all of its holders" {
   expect press(edit memory, guest) == [:reclaimed(taker, page), :reclaimed(guest, page)]
   expect memory.charged_to(page) is none
 }
+
+test "a child's own limit reclaims within it, whatever its parent's minimum" {
+  var memory = machine(100, reclaim_divisor: 1)
+  parent = memory.add_group(memory.root(), minimum: 4)
+  process = memory.add_process(memory.add_group(parent, limit: 4))
+  _ = fill(edit memory, process, :disposable, 4)
+  expect press(edit memory, process).size == 4
+  expect memory.usage(parent) == 1
+}
+
+test "a page that's shared again, after only a victim held it, is the newest" {
+  var memory = machine(4, reclaim_divisor: 1)
+  home = memory.add_group(memory.root(), limit: 3, minimum: 3)
+  stuck = memory.add_process(home)
+  heir = memory.add_process(home, is_exempt: true)
+  asker = memory.add_process(memory.root(), is_exempt: true)
+  pages = fill(edit memory, stuck, :disposable, 3)
+  for page in pages[..2] { memory.share_page(heir, page) }
+  expect press(edit memory, asker, 2).last() == :stripped(stuck, pages[2])
+  memory.exit(asker)
+
+  memory.release_page(heir, pages[0])
+  memory.share_page(heir, pages[0])
+  memory.exit(stuck)
+  expect press(edit memory, heir, 2) == [:reclaimed(heir, pages[1]), :reclaimed(heir, pages[0])]
+}

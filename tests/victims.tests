@@ -99,3 +99,13 @@ test "a tie goes to the newest process, whatever its slot" {
   for process in [newer, older] { _ = fill(edit memory, process, :essential, 1) }
   expect victims(press(edit memory, older)) == [newer]
 }
+
+test "a process that has exited isn't dying, even if the one in its slot is" {
+  var memory = machine(1)
+  gone = memory.add_process(memory.root())
+  memory.exit(gone)
+  victim = memory.add_process(memory.root())
+  _ = fill(edit memory, victim, :essential, 1)
+  expect victims(press(edit memory, memory.add_process(memory.root()))) == [victim]
+  expect victim.index == gone.index and not memory.is_dying(gone)
+}
