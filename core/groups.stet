@@ -7,9 +7,11 @@
 // but no more than it has above its minimum. That's brought up to date when stocks are drained, so
 // a shortage only visits the groups that have changed.
 
+part proofs/groups
+
 import ./counts { Counts, ignores_an_empty_leaf, is_zero_if_all_are, starts_at_zero }
 import ./stack { Stack }
-import ./tree { Tree, climbs, nests, root, moves_no_group }
+import ./tree { Tree, climbs, root, moves_no_group }
 
 type Node {
   limit: Int = 0,
@@ -354,18 +356,6 @@ fn Groups.tightest(self, group: u32) -> Bottleneck {
   tightest
 }
 
-spec fn Groups.is_tightest(self, found: Bottleneck, group: u32, next: u32?) -> Bool {
-  @tree.contains(found.group, group)
-    and found.group < @nodes.size
-    and found.headroom == @nodes[found.group].limit - @nodes[found.group].charged
-    and every top: u32 {
-      headroom = @limit_of(top) - node_in(@nodes, top).charged
-      if @tree.is_passed(top, group, next) {
-        top < @nodes.size and headroom >= found.headroom + Int(not @tree.contains(top, found.group))
-      }
-    }
-}
-
 fn Groups.headroom(self, group: u32) -> Int { @nodes[group].limit - @nodes[group].charged }
 
 // Charges a group and its ancestors for more stock, or for less.
@@ -464,37 +454,4 @@ pub spec fn Groups.has_lost(self, before: Groups, group: u32, pages: Int) -> Boo
     @used_within(top)
       == before.used_within(top) - if before.tree.contains(top, group) { pages } else { 0 }
   }
-}
-
-spec fn Groups.has_changed(self, group: u32) -> Bool { account_in(@accounts, group).has_changed }
-
-spec fn node_in(nodes: [Node], group: u32) -> Node {
-  if group < nodes.size { nodes[group] } else { Node {} }
-}
-
-spec fn account_in(accounts: [Account], group: u32) -> Account {
-  if group < accounts.size { accounts[group] } else { Account {} }
-}
-
-// Whether a node has the settings that it had, and its charge has grown just if it's on the path.
-spec fn Node.is_moved(self, before: Node, is_on_path: Bool, charged: Int) -> Bool {
-  @limit == before.limit
-    and @minimum == before.minimum
-    and @charged == before.charged + (if is_on_path { charged } else { 0 })
-}
-
-// Whether each node has its own and its children's spares, except that `next` has yet to gain some.
-spec fn has_spares(nodes: [Node], spares: Counts, tree: Tree, next: u32?, gained: Int) -> Bool {
-  nodes.size == tree.room() and every top: u32 {
-    top >= nodes.size
-      or (nodes[top].spare == spares.of(top)
-        and nodes[top].spare_below + (if next == top { gained } else { 0 })
-          == spares.below(tree, top))
-  }
-}
-
-spec fn is_up_to_date(nodes: [Node], accounts: [Account], group: u32) -> Bool {
-  node = node_in(nodes, group)
-  available = Int(account_in(accounts, group).disposable) + node.spare_below
-  node.spare == min(available, max(node.charged - node.minimum, 0))
 }

@@ -51,7 +51,7 @@ pub proof fn climbs(tree: Tree, group: u32) {
   if tree.parent_of(group) is some(parent) { is_deeper(tree, group, parent) }
 }
 
-pub proof fn nests(tree: Tree, top: u32, middle: u32, group: u32) {
+proof fn nests(tree: Tree, top: u32, middle: u32, group: u32) {
   decreases tree.level(group)
   claim if tree.contains(middle, group) {
     (if tree.contains(top, middle) { tree.contains(top, group) } else { true })
@@ -77,13 +77,6 @@ pub proof fn children_nest(tree: Tree, parent: u32) {
   }
 }
 
-pub proof fn has_no_cycle(tree: Tree, top: u32, group: u32) {
-  claim if tree.contains(top, group) and tree.contains(group, top) { top == group }
-
-  is_deeper(tree, top, group)
-  is_deeper(tree, group, top)
-}
-
 // A vacant slot is within nothing else, and nothing else is within it.
 pub proof fn only_groups_nest(tree: Tree, top: u32, group: u32) {
   require tree.is_sound()
@@ -93,6 +86,7 @@ pub proof fn only_groups_nest(tree: Tree, top: u32, group: u32) {
   if tree.parent_of(group) is some(parent) { only_groups_nest(tree, top, parent) }
 }
 
+// Every group is within the root, so every page counts against the machine's limit.
 pub proof fn root_contains(tree: Tree, group: u32) {
   require tree.is_sound()
   decreases tree.level(group)
