@@ -30,7 +30,6 @@ fn Arbiter.strip_abandoned(edit self, full: u32, notify: fn(Event)) -> Size {
   spec tree = @groups.tree
   var stripped = 0, next: u32? = full
   while @abandoned.has_any_within(@groups.tree, full) and next is some(group) {
-    invariant if next is some(at) { tree.contains(full, at) }
     invariant stripped > 0 or identical(self, old self)
     invariant stripped > 0 or every other: u32 {
       if tree.contains(full, other) {
@@ -39,8 +38,6 @@ fn Arbiter.strip_abandoned(edit self, full: u32, notify: fn(Event)) -> Size {
     }
 
     while @abandoned.first(group) is some(detail) {
-      invariant stripped > 0 or identical(self, old self)
-
       @strip(@pages.page_with_detail(detail), notify)
       stripped += 1
     }
@@ -83,7 +80,7 @@ fn Arbiter.drop_oldest(edit self, notify: fn(Event)) {
 
   var spans = [Span {}; batch_size], parts = [Quota {}; batch_size], at = 0, popped = 0
   while at < @planner.due.size {
-    invariant @planner.due.list() == due and 0 <= at <= due.size
+    // Between batches, just the pages that have been popped are freed.
     invariant every top: u32 {
       @groups.used_within(top) == was.used_within(top) - taken_so_far(due, at, popped, tree, top)
     }
@@ -108,7 +105,6 @@ fn Arbiter.drop_oldest(edit self, notify: fn(Event)) {
 
     @pages.prefetch_pages(spans[..size])
     for i in 0..size {
-      invariant @planner.due.list() == due
       invariant every top: u32 {
         @groups.used_within(top) == before.used_within(top) - taken_within(parts[..i], tree, top)
       }

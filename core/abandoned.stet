@@ -131,7 +131,6 @@ pub proof fn fits_smaller(abandoned: Abandoned, larger: Tree, smaller: Tree, lea
 
   if leaf is some(group) {
     prove every at, home in abandoned.homes { abandoned.group_of(u32(at)) == home.list() }
-    prove abandoned.counts.of(group) == 0
   }
 
   ignores_an_empty_leaf(abandoned.counts, larger, smaller, leaf)

@@ -144,7 +144,6 @@ pub fn Groups.usage(self, top: u32) -> Int {
   var pages = @nodes[top].charged, next: u32? = top
   spec var left = @stocks
   while next is some(group) {
-    invariant if next is some(at) { @tree.contains(top, at) }
     invariant left.fits(@tree) and pages == @used_within(top) + left.within(@tree, top)
     invariant every other: u32 {
       if @tree.contains(top, other) {
@@ -158,7 +157,6 @@ pub fn Groups.usage(self, top: u32) -> Int {
   }
 
   proof is_zero_if_all_are(left, @tree, top)
-  proof is_zero_if_all_are(@stocks, @tree, top)
   pages
 }
 
@@ -225,8 +223,6 @@ fn Groups.drain(edit self, top: u32) {
 
   var next: u32? = top
   while next is some(group) {
-    invariant @has_settings_of(old self) and @has_usage_of(old self)
-    invariant if next is some(at) { @tree.contains(top, at) }
     invariant every other: u32 {
       if @tree.contains(top, other) and @has_changed(other) { @tree.is_ahead(top, next, other) }
     }
@@ -317,6 +313,7 @@ fn Groups.restock(edit self, group: u32) -> u32? {
 
   var tightest = @tightest(group)
   if tightest.headroom == 0 {
+    // A lower group that has headroom even with its stocks can't be at its limit.
     prove every top: u32 { @stocks.within(@tree, top) >= 0 } by {
       is_zero_if_all_are(@stocks, @tree, top)
     }
@@ -338,7 +335,6 @@ fn Groups.tightest(self, group: u32) -> Bottleneck {
   claim @is_tightest(result, group, none)
 
   var tightest = Bottleneck { group, headroom: @headroom(group) }, next = @tree.above(group)
-  proof climbs(@tree, group)
   while next is some(at) {
     invariant @is_tightest(tightest, group, next)
     invariant every top: u32 {
@@ -347,7 +343,6 @@ fn Groups.tightest(self, group: u32) -> Bottleneck {
       }
     }
 
-    proof climbs(@tree, at)
     headroom = @headroom(at)
     if headroom < tightest.headroom { tightest = Bottleneck { group: at, headroom } }
     next = @tree.above(at)

@@ -449,7 +449,6 @@ fn Ledger.move_out(edit self, block: u32) {
   if @compaction is some(pass) {
     @compact(pass)
   } else if 2 * (@words_end - @buffers_end) > 3 * @words_needed() {
-    proof needs_no_more_than_the_most(self, @buffers_end)
     @compact(Compaction { from: @buffers_end, to: @buffers_end })
   }
 }

@@ -155,7 +155,6 @@ fn Queues.sweep(edit self, group: u32, entries: Ledger) {
 
 fn Queues.push_run(edit self, group: u32, run: Run) {
   if @size >= @room { panic("sweeping leaves at most a run for each page") }
-  proof has_few_gaps(@queues)
   edit queue = @queues[group]
   if queue.size == 0 or (queue.last + 1) % chunk_size == 0 {
     chunk = @vacant_chunks.get() else run_out_of_chunks()
@@ -196,9 +195,4 @@ fn run_out_of_chunks() -> never {
   proved require false
 
   panic("there are no more chunks")
-}
-
-proof fn has_few_gaps(queues: [Queue]) {
-  claim chunk_size * queues.sum(queue => queue.chunks())
-    <= queues.sum(queue => queue.size) + 2 * (chunk_size - 1) * queues.size
 }

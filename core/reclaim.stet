@@ -44,19 +44,13 @@ pub fn Planner.plan(edit self, groups: Groups, full: u32, wanted: Int) -> Size {
   claim result == min(wanted, groups.available(full))
   claim is_fair(@due.list(), [], groups, full, result)
 
-  spec tree = groups.tree
   found = min(wanted, groups.available(full))
   @due.clear()
   @pending.clear()
   if found == 0 { return 0 }
 
   @pending.push(Quota { group: full, pages: u32(found) })
-  while @pending.size > 0 {
-    invariant is_fair(@due.list(), @pending.list(), groups, full, found)
-    invariant is_undivided(@due.list(), @pending.list(), tree)
-
-    @divide(groups, proof_only(full), proof_only(found))
-  }
+  while @pending.size > 0 { @divide(groups, proof_only(full), proof_only(found)) }
 
   found
 }

@@ -24,11 +24,7 @@ pub fn Scores.within(self, process: u32, height: Size) -> Int {
   claim result == @total(process, height)
 
   var pages = 0
-  for row in 0..height + 1 {
-    invariant pages == @total(process, row - 1)
-
-    pages += @counts[row * @processes + process]
-  }
+  for row in 0..height + 1 { pages += @counts[row * @processes + process] }
 
   pages
 }

@@ -178,7 +178,6 @@ pub fn Tree.next_within(self, group: u32, top: u32) -> u32? {
     invariant every other: u32 { @is_later(top, at, other) == @is_later(top, group, other) }
 
     parent = @parent(at)
-    proof later_than_child(self, top, at, parent)
     if @next_sibling(at) is some(sibling) {
       proof ahead_of_child(self, top, sibling, parent)
       return sibling

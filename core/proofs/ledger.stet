@@ -33,11 +33,6 @@ spec fn Ledger.needed_after(self, from: Int) -> Int {
   @blocks.sum(block => if block.start > from { header_size + block.entry_count() } else { 0 })
 }
 
-proof fn needs_no_more_than_the_most(ledger: Ledger, from: Int) {
-  require ledger.has_sound_blocks(none)
-  claim ledger.needed_after(from) <= ledger.most_needed()
-}
-
 proof fn moves_past(ledger: Ledger, from: Int, next: Int, number: u32) {
   require from <= next
   claim ledger.needed_after(next) <= ledger.needed_after(from)
@@ -147,12 +142,7 @@ proof fn few_are_empty(ledger: Ledger, end: Int) {
 
   if end > 0 {
     few_are_empty(ledger, end - 1)
-    last = ledger.blocks[end - 1]
-    openers = ledger.cursors.count(cursor => cursor.block == end - 1)
-    prove ledger.is_accounted_for(u32(end - 1), none)
-    prove last.serial == vacant or last.entry_count() > 0 or openers > 0
     counts_up(ledger.cursors, end)
-    prove ledger.blocks[..end] == ledger.blocks[..end - 1] + [last]
   }
 }
 

@@ -140,17 +140,6 @@ proof fn splits_among_children(tree: Tree, top: u32) {
   }
 }
 
-proof fn later_than_child(tree: Tree, top: u32, child: u32, parent: u32) {
-  require tree.is_sound(), tree.parent_of(child) == parent, child != top
-  claim every group: u32 {
-    tree.is_later(top, child, group)
-      == (tree.is_later(top, parent, group)
-        or (tree.branch(parent, group) is some(other)
-          and other != child
-          and tree.is_sibling_from(child, other)))
-  }
-}
-
 proof fn ahead_of_child(tree: Tree, top: u32, child: u32, parent: u32) {
   require tree.is_sound(), tree.parent_of(child) == parent, tree.contains(top, parent)
   claim tree.contains(top, child)
@@ -163,7 +152,6 @@ proof fn ahead_of_child(tree: Tree, top: u32, child: u32, parent: u32) {
   }
 
   climbs(tree, child)
-  later_than_child(tree, top, child, parent)
 }
 
 proof fn later_is_outside(tree: Tree, top: u32, at: u32) {
@@ -175,7 +163,6 @@ proof fn later_is_outside(tree: Tree, top: u32, at: u32) {
 
   if at != top and tree.parent_of(at) is some(parent) {
     later_is_outside(tree, top, parent)
-    later_than_child(tree, top, at, parent)
     prove every group: u32 {
       not (tree.is_later(top, at, group) and tree.contains(at, group))
     } by {
