@@ -310,7 +310,7 @@ pub fn Ledger.unmark_queued(edit self, place: Place) {
   @blocks[place.block].queued &= ~place.bit()
 }
 
-pub fn Ledger.mark_shared(edit self, page: Place) {
+pub inline fn Ledger.mark_shared(edit self, page: Place) {
   proved require @is_sound()
   claim @is_sound() and @has_pages_of(old self)
 
@@ -318,7 +318,7 @@ pub fn Ledger.mark_shared(edit self, page: Place) {
 }
 
 // Notes that a shared page's taker has let go of it.
-pub fn Ledger.unmark_held(edit self, page: Place) {
+pub inline fn Ledger.unmark_held(edit self, page: Place) {
   proved require @is_sound()
   claim @is_sound() and @has_pages_of(old self)
 
