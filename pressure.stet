@@ -203,6 +203,7 @@ fn Arbiter.choose_victim(self, full: u32) -> u32? {
 // keeps its holds on the rest, but those no longer keep a page in memory.
 fn Arbiter.kill(edit self, victim: u32, full: u32, notify: fn(Event)) {
   proved require @is_fair_victim(victim, full)
+  proved require every other: u32 { @is_no_better(other, @score_of(victim, full), full) }
 
   // No group within the full one has a page listed as left to earlier victims.
   proved require @abandoned.has_none_within(@groups.tree, full)
