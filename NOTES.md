@@ -11,10 +11,13 @@ SPEC.md is silent on these. Each has the answer that the package gives today.
   limit when it had asked for nothing.
 - **May children's minimums add up to more than their parent's?** Yes, and each is honored in full.
   So minimums that are too generous turn reclaim into kills, and whoever sets them is trusted.
-- **Does "allocates nothing" also rule out touching memory for the first time?** No. Every table is
-  allocated when the arbiter is made, but the system backs each part only when it's first written,
-  which may be in an emergency. Writing them all at the start would take over ten times the memory
-  that a busy host needs.
+- **Does a parent's minimum protect against its child's own limit?** No. A shortage within a group
+  counts as its own, so reclaim for a full child can take the parent under its minimum. Otherwise
+  the child's processes would be killed while it still had disposable pages.
+- **Does "allocates nothing" cover the page that's granted after an emergency?** No. Making room
+  takes no memory from the system, but for a few kilobytes of scratch space. The new page's records
+  may then be the first to touch part of a table, as any page's may. Writing every table at the
+  start would take over ten times the memory that a busy host needs.
 
 ## Rules that must always hold
 1. Every page in use is charged to exactly one group, and no group uses more than its limit.
@@ -27,7 +30,8 @@ SPEC.md is silent on these. Each has the answer that the package gives today.
 5. Nobody is killed while an earlier victim still has pages to give, or while reclaim would do.
 6. A victim loses its private pages even if it never exits, and no living process loses a page to
    another's death.
-7. The emergency path allocates nothing.
+7. The emergency path allocates nothing, and is never the first to write to a table's slot for a
+   page, a group or a process.
 
 ## Other rules
 - If several groups on a path are at their limits, the shortage is the lowest one's.

@@ -79,7 +79,7 @@ Reclaim visits the groups that have changed, and the children of those that give
 every group within the full one if victims have left pages there, and their processes too if there's
 nothing to reclaim.
 
-The tables are sized for the worst case, which is about 180 bytes of address space for each page
+The tables are sized for the worst case, which is about 190 bytes of address space for each page
 and 260 for each share in `Options`. The system only backs the parts that have been used. The busy
 host uses 22 bytes a page, counting its shares. A process that keeps just one of every 64 pages
 that it takes costs about 110 bytes a page.
@@ -90,22 +90,57 @@ only affects speed. After changing those paths, take it again:
 `stet build bench/busy.stet --profile --for-package -- tmp/busy`.
 
 ## What's proved
-- A victim is never exempt, is never a victim already, and is in the group that the charge failed
-  on, or below it.
-- One request kills at most one process, and only after stripping earlier victims and reclaiming
-  have both reported that they found nothing in that group. That they miss nothing is only tested.
-- No call that changes an arbiter allocates, including the whole emergency path. That's checked
-  with a `notify` that doesn't allocate, and yours is up to you.
-- When pages are divided by weight, the parts add up, none exceeds its weight, and each is less
-  than a page from its exact proportion. Working out the weights is only tested.
+Each proof covers the calls that return. That no call panics or loops forever is only tested.
 
-**Checked as it runs:** a group's charge never passes its limit, and a page that has been shared is
-never stripped while a holder is recorded as living. Indexes and sums that aren't proved are checked
-too.
+- **Every page in use is charged to exactly one group.** After every call, each group is charged
+  for just as many pages as are recorded under it, and `usage` is their exact total, whatever has
+  been batched. A new page goes to its taker's group, and a page's group hasn't been removed. This
+  rests on the first two checks below. That a page keeps its group, and is freed just when its last
+  holder lets go, is only tested.
+- **A shortage is real.** Nothing is stripped, reclaimed, killed or refused for want of memory,
+  unless pages in use fill a group that the asking process is in. The shortage is the lowest such
+  group's. If there's none, a living process gets its page.
+- **A victim comes from within that group,** is never exempt and is never a victim already. Nobody
+  else who could have been chosen has a higher score. That a score is what the death would free,
+  and how ties are broken, are only tested.
+- **Killing is the last resort.** One request kills at most one process. By then, no page in the
+  full group is listed as left to earlier victims, and the group has nothing to spare for reclaim
+  or has a limit of 0. The stored totals of both are proved right. Listing each page that only
+  victims hold, and counting each group's own disposable pages, are only tested.
+- **Reclaim keeps minimums.** It takes no group under its minimum, except the full group and those
+  above it. It starts with no batched charges left anywhere in the full group, and frees all that's
+  wanted or all that can be spared. That the pages it takes are the oldest disposable ones is only
+  tested.
+- **A division by weight is fair.** The parts add up, none exceeds its weight, and each is less
+  than a page from its exact proportion. That reclaim divides by the right weights is only tested.
+- **The ledger's blocks and words, and the queues' chunks, don't run out,** however their contents
+  are scattered. This rests on the last check below. Blocks are left out for `Options` in which
+  `pages + shares + min(pages, shares) + 2 * processes` is over 2^32 - 3, since 32 bits can't
+  number the worst case.
+- **No call that changes an arbiter allocates from the heap,** including the whole emergency path.
+  That's checked with a `notify` that doesn't allocate, and yours is up to you.
 
-**Only tested,** against a plain model after every call of random workloads: that each page is
-charged to exactly one group, that a charge fails on the right group, that batching changes no
-answer, that minimums are kept, that the victim is the one that frees the most, and that exactly its
-private pages are stripped. Each page's index, reclaim's rounding and the order of events are
-compared with a plain arbiter (tests/plain.tests), and with a recorded hash of a fifth of the busy
-host (test/busy.stet).
+That last proof doesn't see the memory that the system finds when part of a table is first written.
+So what an emergency may write is written beforehand, as each page, group or process is added, apart
+from a few kilobytes of scratch space. **That's only measured.** On Linux, test/resident.stet fails
+if any of five large emergencies raises resident memory by over 64 KB. Killing a process that holds
+all of 16,777,216 pages raises it by 16 KB, which includes the records of the page that was asked
+for. Nothing locks the tables in memory, so a host that swaps has to do that itself.
+
+### Checked as it runs
+Only a bug could fail one of these, and the call would then panic.
+- Whatever is freed or shared as a page is a page in use, and nothing else removes a page's record.
+- A page is recorded under the group that's charged for it, and is freed from that group.
+- A group's charge never passes its limit.
+- A page that has been shared is never stripped while a holder is recorded as living. Any other page
+  is only stripped if the victim took it, and it's proved that nobody else holds such a page.
+- A page that's left to victims is listed at most once.
+- Indexes and sums that aren't proved are in range.
+- The ledger has no more entries, and the queues no more runs, than they were sized for.
+
+### Only tested
+All of NOTES.md's rules but the one on allocating are compared with a plain model, after every call
+of random workloads. That includes who holds each page, that exactly a victim's private pages are
+stripped, and what `notify` is told. Each page's index, reclaim's rounding and the order of events
+are compared with a plain arbiter (tests/plain.tests), and with a recorded hash of a fifth of the
+busy host (test/busy.stet). tests/room.tests and test/large.stet try the tables' worst cases.
