@@ -142,15 +142,17 @@ pub unique type Arbiter {
           and (now.serial == vacant or now == ProcessSlot { ..slot, is_killed: now.is_killed }))
     }
   }
-  // Only a request for a page makes room.
-  claim every pub method except [take_page] {
-    not (Arbiter.strip called or Arbiter.reclaim called or Arbiter.kill called)
-  }
   // What the other methods leave alone.
   claim every method except [add_group, remove_group] { @groups.has_settings_of(old @groups) }
   claim every method except [add_process, exit, take_page, relieve, kill] {
     identical(@processes, old @processes)
   }
+
+// Room is only ever made by `relieve`, and only for a request for a page.
+claim never uses Arbiter.relieve except [Arbiter.take_page]
+claim never uses Arbiter.strip except [Arbiter.relieve]
+claim never uses Arbiter.reclaim except [Arbiter.relieve]
+claim never uses Arbiter.kill except [Arbiter.relieve]
 
 pub fn Arbiter.new(options: Options) -> Arbiter {
   claim result.groups.limit_of(tree.root) == options.pages
@@ -254,8 +256,6 @@ pub fn Arbiter.take_page(edit self, process: Process, kind: Kind, notify: fn(Eve
   // Nothing is taken from anyone, and nobody is refused for want of memory, unless pages that are
   // in use fill a group that the process is in. The shortage is then the lowest such group's.
   claim before Arbiter.relieve(_, full, _) { was.is_shortage(full, asker) }
-  claim before Arbiter.strip_abandoned(_, full, _) { was.is_shortage(full, asker) }
-  claim before Arbiter.reclaim(_, full, _) { was.is_shortage(full, asker) }
   claim if fails :out_of_memory(full) { was.is_shortage(full.index, asker) }
   claim if (old self).find_living(process) succeeds
       and every top: u32 { not was.is_in_the_way(top, asker) } {

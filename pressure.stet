@@ -6,6 +6,11 @@ part of arbiter
 fn Arbiter.relieve(edit self, full: u32, notify: fn(Event)) -> Bool {
   proved require @groups.is_drained(full)
 
+  // Each step is for the full group.
+  claim before Arbiter.strip_abandoned(_, group, _) { group == full }
+  claim before Arbiter.reclaim(_, group, _) { group == full }
+  claim before Arbiter.kill(_, _, group, _) { group == full }
+
   // Killing is the last resort.
   claim Arbiter.kill.calls.size <= 1
   claim before Arbiter.kill(_, _, _, _) {
