@@ -124,8 +124,8 @@ That last proof doesn't see the memory that the system finds when part of a tabl
 So what an emergency may write is written beforehand, as each page, group or process is added, apart
 from a few kilobytes of scratch space. **That's only measured.** On Linux, test/resident.stet fails
 if any of five large emergencies raises resident memory by over 64 KB. Killing a process that holds
-all of 16,777,216 pages raises it by 16 KB, which includes the records of the page that was asked
-for. Nothing locks the tables in memory, so a host that swaps has to do that itself.
+all of 16,777,216 pages raises it by about 20 KB, which includes the records of the page that was
+asked for. Nothing locks the tables in memory, so a host that swaps has to do that itself.
 
 ### Checked as it runs
 Only a bug could fail one of these, and the call would then panic.
