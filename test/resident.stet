@@ -18,9 +18,12 @@ fn measure(what: Str, edit memory: Arbiter, asker: Process, events: Int) {
   var seen = 0
   before = resident_kilobytes()
   _ = memory.take_page(asker, :essential, _ => { seen += 1 })
-  growth = resident_kilobytes() - before
-  Console.print("{what}: {growth} KB")
+  judge(what, resident_kilobytes() - before)
   if seen != events { panic("there were {seen} events, and not {events}") }
+}
+
+fn judge(what: Str, growth: Int) {
+  Console.print("{what}: {growth} KB")
   if growth > allowed_kilobytes { panic("the emergency took memory") }
 }
 
@@ -104,6 +107,48 @@ fn leave_pages_to_heirs() -> Arbiter {
   memory
 }
 
+// The full group's children have never had a page, and even more groups outside it have.
+fn kill_among_idle_groups() -> Arbiter {
+  count = 1 << 18
+  var memory =
+    Arbiter.new(Options { pages: 100 * count, groups: 2 * count + 3, processes: 2, shares: 0 })
+  full = memory.add_group(memory.root(), limit: 1)
+  for _ in 0..count { _ = memory.add_group(full) }
+  for _ in 0..=count {
+    visitor = memory.add_process(memory.add_group(memory.root()))
+    take_one(edit memory, visitor, :essential)
+    memory.exit(visitor)
+  }
+
+  take_one(edit memory, memory.add_process(full), :essential)
+  measure("kill a process among idle groups", edit memory, memory.add_process(full), events: 2)
+  memory
+}
+
+// Each victim is far from the last in the tables, and dies of its own request, so it gets no page.
+fn kill_scattered_processes() -> Arbiter {
+  count = 128
+  gap = 4096
+  var memory =
+    Arbiter.new(Options { pages: count, groups: count + 1, processes: count * gap, shares: 0 })
+  var victims = List<Process>()
+  for _ in 0..count {
+    victim = memory.add_process(memory.add_group(memory.root(), limit: 1))
+    take_one(edit memory, victim, :essential)
+    victims.push(victim)
+    for _ in 1..gap { _ = memory.add_process(memory.root()) }
+  }
+
+  before = resident_kilobytes()
+  for victim in victims {
+    take_one(edit memory, victim, :essential) catch :killed { continue }
+    panic("the process outlived its request")
+  }
+
+  judge("kill scattered processes", resident_kilobytes() - before)
+  memory
+}
+
 // Only Linux says what's resident, and it's too coarse if every table gets huge pages.
 fn can_measure() -> Bool {
   huge_pages = io.read_text(
@@ -126,5 +171,7 @@ fn main() {
     reclaim_from_many_groups(),
     reclaim_crowded_pages(),
     leave_pages_to_heirs(),
+    kill_among_idle_groups(),
+    kill_scattered_processes(),
   ]
 }
