@@ -122,7 +122,7 @@ Each proof covers the calls that return. That no call panics or loops forever is
 
 That last proof doesn't see the memory that the system finds when part of a table is first written.
 So what an emergency may write is written beforehand, as each page, group or process is added, apart
-from a few kilobytes of scratch space. **That's only measured.** On Linux, test/resident.stet fails
+from a few kilobytes of scratch space. **That's only measured.** On Linux, test/resident.py fails
 if any of five large emergencies raises resident memory by over 64 KB. Killing a process that holds
 all of 16,777,216 pages raises it by about 20 KB, which includes the records of the page that was
 asked for. Nothing locks the tables in memory, so a host that swaps has to do that itself.

@@ -1,5 +1,6 @@
 // Measures how much memory the system has to find during one emergency. `never allocates` only
 // covers the heap, and a table that's written for the first time takes memory too.
+// test/resident.py runs each case.
 import arbiter { Arbiter, Kind, Options, Page, Process }
 import io
 
@@ -149,29 +150,16 @@ fn kill_scattered_processes() -> Arbiter {
   memory
 }
 
-// Only Linux says what's resident, and it's too coarse if every table gets huge pages.
-fn can_measure() -> Bool {
-  huge_pages = io.read_text(
-    "/sys/kernel/mm/transparent_hugepage/enabled"
-  ) catch io.Error { reason: :missing, .. } {
-    ""
-  }
-
-  io.exists("/proc/self/smaps_rollup") and not huge_pages.contains("[always]")
-}
-
 fn main() {
-  if not can_measure() and Env.get("SKIP_FILE") is some(file) {
-    return io.save("{file}", "resident memory can't be measured finely here")
-  }
+  case = Env.args().first()?.to_int() else panic("the argument is a case's number")
 
-  // All are kept until the end, or one would get another's tables, which are already backed.
-  _kept = [
-    kill_a_hog(),
-    reclaim_from_many_groups(),
-    reclaim_crowded_pages(),
-    leave_pages_to_heirs(),
-    kill_among_idle_groups(),
-    kill_scattered_processes(),
-  ]
+  // Each case returns its arbiter, or the tables would be freed before the last reading.
+  _kept = match case {
+    0 => kill_a_hog()
+    1 => reclaim_from_many_groups()
+    2 => reclaim_crowded_pages()
+    3 => leave_pages_to_heirs()
+    4 => kill_among_idle_groups()
+    else => kill_scattered_processes()
+  }
 }
