@@ -1,14 +1,21 @@
 // Measures how much memory the system has to find during one emergency. `never allocates` only
 // covers the heap, and a table that's written for the first time takes memory too.
 // test/resident.py runs each case.
-import arbiter { Arbiter, Kind, Options, Page, Process }
+import arbiter { Arbiter, Group, Kind, Options, Page, Process }
 import io
+import random { Rng }
 
 // The page that was asked for needs records, which may start a new system page in a few tables.
 const allowed_kilobytes = 64
 
+// The prefetching's scratch space may lie across two system pages.
+const scratch_kilobytes = 8
+
+// With this many slots between them, no two groups or processes share a system page in any table.
+const gap = 4096
+
 fn resident_kilobytes() -> Int {
-  report = io.read_text("/proc/self/smaps_rollup")
+  report = io.read_text("/proc/self/smaps_rollup") catch e { panic("it can't be read: {e}") }
   lines = report.lines()
   line = lines.first_where(line => line.starts_with("Anonymous:")) else panic("it has no such line")
   line.words().get(1)?.to_int() else panic("the line has no number")
@@ -23,9 +30,9 @@ fn measure(what: Str, edit memory: Arbiter, asker: Process, events: Int) {
   if seen != events { panic("there were {seen} events, and not {events}") }
 }
 
-fn judge(what: Str, growth: Int) {
+fn judge(what: Str, growth: Int, allowed: Int = allowed_kilobytes) {
   Console.print("{what}: {growth} KB")
-  if growth > allowed_kilobytes { panic("the emergency took memory") }
+  if growth > allowed { panic("the emergency took memory") }
 }
 
 fn take_one(edit memory: Arbiter, process: Process, kind: Kind) -> ignorable Page {
@@ -129,7 +136,6 @@ fn kill_among_idle_groups() -> Arbiter {
 // Each victim is far from the last in the tables, and dies of its own request, so it gets no page.
 fn kill_scattered_processes() -> Arbiter {
   count = 128
-  gap = 4096
   var memory =
     Arbiter.new(Options { pages: count, groups: count + 1, processes: count * gap, shares: 0 })
   var victims = List<Process>()
@@ -150,8 +156,117 @@ fn kill_scattered_processes() -> Arbiter {
   memory
 }
 
+type Limit { group: Group, pages: Size }
+
+// A group, with the limits that it's under.
+type Tenant { group: Group, limits: List<Limit> }
+
+// A random machine, in which nothing else has backed the slots of a group or a process.
+type SparseMachine {
+  memory: Arbiter,
+  rng: Rng,
+  pages: Size,
+  tenants: List<Tenant>,
+  processes: List<Process> = [],
+  taken: List<Page> = [],
+  emergencies: Int = 0,
+  growth: Int = 0,
+}
+
+fn run_a_sparse_machine(seed: Int) -> Arbiter {
+  var rng = random.new(seed)
+  tenants = seed % 8
+  rounds = 60
+  pages = 16 << rng.below(12)
+  is_root_full = rng.chance(0.5)
+  var memory = Arbiter.new(Options {
+    pages: if is_root_full { pages } else { 1 << 22 },
+    groups: 8 * (gap + 1),
+    processes: rounds * (gap + 1),
+    shares: 8 * rounds * pages,
+    reclaim_divisor: 1 + rng.below(8),
+  })
+
+  group = if is_root_full { memory.root() } else { memory.add_group(memory.root(), limit: pages) }
+  top = Tenant { group, limits: [Limit { group, pages }] }
+  var machine = SparseMachine { memory, rng, pages, tenants: [top] }
+  for _ in 0..tenants { machine.add_tenant() }
+  for _ in 0..rounds { machine.run_a_round() }
+
+  if machine.emergencies < rounds / 2 { panic("the machine had too few emergencies") }
+  judge("{machine.emergencies} random emergencies", machine.growth, allowed: scratch_kilobytes)
+  take machine.memory
+}
+
+fn SparseMachine.any_tenant(edit self) -> Tenant { @tenants[@rng.below(@tenants.size)] }
+
+fn SparseMachine.add_tenant(edit self) {
+  // The groups in the gap have either each had a page, or are in some tenant and never had one.
+  is_visited = @rng.chance(0.6)
+  home = if is_visited { @memory.root() } else { @any_tenant().group }
+  for _ in 0..gap {
+    idle = @memory.add_group(home)
+    if not is_visited { continue }
+    visitor = @memory.add_process(idle)
+    take_one(edit @memory, visitor, :essential)
+    @memory.exit(visitor)
+  }
+
+  parent = @any_tenant()
+  pages = 1 + @rng.below(@pages)
+  group = @memory.add_group(parent.group, limit: pages, minimum: @rng.below(pages))
+  @tenants.push(Tenant { group, limits: parent.limits + [Limit { group, pages }] })
+}
+
+// Shares and releases pages, and has a new process fill its group and ask for more.
+fn SparseMachine.run_a_round(edit self) {
+  tenant = @any_tenant()
+  for _ in 0..gap { _ = @memory.add_process(@memory.root(), is_exempt: true) }
+  process = @memory.add_process(tenant.group)
+  @processes.push(process)
+
+  for _ in 0..@rng.below(8) {
+    other = @processes[@rng.below(@processes.size)]
+    is_sharing = @rng.chance(0.5)
+    for page in @taken.last_items(@rng.below(@pages)) {
+      if is_sharing {
+        @memory.share_page(other, page) catch :killed | :unknown_page | :already_held {}
+      } else {
+        @memory.release_page(other, page) catch :unknown_page | :not_held {}
+      }
+    }
+  }
+
+  room = tenant.limits.map(limit => limit.pages - @memory.usage(limit.group)).min() else 0
+  kind: Kind = if @rng.chance(0.3) { :disposable } else { :essential }
+  for _ in 0..room { @taken.push(take_one(edit @memory, process, kind)) }
+  @measure(process)
+  if @rng.chance(0.2) {
+    @memory.exit(@processes.swap_remove(@rng.below(@processes.size)))
+  }
+}
+
+// Asks for a page where there's no room. If one is granted, its records don't count, so then the
+// last reading is from an event in the second half of the emergency.
+fn SparseMachine.measure(edit self, asker: Process) {
+  before = resident_kilobytes()
+  var after = before, seen = 0
+  _ = @memory.take_page(asker, :essential, _ => {
+    seen += 1
+    if seen.is_power_of_two() { after = resident_kilobytes() }
+  }) catch :killed | :out_of_memory(_) {
+    after = resident_kilobytes()
+  }
+
+  @emergencies += Int(seen > 0)
+  @growth += after - before
+}
+
 fn main() {
   case = Env.args().first()?.to_int() else panic("the argument is a case's number")
+
+  // The first reading takes memory of its own.
+  _ = resident_kilobytes()
 
   // Each case returns its arbiter, or the tables would be freed before the last reading.
   _kept = match case {
@@ -160,6 +275,7 @@ fn main() {
     2 => reclaim_crowded_pages()
     3 => leave_pages_to_heirs()
     4 => kill_among_idle_groups()
-    else => kill_scattered_processes()
+    5 => kill_scattered_processes()
+    else => run_a_sparse_machine(seed: case)
   }
 }
