@@ -123,9 +123,10 @@ Each proof covers the calls that return. That no call panics or loops forever is
 That last proof doesn't see the memory that the system finds when part of a table is first written.
 So what an emergency may write is written beforehand, as each page, group or process is added, apart
 from a few kilobytes of scratch space. **That's only measured.** On Linux, test/resident.py fails
-if any of five large emergencies raises resident memory by over 64 KB. Killing a process that holds
-all of 16,777,216 pages raises it by about 20 KB, which includes the records of the page that was
-asked for. Nothing locks the tables in memory, so a host that swaps has to do that itself.
+if any of seven large cases raises resident memory by over 64 KB, or if all the emergencies of a
+random machine raise it by over 8 KB. Killing a process that holds all of 16,777,216 pages doesn't
+raise it at all. The system's own page tables aren't measured. Nothing locks the arbiter's tables in
+memory, so a host that swaps has to do that itself.
 
 ### Checked as it runs
 Only a bug could fail one of these, and the call would then panic.

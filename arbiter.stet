@@ -229,6 +229,7 @@ pub fn Arbiter.add_process(edit self, group: Group, is_exempt: Bool = false) -> 
   @processes[slot] = ProcessSlot { serial: @last_process_serial, group: group_slot, is_exempt }
   @members.push(group_slot, slot)
   @scores.clear(slot, @groups.tree.depth(group_slot))
+  @pages.admit(slot)
   @process_handle(slot)
 }
 

@@ -250,8 +250,10 @@ fn Groups.settle(edit self, group: u32) {
     @has_changed(other) == (other != group and (old self).has_changed(other))
   }
 
-  if not replace(edit @accounts[group].has_changed, false) { return }
+  // An idle group's account may never have been written, and an emergency mustn't be the first.
+  if not @accounts[group].has_changed { return }
 
+  @accounts[group].has_changed = false
   stock = replace(edit @accounts[group].stock, 0)
   @stocks = proof_only(@stocks.plus(group, -Int(stock)))
   settle_path(edit @nodes, edit @spares, @accounts, @tree, group, stock)

@@ -117,13 +117,14 @@ pub fn Pages.next_entries(edit self, edit walk: Walk) -> Span? {
   @entries.entries(block)
 }
 
+// Starts a process as living. Doing this as it's added, and not as it exits, means that its death
+// is never the first write to its flag.
+pub fn Pages.admit(edit self, process: u32) { @is_victim[process] = false }
+
 pub fn Pages.mark_victim(edit self, process: u32) { @is_victim[process] = true }
 
 // Forgets a process that holds nothing.
-pub fn Pages.retire(edit self, process: u32) {
-  @entries.retire(process)
-  @is_victim[process] = false
-}
+pub fn Pages.retire(edit self, process: u32) { @entries.retire(process) }
 
 // Takes some of a group's oldest disposable pages off its queue. The caller has to free them.
 pub fn Pages.pop_disposable(edit self, group: u32, wanted: Int) -> Span {

@@ -6,7 +6,7 @@
 import ./groups { Groups }
 import ./split { Phase, Split }
 import ./stack { Stack }
-import ./tree { Tree, children_nest }
+import ./tree { Tree, children_nest, root }
 
 // A number of pages for a group to give up.
 pub data Quota { group: u32 = 0, pages: u32 = 0 }
@@ -23,11 +23,14 @@ pub type Planner {
 }
 
 pub fn Planner.new(groups: Size) -> Planner {
-  Planner {
+  var planner = Planner {
     rows: List.filled(groups, Row { phase: Phase.new() }),
     pending: Stack.empty(groups, Quota {}),
     due: Stack.empty(groups, Quota {}),
   }
+
+  planner.prepare(root)
+  planner
 }
 
 // Has the system back a new group's part of the tables, so that planning takes no memory.
