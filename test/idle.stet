@@ -1,0 +1,62 @@
+// Times the same calls with and without a great many groups that take no part in them.
+import arbiter { Arbiter, Group, Options }
+
+const idle_count = 20_000
+
+// Visiting the idle groups costs hundreds of times as much, so this leaves room for a noisy
+// machine.
+const allowed_slowdown = 10
+
+fn new_machine() -> Arbiter {
+  room = 5 * idle_count
+  Arbiter.new(Options { pages: 1 << 24, groups: room, processes: room, shares: 1 << 20 })
+}
+
+// Adds groups that have one process each, which has either had a page or never had one.
+fn add_idle_groups(edit memory: Arbiter, parent: Group, count: Size, was_busy: Bool) {
+  home = memory.add_group(parent)
+  for _ in 0..count {
+    process = memory.add_process(memory.add_group(home))
+    if was_busy {
+      memory.release_page(process, memory.take_page(process, :disposable, _ => {}))
+    }
+  }
+}
+
+// The quickest of a few runs, since another program may interrupt any one.
+fn best_time<E>(run: fn() fails E) -> Duration {
+  var best = 1h
+  for _ in 0..5 {
+    start = Clock.monotonic()
+    run()
+    best = min(best, Clock.monotonic() - start)
+  }
+
+  best
+}
+
+fn compare(what: Str, alone: Duration, crowded: Duration) -> Bool {
+  Console.print("{what}: {alone} alone, and {crowded} among idle groups")
+  crowded <= alone * allowed_slowdown
+}
+
+// Two groups take turns with the room under a limit that's less than a batch, and never reach it.
+fn take_turns(idle: Size) -> Duration {
+  var memory = new_machine()
+  top = memory.add_group(memory.root(), limit: 50)
+  add_idle_groups(edit memory, top, idle, was_busy: false)
+  add_idle_groups(edit memory, memory.root(), idle + 10, was_busy: true)
+  pair = [memory.add_process(memory.add_group(top)), memory.add_process(memory.add_group(top))]
+  best_time(
+    () => for turn in 0..5000 {
+      process = pair[turn % 2]
+      memory.release_page(process, memory.take_page(process, :essential, _ => {}))
+    }
+  )
+}
+
+fn main() {
+  if not compare("two groups take turns", take_turns(0), take_turns(idle_count)) {
+    panic("idle groups slowed the calls down")
+  }
+}
