@@ -1,5 +1,6 @@
 // Times the same calls with and without a great many groups that take no part in them.
 import arbiter { Arbiter, Group, Options }
+import random { Rng }
 
 const idle_count = 20_000
 
@@ -55,8 +56,47 @@ fn take_turns(idle: Size) -> Duration {
   )
 }
 
-fn main() {
-  if not compare("two groups take turns", take_turns(0), take_turns(idle_count)) {
-    panic("idle groups slowed the calls down")
+// Every call that changes an arbiter, in a random tree with tight limits. Its pages are disposable,
+// since it's only a search for a victim or for victims' pages that may visit every group.
+fn make_random_calls(seed: Int, idle: Size) -> Duration {
+  var memory = new_machine(), rng = random.new(seed)
+  var groups: List<Group> = [memory.root()]
+  for _ in 0..6 {
+    limit: Size? = if rng.chance(0.6) { 1 + rng.below(200) } else { none }
+    groups.push(memory.add_group(any_of(groups, edit rng), limit))
   }
+
+  for _ in 0..4 {
+    add_idle_groups(edit memory, any_of(groups, edit rng), idle, was_busy: rng.chance(0.5))
+  }
+
+  var processes = groups.map(group => memory.add_process(group))
+  best_time(
+    () => for _ in 0..5000 {
+      at = rng.below(groups.size)
+      page = memory.take_page(processes[at], :disposable, _ => {})
+      match rng.below(1000) {
+        0..=499 => memory.release_page(processes[at], page)
+        500..=599 => memory.share_page(any_of(processes, edit rng), page) catch :already_held {}
+        600..=609 => {
+          memory.exit(processes[at])
+          processes[at] = memory.add_process(groups[at])
+        }
+        610 if seed % 2 == 0 => memory.remove_group(memory.add_group(groups[at]))
+        else => {}
+      }
+    }
+  )
+}
+
+fn any_of<T: Copy>(items: [T], edit rng: Rng) -> T { items[rng.below(items.size)] }
+
+fn main() {
+  var failures = Int(not compare("two groups take turns", take_turns(0), take_turns(idle_count)))
+  for seed in 0..30 {
+    alone = make_random_calls(seed, idle: 0)
+    failures += Int(not compare("tree {seed}", alone, make_random_calls(seed, idle_count)))
+  }
+
+  if failures > 0 { panic("idle groups slowed the calls down") }
 }
