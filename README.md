@@ -77,7 +77,8 @@ bench/main.stet times one kind of call at a time, on a machine of that size:
 
 Reclaim visits the groups that have changed, and the children of those that give. A shortage visits
 every group within the full one if victims have left pages there, and their processes too if there's
-nothing to reclaim.
+nothing to reclaim. Over a run of calls, idle groups add nothing else to the cost of taking a page,
+though one call may settle every group that has changed. test/idle.stet times that.
 
 The tables are sized for the worst case, which is about 190 bytes of address space for each page
 and 260 for each share in `Options`. The system only backs the parts that have been used. The busy

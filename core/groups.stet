@@ -40,6 +40,8 @@ pub type Groups {
   accounts: List<Account>,
   // Every group that has changed is here, so that draining doesn't have to visit the others.
   changed: Stack<u32>,
+  // How many descendants draining has walked past since that stack was last emptied.
+  walked: Size = 0,
   batch: Size,
   // The pages that each group has been charged for and hasn't given back, its stock, and what it
   // can spare.
@@ -219,7 +221,10 @@ pub inline fn Groups.uncharge(edit self, group: u32, pages: Int = 1) {
 fn Groups.drain(edit self, top: u32) {
   claim @is_drained(top)
 
-  if @changed.size <= @tree.descendants(top) { return @drain_all() }
+  // A walk leaves other groups their stocks, but doesn't shorten the stack, and may pass the same
+  // idle groups every time. So walks stop once they'd have cost as much as emptying the stack.
+  @walked += @tree.descendants(top)
+  if @changed.size <= @walked { return @drain_all() }
 
   var next: u32? = top
   while next is some(group) {
@@ -235,6 +240,7 @@ fn Groups.drain(edit self, top: u32) {
 fn Groups.drain_all(edit self) {
   claim every group: u32 { not @has_changed(group) }
 
+  @walked = 0
   while @changed.peek() is some(group) {
     invariant @has_settings_of(old self) and @has_usage_of(old self)
 
