@@ -108,6 +108,8 @@ Each proof covers the calls that return. That no call panics or loops forever is
   full group is listed as left to earlier victims, and the group has nothing to spare for reclaim
   or has a limit of 0. The stored totals of both are proved right. Listing each page that only
   victims hold, and counting each group's own disposable pages, are only tested.
+- **Refusing comes even later.** A request only fails with `:out_of_memory` if, in that same sense,
+  there's nothing to strip or reclaim, and nobody who could be chosen has a score above 0.
 - **Reclaim keeps minimums.** It takes no group under its minimum, except the full group and those
   above it. It starts with no batched charges left anywhere in the full group, and frees all that's
   wanted or all that can be spared. That the pages it takes are the oldest disposable ones is only

@@ -263,6 +263,9 @@ pub fn Arbiter.take_page(edit self, process: Process, kind: Kind, notify: fn(Eve
     succeeds and @pages.has_gained(old @pages, asker, 1)
   }
 
+  // Nor is it refused while the full group has anything to give.
+  claim if fails :out_of_memory(full) { @has_nothing_to_give(full.index) }
+
   // The page is charged to the process's own group.
   claim if succeeds { @charged_to(result)?.index == asker }
 

@@ -6,6 +6,9 @@ part of arbiter
 fn Arbiter.relieve(edit self, full: u32, notify: fn(Event)) -> Bool {
   proved require @groups.is_drained(full)
 
+  // It only gives up if there's nothing to strip or reclaim, and no death would free a page.
+  claim result or @has_nothing_to_give(full)
+
   // Each step is for the full group.
   claim before Arbiter.strip_abandoned(_, group, _) { group == full }
   claim before Arbiter.reclaim(_, group, _) { group == full }
@@ -263,6 +266,12 @@ spec fn Arbiter.is_fair_victim(self, victim: u32, full: u32) -> Bool {
     and not @processes[victim].is_exempt
     and not @processes[victim].is_killed
     and @groups.tree.contains(full, @processes[victim].group)
+}
+
+spec fn Arbiter.has_nothing_to_give(self, full: u32) -> Bool {
+  @abandoned.has_none_within(@groups.tree, full)
+    and min(@groups.available(full), @groups.limit_of(full)) == 0
+    and every process: u32 { @is_no_better(process, 0, full) }
 }
 
 spec fn Arbiter.score_of(self, victim: u32?, full: u32) -> Int {
