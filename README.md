@@ -102,8 +102,9 @@ Each proof covers the calls that return. That no call panics or loops forever is
   unless pages in use fill a group that the asking process is in. The shortage is the lowest such
   group's. If there's none, a living process gets its page.
 - **A victim comes from within that group,** is never exempt and is never a victim already. Nobody
-  else who could have been chosen has a higher score. That a score is what the death would free,
-  and how ties are broken, are only tested.
+  else who could have been chosen has a higher score. Making room marks nobody else as a victim,
+  and no call but `take_page` marks anyone. That `take_page`'s own few lines mark nobody, that a
+  score is what the death would free, and how ties are broken, are only tested.
 - **Killing is the last resort.** One request kills at most one process. By then, no page in the
   full group is listed as left to earlier victims, and the group has nothing to spare for reclaim
   or has a limit of 0. The stored totals of both are proved right. Listing each page that only

@@ -142,6 +142,10 @@ pub unique type Arbiter {
           and (now.serial == vacant or now == ProcessSlot { ..slot, is_killed: now.is_killed }))
     }
   }
+  // Only a request for a page makes anyone a victim.
+  claim every method except [take_page, relieve, kill] {
+    every process: u32 { not @is_new_victim(process, old self) }
+  }
   // What the other methods leave alone.
   claim every method except [add_group, remove_group] { @groups.has_settings_of(old @groups) }
   claim every method except [add_process, exit, take_page, relieve, kill] {
@@ -152,6 +156,7 @@ pub unique type Arbiter {
 claim never uses Arbiter.relieve except [Arbiter.take_page]
 claim never uses Arbiter.strip except [Arbiter.relieve]
 claim never uses Arbiter.reclaim except [Arbiter.relieve]
+claim never uses Arbiter.drop except [Arbiter.relieve]
 claim never uses Arbiter.kill except [Arbiter.relieve]
 
 pub fn Arbiter.new(options: Options) -> Arbiter {

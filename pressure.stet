@@ -9,6 +9,12 @@ fn Arbiter.relieve(edit self, full: u32, notify: fn(Event)) -> Bool {
   // It only gives up if there's nothing to strip or reclaim, and no death would free a page.
   claim result or @has_nothing_to_give(full)
 
+  // At most one process becomes a victim, and it's one that could fairly be chosen.
+  claim @has_one_new_victim_at_most(old self)
+  claim every process: u32 {
+    if @is_new_victim(process, old self) { (old self).is_fair_victim(process, full) }
+  }
+
   // Each step is for the full group.
   claim before Arbiter.strip_abandoned(_, group, _) { group == full }
   claim before Arbiter.reclaim(_, group, _) { group == full }
@@ -219,6 +225,9 @@ fn Arbiter.kill(edit self, victim: u32, full: u32, notify: fn(Event)) {
   // Nor has the full group anything to spare for reclaim.
   proved require @groups.is_drained(full) and min(@groups.available(full), @groups.limit(full)) == 0
 
+  // The chosen process becomes a victim, and no other does.
+  claim every process: u32 { @is_new_victim(process, old self) == (process == victim) }
+
   notify(:killed(Kill {
     victim: @process_handle(victim),
     group: @groups.tree.handle(full),
@@ -266,6 +275,18 @@ spec fn Arbiter.is_fair_victim(self, victim: u32, full: u32) -> Bool {
     and not @processes[victim].is_exempt
     and not @processes[victim].is_killed
     and @groups.tree.contains(full, @processes[victim].group)
+}
+
+spec fn Arbiter.is_new_victim(self, process: u32, before: Arbiter) -> Bool {
+  @processes.get(process)?.is_killed == true and before.processes.get(process)?.is_killed != true
+}
+
+spec fn Arbiter.has_one_new_victim_at_most(self, before: Arbiter) -> Bool {
+  every first: u32 {
+    every second: u32 {
+      if @is_new_victim(first, before) and @is_new_victim(second, before) { first == second }
+    }
+  }
 }
 
 spec fn Arbiter.has_nothing_to_give(self, full: u32) -> Bool {
