@@ -1,6 +1,6 @@
 @./arbiter
 =Arbiter_add_group#20feb7d4 20a4198a 2048 abc380abc380000001abc38030fd80000001000001
-=Arbiter_add_process#a55b92ee f48e3222 8192 abc380abc38000017dcad97f0001019eac7f10dd80d31880000001000001
+=Arbiter_add_process#a55b92ee 354a9b8b 8192 abc380abc38000017dcad97f0001019eac7f10dd802f2580000001000001
 =Arbiter_choose_victim#8ac14bbb ad5a2843 131072 00018010dd85585b8410dd876b568610dd8600015f7d978610dd8600018600025fcdcb017d975f00015f0002863e8086000175585b86585b84000080
 =Arbiter_drop#7b38ec93 806fdb13 2097152 43af8010dd87000180a23b8710dd873e8087b7ab860001010001869f568000017d00017f00010100010110dd80ec7a0100018075c2806c6d809f568000017d00017f00010100010110dd805de0010002011b740100010100010100018010dd815c3f7f00027f10dd7a00017f00017a98d47a00017a00017400010100010100017a10dd7e00017a00027d00017d00010110dd802a927e30597e0000016b178000017d00017f00010100010100018010dd8221228000017f00017900010100010100018010dd8000018010dd014039016d3d800db4800001010001803e808000018000010100018010dd8256ed800001013b958000017f000179000101000101390080fcd9803e8072585b7263758000000110dd80585b01011480c40180000001a3b8800000018cda803e8073585b73b02b8000018000027a585b7900017aa76a80ca180110dd80d26080000180000201585b010001011e2d801b7401585b01585b0100010100018000018000018700000110dd80000179c7e180c40180000001a3b8800000018cda803e8073585b7364b08000017f00027b585b7a00017bf2cd80000180000201585b01000101a76a80ca1801000180000080
 =Arbiter_drop_oldest#9d24acc8 f42a20a7 65536 0001801b74841b748a1b748a5c998a10dd84585b8128a18abb348600018a585b831b748ac6418a000080
@@ -19,7 +19,7 @@
 =Arbiter_recount#9379afc5 f6e806d9 2048 abc3805c3f80000180000279585b790001791e2d801b7401585b01585b01000101000180abc380d26080000180000201585b010001011e2d801b7480585b80585b01000180000101000080
 =Arbiter_release#b10cf2ed dc6e1c95 8388608 10dd80a7ca7f00010100017f00017200010110dd7f5c3f72585b719e0e7200017f10dd7fa3b87f2122790001010001790001010001010001796e577fc93b79b4567e00017f39007ffcd97f3e8076585b763e917f000001dbb57dcbe57d3e808000017d9f567f00017d00017c00015f00010110dd7f10dd7d5c255f00017d00017f5c3f8075c2806c6d7d9f568000017f00017d00017100010110dd805de0710002711b740100017100010100018010dd815c3f7d00027d10dd7d00017a00017c98d47c00017b00017700010100010100017c10dd8000017b00027f00017c00017d0004808d287d3d2c7d43af6700017d0000012a927e7dad7e00000100018000028087ea7d00017d00010100015f00010100017d10dd7d21220100010100010100010100010100010110dd7d00017d10dd5f40395f6d3d7d585b013e807d00017b00017a00017d10dd7d8afa01000101000101000101000101390001fcd9013e8001585b0163750100000110dd7d585b5f01147dc4017d000001a3b87d0000018cda7d3e8078585b78b02b7d00017d000272585b72000172a76a7dca187110dd7dd2607d00017d000201585b010001011e2d7d1b745d585b01585b5d00015d00017d00017d000080000001000001000001
 =Arbiter_release_all#70816b61 2c3c1328 1048576 585b8010dd89000180a23b8910dd893e808980f4883e80850001829f568400010100017e00015900018310dd84ec7a8300017e10dd85585b850001850001896e578000017dc7e17ec4017e000001a3b87e0000018cda7e3e807d585b7c64b07e00017e000267585b67000167f2cd7e00017e000201585b01000101a76a7eca187b00017e000080
-=Arbiter_release_page#aaa51f53 d514e64b 16777216 abc380abc3803e8080abc3805d8680000101c7e180c40180000001a3b8800000018cda803e8072585b5864b08000017f000275585b74000175f2cd80000180000201585b01000101a76a80ca1854000180000180abc37b3e80780001783e80790001019f567900010100017900016b00010100017910dd7a6e577a0001793b957500010100017500010100010100017510dd6babc36b00016b00010100010110dd7b585b7b000080000001000068000001
+=Arbiter_release_page#aaa51f53 d514e64b 16777216 abc380abc3803e8080abc3805d8680000101c7e180c40180000001a3b8800000018cda803e8072585b5864b08000017f000275585b74000175f2cd80000180000201585b01000101a76a80ca1855000180000180abc37b3e80780001783e80790001019f567900010100017900016b00010100017910dd7a6e577a0001793b957500010100017500010100010100017510dd6babc36b00016b00010100010110dd7b585b7b000080000001000068000001
 =Arbiter_relieve#ad11f5d8 78b506cc 262144 12168000006a12168000007cabc37f2a327200007f
 =Arbiter_share_page#c51e7614 e31182d4 8388608 abc380abc380abc3803e80010001013e808000017f9f567c00017700017b00017600010100017c10dd7e6e577c0001773b957b00017b00017700010100010100017b10dd7cabc37600017500017200017b10dd800000783e80803e80808a397f75c27b6c6d7b6b177b00017700017b00017200010110dd7b5de0720002721b740100017200010100017b10dd7b5c3f7b00027b10dd0100017b00010198d46400016300016100010100010100016410dd7700010100027700017700010100047b8d2801af59010000012a927730597700000100017bc27180000101779b01779b01779b80cb1080000001a86480585b74d8a3806a3c80000001684280977201a709809f567b00017700017b00017200010100017b10dd7d52f57b00017b00017600010100010100017b10dd7b10dd7b43af72003780000101779b80779b01779b0110dd80c93b7b9c2d7f3be880977280000080000001000001000001000001000001000001000071000001
 =Arbiter_strip#ba39e8ce 94581c9e 262144 75c2806c6d7f9f568000017e00017e00017200010110dd805de0720002011b740100010100010100018010dd815c3f7e00020110dd0100010100010198d47e00017e00017200010100010100017e10dd8000010100028000010100018010dd8087ea8000017e00017e00017200010100018010dd8121227e00017e00017200010100010100017e10dd8000018010dd724039726d3d800db47f00010100017f3e808000010100018000018010dd8156ed7e0001013b957e00017e00017200010100010139007efcd97e3e806f585b6f63757e00000110dd80585b72011480c40180000001a3b8800000018cda803e8076585b76b02b80000180000275585b73000175a76a80ca187310dd80d26080000180000201585b010001011e2d801b7472585b01585b72000172000180000080000001000001
@@ -55,7 +55,7 @@
 =add_along_path#a568ef41 0d8ab3e4 4096 00018010dd858f6f84000080
 @./core/chains
 =Chains_detach#5ef97a55 2e6636cb 524288 25ba80
-=Chains_first#089c8d1a e0f5746c 8388608 36cc80
+=Chains_first#089c8d1a e0f5746c 4194304 36cc80
 =Chains_follower#aa698eb2 8ce27b02 16777216 41b08000007f00007d
 =Chains_join#d970bb69 c1b36d28 4194304 8ab080
 =Chains_next#8d57d616 4f99c18e 8388608 2a3280
@@ -66,12 +66,12 @@
 =Groups_add_stock#d6f2c67c f1c457c9 2097152 5c3f8000017d00027f585b7f00017f3a248010dd85fa7f84ffa184000001000080
 =Groups_available#6fb078f1 c61cb647 1048576 61c780
 =Groups_disposable#96594869 56492370 1048576 053380
-=Groups_drain#78ec0e1f 06f9aa7f 262144 d15a802a327600018010dd8543af84000080
-=Groups_drain_all#524d5f2e ac99b58b 8192 000180abc3900bfc90000080
+=Groups_drain#78ec0e1f 310e45c4 262144 7e34800ad8802a327800018010dd8443af84000080000001
+=Groups_drain_all#524d5f2e ac99b58b 16384 000180abc38d0bfc8d000080
 =Groups_headroom#f6586b74 d98b7008 8388608 e66c80
 =Groups_limit#7b6d1b99 d46542e1 262144 321180
 =Groups_restock#5400109f 27a397f9 2097152 abc38082517b00007a585b77c25680
-=Groups_settle#c1e03cff 93d54357 4194304 5c3f809e0e7f10dd83732f83d7568300000100007f00007d
+=Groups_settle#c1e03cff 93d54357 4194304 5c3f809e0e7f10dd84732f83d7568300000100007f00007d
 =Groups_spare#cfb333b4 56492370 524288 053380
 =Groups_tightest#a6daf779 308f479d 2097152 43af8010dd84121683000180585b83000080
 =Groups_usage#c98b8304 829e1317 262144 40398010dd85c49484000080
@@ -110,6 +110,7 @@
 @./core/pages
 =Detail_page#f2d749ab 91aaf714 4096 909d80c7c680000001
 =Pages_abandon#6b4a78c3 ca5689ac 2048 c0f680
+=Pages_admit#158c4c3f d46542e1 8192 321180
 =Pages_can_add_share#1e070e18 ac272f4a 8388608 dc7c80
 =Pages_detail_for#7ebde887 386d8069 65536 a7ca8000017500017200018000010110dd80000080abc376000176cad96e0001019eac6e10dd7640397610dd7721227400017200017100010100010100017410dd7600017610dd014039019e0e7610dd77212274000172000171000101000101585b74000576000101779b01779b76779b0110dd76c93b01b45676000076000001000001000001
 =Pages_enroll#350ede49 06086d01 65536 3eac80c33780000080
@@ -126,7 +127,7 @@
 =Pages_prefetch_pages#1009b57c 62aef67a 131072 30fd80
 =Pages_prefetch_queues#9a43b677 4f99c18e 65536 2a3280
 =Pages_remove_detail#78754820 a60f23db 2048 000180abc38156ed7c000101b9507cfcd97c3e8073585b733e917c00000130fd80
-=Pages_retire#f573efe0 2e6636cb 8192 25ba80
+=Pages_retire#f573efe0 4f99c18e 8192 2a3280
 =Pages_taker#2d55f4a7 4f99c18e 67108864 2a3280
 =Pages_unlist#d7343dcd 2b87b30e 4096 5c3f8000007e00027e8fd601fcd9013e8001585b0100010100000175c27e00000100007e
 =Pages_walk#cac77651 4f99c18e 16384 2a3280
