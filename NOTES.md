@@ -5,12 +5,14 @@ SPEC.md is silent on these. Each has the answer that the package gives today.
 
 - **Should anyone die if no single death would free a page?** No. If every page is shared, as just
   after a fork, the request is refused and the host decides what to do. The cost is that processes
-  which share all that they hold can't be chosen, however much that is.
+  which share all that they hold can't be chosen, however much that is. A bystander with one
+  private page dies in their place. The alternative is to kill sharers until a page comes free.
 - **Should a charge follow a shared page?** No. A page stays charged to the group that took it until
   it's freed, even if only outsiders still hold it. Moving the charge could push a group over its
   limit when it had asked for nothing.
 - **May children's minimums add up to more than their parent's?** Yes, and each is honored in full.
-  So minimums that are too generous turn reclaim into kills, and whoever sets them is trusted.
+  So minimums that are too generous turn reclaim into kills, and whoever sets them is trusted. The
+  alternative is to scale them down to fit the parent's, as Linux does.
 - **Does a parent's minimum protect against its child's own limit?** No. A shortage within a group
   counts as its own, so reclaim for a full child can take the parent under its minimum. Otherwise
   the child's processes would be killed while it still had disposable pages.
@@ -18,6 +20,13 @@ SPEC.md is silent on these. Each has the answer that the package gives today.
   takes no memory from the system, but for a few kilobytes of scratch space. The new page's records
   may then be the first to touch part of a table, as any page's may. Writing every table at the
   start would take over ten times the memory that a busy host needs.
+- **Should another arbiter's handle be refused?** It isn't always. Two arbiters number their handles
+  alike, so `exit` with the wrong one's process can end an unrelated one. Refusing it would take an
+  id from the host, and larger handles.
+- **Should `Arbiter.new` refuse `Options` that are too large?** It doesn't. If the system won't
+  grant the address space, the program stops as out of memory. With 24 GB, that happens for 2^30
+  pages, or for 100,000 groups and processes with the largest `depth`. A fixed cap would turn away
+  larger hosts.
 
 ## Rules that must always hold
 1. Every page in use is charged to exactly one group, and no group uses more than its limit.

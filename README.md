@@ -72,6 +72,7 @@ bench/main.stet times one kind of call at a time, on a machine of that size:
 | Release a shared page at random | 475 ns |
 | Exit, for each page held | 55 ns |
 | Take a page, reclaiming to make room | 57 ns on average, or 120 ns with no bursts |
+| The same, if each reclaim frees just one page | 10 µs |
 | Kill a process of 1,700 pages, and take them over | 0.25 ms |
 | Refuse a page, when the whole machine is full | 0.2 ms |
 
@@ -81,9 +82,9 @@ nothing to reclaim. Over a run of calls, idle groups add nothing else to the cos
 though one call may settle every group that has changed. test/idle.stet times that.
 
 The tables are sized for the worst case, which is about 190 bytes of address space for each page
-and 260 for each share in `Options`. The system only backs the parts that have been used. The busy
-host uses 22 bytes a page, counting its shares. A process that keeps just one of every 64 pages
-that it takes costs about 110 bytes a page.
+and 260 for each share in `Options`, and 4 for each process at each level of `depth`. The system
+only backs the parts that have been used. The busy host uses 22 bytes a page, counting its shares. A
+process that keeps just one of every 64 pages that it takes costs about 110 bytes a page.
 
 A page's record sits beside those that its process took before and after it. core/pages.stet and
 core/ledger.stet explain the layout. package.counts tells the compiler which paths are busy, and
