@@ -36,9 +36,16 @@ fn best_time<E>(run: fn() fails E) -> Duration {
   best
 }
 
-fn compare(what: Str, alone: Duration, crowded: Duration) -> Bool {
-  Console.print("{what}: {alone} alone, and {crowded} among idle groups")
-  crowded <= alone * allowed_slowdown
+// A stall can outlast all of one machine's runs, so a slow answer has to repeat on new machines.
+fn is_slowed<E>(what: Str, time_with: fn(Size) -> Duration fails E) -> Bool {
+  for _ in 0..3 {
+    alone = time_with(0)
+    crowded = time_with(idle_count)
+    Console.print("{what}: {alone} alone, and {crowded} among idle groups")
+    if crowded <= alone * allowed_slowdown { return false }
+  }
+
+  true
 }
 
 // Two groups take turns with the room under a limit that's less than a batch, and never reach it.
@@ -92,10 +99,9 @@ fn make_random_calls(seed: Int, idle: Size) -> Duration {
 fn any_of<T: Copy>(items: [T], edit rng: Rng) -> T { items[rng.below(items.size)] }
 
 fn main() {
-  var failures = Int(not compare("two groups take turns", take_turns(0), take_turns(idle_count)))
+  var failures = Int(is_slowed("two groups take turns", idle => take_turns(idle)))
   for seed in 0..30 {
-    alone = make_random_calls(seed, idle: 0)
-    failures += Int(not compare("tree {seed}", alone, make_random_calls(seed, idle_count)))
+    failures += Int(is_slowed("tree {seed}", idle => make_random_calls(seed, idle)))
   }
 
   if failures > 0 { panic("idle groups slowed the calls down") }
