@@ -86,7 +86,7 @@ pub type Living = nobody | one(u32) | several
 
 pub inline fn Pages.living(self, page: Place) -> Living {
   taker = @taker(page.block)
-  has_taker = @entries.is_held(page) and not @is_victim[taker]
+  has_taker = @has_living_taker(page)
   var link = @link(page)
   if link is :detail(number) {
     detail = @details[number]
@@ -108,6 +108,52 @@ pub inline fn Pages.living(self, page: Place) -> Living {
 
   if found is some(sharer) { return :one(sharer) }
   if has_taker { :one(taker) } else { :nobody }
+}
+
+// How many living processes hold a page. It takes no longer for a crowd.
+pub fn Pages.count_living(self, page: Place) -> Int {
+  var count = Int(@has_living_taker(page)), link = @link(page)
+  if link is :detail(detail) { return count + @details[detail].living }
+
+  while link is :share(share) {
+    count += Int(@shares[share].is_living)
+    link = Link.decode(@shares[share].next)
+  }
+
+  count
+}
+
+// The oldest hold that a living process has on a page.
+pub fn Pages.first_living(self, page: Place) -> Hold? {
+  takers = Hold { page, share: none }
+  if @has_living_taker(page) { takers } else { @next_living(takers) }
+}
+
+// The next oldest hold that a living process has on the same page.
+pub fn Pages.next_living(self, hold: Hold) -> Hold? {
+  var share = try @share_after(hold.page, hold.share)
+  while not @shares[share].is_living { share = try @share_after(hold.page, share) }
+  Hold { page: hold.page, share }
+}
+
+pub fn Pages.holder(self, hold: Hold) -> u32 {
+  if hold.share is some(share) { @sharer(share) } else { @taker(hold.page.block) }
+}
+
+inline fn Pages.has_living_taker(self, page: Place) -> Bool {
+  @entries.is_held(page) and not @is_victim[@taker(page.block)]
+}
+
+// The share that follows one of a page's shares, or else its first.
+inline fn Pages.share_after(self, page: Place, previous: u32?) -> u32? {
+  var link = @link(page)
+  if link is :detail(detail) {
+    share = previous else return @rosters.first(detail)
+    return @rosters.next(@shares[share].next)
+  }
+
+  if previous is some(share) { link = Link.decode(@shares[share].next) }
+  if link is :share(next) { next } else { none }
 }
 
 pub inline fn Pages.find_hold(self, process: u32, page: Place) -> Hold? {

@@ -46,6 +46,9 @@ pub fn Rosters.remove(edit self, member: u32) {
 // The oldest share on a roster.
 pub fn Rosters.first(self, roster: u32) -> u32? { @members[try @by_roster.first(roster)].share }
 
+// The next oldest share on a member's roster.
+pub fn Rosters.next(self, member: u32) -> u32? { @members[try @by_roster.next(member)].share }
+
 pub fn Rosters.find(self, roster: u32, process: u32) -> u32? {
   if @by_roster.first(roster) is none { return none }
 

@@ -18,6 +18,10 @@ test "rosters agree with a plain list" (steps: List<(RosterNumber, ProcessNumber
       expect rosters.find(added.roster, added.process) == added.share
     }
 
-    expect rosters.first(roster) == model.first_where(added => added.roster == roster)?.share
+    listed = model.filter(added => added.roster == roster)
+    expect rosters.first(roster) == listed.first()?.share
+    for at, added in listed {
+      expect rosters.next(added.member) == listed.get(at + 1)?.share
+    }
   }
 }
