@@ -5,13 +5,13 @@
 
 pub module
 
-part pressure
+part pressure, sharers
 
 import ./core/abandoned { Abandoned, fits_larger, fits_smaller }
 import ./core/chains { Chains, no_list }
 import ./core/groups { Groups }
 import ./core/ledger { Place, Span }
-import ./core/pages { Change, Hold, Pages, Standing, batch_size }
+import ./core/pages { Change, Hold, Pages, Standing, Walk, batch_size }
 import ./core/reclaim { Planner, Quota, taken_within }
 import ./core/scores { Scores }
 import ./core/pool { Pool }
@@ -59,6 +59,7 @@ pub type Event =
   | stripped(Process, Page)
 
 // The victim, the group that was at its limit, and how many pages the death frees in that group.
+// When a request kills several sharers, that's 0 for all but the last.
 pub data Kill { victim: Process, group: Group, pages: Int }
 
 pub type Refusal =
@@ -112,6 +113,8 @@ pub unique type Arbiter {
   // Each group's own processes.
   members: Chains,
   scores: Scores,
+  // Each process's stake, which sharers.stet explains.
+  stakes: List<u32>,
   planner: Planner,
   max_depth: Count,
   reclaim_divisor: PositiveCount,
@@ -143,12 +146,12 @@ pub unique type Arbiter {
     }
   }
   // Only a request for a page makes anyone a victim.
-  claim every method except [take_page, relieve, kill] {
+  claim every method except [take_page, relieve, kill_sharers, kill] {
     every process: u32 { not @is_new_victim(process, old self) }
   }
   // What the other methods leave alone.
   claim every method except [add_group, remove_group] { @groups.has_settings_of(old @groups) }
-  claim every method except [add_process, exit, take_page, relieve, kill] {
+  claim every method except [add_process, exit, take_page, relieve, kill_sharers, kill] {
     identical(@processes, old @processes)
   }
 
@@ -171,6 +174,7 @@ pub fn Arbiter.new(options: Options) -> Arbiter {
     vacant_processes: Pool.new(options.processes),
     members: Chains.new(options.processes, options.groups),
     scores: Scores.new(options.processes, levels: min(options.depth + 1, options.groups)),
+    stakes: List.filled(options.processes, u32(0)),
     planner: Planner.new(options.groups),
     max_depth: options.depth,
     reclaim_divisor: options.reclaim_divisor,
@@ -234,6 +238,7 @@ pub fn Arbiter.add_process(edit self, group: Group, is_exempt: Bool = false) -> 
   @processes[slot] = ProcessSlot { serial: @last_process_serial, group: group_slot, is_exempt }
   @members.push(group_slot, slot)
   @scores.clear(slot, @groups.tree.depth(group_slot))
+  @stakes[slot] = 0
   @pages.admit(slot)
   @process_handle(slot)
 }
@@ -274,8 +279,9 @@ pub fn Arbiter.take_page(edit self, process: Process, kind: Kind, notify: fn(Eve
   // The page is charged to the process's own group.
   claim if succeeds { @charged_to(result)?.index == asker }
 
-  // One request kills at most one process, and only for a limit that stood in its way.
-  claim Arbiter.kill.calls.size <= 1
+  // One request kills at most one process, unless it comes to killing sharers. It only kills for a
+  // limit that stood in its way.
+  claim Arbiter.kill.calls.size <= 1 or Arbiter.kill_sharers called
   claim before Arbiter.kill(_, _, full, _) { was.is_shortage(full, asker) }
   claim before Arbiter.kill(_, _, full, _) {
     last Groups.charge(group: old @processes[process.index].group) returned :full(full)

@@ -9,8 +9,8 @@ fn Arbiter.relieve(edit self, full: u32, notify: fn(Event)) -> Bool {
   // It only gives up if there's nothing to strip or reclaim, and no death would free a page.
   claim result or @has_nothing_to_give(full)
 
-  // At most one process becomes a victim, and it's one that could fairly be chosen.
-  claim @has_one_new_victim_at_most(old self)
+  // Several only become victims if no single death would do, and each could fairly be chosen.
+  claim @has_one_new_victim_at_most(old self) or (old self).has_nothing_to_give(full)
   claim every process: u32 {
     if @is_new_victim(process, old self) { (old self).is_fair_victim(process, full) }
   }
@@ -21,7 +21,7 @@ fn Arbiter.relieve(edit self, full: u32, notify: fn(Event)) -> Bool {
   claim before Arbiter.kill(_, _, group, _) { group == full }
 
   // Killing is the last resort.
-  claim Arbiter.kill.calls.size <= 1
+  claim Arbiter.kill.calls.size <= 1 or Arbiter.kill_sharers called
   claim before Arbiter.kill(_, _, _, _) {
     last Arbiter.strip_abandoned(full: full) returned 0
       and last Arbiter.reclaim(full: full) returned 0
@@ -29,7 +29,7 @@ fn Arbiter.relieve(edit self, full: u32, notify: fn(Event)) -> Bool {
 
   if @strip_abandoned(full, notify) > 0 { return true }
   if @reclaim(full, notify) > 0 { return true }
-  victim = @choose_victim(full) else return false
+  victim = @choose_victim(full) else return @kill_sharers(full, notify)
   @kill(victim, full, notify)
   true
 }
@@ -167,26 +167,29 @@ fn Arbiter.drop(edit self, entries: Span, group: u32, on_loss: fn(Process, Page)
   @free_plain(taker, group, plain)
 }
 
-// Finds the process whose death would free the most pages for the group, if any would free one. A
-// tie goes to the newest, which has the least work to lose.
-fn Arbiter.choose_victim(self, full: u32) -> u32? {
+// Finds the process whose death would free the most pages for the group, if any would free one.
+// Among sharers, a stake will do instead. A tie goes to the newest, which has the least work to
+// lose.
+fn Arbiter.choose_victim(self, full: u32, is_among_sharers: Bool = false) -> u32? {
   claim if result is some(chosen) { @is_fair_victim(chosen, full) }
 
   // Nobody who could have been chosen has a higher score. That scores are right is only tested.
-  claim result is none or @score_of(result, full) > 0
+  claim result is none or @score_of(result, full) > 0 or is_among_sharers
   claim every other: u32 { @is_no_better(other, @score_of(result, full), full) }
 
   spec tree = @groups.tree
-  var victim: u32? = none, best = (0, 0), next_group: u32? = full
+  var victim: u32? = none, best = (0, 0, 0), next_group: u32? = full
   while next_group is some(group) {
-    invariant best.0 == @score_of(victim, full) and (victim is none or best.0 > 0)
+    invariant best.0 == @score_of(victim, full)
+      and (victim is none or best.0 > 0 or is_among_sharers)
     invariant every other: u32 {
       @is_no_better(other, best.0, full) or tree.is_ahead(full, next_group, @processes[other].group)
     }
 
     var next_member = @members.first(group)
     while next_member is some(process) {
-      invariant best.0 == @score_of(victim, full) and (victim is none or best.0 > 0)
+      invariant best.0 == @score_of(victim, full)
+        and (victim is none or best.0 > 0 or is_among_sharers)
       invariant if next_member is some(at) { @members.list_of(at) == group }
       invariant every other: u32 {
         @is_no_better(other, best.0, full)
@@ -198,8 +201,9 @@ fn Arbiter.choose_victim(self, full: u32) -> u32? {
       }
 
       score = @private_within(process, full)
-      rank = (score, @processes[process].serial)
-      if score > 0 and rank > best and @may_kill(process, full) {
+      stake = if is_among_sharers { Int(@stakes[process]) } else { 0 }
+      rank = (score, stake, @processes[process].serial)
+      if (score > 0 or stake > 0) and rank > best and @may_kill(process, full) {
         victim = process
         best = rank
       }
@@ -211,6 +215,20 @@ fn Arbiter.choose_victim(self, full: u32) -> u32? {
   }
 
   victim
+}
+
+// Kills the holders of a winnable page in turn, or returns false if there's no such page.
+fn Arbiter.kill_sharers(edit self, full: u32, notify: fn(Event)) -> Bool {
+  proved require @groups.is_drained(full) and @has_nothing_to_give(full)
+
+  var targets = @find_targets(full) else return false
+  while @groups.usage(full) == @groups.limit(full) {
+    victim = @choose_victim(full, is_among_sharers: true) else panic("a target has a living holder")
+    targets = @narrow(targets, victim, full)
+    @kill(victim, full, notify)
+  }
+
+  true
 }
 
 // Kills a process, and strips its private pages at once, since it may be stuck and never exit. It

@@ -105,7 +105,7 @@ pub inline fn Pages.remove_plain(edit self, span: Span, group: u32) -> Int {
 }
 
 // A walk over a process's entries, in the order that it came by its pages and shares.
-pub type Walk { block: u32?, steps: Size = 0 }
+pub data Walk { block: u32?, steps: Size = 0 }
 
 pub fn Pages.walk(self, process: u32) -> Walk { Walk { block: @entries.first_block(process) } }
 

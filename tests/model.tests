@@ -75,7 +75,7 @@ pub fn Model.release(edit self, process: Process, released: fn(Page) -> Bool) {
   @pages.retain(page => not page.holders.is_empty())
 }
 
-pub type Outcome = had_room | stripped | reclaimed | killed | refused(Group)
+pub type Outcome = had_room | stripped | reclaimed | killed | killed_sharers | refused(Group)
 
 // Checks that the events are what the rules call for when a group needs a page, and applies them.
 pub fn Model.make_room(edit self, group: Group, events: [Event]) -> Outcome {
@@ -98,17 +98,63 @@ pub fn Model.make_room(edit self, group: Group, events: [Event]) -> Outcome {
   }
 
   most = @processes.filter_map(process => @score(process, full)).max() else 0
-  if most == 0 {
+  if most > 0 {
+    victim = @processes.filter(process => @score(process, full) == most).reversed()[0].handle
+    @kill(victim, full, events)
+    return :killed
+  }
+
+  if @winnable(full).is_empty() {
     expect events.is_empty()
     return :refused(full)
   }
 
-  victim = @processes.filter(process => @score(process, full) == most).reversed()[0].handle
-  expect events.first() == :killed(Kill { victim, group: full, pages: most })
+  @check_that_nobody_dies_for_nothing(full, events)
+  var told = 0
+  while @group(full).limit == @usage(full) {
+    size =
+      1 + (events[told + 1..].find_where(event => event is :killed(_)) else events.size - told - 1)
+    @kill(@next_sharer(full), full, events[told..told + size])
+    told += size
+  }
+
+  expect told == events.size
+  :killed_sharers
+}
+
+fn Model.winnable(self, full: Group) -> List<ModelPage> {
+  @within(@pages, full).filter(page => @living(page).all(holder => {
+    not @process(holder).is_exempt and @path(@process(holder).group).has(full)
+  }))
+}
+
+fn Model.next_sharer(self, full: Group) -> Process {
+  holders = @winnable(full).map(page => @living(page))
+  fewest = holders.map(living => living.size).min()
+  held = @processes.map(process => {
+    holders.count(living => living.size == fewest and living.has(process.handle))
+  })
+
+  @processes[held.find_last_where(count => count == held.max()) else panic("nobody is left")].handle
+}
+
+// Judges a request's victims by the harm, and not by how they're chosen.
+fn Model.check_that_nobody_dies_for_nothing(self, full: Group, events: [Event]) {
+  victims = events.filter_map(event => if event is :killed(kill) { kill.victim } else { none })
+  expect @within(@pages, full).any(page => {
+    victims.all(victim => @living(page).has(victim) and events.has(:stripped(victim, page.handle)))
+  })
+
+  expect @winnable(full).all(page => @living(page).size >= victims.size)
+}
+
+// Checks the events of one death, and applies them.
+fn Model.kill(edit self, victim: Process, full: Group, events: [Event]) {
+  pages = @score(@process(victim), full) else panic("that process may not be killed")
+  expect events.first() == :killed(Kill { victim, group: full, pages })
   private = @pages.filter(page => @living(page) == [victim])
   @process(victim).is_killed = true
   @lose(private, events[1..], (process, page) => :stripped(process, page))
-  :killed
 }
 
 // Removes pages. Each of their holders has to have been told once, and nobody else.

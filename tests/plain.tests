@@ -97,7 +97,8 @@ pub fn PlainArbiter.take_page(
   if path.first_where(at => @group(at).limit == @usage(at)) is some(full) {
     if not (@strip_abandoned(full, edit notes)
         or @reclaim(full, edit notes)
-        or @kill(full, edit notes)) {
+        or @kill_by_score(full, edit notes)
+        or @kill_sharers(full, edit notes)) {
       return :out_of_memory(full)
     }
 
@@ -193,16 +194,40 @@ fn PlainArbiter.give_up(edit self, top: Int, quota: Int, edit notes: List<Note>)
   for (child, pages) in reverse parts { @give_up(child, pages, edit notes) }
 }
 
-fn PlainArbiter.kill(edit self, full: Int, edit notes: List<Note>) -> Bool {
+fn PlainArbiter.kill_by_score(edit self, full: Int, edit notes: List<Note>) -> Bool {
   ranks = @processes.map((index, process) => (@score(index, full) else 0, process.born, index))
   (score, _, victim) = ranks.max() else return false
-  if score == 0 { return false }
+  if score > 0 { @kill(victim, full, edit notes) }
+  score > 0
+}
 
-  notes.push(:killed(victim, full, score))
+fn PlainArbiter.kill_sharers(edit self, full: Int, edit notes: List<Note>) -> Bool {
+  while @group(full).limit == @usage(full) {
+    winnable = @pages.keys().filter(page => @is_winnable(page, full))
+    fewest = winnable.map(page => @living(page)).min() else return false
+    nearest = Set.of(winnable.filter(page => @living(page) == fewest))
+    ranks = @processes
+      .filter((_, process) => not process.is_killed)
+      .map((index, process) => (process.held.count(page => nearest.has(page)), process.born, index))
+
+    (_, _, victim) = ranks.max() else panic("nobody is left")
+    @kill(victim, full, edit notes)
+  }
+
+  true
+}
+
+fn PlainArbiter.is_winnable(self, page: Int, full: Int) -> Bool {
+  @group(@page(page).group).path.has(full) and @page(page).holders.all(holder => {
+    found = @process(holder)
+    found.is_killed or (not found.is_exempt and @group(found.group).path.has(full))
+  })
+}
+
+fn PlainArbiter.kill(edit self, victim: Int, full: Int, edit notes: List<Note>) {
+  notes.push(:killed(victim, full, @score(victim, full) else panic("it may not be killed")))
   @process(victim).is_killed = true
   for page in copy @process(victim).held {
     if @living(page) == 0 { @evict(page, edit notes) }
   }
-
-  true
 }

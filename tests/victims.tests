@@ -75,9 +75,9 @@ test "a process can be the victim of its own request, and gets nothing more" {
   expect not memory.is_dying(hog)
 }
 
-test "nobody dies if no death would free a page" {
+test "nobody dies if no deaths would free a page" {
   var memory = machine(2)
-  parent = memory.add_process(memory.root())
+  parent = memory.add_process(memory.root(), is_exempt: true)
   child = memory.add_process(memory.root())
   for page in fill(edit memory, parent, :essential, 2) { memory.share_page(child, page) }
   expect memory.take_page(child, :essential, no_events) fails :out_of_memory(_)
