@@ -24,11 +24,7 @@ fn run(seed: Int, charge_batch: Int, steps: Size) -> Run {
     reclaim_divisor: 1 + rng.below(12),
   }
 
-  memory = Arbiter.new(options)
-  root = ModelGroup { handle: memory.root(), parent: none, limit: options.pages, minimum: 0 }
-  model = Model { groups: [root], reclaim_divisor: options.reclaim_divisor }
-  var state = Run { options, memory, model, rng }
-  for _ in 0..3 { state.add_group() }
+  var state = Run.new(options, rng)
   for _ in 0..steps {
     state.step()
     state.compare()
@@ -37,18 +33,68 @@ fn run(seed: Int, charge_batch: Int, steps: Size) -> Run {
   state
 }
 
+// Each new page is shared at once, so that single deaths seldom free anything. Most victims are
+// stuck, and there are enough processes for a page's holders to outgrow its chain.
+fn run_with_forks(seed: Int, steps: Size) -> Run {
+  var rng = random.new(seed)
+  options = Options {
+    pages: 2 + rng.below(12),
+    groups: 1 + rng.below(4),
+    processes: 14,
+    shares: 200,
+  }
+
+  share_chance = 0.2 + 0.8 * rng.float()
+  exempt_chance = 0.1 * rng.float()
+  var state = Run.new(options, rng)
+  for _ in 0..steps {
+    while state.model.processes.size < options.processes { state.add_process(exempt_chance) }
+    state.fork(share_chance)
+    for process in copy state.model.processes {
+      if state.rng.chance(if process.is_killed { 0.3 } else { 0.01 }) { state.exit(process) }
+    }
+
+    if state.rng.choice(state.model.processes) is some(process) and state.rng.chance(0.3) {
+      state.release_page(process.handle)
+    }
+  }
+
+  state.compare()
+  state
+}
+
+fn Run.new(options: Options, rng: Rng) -> Run {
+  memory = Arbiter.new(options)
+  root = ModelGroup { handle: memory.root(), parent: none, limit: options.pages, minimum: 0 }
+  model = Model { groups: [root], reclaim_divisor: options.reclaim_divisor }
+  var state = Run { options, memory, model, rng }
+  for _ in 0..3 { state.add_group() }
+  state
+}
+
+fn Run.fork(edit self, share_chance: F64) {
+  parent = @rng.choice(@model.processes.filter(process => not process.is_killed)) else return
+  @take_page(parent, if @rng.chance(0.05) { :disposable } else { :essential })
+  for child in copy @model.processes {
+    page = @model.pages.last() else return
+    if @rng.chance(share_chance) { @share(child, page) }
+  }
+}
+
+fn Run.exit(edit self, process: ModelProcess) {
+  @memory.exit(process.handle)
+  @model.release(process.handle, _ => true)
+  @model.processes.retain(other => other != process)
+}
+
 fn Run.step(edit self) {
   process = @rng.choice(@model.processes) else return @add_process()
   match @rng.below(100) {
     0..=2 => @add_group()
     3..=5 => @remove_group()
     6..=15 => @add_process()
-    16..=20 => {
-      @memory.exit(process.handle)
-      @model.release(process.handle, _ => true)
-      @model.processes.retain(other => other != process)
-    }
-    21..=45 => @share_page(process)
+    16..=20 => @exit(process)
+    21..=45 => @share(process, @rng.choice(@model.pages) else return)
     46..=60 => @release_page(process.handle)
     61..=70 => @take_page(process, :disposable)
     else => @take_page(process, :essential)
@@ -86,9 +132,9 @@ fn Run.remove_group(edit self) {
   }
 }
 
-fn Run.add_process(edit self) {
+fn Run.add_process(edit self, exempt_chance: F64 = 0.2) {
   group = @any_group().handle
-  is_exempt = @rng.chance(0.2)
+  is_exempt = @rng.chance(exempt_chance)
   if @model.processes.size == @options.processes {
     expect @memory.add_process(group) fails :too_many_processes
   } else {
@@ -97,8 +143,7 @@ fn Run.add_process(edit self) {
   }
 }
 
-fn Run.share_page(edit self, process: ModelProcess) {
-  page = @rng.choice(@model.pages) else return
+fn Run.share(edit self, process: ModelProcess, page: ModelPage) {
   if process.is_killed {
     expect @memory.share_page(process.handle, page.handle) fails :killed
   } else if page.holders.has(process.handle) {
@@ -189,5 +234,23 @@ test "long runs agree too, and meet every kind of shortage" {
     expect outcomes.count(seen => seen == outcome) >= 20
   }
 
+  expect outcomes.count(seen => seen is :refused(_)) >= 20
+}
+
+test "the arbiter agrees with the model when nearly every page is shared" (seed: u32) {
+  set_time_limit(120s)
+  _ = run_with_forks(seed, steps: 40)
+}
+
+test "long runs of forks agree too, and kill many sharers" {
+  set_time_limit(120s)
+  var outcomes = List<Outcome>(), idle_deaths = 0
+  for seed in 0..30 {
+    state = run_with_forks(seed, steps: 300)
+    outcomes.extend(state.outcomes)
+    idle_deaths += state.events.count(event => event is :killed(kill) and kill.pages == 0)
+  }
+
+  expect outcomes.count(seen => seen is :killed_sharers) >= 500 and idle_deaths >= 1000
   expect outcomes.count(seen => seen is :refused(_)) >= 20
 }
