@@ -156,6 +156,34 @@ fn kill_scattered_processes() -> Arbiter {
   memory
 }
 
+// Workers that are far apart in the tables share every page, and all die for one request.
+fn kill_many_sharers() -> Arbiter {
+  pages = 10_000
+  count = 64
+  var memory = Arbiter.new(Options {
+    pages: 10 * pages,
+    groups: 2,
+    processes: count * gap + 1,
+    shares: count * pages,
+  })
+
+  group = memory.add_group(memory.root(), limit: pages)
+  monitor = memory.add_process(group, is_exempt: true)
+  var workers = List<Process>()
+  for _ in 0..count {
+    workers.push(memory.add_process(group))
+    for _ in 1..gap { _ = memory.add_process(memory.root()) }
+  }
+
+  for _ in 0..pages {
+    page = take_one(edit memory, workers[0], :essential)
+    for worker in workers[1..] { memory.share_page(worker, page) }
+  }
+
+  measure("kill many sharers", edit memory, monitor, events: count * (pages + 1))
+  memory
+}
+
 type Limit { group: Group, pages: Size }
 
 // A group, with the limits that it's under.
@@ -173,7 +201,8 @@ type SparseMachine {
   growth: Int = 0,
 }
 
-fn run_a_sparse_machine(seed: Int) -> Arbiter {
+// Each process that fills its group forks that many children, which share all that it took.
+fn run_a_sparse_machine(seed: Int, forks: Size) -> Arbiter {
   var rng = random.new(seed)
   tenants = seed % 8
   rounds = 60
@@ -182,8 +211,8 @@ fn run_a_sparse_machine(seed: Int) -> Arbiter {
   var memory = Arbiter.new(Options {
     pages: if is_root_full { pages } else { 1 << 22 },
     groups: 8 * (gap + 1),
-    processes: rounds * (gap + 1),
-    shares: 8 * rounds * pages,
+    processes: rounds * (1 + forks) * (gap + 1),
+    shares: (8 + forks) * rounds * pages,
     reclaim_divisor: 1 + rng.below(8),
   })
 
@@ -191,7 +220,7 @@ fn run_a_sparse_machine(seed: Int) -> Arbiter {
   top = Tenant { group, limits: [Limit { group, pages }] }
   var machine = SparseMachine { memory, rng, pages, tenants: [top] }
   for _ in 0..tenants { machine.add_tenant() }
-  for _ in 0..rounds { machine.run_a_round() }
+  for _ in 0..rounds { machine.run_a_round(forks) }
 
   if machine.emergencies < rounds / 2 { panic("the machine had too few emergencies") }
   judge("{machine.emergencies} random emergencies", machine.growth, allowed: scratch_kilobytes)
@@ -218,13 +247,17 @@ fn SparseMachine.add_tenant(edit self) {
   @tenants.push(Tenant { group, limits: parent.limits + [Limit { group, pages }] })
 }
 
-// Shares and releases pages, and has a new process fill its group and ask for more.
-fn SparseMachine.run_a_round(edit self) {
-  tenant = @any_tenant()
+fn SparseMachine.start(edit self, tenant: Tenant) -> Process {
   for _ in 0..gap { _ = @memory.add_process(@memory.root(), is_exempt: true) }
   process = @memory.add_process(tenant.group)
   @processes.push(process)
+  process
+}
 
+// Shares and releases pages, and has a new process fill its group and ask for more.
+fn SparseMachine.run_a_round(edit self, forks: Size) {
+  tenant = @any_tenant()
+  process = @start(tenant)
   for _ in 0..@rng.below(8) {
     other = @processes[@rng.below(@processes.size)]
     is_sharing = @rng.chance(0.5)
@@ -240,6 +273,11 @@ fn SparseMachine.run_a_round(edit self) {
   room = tenant.limits.map(limit => limit.pages - @memory.usage(limit.group)).min() else 0
   kind: Kind = if @rng.chance(0.3) { :disposable } else { :essential }
   for _ in 0..room { @taken.push(take_one(edit @memory, process, kind)) }
+  for _ in 0..forks {
+    child = @start(tenant)
+    for page in @taken.last_items(room) { @memory.share_page(child, page) }
+  }
+
   @measure(process)
   if @rng.chance(0.2) {
     @memory.exit(@processes.swap_remove(@rng.below(@processes.size)))
@@ -276,6 +314,8 @@ fn main() {
     3 => leave_pages_to_heirs()
     4 => kill_among_idle_groups()
     5 => kill_scattered_processes()
-    else => run_a_sparse_machine(seed: case)
+    6..=45 => run_a_sparse_machine(seed: case, forks: 0)
+    46 => kill_many_sharers()
+    else => run_a_sparse_machine(seed: case, forks: 1 + case % 12)
   }
 }
