@@ -13,7 +13,8 @@ part of arbiter
 // holds them all.
 type Targets { holders: Int, count: Int, victim: u32? = none }
 
-// Comes once to each page that a victim holds, or to each whose last living holder may be killed.
+// Comes once to each page that a victim holds, or else to each that might be winnable, by way of
+// the processes that may be killed.
 type Search { process: u32?, is_for_victim: Bool, blocks: Walk, entries: Span = Span {} }
 
 // Finds the first targets and counts everyone's stake, or returns none if no page is winnable.
@@ -86,7 +87,7 @@ fn Arbiter.next_page(edit self, edit search: Search, full: u32) -> Place? {
   loop {
     if search.entries.next() is some(entry) {
       hold = @pages.hold_at(entry) else continue
-      if search.is_for_victim or @pages.next_living(hold) is none { return hold.page }
+      if search.is_for_victim or @pages.stands_for_page(hold) { return hold.page }
     } else if @pages.next_entries(edit search.blocks) is some(entries) {
       search.entries = entries
     } else {

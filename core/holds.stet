@@ -136,6 +136,12 @@ pub fn Pages.next_living(self, hold: Hold) -> Hold? {
   Hold { page: hold.page, share }
 }
 
+// Of a page's living holds, just one stands for it. That's the taker's if possible, since the
+// others can then be ruled out without following a link.
+pub inline fn Pages.stands_for_page(self, hold: Hold) -> Bool {
+  if @has_living_taker(hold.page) { hold.share is none } else { @next_living(hold) is none }
+}
+
 pub fn Pages.holder(self, hold: Hold) -> u32 {
   if hold.share is some(share) { @sharer(share) } else { @taker(hold.page.block) }
 }

@@ -24,11 +24,13 @@ test "a page's living holders are counted, and visited oldest first" (fates: [Fa
     }
   }
 
-  var visited = List<u32>(), next = pages.first_living(page)
+  var visited = List<u32>(), standing = 0, next = pages.first_living(page)
   while next is some(hold) {
     visited.push(pages.holder(hold))
+    standing += Int(pages.stands_for_page(hold))
     next = pages.next_living(hold)
   }
 
   expect visited == living and pages.count_living(page) == living.size
+  expect standing == min(living.size, 1)
 }
