@@ -105,9 +105,40 @@ fn revive_every_page() {
   memory.remove_group(group)
 }
 
+// Each worker shares every page but the one with its own number. So each death rules out one page,
+// and in the end the oldest worker is spared, and the page that it didn't share is freed.
+fn kill_all_sharers_but_one() {
+  count = 1000
+  var memory =
+    Arbiter.new(Options { pages: count, groups: 1, processes: count + 1, shares: count * count })
+  monitor = memory.add_process(memory.root(), is_exempt: true)
+  var workers = List<Process>(), pages = List<Page>()
+  for _ in 0..count { workers.push(memory.add_process(memory.root())) }
+  for number in 0..count {
+    holders = workers[..number] + workers[number + 1..]
+    page = memory.take_page(holders[0], :essential, _ => {})
+    for holder in holders[1..] { memory.share_page(holder, page) }
+    pages.push(page)
+  }
+
+  var living = count
+  _ = memory.take_page(monitor, :essential, event => match event {
+    :killed(kill) => {
+      living -= 1
+      ensure(kill.victim == workers[living], "the newest worker dies first")
+      ensure(kill.pages == Int(living == 1), "only the last death frees a page")
+    }
+    :stripped(_, page) => ensure(living == 1 and page == pages[0], "just the first page is freed")
+    :reclaimed(_, _) => panic("no page is disposable")
+  })
+
+  ensure(living == 1 and memory.usage(memory.root()) == count, "the monitor gets the freed page")
+}
+
 fn main() {
   take_over_a_machine()
   crowd_a_deep_group()
   keep_pages_far_apart()
   revive_every_page()
+  kill_all_sharers_but_one()
 }
