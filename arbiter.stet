@@ -9,7 +9,7 @@ part pressure, sharers
 
 import ./core/abandoned { Abandoned, fits_larger, fits_smaller }
 import ./core/chains { Chains, no_list }
-import ./core/groups { Groups }
+import ./core/groups { Groups, only_frees }
 import ./core/ledger { Place, Span }
 import ./core/pages { Change, Hold, Pages, Standing, Walk, batch_size }
 import ./core/reclaim { Planner, Quota, taken_within }
@@ -273,8 +273,9 @@ pub fn Arbiter.take_page(edit self, process: Process, kind: Kind, notify: fn(Eve
     succeeds and @pages.has_gained(old @pages, asker, 1)
   }
 
-  // Nor is it refused while the full group has anything to give.
+  // Nor is it refused while the full group has anything to give, or after killing anyone.
   claim if fails :out_of_memory(full) { @has_nothing_to_give(full.index) }
+  claim if fails :out_of_memory(_) { identical(@processes, old @processes) }
 
   // The page is charged to the process's own group.
   claim if succeeds { @charged_to(result)?.index == asker }
@@ -434,8 +435,10 @@ inline fn Arbiter.height(self, process: u32, page: Place) -> Size {
 // Frees some of a process's plain pages, once they've been recycled.
 inline fn Arbiter.free_plain(edit self, process: u32, group: u32, plain: Span) {
   claim @groups.has_lost(old @groups, group, plain.size())
+  claim @groups.has_only_freed(old @groups)
 
   if plain.mask == 0 { return }
+  prove plain.size() > 0 by bits
   @scores.remove(process, height: 0, pages: plain.size())
   @groups.count_disposable(group, -@pages.remove_plain(plain, group))
   @groups.uncharge(group, plain.size())
@@ -443,7 +446,8 @@ inline fn Arbiter.free_plain(edit self, process: u32, group: u32, plain: Span) {
 
 // Takes a page that isn't plain from any holders that it has left, and frees it.
 inline fn Arbiter.free(edit self, page: Place, group: u32, on_loss: fn(Process, Page)) {
-  claim @groups.has_lost(old @groups, group, 1)
+  claim @groups.has_lost(old @groups, group, 1) and @groups.differs_only_at(group, old @groups)
+  claim @abandoned.has_only_shrunk(old @abandoned)
 
   standing = @pages.remove(page, group, (holder, lost) => {
     on_loss(Process { index: holder, serial: @processes[holder].serial }, lost)
@@ -459,7 +463,8 @@ fn Arbiter.recount(edit self, page: Place, change: Change) {
 }
 
 inline fn Arbiter.count(edit self, group: u32, standing: Standing, change: Int) {
-  claim @groups.has_usage_of(old @groups)
+  claim @groups.has_usage_of(old @groups) and @groups.differs_only_at(group, old @groups)
+  claim change > 0 or @abandoned.has_only_shrunk(old @abandoned)
 
   @groups.count_disposable(group, if standing is :disposable { change } else { 0 })
   :abandoned(page) = standing else return

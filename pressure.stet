@@ -4,10 +4,11 @@ part of arbiter
 
 // Frees at least one page within a group that's at its limit, or else returns false.
 fn Arbiter.relieve(edit self, full: u32, notify: fn(Event)) -> Bool {
-  proved require @groups.is_drained(full)
+  proved require @groups.is_drained(full) and @is_full(full)
 
-  // It only gives up if there's nothing to strip or reclaim, and no death would free a page.
-  claim result or @has_nothing_to_give(full)
+  // It only gives up if there's nothing to strip or reclaim, and no single death would free a page.
+  // It has then killed nobody.
+  claim result or (@has_nothing_to_give(full) and identical(@processes, old @processes))
 
   // Several only become victims if no single death would do, and each could fairly be chosen.
   claim @has_one_new_victim_at_most(old self) or (old self).has_nothing_to_give(full)
@@ -219,10 +220,26 @@ fn Arbiter.choose_victim(self, full: u32, is_among_sharers: Bool = false) -> u32
 
 // Kills the holders of a winnable page in turn, or returns false if there's no such page.
 fn Arbiter.kill_sharers(edit self, full: u32, notify: fn(Event)) -> Bool {
-  proved require @groups.is_drained(full) and @has_nothing_to_give(full)
+  proved require @groups.is_drained(full) and @is_full(full) and @has_nothing_to_give(full)
+
+  // It either makes room or kills nobody, and only kills those who could fairly be chosen.
+  claim if result {
+    @groups.used_within(full) < @groups.limit_of(full)
+  } else {
+    @has_nothing_to_give(full) and identical(@processes, old @processes)
+  }
+
+  claim every process: u32 {
+    if @is_new_victim(process, old self) { (old self).is_fair_victim(process, full) }
+  }
 
   var targets = @find_targets(full) else return false
   while @groups.usage(full) == @groups.limit(full) {
+    invariant @has_only_freed(old self) and @groups.has_settings_of(old @groups)
+    invariant every process: u32 {
+      if @is_new_victim(process, old self) { (old self).is_fair_victim(process, full) }
+    }
+
     victim = @choose_victim(full, is_among_sharers: true) else panic("a target has a living holder")
     targets = @narrow(targets, victim, full)
     @kill(victim, full, notify)
@@ -237,6 +254,9 @@ fn Arbiter.kill(edit self, victim: u32, full: u32, notify: fn(Event)) {
   proved require @is_fair_victim(victim, full)
   proved require every other: u32 { @is_no_better(other, @score_of(victim, full), full) }
 
+  // The group is still full, so no earlier death in this request has freed a page there.
+  proved require @is_full(full)
+
   // No group within the full one has a page listed as left to earlier victims.
   proved require @abandoned.has_none_within(@groups.tree, full)
 
@@ -245,6 +265,7 @@ fn Arbiter.kill(edit self, victim: u32, full: u32, notify: fn(Event)) {
 
   // The chosen process becomes a victim, and no other does.
   claim every process: u32 { @is_new_victim(process, old self) == (process == victim) }
+  claim @has_only_freed(old self)
 
   notify(:killed(Kill {
     victim: @process_handle(victim),
@@ -255,17 +276,25 @@ fn Arbiter.kill(edit self, victim: u32, full: u32, notify: fn(Event)) {
   @processes[victim].is_killed = true
   @pages.mark_victim(victim)
   var walk = @pages.walk(victim)
-  while @pages.next_entries(edit walk) is some(entries) { @withdraw_all(victim, entries, notify) }
+  while @pages.next_entries(edit walk) is some(entries) {
+    invariant @has_only_freed(old self)
+
+    @withdraw_all(victim, entries, notify)
+  }
 }
 
 // Stops counting some of a victim's holds, and strips the pages that no living process is left
 // with.
 fn Arbiter.withdraw_all(edit self, victim: u32, entries: Span, notify: fn(Event)) {
+  claim @has_only_freed(old self)
+
   // Nobody but its taker holds a plain page, so this one check covers all those in the block.
   if @pages.taker(entries.block) != victim { panic("only a victim's own pages are stripped") }
 
   plain = @pages.plain(entries)
   for entry in entries {
+    invariant @has_only_freed(old self)
+
     if plain.includes(entry) {
       notify(:stripped(@process_handle(victim), @pages.recycle(entry)))
     } else if @pages.hold_at(entry) is some(hold) {
@@ -282,8 +311,12 @@ fn Arbiter.withdraw_all(edit self, victim: u32, entries: Span, notify: fn(Event)
 }
 
 fn Arbiter.strip(edit self, page: Place, notify: fn(Event)) {
+  claim @has_only_freed(old self)
+
   if @pages.living(page) is not :nobody { panic("only a page that victims alone hold is stripped") }
-  @free(page, @pages.group(page), (process, lost) => notify(:stripped(process, lost)))
+  group = @pages.group(page)
+  @free(page, group, (process, lost) => notify(:stripped(process, lost)))
+  proof only_frees(@groups, old @groups, group, 1)
 }
 
 // What has to be true of every process that's killed.
@@ -305,6 +338,15 @@ spec fn Arbiter.has_one_new_victim_at_most(self, before: Arbiter) -> Bool {
       if @is_new_victim(first, before) and @is_new_victim(second, before) { first == second }
     }
   }
+}
+
+spec fn Arbiter.is_full(self, group: u32) -> Bool {
+  @groups.used_within(group) == @groups.limit_of(group)
+}
+
+// A group in which nothing has been freed since then has no more to strip or reclaim than it had.
+spec fn Arbiter.has_only_freed(self, before: Arbiter) -> Bool {
+  @groups.has_only_freed(before.groups) and @abandoned.has_only_shrunk(before.abandoned)
 }
 
 spec fn Arbiter.has_nothing_to_give(self, full: u32) -> Bool {

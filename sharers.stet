@@ -84,7 +84,12 @@ fn Arbiter.search(self, victim: u32?) -> Search {
 }
 
 fn Arbiter.next_page(edit self, edit search: Search, full: u32) -> Place? {
+  proved require @can_resume(search, full)
+  claim @can_resume(search, full)
+
   loop {
+    invariant @can_resume(search, full)
+
     if search.entries.next() is some(entry) {
       hold = @pages.hold_at(entry) else continue
       if search.is_for_victim or @pages.stands_for_page(hold) { return hold.page }
@@ -101,6 +106,9 @@ fn Arbiter.next_page(edit self, edit search: Search, full: u32) -> Place? {
 
 // The next process that may be killed, in a walk of the full group, or else the first.
 fn Arbiter.next_to_search(self, previous: u32?, full: u32) -> u32? {
+  proved require previous is none or @is_inside(previous, full)
+  claim result is none or @is_inside(result, full)
+
   var group = full, next = @members.first(full)
   if previous is some(process) {
     group = @processes[process].group
@@ -108,6 +116,8 @@ fn Arbiter.next_to_search(self, previous: u32?, full: u32) -> u32? {
   }
 
   loop {
+    invariant @groups.tree.contains(full, group)
+
     while next is some(member) {
       if @may_kill(member, full) { return member }
       next = @members.next(member)
@@ -116,4 +126,14 @@ fn Arbiter.next_to_search(self, previous: u32?, full: u32) -> u32? {
     group = try @groups.tree.next_within(group, full)
     next = @members.first(group)
   }
+}
+
+spec fn Arbiter.is_inside(self, process: u32?, full: u32) -> Bool {
+  process is some(at)
+    and @processes.get(at) is some(slot)
+    and @groups.tree.contains(full, slot.group)
+}
+
+spec fn Arbiter.can_resume(self, search: Search, full: u32) -> Bool {
+  search.is_for_victim or search.process is none or @is_inside(search.process, full)
 }

@@ -110,6 +110,13 @@ pub spec fn Abandoned.has_none_within(self, tree: Tree, top: u32) -> Bool {
   every group: u32 { not tree.contains(top, group) or @has_none_in(group) }
 }
 
+// Whether no page has been listed since.
+pub spec fn Abandoned.has_only_shrunk(self, before: Abandoned) -> Bool {
+  every page: u32 {
+    @group_of(page) == no_list or @group_of(page) == before.group_of(page)
+  }
+}
+
 // Whether the totals are right for this tree.
 pub spec fn Abandoned.fits(self, tree: Tree) -> Bool {
   @counts.fits(tree) and @totals.size == tree.room() and every top: u32 {

@@ -182,6 +182,8 @@ pub fn Groups.available(self, group: u32) -> Int {
 pub fn Groups.disposable(self, group: u32) -> Int { @accounts[group].disposable }
 
 pub inline fn Groups.count_disposable(edit self, group: u32, pages: Int) {
+  claim @differs_only_at(group, old self)
+
   @note_change(group)
   @accounts[group].disposable = u32(@accounts[group].disposable + pages)
 }
@@ -207,6 +209,7 @@ pub inline fn Groups.charge(edit self, group: u32) -> Charge {
 pub inline fn Groups.uncharge(edit self, group: u32, pages: Int = 1) {
   proved require pages <= @used_by(group)
   claim @has_gained(old self, group, -pages) and @has_lost(old self, group, pages)
+  claim @differs_only_at(group, old self)
 
   @note_change(group)
   @accounts[group].stock += u32(pages)
@@ -457,4 +460,24 @@ pub spec fn Groups.has_lost(self, before: Groups, group: u32, pages: Int) -> Boo
     @used_within(top)
       == before.used_within(top) - if before.tree.contains(top, group) { pages } else { 0 }
   }
+}
+
+// Whether no group uses more than before, and any that uses as much has had no change within it.
+pub spec fn Groups.has_only_freed(self, before: Groups) -> Bool {
+  identical(@spares, before.spares) and every top: u32 {
+    @used_within(top) < before.used_within(top)
+      or (@used_within(top) == before.used_within(top) and @has_accounts_of(before, top))
+  }
+}
+
+// Whether just one group's account has changed, and nothing has been settled.
+pub spec fn Groups.differs_only_at(self, group: u32, before: Groups) -> Bool {
+  identical(@spares, before.spares) and every other: u32 {
+    other == group or account_in(@accounts, other) == account_in(before.accounts, other)
+  }
+}
+
+pub proof fn only_frees(after: Groups, before: Groups, group: u32, pages: Int) {
+  require pages > 0, after.has_lost(before, group, pages), after.differs_only_at(group, before)
+  claim after.has_only_freed(before)
 }

@@ -16,6 +16,13 @@ spec fn Groups.is_tightest(self, found: Bottleneck, group: u32, next: u32?) -> B
 
 spec fn Groups.has_changed(self, group: u32) -> Bool { account_in(@accounts, group).has_changed }
 
+spec fn Groups.has_accounts_of(self, other: Groups, top: u32) -> Bool {
+  every group: u32 {
+    not other.tree.contains(top, group)
+      or account_in(@accounts, group) == account_in(other.accounts, group)
+  }
+}
+
 spec fn node_in(nodes: [Node], group: u32) -> Node {
   if group < nodes.size { nodes[group] } else { Node {} }
 }
