@@ -9,7 +9,7 @@ part pressure, sharers
 
 import ./core/abandoned { Abandoned, fits_larger, fits_smaller }
 import ./core/chains { Chains, no_list }
-import ./core/groups { Groups, only_frees }
+import ./core/groups { Groups }
 import ./core/ledger { Place, Span }
 import ./core/pages { Change, Hold, Pages, Standing, Walk, batch_size }
 import ./core/reclaim { Planner, Quota, taken_within }

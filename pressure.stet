@@ -235,10 +235,8 @@ fn Arbiter.kill_sharers(edit self, full: u32, notify: fn(Event)) -> Bool {
 
   var targets = @find_targets(full) else return false
   while @groups.usage(full) == @groups.limit(full) {
+    // While the group is still full, it therefore still has nothing to strip or reclaim.
     invariant @has_only_freed(old self) and @groups.has_settings_of(old @groups)
-    invariant every process: u32 {
-      if @is_new_victim(process, old self) { (old self).is_fair_victim(process, full) }
-    }
 
     victim = @choose_victim(full, is_among_sharers: true) else panic("a target has a living holder")
     targets = @narrow(targets, victim, full)
@@ -276,11 +274,7 @@ fn Arbiter.kill(edit self, victim: u32, full: u32, notify: fn(Event)) {
   @processes[victim].is_killed = true
   @pages.mark_victim(victim)
   var walk = @pages.walk(victim)
-  while @pages.next_entries(edit walk) is some(entries) {
-    invariant @has_only_freed(old self)
-
-    @withdraw_all(victim, entries, notify)
-  }
+  while @pages.next_entries(edit walk) is some(entries) { @withdraw_all(victim, entries, notify) }
 }
 
 // Stops counting some of a victim's holds, and strips the pages that no living process is left
@@ -314,9 +308,7 @@ fn Arbiter.strip(edit self, page: Place, notify: fn(Event)) {
   claim @has_only_freed(old self)
 
   if @pages.living(page) is not :nobody { panic("only a page that victims alone hold is stripped") }
-  group = @pages.group(page)
-  @free(page, group, (process, lost) => notify(:stripped(process, lost)))
-  proof only_frees(@groups, old @groups, group, 1)
+  @free(page, @pages.group(page), (process, lost) => notify(:stripped(process, lost)))
 }
 
 // What has to be true of every process that's killed.

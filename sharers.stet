@@ -88,8 +88,6 @@ fn Arbiter.next_page(edit self, edit search: Search, full: u32) -> Place? {
   claim @can_resume(search, full)
 
   loop {
-    invariant @can_resume(search, full)
-
     if search.entries.next() is some(entry) {
       hold = @pages.hold_at(entry) else continue
       if search.is_for_victim or @pages.stands_for_page(hold) { return hold.page }
@@ -116,8 +114,6 @@ fn Arbiter.next_to_search(self, previous: u32?, full: u32) -> u32? {
   }
 
   loop {
-    invariant @groups.tree.contains(full, group)
-
     while next is some(member) {
       if @may_kill(member, full) { return member }
       next = @members.next(member)

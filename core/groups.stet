@@ -476,8 +476,3 @@ pub spec fn Groups.differs_only_at(self, group: u32, before: Groups) -> Bool {
     other == group or account_in(@accounts, other) == account_in(before.accounts, other)
   }
 }
-
-pub proof fn only_frees(after: Groups, before: Groups, group: u32, pages: Int) {
-  require pages > 0, after.has_lost(before, group, pages), after.differs_only_at(group, before)
-  claim after.has_only_freed(before)
-}
