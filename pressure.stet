@@ -259,7 +259,8 @@ fn Arbiter.kill(edit self, victim: u32, full: u32, notify: fn(Event)) {
   proved require @abandoned.has_none_within(@groups.tree, full)
 
   // Nor has the full group anything to spare for reclaim.
-  proved require @groups.is_drained(full) and min(@groups.available(full), @groups.limit(full)) == 0
+  proved require @groups.is_drained(full)
+    and min(@groups.available_in(full), @groups.limit_of(full)) == 0
 
   // The chosen process becomes a victim, and no other does.
   claim every process: u32 { @is_new_victim(process, old self) == (process == victim) }
@@ -343,7 +344,7 @@ spec fn Arbiter.has_only_freed(self, before: Arbiter) -> Bool {
 
 spec fn Arbiter.has_nothing_to_give(self, full: u32) -> Bool {
   @abandoned.has_none_within(@groups.tree, full)
-    and min(@groups.available(full), @groups.limit_of(full)) == 0
+    and min(@groups.available_in(full), @groups.limit_of(full)) == 0
     and every process: u32 { @is_no_better(process, 0, full) }
 }
 

@@ -411,6 +411,10 @@ pub spec fn Groups.limit_of(self, group: u32) -> Int { node_in(@nodes, group).li
 
 pub spec fn Groups.minimum_of(self, group: u32) -> Int { node_in(@nodes, group).minimum }
 
+pub spec fn Groups.available_in(self, group: u32) -> Int {
+  account_in(@accounts, group).disposable + @spares.below(@tree, group)
+}
+
 pub spec fn Groups.above_minimum(self, group: u32) -> Int {
   max(@used_within(group) - @minimum_of(group), 0)
 }
