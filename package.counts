@@ -1,33 +1,38 @@
 @./arbiter
 =Arbiter_add_group#20feb7d4 20a4198a 2048 abc380abc380000001abc38030fd80000001000001
-=Arbiter_add_process#a55b92ee 354a9b8b 8192 abc380abc38000017dcad97f0001019eac7f10dd802f2580000001000001
-=Arbiter_choose_victim#8ac14bbb ad5a2843 131072 00018010dd85585b8410dd876b568610dd8600015f7d978610dd8600018600025fcdcb017d975f00015f0002863e8086000175585b86585b84000080
-=Arbiter_drop#7b38ec93 806fdb13 2097152 43af8010dd87000180a23b8710dd873e8087b7ab860001010001869f568000017d00017f00010100010110dd80ec7a0100018075c2806c6d809f568000017d00017f00010100010110dd805de0010002011b740100010100010100018010dd815c3f7f00027f10dd7a00017f00017a98d47a00017a00017400010100010100017a10dd7e00017a00027d00017d00010110dd802a927e30597e0000016b178000017d00017f00010100010100018010dd8221228000017f00017900010100010100018010dd8000018010dd014039016d3d800db4800001010001803e808000018000010100018010dd8256ed800001013b958000017f000179000101000101390080fcd9803e8072585b7263758000000110dd80585b01011480c40180000001a3b8800000018cda803e8073585b73b02b8000018000027a585b7900017aa76a80ca180110dd80d26080000180000201585b010001011e2d801b7401585b01585b0100010100018000018000018700000110dd80000179c7e180c40180000001a3b8800000018cda803e8073585b7364b08000017f00027b585b7a00017bf2cd80000180000201585b01000101a76a80ca1801000180000080
+=Arbiter_add_process#a55b92ee 8fc1df34 8192 abc380abc38000017dcad97f0001019eac7f10dd8019be80000001000001
+=Arbiter_choose_victim#8ac14bbb 960d643b 131072 00018010dd85585b8410dd873e8086fc6e015de0861b746710dd8600015f7d978610dd8600018610dd5f00015f7d970110dd5f00010100025fcdcb017d975f00015f0002863e8086000175585b86585b84000080
+=Arbiter_drop#7b38ec93 69252ed8 2097152 43af8010dd87000180a23b8710dd873e8087b7ab860001010001869f568000017d00017f00010100010110dd80ec7a0100018075c2805aba8000017a9f568000017d00017f00010100010110dd805de0010002011b740100010100010100018010dd815c3f7f00027f10dd7a00017f00017a98d47a00017a00017400010100010100017a10dd7e00017a00027d00017d00010110dd802a927e30597e0000016b178000017d00017f00010100010100018010dd8221228000017f00017900010100010100018010dd8000018010dd014039016d3d800db4800001010001803e808000018000010100018010dd8256ed800001013b958000017f000179000101000101390080fcd9803e8072585b7263758000000110dd80585b01011480c40180000001a3b8800000018cda803e8073585b73b02b8000018000027a585b7900017aa76a80ca180110dd80d26080000180000201585b010001011e2d801b7401585b01585b0100010100018000018000018700000110dd80000179c7e180c40180000001a3b8800000018cda803e8073585b7364b08000017f00027b585b7a00017bf2cd80000180000201585b01000101a76a80ca1801000180000080
 =Arbiter_drop_oldest#9d24acc8 f42a20a7 65536 0001801b74841b748a1b748a5c998a10dd84585b8128a18abb348600018a585b831b748ac6418a000080
 =Arbiter_exit#77184fb6 04ef039b 8192 abc380585b80abc38d585b8db83480000001
 =Arbiter_find_group#33cbafbc 226fa55c 262144 abc380000080000001
 =Arbiter_find_living#41da3eb3 d8eaadcd 67108864 abc380d26080000001000080000001
 =Arbiter_find_page#0d093004 25554d6f 33554432 2c55801b74807da68075c28000018000016d00010110dd8000008000006d
 =Arbiter_find_process#5f60cee1 65965512 67108864 3e8080000080000001
+=Arbiter_find_targets#45074caa 69456418 131072 585b80abc3801216013e80011b740100010181eb0100010110dd80000080585b01abc3013e8001585b01000101000001
 =Arbiter_has_process#82867117 8d462f3f 67108864 a3b880909d801b748000018000010110dd80253e80000080000001
 =Arbiter_kill#0d6a587e 88b452af 2048 9a28800001804f3980abc38a585b8a000080
-=Arbiter_may_kill#047f0de2 c9104190 2097152 5c3f8000026f0000802a326f
+=Arbiter_kill_sharers#d7806a4a bc092ffc 131072 abc380000101825101abc30143af01000001000001000080
+=Arbiter_may_kill#047f0de2 c9104190 4194304 5c3f8000026d0000802a326d
+=Arbiter_next_page#f067636b 6f2e0759 131072 00018010dd80000180a23b0110dd803e80010001019f560100010100010100010100010110dd01ec7a0100010110dd010002013e80015aba01000101000201253e015c2501000201000001abc380000101000280000001abc380585b01000101000101000101000080
+=Arbiter_next_to_search#c648311b ca1b1ac2 131072 abc380ec7a0100018000018410dd873e8086000001585b86abc384585b83000080
 =Arbiter_prefetch_queues#4945f0a3 05137e9d 65536 de77801b7486bb34852a3280
 =Arbiter_private_within#76174ff6 3679e2bd 2097152 c83b806f9480000001
 =Arbiter_process_handle#d1e0ec45 d46542e1 16777216 321180
 =Arbiter_reclaim#27a72070 e9337518 262144 d15a80cb1080cb1080baff801b7401a0d001dbd301121680585b7c000080
 =Arbiter_recount#9379afc5 f6e806d9 2048 abc3805c3f80000180000279585b790001791e2d801b7401585b01585b01000101000180abc380d26080000180000201585b010001011e2d801b7480585b80585b01000180000101000080
-=Arbiter_release#b10cf2ed dc6e1c95 8388608 10dd80a7ca7f00010100017f00017200010110dd7f5c3f72585b719e0e7200017f10dd7fa3b87f2122790001010001790001010001010001796e577fc93b79b4567e00017f39007ffcd97f3e8076585b763e917f000001dbb57dcbe57d3e808000017d9f567f00017d00017c00015f00010110dd7f10dd7d5c255f00017d00017f5c3f8075c2806c6d7d9f568000017f00017d00017100010110dd805de0710002711b740100017100010100018010dd815c3f7d00027d10dd7d00017a00017c98d47c00017b00017700010100010100017c10dd8000017b00027f00017c00017d0004808d287d3d2c7d43af6700017d0000012a927e7dad7e00000100018000028087ea7d00017d00010100015f00010100017d10dd7d21220100010100010100010100010100010110dd7d00017d10dd5f40395f6d3d7d585b013e807d00017b00017a00017d10dd7d8afa01000101000101000101000101390001fcd9013e8001585b0163750100000110dd7d585b5f01147dc4017d000001a3b87d0000018cda7d3e8078585b78b02b7d00017d000272585b72000172a76a7dca187110dd7dd2607d00017d000201585b010001011e2d7d1b745d585b01585b5d00015d00017d00017d000080000001000001000001
+=Arbiter_release#b10cf2ed 59f25140 8388608 10dd80a7ca7f00010100017f00017200010110dd7f5c3f72585b719e0e7200017f10dd7fa3b87f2122790001010001790001010001010001796e577fc93b79b4567e00017f39007ffcd97f3e8076585b763e917f000001dbb57dcbe57d3e808000017d9f567f00017d00017c00015f00010110dd7f10dd7d5c255f00017d00017f5c3f8075c2805aba7d00017f9f568000017f00017d00017100010110dd805de0710002711b740100017100010100018010dd815c3f7d00027d10dd7d00017a00017c98d47c00017b00017700010100010100017c10dd8000017b00027f00017c00017d0004808d287d3d2c7d43af6700017d0000012a927e7dad7e00000100018000028087ea7d00017d00010100015f00010100017d10dd7d21220100010100010100010100010100010110dd7d00017d10dd5f40395f6d3d7d585b013e807d00017b00017a00017d10dd7d8afa01000101000101000101000101390001fcd9013e8001585b0163750100000110dd7d585b5f01147dc4017d000001a3b87d0000018cda7d3e8078585b78b02b7d00017d000272585b72000172a76a7dca187110dd7dd2607d00017d000201585b010001011e2d7d1b745d585b01585b5d00015d00017d00017d000080000001000001000001
 =Arbiter_release_all#70816b61 2c3c1328 1048576 585b8010dd89000180a23b8910dd893e808980f4883e80850001829f568400010100017e00015900018310dd84ec7a8300017e10dd85585b850001850001896e578000017dc7e17ec4017e000001a3b87e0000018cda7e3e807d585b7c64b07e00017e000267585b67000167f2cd7e00017e000201585b01000101a76a7eca187b00017e000080
 =Arbiter_release_page#aaa51f53 d514e64b 16777216 abc380abc3803e8080abc3805d8680000101c7e180c40180000001a3b8800000018cda803e8072585b5864b08000017f000275585b74000175f2cd80000180000201585b01000101a76a80ca1855000180000180abc37b3e80780001783e80790001019f567900010100017900016b00010100017910dd7a6e577a0001793b957500010100017500010100010100017510dd6babc36b00016b00010100010110dd7b585b7b000080000001000068000001
-=Arbiter_relieve#ad11f5d8 78b506cc 262144 12168000006a12168000007cabc37f2a327200007f
-=Arbiter_share_page#c51e7614 e31182d4 8388608 abc380abc380abc3803e80010001013e808000017f9f567c00017700017b00017600010100017c10dd7e6e577c0001773b957b00017b00017700010100010100017b10dd7cabc37600017500017200017b10dd800000783e80803e80808a397f75c27b6c6d7b6b177b00017700017b00017200010110dd7b5de0720002721b740100017200010100017b10dd7b5c3f7b00027b10dd0100017b00010198d46400016300016100010100010100016410dd7700010100027700017700010100047b8d2801af59010000012a927730597700000100017bc27180000101779b01779b01779b80cb1080000001a86480585b74d8a3806a3c80000001684280977201a709809f567b00017700017b00017200010100017b10dd7d52f57b00017b00017600010100010100017b10dd7b10dd7b43af72003780000101779b80779b01779b0110dd80c93b7b9c2d7f3be880977280000080000001000001000001000001000001000001000071000001
-=Arbiter_strip#ba39e8ce 94581c9e 262144 75c2806c6d7f9f568000017e00017e00017200010110dd805de0720002011b740100010100010100018010dd815c3f7e00020110dd0100010100010198d47e00017e00017200010100010100017e10dd8000010100028000010100018010dd8087ea8000017e00017e00017200010100018010dd8121227e00017e00017200010100010100017e10dd8000018010dd724039726d3d800db47f00010100017f3e808000010100018000018010dd8156ed7e0001013b957e00017e00017200010100010139007efcd97e3e806f585b6f63757e00000110dd80585b72011480c40180000001a3b8800000018cda803e8076585b76b02b80000180000275585b73000175a76a80ca187310dd80d26080000180000201585b010001011e2d801b7472585b01585b72000172000180000080000001000001
+=Arbiter_relieve#ad11f5d8 a7b6092f 262144 12168000006a12168000007cabc37f2a32722a327f
+=Arbiter_search#94e90637 218bd038 131072 10dd80585b01000180fcdf80
+=Arbiter_share_page#c51e7614 f31f8042 8388608 abc380abc380abc3803e80010001013e808000017f9f567c00017700017b00017600010100017c10dd7e6e577c0001773b957b00017b00017700010100010100017b10dd7cabc37600017500017200017b10dd800000783e80803e80808a397f75c27b5aba7b0001016b177b00017700017b00017200010110dd7b5de0720002721b740100017200010100017b10dd7b5c3f7b00027b10dd0100017b00010198d46400016300016100010100010100016410dd7700010100027700017700010100047b8d2801af59010000012a927730597700000100017bc27180000101779b01779b01779b80cb1080000001a86480585b74d8a3806a3c80000001684280977201a709809f567b00017700017b00017200010100017b10dd7d52f57b00017b00017600010100010100017b10dd7b10dd7b43af72003780000101779b80779b01779b0110dd80c93b7b9c2d7f3be880977280000080000001000001000001000001000001000001000071000001
+=Arbiter_strip#ba39e8ce 9c8b108d 262144 75c2805aba7f00017d9f568000017e00017e00017200010110dd805de0720002011b740100010100010100018010dd815c3f7e00020110dd0100010100010198d47e00017e00017200010100010100017e10dd8000010100028000010100018010dd8087ea8000017e00017e00017200010100018010dd8121227e00017e00017200010100010100017e10dd8000018010dd724039726d3d800db47f00010100017f3e808000010100018000018010dd8156ed7e0001013b957e00017e00017200010100010139007efcd97e3e806f585b6f63757e00000110dd80585b72011480c40180000001a3b8800000018cda803e8076585b76b02b80000180000275585b73000175a76a80ca187310dd80d26080000180000201585b010001011e2d801b7472585b01585b72000172000180000080000001000001
 =Arbiter_strip_abandoned#42f2e884 234cad00 262144 0001803e808210dd81000181abc381316d71585b81cb1080b78280000001
 =Arbiter_take_page#03ccb3fb d2213d6a 67108864 abc3807a9880abc377000170cb738010dd803e8070d2606c00005dcad96cabc360000101cb736c10dd6c0000012a326fb66380000180000201585b01000101f0288000017fcad97b0001019eac7b10dd80cb1080000001a86480585b74d8a3806a3c800000016842809772809dae80b02a8000027a585b7700017a000080000001000001000001
 =Arbiter_take_page#793d8253 d2213d6a 64 abc3807a9880abc374000101cb738010dd803e8001d26001000001cad901abc301000101cb730110dd010000012a3201b66380000180000201585b01000101f02880000101cad9800001019eac8010dd80cb1080000001a86480585b74d8a3806a3c800000016842809772809dae80b02a01000280585b01000180000080000001000001000001
 =Arbiter_usage#146f60dc 9f56ef05 262144 abc3802a3280000001
-=Arbiter_withdraw_all#214e8d92 353e0789 65536 cd4980000001585b8010dd8c000180a23b8c10dd8c3e808cb7ab8b00010100018b3e80860001849f568400010100010100010100018410dd84ec7a8400010110dd8655f5866c6d859f568600018100018500017900010110dd865de0790002791b740100017900010100018610dd885c3f8600028410dd8400017f00018398d48500018500018000010100010100018510dd86000183000284000180000183000486585b832a92847dad8400000100018600000100018600018c6e5780000164c7e180c40180000001a3b8800000018cda803e807a585b7a64b080000180000272585b6f000172f2cd80000180000201585b01000101a76a80ca187e000180000080
+=Arbiter_withdraw_all#214e8d92 6b2e5f0a 65536 cd4980000001585b8010dd8c000180a23b8c10dd8c3e808cb7ab8b00010100018b3e80860001849f568400010100010100010100018410dd84ec7a8400010110dd8655f5865aba850001819f568600018100018500017900010110dd865de0790002791b740100017900010100018610dd885c3f8600028410dd8400017f00018398d48500018500018000010100010100018510dd86000183000284000180000183000486585b832a92847dad8400000100018600000100018600018c6e5780000164c7e180c40180000001a3b8800000018cda803e807a585b7a64b080000180000272585b6f000172f2cd80000180000201585b01000101a76a80ca187e000180000080
 @./bench/host
 =Host_add_tenant#3e240150 f5712277 512 82af80000280c64180abc3800001801b7484abc3830001831b7487000286f9268000028600017700028600017e000186000186abc386bb3486000001bb3483000001000080000001
 =Host_empty#438e7633 7d033f4b 1 000180abc38cabc38c00018c0000010001801b749aabc39abb349a000001abc380abc380000080000001000001
@@ -55,7 +60,7 @@
 =add_along_path#a568ef41 0d8ab3e4 4096 00018010dd858f6f84000080
 @./core/chains
 =Chains_detach#5ef97a55 2e6636cb 524288 25ba80
-=Chains_first#089c8d1a e0f5746c 4194304 36cc80
+=Chains_first#089c8d1a e0f5746c 8388608 36cc80
 =Chains_follower#aa698eb2 8ce27b02 16777216 41b08000007f00007d
 =Chains_join#d970bb69 c1b36d28 4194304 8ab080
 =Chains_next#8d57d616 4f99c18e 8388608 2a3280
@@ -118,7 +123,7 @@
 =Pages_group#488e7f36 4f99c18e 8388608 2a3280
 =Pages_is_plain#183d1d04 4f99c18e 33554432 2a3280
 =Pages_mark_victim#f53d3cc7 d46542e1 2048 321180
-=Pages_next_entries#2ef1f81c a8a1302c 1048576 10dd80405b80585b787e34806f9480000001000073
+=Pages_next_entries#2ef1f81c a8a1302c 1048576 10dd80405b7f585b787e347f6f947f00000100007b
 =Pages_page_with_detail#e4d78a50 7f5dd8fb 2048 302080
 =Pages_plain#2c16e5f4 4f99c18e 2097152 2a3280
 =Pages_pop_disposable#870383dc 5cf6f477 2097152 254780
