@@ -7,9 +7,17 @@ its limit, the arbiter makes room by the first of these that frees anything:
 2. It reclaims disposable pages, in proportion to what each group has to spare above its minimum.
 3. It kills the process in that group whose death frees the most there, and strips its private
    pages at once, even if it never exits.
+4. It kills processes that share pages, one after another, until a death frees a page there.
 
-If none does, the request is refused. The arbiter allocates all its tables when it's made, and never
-again.
+If none does, the request is refused, and nobody dies. The arbiter allocates all its tables when
+it's made, and never again.
+
+The last step is for a group in which no single death would help, as after a fork. A page is
+*winnable* if it's charged within the full group, and every living process that holds it is within
+that group and isn't exempt. Of those pages, the arbiter looks at the ones with the fewest living
+holders, and kills the process that holds the most of them, or the newest in a tie. It then chooses
+again in the same way. So everyone who dies held one same page, and fewer deaths would have freed
+none. A bystander with one private page still dies before a forked pair.
 
 ## Using it
 Add it with `stet add DIR local/arbiter`, where DIR is this folder.
@@ -57,6 +65,16 @@ A call that's refused fails with a `Refusal`. Expect `:out_of_memory(group)` and
 is refused, and each handle's `index` is a small number that suits your own tables. Use a handle
 only with the arbiter that made it. NOTES.md has the finer rules.
 
+- **One request may kill several processes.** `notify` is told of each kill, and then of the pages
+  that it strips, before the next. Each kill but the last reports 0 pages. If the asker is one of
+  the victims, the killing still goes on until a page is freed.
+- **Generous minimums turn reclaim into kills.** Each is honored in full, even if children's
+  minimums add up to more than their parent's. A process may then die while it holds disposable
+  pages.
+- **`Options` that the system has no address space for may stop the program,** in `Arbiter.new`.
+  With 24 GB, that happens for 2^30 pages, or for 100,000 groups and processes with the largest
+  `depth`.
+
 ## Speed and memory
 bench/busy.stet makes a container host of 16 million pages, 4,011 groups and 9,000 processes, fills
 it, makes 100 million calls in bursts, and empties it. On one core of a shared server, where a cache
@@ -81,6 +99,22 @@ every group within the full one if victims have left pages there, and their proc
 nothing to reclaim. Over a run of calls, idle groups add nothing else to the cost of taking a page,
 though one call may settle every group that has changed. test/idle.stet times that.
 
+Killing sharers costs far more than other kills, and so does a refusal when many pages are shared.
+Nothing is kept between requests, so each one visits every hold of every process that could be
+killed in the full group, and the holders of those pages. A refusal does that once, and a kill up to
+three times. Each death then visits the group's processes, as any kill does, so the time for a huge
+crowd grows with the square of its size. bench/sharers.stet times one request:
+
+| | Killing | Refusing, if an exempt process shares them too |
+|-|-|-|
+| 64 workers share 10,000 pages | 0.1 s | 25 ms |
+| 1,000 workers share 10,000 pages | 2 s | 0.35 s |
+| The same, but each page lacks one worker | 3.5 s | |
+| 2 workers share 16 million pages | 3.5 s | 1.2 s |
+| 5,000 pairs share 16 million pages, and one pair dies | 3 s | |
+| 10,000 workers share one page | 0.8 s | |
+| 50,000 workers share one page | 23 s | |
+
 The tables are sized for the worst case, which is about 190 bytes of address space for each page
 and 260 for each share in `Options`, and 4 for each process at each level of `depth`. The system
 only backs the parts that have been used. The busy host uses 22 bytes a page, counting its shares. A
@@ -102,16 +136,22 @@ Each proof covers the calls that return. That no call panics or loops forever is
 - **A shortage is real.** Nothing is stripped, reclaimed, killed or refused for want of memory,
   unless pages in use fill a group that the asking process is in. The shortage is the lowest such
   group's. If there's none, a living process gets its page.
-- **A victim comes from within that group,** is never exempt and is never a victim already. Nobody
-  else who could have been chosen has a higher score. Making room marks nobody else as a victim,
-  and no call but `take_page` marks anyone. That `take_page`'s own few lines mark nobody, that a
-  score is what the death would free, and how ties are broken, are only tested.
-- **Killing is the last resort.** One request kills at most one process. By then, no page in the
-  full group is listed as left to earlier victims, and the group has nothing to spare for reclaim
-  or has a limit of 0. The stored totals of both are proved right. Listing each page that only
-  victims hold, and counting each group's own disposable pages, are only tested.
+- **Each victim comes from within that group,** is never exempt and is never a victim already,
+  however many die. As each dies, nobody else who could have been chosen has a higher score. A kill
+  marks nobody else as a victim, and no call but `take_page` marks anyone. That `take_page`'s own
+  few lines mark nobody, that a score is what the death would free, and how ties are broken, are
+  only tested.
+- **Killing is the last resort.** At each kill, the group is still full, no page in it is listed as
+  left to earlier victims, and it has nothing to spare for reclaim or has a limit of 0. The stored
+  totals of both are proved right. Listing each page that only victims hold, and counting each
+  group's own disposable pages, are only tested.
+- **One request kills at most one process, unless nobody who could be chosen has a score above 0.**
+  Sharers then die only until the group has room. Which of them die, that they held one same page,
+  and that fewer deaths wouldn't have done, are only tested.
 - **Refusing comes even later.** A request only fails with `:out_of_memory` if, in that same sense,
-  there's nothing to strip or reclaim, and nobody who could be chosen has a score above 0.
+  there's nothing to strip or reclaim, and nobody who could be chosen has a score above 0. That no
+  page is winnable then is only tested. A refused request has killed nobody, which rests on the
+  check below that there's always another sharer.
 - **Reclaim keeps minimums.** It takes no group under its minimum, except the full group and those
   above it. It starts with no batched charges left anywhere in the full group, and frees all that's
   wanted or all that can be spared. That the pages it takes are the oldest disposable ones is only
@@ -128,10 +168,11 @@ Each proof covers the calls that return. That no call panics or loops forever is
 That last proof doesn't see the memory that the system finds when part of a table is first written.
 So what an emergency may write is written beforehand, as each page, group or process is added, apart
 from a few kilobytes of scratch space. **That's only measured.** On Linux, test/resident.py fails
-if any of seven large cases raises resident memory by over 64 KB, or if all the emergencies of a
+if any of eight large cases raises resident memory by over 64 KB, or if all the emergencies of a
 random machine raise it by over 8 KB. Killing a process that holds all of 16,777,216 pages doesn't
-raise it at all. The system's own page tables aren't measured. Nothing locks the arbiter's tables in
-memory, so a host that swaps has to do that itself.
+raise it at all, and nor does killing 64 workers that share 10,000. The system's own page tables
+aren't measured. Nothing locks the arbiter's tables in memory, so a host that swaps has to do that
+itself.
 
 ### Checked as it runs
 Only a bug could fail one of these, and the call would then panic.
@@ -141,12 +182,14 @@ Only a bug could fail one of these, and the call would then panic.
 - A page that has been shared is never stripped while a holder is recorded as living. Any other page
   is only stripped if the victim took it, and it's proved that nobody else holds such a page.
 - A page that's left to victims is listed at most once.
+- Once a winnable page has been found, there's another sharer to kill until the group has room.
 - Indexes and sums that aren't proved are in range.
 - The ledger has no more entries, and the queues no more runs, than they were sized for.
 
 ### Only tested
-All of NOTES.md's rules but the one on allocating are compared with a plain model, after every call
-of random workloads. That includes who holds each page, that exactly a victim's private pages are
-stripped, and what `notify` is told. Each page's index, reclaim's rounding and the order of events
-are compared with a plain arbiter (tests/plain.tests), and with a recorded hash of a fifth of the
-busy host (test/busy.stet). tests/room.tests and test/large.stet try the tables' worst cases.
+All of NOTES.md's numbered rules but the one on allocating are compared with a plain model, after
+every call of random workloads. That includes who holds each page, that exactly a victim's private
+pages are stripped, and what `notify` is told. In other workloads nearly every page is shared, and
+the model judges each request's victims. Each page's index, reclaim's rounding and the order of
+events are compared with a plain arbiter (tests/plain.tests), and with a recorded hash of a fifth of
+the busy host (test/busy.stet). tests/room.tests and test/large.stet try the tables' worst cases.
