@@ -1,7 +1,10 @@
 # Notes
 
 ## Open questions
-None.
+- A kill has to name its job, and today's programs have to work unchanged. `Kill` has a new field,
+  `job`, which defaults to none, so code that reads, builds or compares one is unchanged. But a
+  pattern that lists all of `Kill`'s old fields has to add `..`. Is that acceptable? A new kind of
+  event would have broken every `match` on an `Event`.
 
 ## Rules that must always hold
 1. Every page in use is charged to exactly one group, and no group uses more than its limit.
@@ -10,17 +13,23 @@ None.
 3. Reclaim takes only disposable pages, in proportion to what each group can spare, and never takes
    a group below its minimum for another group's shortage.
 4. However many die, each victim comes from within the group that hit its limit, and is never
-   exempt. No other process's death would free more for that group.
-5. Nobody is killed while an earlier victim still has pages to give, or while reclaim would do.
+   exempt. No other candidate's death would free more for that group.
+5. No candidate is chosen while an earlier victim still has pages to give, while reclaim would do,
+   or once there's room.
 6. A victim loses its private pages even if it never exits, and no living process loses a page to
    another's death.
 7. The emergency path allocates nothing, and is never the first to write to a table's slot for a
-   page, a group or a process. That holds however many die.
+   page, a group or a process. That holds however many die, and however large a job is.
 8. A request is only refused for want of memory if there's nothing to strip or reclaim in the full
    group, and no page there is winnable. A page is winnable if it's charged within the full group,
    and every living process that holds it is within that group and isn't exempt.
-9. Nobody dies for nothing. Everyone whom a request kills held one same page, which that request
-   frees in the full group, and fewer deaths would have freed no page there.
+9. No candidate dies for nothing. Every candidate that a request kills held one same page, which
+   that request frees in the full group, and the deaths of fewer would have freed no page there.
+10. A shortage at or above a job kills all its members or none. They are its living processes that
+    aren't exempt, including those in groups below it.
+
+A candidate is what a shortage chooses among. Each process that may be killed belongs to the highest
+job from its own group up to the full one, counting both, or else is a candidate by itself.
 
 ## Other rules
 - If several groups on a path are at their limits, the shortage is the lowest one's.
@@ -34,20 +43,26 @@ None.
   group's oldest disposable pages go first. It takes a shared page from all its holders, even exempt
   ones and ones in other groups.
 - A page is private if just one living process holds it. A victim's hold doesn't count.
-- Between equal scores, the newest process is the victim.
-- If no single death would free a page, sharers die in turn. Of the winnable pages, only those with
-  the fewest living holders count. The process that holds the most of them is killed, or the newest
-  in a tie, and the choice is made again until a death frees a page in the full group.
+- A candidate's score is how many pages charged within the full group its members hold, and no other
+  living process does. Between equal scores, the one with the newest member dies.
+- A job's members die newest first, even those that hold nothing, and even once there's room.
+- If no score is above 0, sharers die in turn. Of the winnable pages, only those that the fewest
+  candidates hold count. The candidate that holds the most of them dies whole, with ties as above,
+  and the choice is made again until a page is freed in the full group.
 - The host is told of each kill, and then of the pages that it strips, before the next kill. Each
-  reports what that one death frees in the full group, which is 0 for all but the last.
-- If the asking process is among the victims, the killing still goes on until a page is freed, and
-  the request then fails as killed.
+  reports what that one death frees in the full group, and names the job that was chosen, if any.
+- If the asking process is among the victims, the killing still goes on until a page is freed and
+  the whole job is dead, and the request then fails as killed.
+- A process may be added to a job that was killed, even before its victims exit, and is a member.
+- A job's score for a group is none unless it would be a candidate, with at least one member, for
+  that group's shortage. A process's own score ignores jobs.
 - A victim may release pages and exit, but can't take or share any.
 - A victim keeps its holds on pages that it shared with the living. Once they let go, such a page
   stays charged until a shortage needs it or the victims release it. A living process may share it
   before then, and it then counts as new.
 - A disposable page that everyone has released is freed, and isn't kept as a cache.
-- A group's limit and minimum, and a process's group and exemption, are fixed when they're added.
+- A group's limit, its minimum and whether it's a job, and a process's group and exemption, are
+  fixed when they're added. The root is never a job.
 - Each count in `Options` can be at most 2^30, since links are 32 bits wide.
 - `Options` that the system has no address space for may stop the program.
 - The page that's granted after an emergency may touch new memory. Making room may not, but for a
