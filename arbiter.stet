@@ -5,11 +5,12 @@
 
 pub module
 
-part pressure, sharers
+part candidates, pressure, sharers
 
 import ./core/abandoned { Abandoned, fits_larger, fits_smaller }
 import ./core/chains { Chains, no_list }
 import ./core/groups { Groups }
+import ./core/jobs { Jobs }
 import ./core/ledger { Place, Span }
 import ./core/pages { Change, Hold, Pages, Standing, Walk, batch_size }
 import ./core/reclaim { Planner, Quota, taken_within }
@@ -108,6 +109,7 @@ pub unique type Arbiter {
   groups: Groups,
   pages: Pages,
   abandoned: Abandoned,
+  jobs: Jobs,
   processes: List<ProcessSlot>,
   vacant_processes: Pool,
   // Each group's own processes.
@@ -168,6 +170,7 @@ pub fn Arbiter.new(options: Options) -> Arbiter {
   groups = Groups.new(options.groups, options.pages, options.charge_batch)
   Arbiter {
     abandoned: Abandoned.new(options.pages, groups.tree),
+    jobs: Jobs.new(groups.tree),
     groups,
     pages: Pages.new(options.pages, options.shares, options.processes, options.groups),
     processes: List.filled(options.processes, ProcessSlot {}),
@@ -184,9 +187,15 @@ pub fn Arbiter.new(options: Options) -> Arbiter {
 // The group that stands for the whole machine.
 pub fn Arbiter.root(self) -> Group { @groups.tree.handle(tree.root) }
 
-// Adds a group. Its limit and its minimum both count the pages of the groups below it too.
-pub fn Arbiter.add_group(edit self, parent: Group, limit: Size? = none, minimum: Size = 0) -> Group
-    fails Refusal {
+// Adds a group. Its limit and its minimum both count the pages of the groups below it too. If
+// it's a job, a shortage at or above it judges its processes as one, and kills all of them or none.
+pub fn Arbiter.add_group(
+  edit self,
+  parent: Group,
+  limit: Size? = none,
+  minimum: Size = 0,
+  is_job: Bool = false,
+) -> Group fails Refusal {
   claim never allocates
 
   // The group has the parent, limit and minimum that were asked for, and the others keep theirs.
@@ -203,6 +212,7 @@ pub fn Arbiter.add_group(edit self, parent: Group, limit: Size? = none, minimum:
   added = @groups.add(slot, limit, minimum)
   proof fits_larger(@abandoned, @groups.tree, smaller, added)
   group = added else fail Refusal.too_many_groups
+  if is_job { @jobs.add(@groups.tree, group) }
   @planner.prepare(group)
   @groups.tree.handle(group)
 }
@@ -213,14 +223,16 @@ pub fn Arbiter.remove_group(edit self, group: Group) fails Refusal {
   claim (old @groups).extends(@groups, if succeeds { group.index } else { none })
 
   slot = @find_group(group)
-  if @members.first(slot) is not none or @abandoned.has_any_within(@groups.tree, slot) {
+  if @members.first(slot) is not none
+      or @abandoned.has_any_within(@groups.tree, slot)
+      or not @groups.can_remove(slot) {
     fail Refusal.group_in_use
   }
 
   spec larger = @groups.tree
-  is_removed = @groups.remove(slot)
-  proof fits_smaller(@abandoned, larger, @groups.tree, if is_removed { slot } else { none })
-  if not is_removed { fail Refusal.group_in_use }
+  if @jobs.has(slot) { @jobs.remove(@groups.tree, slot) }
+  @groups.remove(slot)
+  proof fits_smaller(@abandoned, larger, @groups.tree, slot)
 }
 
 // Adds a process. One that's exempt is never killed, but its disposable pages can be reclaimed.
@@ -377,6 +389,16 @@ pub fn Arbiter.score(self, process: Process, group: Group) -> Int? fails Refusal
   slot = @find_process(process)
   group_slot = @find_group(group)
   if @may_kill(slot, group_slot) { @private_within(slot, group_slot) } else { none }
+}
+
+// How many pages the deaths of all a job's members would free for a group, or none if the job
+// couldn't be the victim of that group's shortage. It visits each hold that they have on a page
+// that has been shared.
+pub fn Arbiter.job_score(self, job: Group, group: Group) -> Int? fails Refusal {
+  slot = @find_group(job)
+  full = @find_group(group)
+  if @job_of(slot, full) != slot or @next_member(none, slot) is none { return none }
+  @count_score(slot, full)
 }
 
 fn Arbiter.may_kill(self, process: u32, full: u32) -> Bool {

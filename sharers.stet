@@ -57,15 +57,7 @@ fn Arbiter.is_target(self, page: Place, targets: Targets, full: u32) -> Bool {
 
 // Whether a page is charged within the full group, and all its living holders may be killed.
 fn Arbiter.is_winnable(self, page: Place, full: u32) -> Bool {
-  if not @groups.tree.is_within(@pages.group(page), full) { return false }
-
-  var next = @pages.first_living(page)
-  while next is some(hold) {
-    if not @may_kill(@pages.holder(hold), full) { return false }
-    next = @pages.next_living(hold)
-  }
-
-  true
+  @groups.tree.is_within(@pages.group(page), full) and @is_held_only_by_members(page, full)
 }
 
 fn Arbiter.add_stakes(edit self, page: Place, change: Int) {
@@ -95,39 +87,11 @@ fn Arbiter.next_page(edit self, edit search: Search, full: u32) -> Place? {
       search.entries = entries
     } else {
       if search.is_for_victim { return none }
-      process = try @next_to_search(search.process, full)
+      process = try @next_member(search.process, full)
       search.process = process
       search.blocks = @pages.walk(process)
     }
   }
-}
-
-// The next process that may be killed, in a walk of the full group, or else the first.
-fn Arbiter.next_to_search(self, previous: u32?, full: u32) -> u32? {
-  proved require previous is none or @is_inside(previous, full)
-  claim result is none or @is_inside(result, full)
-
-  var group = full, next = @members.first(full)
-  if previous is some(process) {
-    group = @processes[process].group
-    next = @members.next(process)
-  }
-
-  loop {
-    while next is some(member) {
-      if @may_kill(member, full) { return member }
-      next = @members.next(member)
-    }
-
-    group = try @groups.tree.next_within(group, full)
-    next = @members.first(group)
-  }
-}
-
-spec fn Arbiter.is_inside(self, process: u32?, full: u32) -> Bool {
-  process is some(at)
-    and @processes.get(at) is some(slot)
-    and @groups.tree.contains(full, slot.group)
 }
 
 spec fn Arbiter.can_resume(self, search: Search, full: u32) -> Bool {

@@ -3,7 +3,7 @@
 
 import ./chains { Chains, no_list }
 import ./counts { Counts, ignores_an_empty_leaf, is_zero_if_all_are, starts_at_zero }
-import ./tree { Tree, climbs }
+import ./tree { Tree, add_along_path }
 
 // The group whose list a page is on, if it's on one.
 type Home { is_listed: Bool = false, group: u32 = 0 }
@@ -55,28 +55,6 @@ pub fn Abandoned.remove(edit self, tree: Tree, page: u32) {
   @lists.remove(page)
   add_along_path(edit @totals, tree, home.group, -1)
   @counts = proof_only(@counts.plus(home.group, -1))
-}
-
-fn add_along_path(edit totals: [u32], tree: Tree, group: u32, change: Int) {
-  proved require tree.is_sound()
-  claim every top: u32 {
-    top >= totals.size
-      or totals[top] == (old totals)[top] + if tree.contains(top, group) { change } else { 0 }
-  }
-
-  var next: u32? = group
-  while next is some(at) {
-    invariant every top: u32 { not tree.is_on_path(top, next) or tree.contains(top, group) }
-    invariant every top: u32 {
-      top >= totals.size
-        or totals[top]
-          == (old totals)[top] + if tree.is_passed(top, group, next) { change } else { 0 }
-    }
-
-    proof climbs(tree, at)
-    totals[at] = u32(totals[at] + change)
-    next = tree.above(at)
-  }
 }
 
 // The oldest that's charged to the group itself.

@@ -119,11 +119,17 @@ pub fn Groups.add(edit self, parent: u32, limit: Size?, minimum: Size) -> u32? {
   group
 }
 
-// Returns false, and leaves the group alone, if it's the root or has children or pages.
-pub fn Groups.remove(edit self, group: u32) -> Bool {
-  claim (old self).extends(self, if result { group } else { none })
+// Whether a group isn't the root, and has no children or pages.
+pub fn Groups.can_remove(self, group: u32) -> Bool {
+  claim if result { @is_unused(group) }
 
-  if group == root or @tree.first_child(group) is not none or @usage(group) > 0 { return false }
+  group != root and @tree.first_child(group) is none and @usage(group) == 0
+}
+
+pub fn Groups.remove(edit self, group: u32) {
+  proved require @is_unused(group)
+  claim (old self).extends(self, group)
+
   @drain_all()
   spec larger = @tree
   proof is_zero_if_all_are(@in_use, larger, group)
@@ -134,7 +140,6 @@ pub fn Groups.remove(edit self, group: u32) -> Bool {
   proof ignores_an_empty_leaf(@stocks, larger, @tree, group)
   proof ignores_an_empty_leaf(@spares, larger, @tree, group)
   @nodes[group] = Node {}
-  true
 }
 
 pub fn Groups.limit(self, group: u32) -> Int { @nodes[group].limit }
@@ -406,6 +411,10 @@ inline fn charge_path(edit nodes: [Node], tree: Tree, group: u32, pages: Int) {
 pub spec fn Groups.used_by(self, group: u32) -> Int { @in_use.of(group) }
 
 pub spec fn Groups.used_within(self, top: u32) -> Int { @in_use.within(@tree, top) }
+
+pub spec fn Groups.is_unused(self, group: u32) -> Bool {
+  group != root and @tree.is_leaf(group) and @used_within(group) == 0
+}
 
 pub spec fn Groups.limit_of(self, group: u32) -> Int { node_in(@nodes, group).limit }
 

@@ -28,11 +28,12 @@ test "only an empty group is removed, and its handle then finds nothing" {
   handle = groups.tree.handle(child)
   expect groups.add(root, none, 0) is none
   expect groups.charge(child) is :charged
-  expect not groups.remove(child)
+  expect not groups.can_remove(child)
   groups.uncharge(child)
-  expect not groups.remove(root)
-  expect not groups.remove(parent)
-  expect groups.remove(child)
+  expect not groups.can_remove(root)
+  expect not groups.can_remove(parent)
+  expect groups.can_remove(child)
+  groups.remove(child)
   expect groups.nodes[root].charged == 0
   expect groups.added(root, none) == child
   expect groups.tree.find(handle) is none

@@ -117,6 +117,13 @@ pub fn Pages.next_entries(edit self, edit walk: Walk) -> Span? {
   @entries.entries(block)
 }
 
+// Returns the entries of the next block that aren't plain pages, for a caller that changes nothing.
+pub fn Pages.next_linked(self, edit walk: Walk) -> Span? {
+  block = try walk.block
+  walk.block = @entries.next_block(block)
+  @entries.linked(@entries.entries(block))
+}
+
 // Starts a process as living. Doing this as it's added, and not as it exits, means that its death
 // is never the first write to its flag.
 pub fn Pages.admit(edit self, process: u32) { @is_victim[process] = false }

@@ -1,0 +1,84 @@
+// Works out what a shortage chooses among. A candidate is a job that's within the full group and no
+// other job there, or else a lone process that's in no such job.
+//
+// A group's members are its living processes that aren't exempt, including those in groups below
+// it.
+//
+// Nothing about a job's pages is kept between requests, so that taking, sharing and releasing one
+// cost the same in a job as anywhere else.
+
+part of arbiter
+
+// The job that a group's members belong to in a shortage, or none if each is a candidate by itself.
+inline fn Arbiter.job_of(self, group: u32, full: u32) -> u32? {
+  @jobs.highest(@groups.tree, group, full)
+}
+
+// Counts the pages charged within the full group that a job's members hold, and no other living
+// process does.
+fn Arbiter.count_score(self, job: u32, full: u32) -> Int {
+  var pages = 0, next = @next_member(none, job)
+  while next is some(member) {
+    pages += @private_within(member, full) + @count_inner_pages(member, job, full)
+    next = @next_member(member, job)
+  }
+
+  pages
+}
+
+// Counts the pages in a job's score that several members hold, and that this one's hold stands for.
+fn Arbiter.count_inner_pages(self, member: u32, job: u32, full: u32) -> Size {
+  var pages = 0, walk = @pages.walk(member)
+  while @pages.next_linked(edit walk) is some(entries) {
+    for entry in entries {
+      hold = @pages.hold_at(entry) else continue
+      if @pages.stands_for_page(hold)
+          and @pages.count_living(hold.page) > 1
+          and @groups.tree.is_within(@pages.group(hold.page), full)
+          and @is_held_only_by_members(hold.page, job) {
+        pages += 1
+      }
+    }
+  }
+
+  pages
+}
+
+// Whether all of a page's living holders are members of a group.
+fn Arbiter.is_held_only_by_members(self, page: Place, top: u32) -> Bool {
+  var next = @pages.first_living(page)
+  while next is some(hold) {
+    if not @may_kill(@pages.holder(hold), top) { return false }
+    next = @pages.next_living(hold)
+  }
+
+  true
+}
+
+// The next member in a walk of a group, or else the first.
+fn Arbiter.next_member(self, previous: u32?, top: u32) -> u32? {
+  proved require previous is none or @is_inside(previous, top)
+  claim result is none or @is_inside(result, top)
+
+  var group = top, next = @members.first(top)
+  if previous is some(process) {
+    group = @processes[process].group
+    next = @members.next(process)
+  }
+
+  loop {
+    while next is some(member) {
+      if @may_kill(member, top) { return member }
+      next = @members.next(member)
+    }
+
+    group = try @groups.tree.next_within(group, top)
+    next = @members.first(group)
+  }
+}
+
+spec fn Arbiter.is_inside(self, process: u32?, top: u32) -> Bool {
+  process is some(at)
+    and @processes.get(at) is some(slot)
+    and @groups.tree.contains(top, slot.group)
+}
