@@ -12,7 +12,7 @@ import ./core/chains { Chains, no_list }
 import ./core/groups { Groups }
 import ./core/jobs { Jobs }
 import ./core/ledger { Place, Span }
-import ./core/pages { Change, Hold, Pages, Standing, Walk, batch_size }
+import ./core/pages { Change, Hold, Mark, Pages, Standing, Walk, batch_size }
 import ./core/reclaim { Planner, Quota, taken_within }
 import ./core/scores { Scores }
 import ./core/pool { Pool }

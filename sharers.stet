@@ -5,13 +5,14 @@
 // no other page winnable, so the next targets are just those. Stakes are therefore counted once,
 // and then lowered for the pages that each victim doesn't hold.
 //
-// In the end, only victims hold a target. So between requests, no living process has a stake.
+// Each target is marked. In the end, only victims hold one, and it's freed. So between requests, no
+// page has a mark, and no living process has a stake.
 
 part of arbiter
 
-// How many living holders each target has, how many targets there are, and the last victim, which
-// holds them all.
-type Targets { holders: Int, count: Int, victim: u32? = none }
+// How many living holders each target has, how many targets there are, their mark, and the last
+// victim, which holds them all.
+type Targets { holders: Int, count: Int, mark: Mark = :red, victim: u32? = none }
 
 // Comes once to each page that a victim holds, or else to each that might be winnable, by way of
 // the processes that may be killed.
@@ -30,7 +31,10 @@ fn Arbiter.find_targets(edit self, full: u32) -> Targets? {
   if targets.count == 0 { return none }
   search = @search(none)
   while @next_page(edit search, full) is some(page) {
-    if @is_target(page, targets, full) { @add_stakes(page, 1) }
+    if @pages.count_living(page) == targets.holders and @is_winnable(page, full) {
+      @pages.set_mark(page, targets.mark)
+      @add_stakes(page, 1)
+    }
   }
 
   targets
@@ -38,21 +42,25 @@ fn Arbiter.find_targets(edit self, full: u32) -> Targets? {
 
 // Gives up the targets that the next victim doesn't hold, and returns what its death will leave.
 fn Arbiter.narrow(edit self, targets: Targets, victim: u32, full: u32) -> Targets {
-  count = Int(@stakes[victim])
-  if count < targets.count {
-    var search = @search(targets.victim)
-    while @next_page(edit search, full) is some(page) {
-      if @pages.find_hold(victim, page) is none and @is_target(page, targets, full) {
-        @add_stakes(page, -1)
-      }
+  kept = Targets { ..targets, holders: targets.holders - 1, count: @stakes[victim], victim }
+  if kept.count == targets.count { return kept }
+
+  // The victim's targets get the other mark, so those that still have the old one are the rest.
+  mark: Mark = if targets.mark is :red { :blue } else { :red }
+  var search = @search(victim)
+  while @next_page(edit search, full) is some(page) {
+    if @pages.mark(page) == targets.mark { @pages.set_mark(page, mark) }
+  }
+
+  search = @search(targets.victim)
+  while @next_page(edit search, full) is some(page) {
+    if @pages.mark(page) == targets.mark {
+      @pages.set_mark(page, :blank)
+      @add_stakes(page, -1)
     }
   }
 
-  Targets { holders: targets.holders - 1, count, victim }
-}
-
-fn Arbiter.is_target(self, page: Place, targets: Targets, full: u32) -> Bool {
-  @pages.count_living(page) == targets.holders and @is_winnable(page, full)
+  Targets { ..kept, mark }
 }
 
 // Whether a page is charged within the full group, and all its living holders may be killed.

@@ -54,7 +54,13 @@ type Share {
   page_at: u8 = 0,
   entry_at: u8 = 0,
   is_living: Bool = false,
+  // The page's mark, if this is its oldest share.
+  mark: Mark = :blank,
 }
+
+// A note that an emergency may put on a page that has a share. It's lost if the page's holds
+// change.
+pub type Mark = blank | red | blue
 
 fn Share.page(self) -> Place { Place { block: @page_block, at: @page_at } }
 
@@ -140,6 +146,15 @@ pub fn Pages.next_living(self, hold: Hold) -> Hold? {
 // others can then be ruled out without following a link.
 pub inline fn Pages.stands_for_page(self, hold: Hold) -> Bool {
   if @has_living_taker(hold.page) { hold.share is none } else { @next_living(hold) is none }
+}
+
+pub inline fn Pages.mark(self, page: Place) -> Mark {
+  @shares[@share_after(page, none) else return :blank].mark
+}
+
+pub inline fn Pages.set_mark(edit self, page: Place, mark: Mark) {
+  share = @share_after(page, none) else panic("only a page with a share is marked")
+  @shares[share].mark = mark
 }
 
 pub fn Pages.holder(self, hold: Hold) -> u32 {
