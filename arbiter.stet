@@ -16,6 +16,7 @@ import ./core/pages { Change, Hold, Mark, Pages, Standing, Walk, batch_size }
 import ./core/reclaim { Planner, Quota, taken_within }
 import ./core/scores { Scores }
 import ./core/pool { Pool }
+import ./core/stack { Stack }
 import ./core/tree { Tree, vacant }
 
 pub type Group = tree.Group
@@ -60,8 +61,8 @@ pub type Event =
   | stripped(Process, Page)
 
 // The victim, the group that was at its limit, and how many pages the death frees in that group.
-// When a request kills several sharers, that's 0 for all but the last.
-pub data Kill { victim: Process, group: Group, pages: Int }
+// That may be 0 when a request kills several. `job` is the job that it dies with, if any.
+pub data Kill { victim: Process, group: Group, pages: Int, job: Group? = none }
 
 pub type Refusal =
   // This group is at its limit, and nothing could be freed in it.
@@ -117,6 +118,8 @@ pub unique type Arbiter {
   scores: Scores,
   // Each process's stake, which sharers.stet explains.
   stakes: List<u32>,
+  // The members of a job that are yet to die with it. The newest is on top.
+  doomed: Stack<u32>,
   planner: Planner,
   max_depth: Count,
   reclaim_divisor: PositiveCount,
@@ -148,14 +151,20 @@ pub unique type Arbiter {
     }
   }
   // Only a request for a page makes anyone a victim.
-  claim every method except [take_page, relieve, kill_sharers, kill] {
+  claim every method except [take_page, relieve, kill_sharers, kill, kill_process] {
     every process: u32 { not @is_new_victim(process, old self) }
   }
   // What the other methods leave alone.
   claim every method except [add_group, remove_group] { @groups.has_settings_of(old @groups) }
-  claim every method except [add_process, exit, take_page, relieve, kill_sharers, kill] {
-    identical(@processes, old @processes)
-  }
+  claim every method except [
+    add_process,
+    exit,
+    take_page,
+    relieve,
+    kill_sharers,
+    kill,
+    kill_process,
+  ] { identical(@processes, old @processes) }
 
 // Room is only ever made by `relieve`, and only for a request for a page.
 claim never uses Arbiter.relieve except [Arbiter.take_page]
@@ -163,6 +172,7 @@ claim never uses Arbiter.strip except [Arbiter.relieve]
 claim never uses Arbiter.reclaim except [Arbiter.relieve]
 claim never uses Arbiter.drop except [Arbiter.relieve]
 claim never uses Arbiter.kill except [Arbiter.relieve]
+claim never uses Arbiter.kill_process except [Arbiter.relieve]
 
 pub fn Arbiter.new(options: Options) -> Arbiter {
   claim result.groups.limit_of(tree.root) == options.pages
@@ -178,6 +188,7 @@ pub fn Arbiter.new(options: Options) -> Arbiter {
     members: Chains.new(options.processes, options.groups),
     scores: Scores.new(options.processes, levels: min(options.depth + 1, options.groups)),
     stakes: List.filled(options.processes, u32(0)),
+    doomed: Stack.empty(options.processes, blank: u32(0)),
     planner: Planner.new(options.groups),
     max_depth: options.depth,
     reclaim_divisor: options.reclaim_divisor,
@@ -251,6 +262,7 @@ pub fn Arbiter.add_process(edit self, group: Group, is_exempt: Bool = false) -> 
   @members.push(group_slot, slot)
   @scores.clear(slot, @groups.tree.depth(group_slot))
   @stakes[slot] = 0
+  @doomed.prepare(slot, blank: 0)
   @pages.admit(slot)
   @process_handle(slot)
 }
@@ -292,8 +304,8 @@ pub fn Arbiter.take_page(edit self, process: Process, kind: Kind, notify: fn(Eve
   // The page is charged to the process's own group.
   claim if succeeds { @charged_to(result)?.index == asker }
 
-  // One request kills at most one process, unless it comes to killing sharers. It only kills for a
-  // limit that stood in its way.
+  // One request kills at most one candidate, unless it comes to killing sharers. It only kills for
+  // a limit that stood in its way.
   claim Arbiter.kill.calls.size <= 1 or Arbiter.kill_sharers called
   claim before Arbiter.kill(_, _, full, _) { was.is_shortage(full, asker) }
   claim before Arbiter.kill(_, _, full, _) {
@@ -384,7 +396,7 @@ pub fn Arbiter.is_dying(self, process: Process) -> Bool {
 }
 
 // How many pages a process's death would free for a group, or none if it couldn't be the victim of
-// that group's shortage.
+// that group's shortage. Being in a job makes no difference to this.
 pub fn Arbiter.score(self, process: Process, group: Group) -> Int? fails Refusal {
   slot = @find_process(process)
   group_slot = @find_group(group)

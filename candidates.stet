@@ -14,6 +14,20 @@ inline fn Arbiter.job_of(self, group: u32, full: u32) -> u32? {
   @jobs.highest(@groups.tree, group, full)
 }
 
+// Works out the score of each job that's a candidate.
+fn Arbiter.score_jobs(edit self, full: u32) {
+  if not @jobs.has_any_within(full) { return }
+
+  var next: u32? = full
+  while next is some(group) {
+    if @jobs.has(group) and @job_of(group, full) == group {
+      @jobs.set_score(group, @count_score(group, full))
+    }
+
+    next = @groups.tree.next_within(group, full)
+  }
+}
+
 // Counts the pages charged within the full group that a job's members hold, and no other living
 // process does.
 fn Arbiter.count_score(self, job: u32, full: u32) -> Int {
@@ -53,6 +67,18 @@ fn Arbiter.is_held_only_by_members(self, page: Place, top: u32) -> Bool {
   }
 
   true
+}
+
+// Lists a job's members as doomed.
+fn Arbiter.line_up(edit self, job: u32) {
+  @doomed.clear()
+  var next = @next_member(none, job)
+  while next is some(member) {
+    @doomed.push(member)
+    next = @next_member(member, job)
+  }
+
+  @doomed.sort((first, second) => @processes[first].serial < @processes[second].serial)
 }
 
 // The next member in a walk of a group, or else the first.

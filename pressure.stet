@@ -30,6 +30,7 @@ fn Arbiter.relieve(edit self, full: u32, notify: fn(Event)) -> Bool {
 
   if @strip_abandoned(full, notify) > 0 { return true }
   if @reclaim(full, notify) > 0 { return true }
+  @score_jobs(full)
   victim = @choose_victim(full) else return @kill_sharers(full, notify)
   @kill(victim, full, notify)
   true
@@ -168,9 +169,9 @@ fn Arbiter.drop(edit self, entries: Span, group: u32, on_loss: fn(Process, Page)
   @free_plain(taker, group, plain)
 }
 
-// Finds the process whose death would free the most pages for the group, if any would free one.
-// Among sharers, a stake will do instead. A tie goes to the newest, which has the least work to
-// lose.
+// Finds the candidate whose death would free the most pages for the group, if any would free one,
+// and returns its newest member. Among sharers, a stake will do instead. A tie goes to the newest,
+// which has the least work to lose. The jobs have to have been scored.
 fn Arbiter.choose_victim(self, full: u32, is_among_sharers: Bool = false) -> u32? {
   claim if result is some(chosen) { @is_fair_victim(chosen, full) }
 
@@ -187,6 +188,7 @@ fn Arbiter.choose_victim(self, full: u32, is_among_sharers: Bool = false) -> u32
       @is_no_better(other, best.0, full) or tree.is_ahead(full, next_group, @processes[other].group)
     }
 
+    job = @job_of(group, full)
     var next_member = @members.first(group)
     while next_member is some(process) {
       invariant best.0 == @score_of(victim, full)
@@ -201,7 +203,7 @@ fn Arbiter.choose_victim(self, full: u32, is_among_sharers: Bool = false) -> u32
           }
       }
 
-      score = @private_within(process, full)
+      score = if job is some(whole) { @jobs.score(whole) } else { @private_within(process, full) }
       stake = if is_among_sharers { Int(@stakes[process]) } else { 0 }
       rank = (score, stake, @processes[process].serial)
       if (score > 0 or stake > 0) and rank > best and @may_kill(process, full) {
@@ -240,14 +242,13 @@ fn Arbiter.kill_sharers(edit self, full: u32, notify: fn(Event)) -> Bool {
 
     victim = @choose_victim(full, is_among_sharers: true) else panic("a target has a living holder")
     targets = @narrow(targets, victim, full)
-    @kill(victim, full, notify)
+    @kill_process(victim, none, full, notify)
   }
 
   true
 }
 
-// Kills a process, and strips its private pages at once, since it may be stuck and never exit. It
-// keeps its holds on the rest, but those no longer keep a page in memory.
+// Kills the whole candidate that a process belongs to, newest first.
 fn Arbiter.kill(edit self, victim: u32, full: u32, notify: fn(Event)) {
   proved require @is_fair_victim(victim, full)
   proved require every other: u32 { @is_no_better(other, @score_of(victim, full), full) }
@@ -266,10 +267,22 @@ fn Arbiter.kill(edit self, victim: u32, full: u32, notify: fn(Event)) {
   claim every process: u32 { @is_new_victim(process, old self) == (process == victim) }
   claim @has_only_freed(old self)
 
+  job = @job_of(@processes[victim].group, full)
+    else return @kill_process(victim, none, full, notify)
+  @line_up(job)
+  while @doomed.pop() is some(member) {
+    @kill_process(member, @groups.tree.handle(job), full, notify)
+  }
+}
+
+// Kills a process, and strips its private pages at once, since it may be stuck and never exit. It
+// keeps its holds on the rest, but those no longer keep a page in memory.
+fn Arbiter.kill_process(edit self, victim: u32, job: Group?, full: u32, notify: fn(Event)) {
   notify(:killed(Kill {
     victim: @process_handle(victim),
     group: @groups.tree.handle(full),
     pages: @private_within(victim, full),
+    job,
   }))
 
   @processes[victim].is_killed = true

@@ -1,20 +1,28 @@
-// Which groups are jobs.
+// Which groups are jobs, and what the current shortage has worked out about each.
 
 import ./tree { Tree, add_along_path }
+
+type Tally { score: u32 = 0 }
 
 pub type Jobs {
   is_job: List<Bool>,
   // How many there are in each group and below it, so that a shortage with none needn't search.
   totals: List<u32>,
+  tallies: List<Tally>,
 }
 
 pub fn Jobs.new(tree: Tree) -> Jobs {
-  Jobs { is_job: List.filled(tree.room(), false), totals: List.filled(tree.room(), u32(0)) }
+  Jobs {
+    is_job: List.filled(tree.room(), false),
+    totals: List.filled(tree.room(), u32(0)),
+    tallies: List.filled(tree.room(), Tally {}),
+  }
 }
 
-// Marks a new group as a job.
+// Marks a new group as a job. Its tally is written now, so that an emergency isn't the first to.
 pub fn Jobs.add(edit self, tree: Tree, group: u32) {
   @is_job[group] = true
+  @tallies[group] = Tally {}
   add_along_path(edit @totals, tree, group, 1)
 }
 
@@ -27,6 +35,10 @@ pub fn Jobs.remove(edit self, tree: Tree, job: u32) {
 pub fn Jobs.has(self, group: u32) -> Bool { @is_job[group] }
 
 pub fn Jobs.has_any_within(self, top: u32) -> Bool { @totals[top] > 0 }
+
+pub fn Jobs.score(self, job: u32) -> Int { @tallies[job].score }
+
+pub fn Jobs.set_score(edit self, job: u32, pages: Int) { @tallies[job].score = u32(pages) }
 
 // The highest job on the way from a group up to `top`, counting both. It's none if there's no such
 // job, or the group isn't within `top`.

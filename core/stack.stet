@@ -1,5 +1,7 @@
 // A stack whose room is all set aside at the start.
 
+import sorted
+
 pub type Stack<T: Plain + Equal> { items: List<T>, pub readonly size: Int }
   where 0 <= size <= items.size
 
@@ -32,6 +34,11 @@ pub fn Stack.pop(edit self) -> T? {
   if @size == 0 { return none }
   @size -= 1
   @items[@size]
+}
+
+// Puts the items in order, from the bottom up.
+pub fn Stack.sort(edit self, before: fn(T, T) -> Bool) {
+  sorted.sort_unstable(edit @items[..@size], before)
 }
 
 pub fn Stack.clear(edit self) { @size = 0 }
