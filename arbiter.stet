@@ -116,7 +116,7 @@ pub unique type Arbiter {
   // Each group's own processes.
   members: Chains,
   scores: Scores,
-  // Each process's stake, which sharers.stet explains.
+  // Each lone process's stake, which sharers.stet explains.
   stakes: List<u32>,
   // The members of a job that are yet to die with it. The newest is on top.
   doomed: Stack<u32>,
@@ -409,7 +409,7 @@ pub fn Arbiter.score(self, process: Process, group: Group) -> Int? fails Refusal
 pub fn Arbiter.job_score(self, job: Group, group: Group) -> Int? fails Refusal {
   slot = @find_group(job)
   full = @find_group(group)
-  if @job_of(slot, full) != slot or @next_member(none, slot) is none { return none }
+  if @job_of(slot, full) != slot { return none }
   @count_score(slot, full)
 }
 

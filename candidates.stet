@@ -9,9 +9,23 @@
 
 part of arbiter
 
+type Candidate = lone(u32) | job(u32)
+
+inline fn Arbiter.candidate_of(self, process: u32, full: u32) -> Candidate {
+  if @job_of(@processes[process].group, full) is some(job) { :job(job) } else { :lone(process) }
+}
+
 // The job that a group's members belong to in a shortage, or none if each is a candidate by itself.
 inline fn Arbiter.job_of(self, group: u32, full: u32) -> u32? {
   @jobs.highest(@groups.tree, group, full)
+}
+
+// A job's score is the one that was last worked out for it.
+inline fn Arbiter.candidate_score(self, candidate: Candidate, full: u32) -> Int {
+  match candidate {
+    :lone(process) => @private_within(process, full)
+    :job(job) => @jobs.score(job)
+  }
 }
 
 // Works out the score of each job that's a candidate.
@@ -21,7 +35,7 @@ fn Arbiter.score_jobs(edit self, full: u32) {
   var next: u32? = full
   while next is some(group) {
     if @jobs.has(group) and @job_of(group, full) == group {
-      @jobs.set_score(group, @count_score(group, full))
+      @jobs.set_score(group, @count_score(group, full) else 0)
     }
 
     next = @groups.tree.next_within(group, full)
@@ -29,15 +43,19 @@ fn Arbiter.score_jobs(edit self, full: u32) {
 }
 
 // Counts the pages charged within the full group that a job's members hold, and no other living
-// process does.
-fn Arbiter.count_score(self, job: u32, full: u32) -> Int {
-  var pages = 0, next = @next_member(none, job)
-  while next is some(member) {
-    pages += @private_within(member, full) + @count_inner_pages(member, job, full)
-    next = @next_member(member, job)
+// process does. Returns none if it has no members.
+fn Arbiter.count_score(self, job: u32, full: u32) -> Int? {
+  var pages = 0, has_members = false, next = @next_process(none, job)
+  while next is some(process) {
+    if @may_kill(process, job) {
+      pages += @private_within(process, full) + @count_inner_pages(process, job, full)
+      has_members = true
+    }
+
+    next = @next_process(process, job)
   }
 
-  pages
+  if has_members { pages } else { none }
 }
 
 // Counts the pages in a job's score that several members hold, and that this one's hold stands for.
@@ -72,17 +90,17 @@ fn Arbiter.is_held_only_by_members(self, page: Place, top: u32) -> Bool {
 // Lists a job's members as doomed.
 fn Arbiter.line_up(edit self, job: u32) {
   @doomed.clear()
-  var next = @next_member(none, job)
-  while next is some(member) {
-    @doomed.push(member)
-    next = @next_member(member, job)
+  var next = @next_process(none, job)
+  while next is some(process) {
+    if @may_kill(process, job) { @doomed.push(process) }
+    next = @next_process(process, job)
   }
 
   @doomed.sort((first, second) => @processes[first].serial < @processes[second].serial)
 }
 
-// The next member in a walk of a group, or else the first.
-fn Arbiter.next_member(self, previous: u32?, top: u32) -> u32? {
+// The next process in a walk of a group and those below it, or else the first.
+fn Arbiter.next_process(self, previous: u32?, top: u32) -> u32? {
   proved require previous is none or @is_inside(previous, top)
   claim result is none or @is_inside(result, top)
 
@@ -92,15 +110,12 @@ fn Arbiter.next_member(self, previous: u32?, top: u32) -> u32? {
     next = @members.next(process)
   }
 
-  loop {
-    while next is some(member) {
-      if @may_kill(member, top) { return member }
-      next = @members.next(member)
-    }
-
+  while next is none {
     group = try @groups.tree.next_within(group, top)
     next = @members.first(group)
   }
+
+  next
 }
 
 spec fn Arbiter.is_inside(self, process: u32?, top: u32) -> Bool {

@@ -203,8 +203,9 @@ fn Arbiter.choose_victim(self, full: u32, is_among_sharers: Bool = false) -> u32
           }
       }
 
-      score = if job is some(whole) { @jobs.score(whole) } else { @private_within(process, full) }
-      stake = if is_among_sharers { Int(@stakes[process]) } else { 0 }
+      candidate: Candidate = if job is some(whole) { :job(whole) } else { :lone(process) }
+      score = @candidate_score(candidate, full)
+      stake = if is_among_sharers { @stake(candidate) } else { 0 }
       rank = (score, stake, @processes[process].serial)
       if (score > 0 or stake > 0) and rank > best and @may_kill(process, full) {
         victim = process
@@ -220,7 +221,7 @@ fn Arbiter.choose_victim(self, full: u32, is_among_sharers: Bool = false) -> u32
   victim
 }
 
-// Kills the holders of a winnable page in turn, or returns false if there's no such page.
+// Kills the candidates that hold a winnable page in turn, or returns false if there's no such page.
 fn Arbiter.kill_sharers(edit self, full: u32, notify: fn(Event)) -> Bool {
   proved require @groups.is_drained(full) and @is_full(full) and @has_nothing_to_give(full)
 
@@ -240,9 +241,11 @@ fn Arbiter.kill_sharers(edit self, full: u32, notify: fn(Event)) -> Bool {
     // While the group is still full, it therefore still has nothing to strip or reclaim.
     invariant @has_only_freed(old self) and @groups.has_settings_of(old @groups)
 
+    // No score is above 0 until a target has just one candidate left.
+    if targets.holders == 1 { @score_jobs(full) }
     victim = @choose_victim(full, is_among_sharers: true) else panic("a target has a living holder")
-    targets = @narrow(targets, victim, full)
-    @kill_process(victim, none, full, notify)
+    targets = @narrow(targets, @candidate_of(victim, full), full)
+    @kill(victim, full, notify)
   }
 
   true

@@ -1,39 +1,47 @@
-// Decides who dies when no single death would free a page.
+// Decides who dies when no single candidate's death would free a page.
 //
-// The targets are the winnable pages that have the fewest living holders, and a process's stake is
+// The targets are the winnable pages that the fewest candidates hold, and a candidate's stake is
 // how many of them it holds. A death leaves the victim's targets with one holder fewer, and makes
 // no other page winnable, so the next targets are just those. Stakes are therefore counted once,
 // and then lowered for the pages that each victim doesn't hold.
 //
 // Each target is marked. In the end, only victims hold one, and it's freed. So between requests, no
-// page has a mark, and no living process has a stake.
+// page has a mark, and nobody has a stake.
 
 part of arbiter
 
-// How many living holders each target has, how many targets there are, their mark, and the last
-// victim, which holds them all.
-type Targets { holders: Int, count: Int, mark: Mark = :red, victim: u32? = none }
+// How many candidates hold each target, how many targets there are, their mark, and some processes
+// that hold them all between them.
+type Targets { holders: Int, count: Int, mark: Mark = :red, held_by: Scope }
 
-// Comes once to each page that a victim holds, or else to each that might be winnable, by way of
-// the processes that may be killed.
-type Search { process: u32?, is_for_victim: Bool, blocks: Walk, entries: Span = Span {} }
+// One process, a group's members, or the victims within a group.
+type Scope = lone(u32) | members(u32) | victims(u32)
+
+// Comes to each hold of the processes in a scope.
+type Search {
+  scope: Scope,
+  process: u32? = none,
+  blocks: Walk = Walk { block: none },
+  entries: Span = Span {},
+}
 
 // Finds the first targets and counts everyone's stake, or returns none if no page is winnable.
 fn Arbiter.find_targets(edit self, full: u32) -> Targets? {
-  var targets = Targets { holders: Int.max_value(), count: 0 }, search = @search(none)
-  while @next_page(edit search, full) is some(page) {
-    holders = @pages.count_living(page)
+  var targets = Targets { holders: Int.max_value(), count: 0, held_by: :members(full) }
+  var search = Search { scope: targets.held_by }
+  while @next_page(edit search, is_once: true) is some(page) {
+    holders = @count_candidates(page, full)
     if holders > targets.holders or not @is_winnable(page, full) { continue }
-    if holders < targets.holders { targets = Targets { holders, count: 0 } }
+    if holders < targets.holders { targets = Targets { ..targets, holders, count: 0 } }
     targets.count += 1
   }
 
   if targets.count == 0 { return none }
-  search = @search(none)
-  while @next_page(edit search, full) is some(page) {
-    if @pages.count_living(page) == targets.holders and @is_winnable(page, full) {
+  search = Search { scope: targets.held_by }
+  while @next_page(edit search, is_once: true) is some(page) {
+    if @count_candidates(page, full) == targets.holders and @is_winnable(page, full) {
       @pages.set_mark(page, targets.mark)
-      @add_stakes(page, 1)
+      @add_stakes(page, full, 1)
     }
   }
 
@@ -41,22 +49,30 @@ fn Arbiter.find_targets(edit self, full: u32) -> Targets? {
 }
 
 // Gives up the targets that the next victim doesn't hold, and returns what its death will leave.
-fn Arbiter.narrow(edit self, targets: Targets, victim: u32, full: u32) -> Targets {
-  kept = Targets { ..targets, holders: targets.holders - 1, count: @stakes[victim], victim }
-  if kept.count == targets.count { return kept }
+fn Arbiter.narrow(edit self, targets: Targets, victim: Candidate, full: u32) -> Targets {
+  (living, dead) = match victim {
+    :lone(process) => (Scope.lone(process), Scope.lone(process))
+    :job(job) => (Scope.members(job), Scope.victims(job))
+  }
+
+  // A job outlives its members, and mustn't bring a stake to a later request.
+  count = @stake(victim)
+  @add_stake(victim, -count)
+  kept = Targets { ..targets, holders: targets.holders - 1, count, held_by: dead }
+  if count == targets.count { return kept }
 
   // The victim's targets get the other mark, so those that still have the old one are the rest.
   mark: Mark = if targets.mark is :red { :blue } else { :red }
-  var search = @search(victim)
-  while @next_page(edit search, full) is some(page) {
+  var search = Search { scope: living }
+  while @next_page(edit search) is some(page) {
     if @pages.mark(page) == targets.mark { @pages.set_mark(page, mark) }
   }
 
-  search = @search(targets.victim)
-  while @next_page(edit search, full) is some(page) {
+  search = Search { scope: targets.held_by }
+  while @next_page(edit search) is some(page) {
     if @pages.mark(page) == targets.mark {
       @pages.set_mark(page, :blank)
-      @add_stakes(page, -1)
+      @add_stakes(page, full, -1)
     }
   }
 
@@ -68,40 +84,85 @@ fn Arbiter.is_winnable(self, page: Place, full: u32) -> Bool {
   @groups.tree.is_within(@pages.group(page), full) and @is_held_only_by_members(page, full)
 }
 
-fn Arbiter.add_stakes(edit self, page: Place, change: Int) {
+// How many candidates hold a page, if it's winnable.
+inline fn Arbiter.count_candidates(edit self, page: Place, full: u32) -> Int {
+  if not @jobs.has_any_within(full) { return @pages.count_living(page) }
+
+  @jobs.start_visit()
+  var count = 0, next = @pages.first_living(page)
+  while next is some(hold) {
+    count += Int(@meet(hold, full) is not none)
+    next = @pages.next_living(hold)
+  }
+
+  count
+}
+
+// Changes the stake of each candidate that holds a page.
+fn Arbiter.add_stakes(edit self, page: Place, full: u32, change: Int) {
+  @jobs.start_visit()
   var next = @pages.first_living(page)
   while next is some(hold) {
-    edit stake = @stakes[@pages.holder(hold)]
-    stake = u32(stake + change)
+    if @meet(hold, full) is some(candidate) { @add_stake(candidate, change) }
     next = @pages.next_living(hold)
   }
 }
 
-// Starts a search of a victim's pages, or else of those that might be winnable.
-fn Arbiter.search(self, victim: u32?) -> Search {
-  blocks = if victim is some(process) { @pages.walk(process) } else { Walk { block: none } }
-  Search { process: victim, is_for_victim: victim is not none, blocks }
+inline fn Arbiter.stake(self, candidate: Candidate) -> Int {
+  match candidate {
+    :lone(process) => @stakes[process]
+    :job(job) => @jobs.stake(job)
+  }
 }
 
-fn Arbiter.next_page(edit self, edit search: Search, full: u32) -> Place? {
-  proved require @can_resume(search, full)
-  claim @can_resume(search, full)
+inline fn Arbiter.add_stake(edit self, candidate: Candidate, change: Int) {
+  match candidate {
+    :lone(process) => @stakes[process] = u32(@stakes[process] + change)
+    :job(job) => @jobs.add_stake(job, change)
+  }
+}
+
+// The candidate that a hold belongs to, unless this visit to the page's holders has met it already.
+inline fn Arbiter.meet(edit self, hold: Hold, full: u32) -> Candidate? {
+  candidate = @candidate_of(@pages.holder(hold), full)
+  if candidate is :job(job) and not @jobs.meet(job) { none } else { candidate }
+}
+
+// Returns the page of the next hold. With `is_once`, it skips the holds that don't stand for their
+// pages. A search of a group's members then still comes to each page that only they hold.
+fn Arbiter.next_page(edit self, edit search: Search, is_once: Bool = false) -> Place? {
+  proved require @can_resume(search)
+  claim @can_resume(search)
 
   loop {
     if search.entries.next() is some(entry) {
       hold = @pages.hold_at(entry) else continue
-      if search.is_for_victim or @pages.stands_for_page(hold) { return hold.page }
+      if not is_once or @pages.stands_for_page(hold) { return hold.page }
     } else if @pages.next_entries(edit search.blocks) is some(entries) {
       search.entries = entries
     } else {
-      if search.is_for_victim { return none }
-      process = try @next_member(search.process, full)
+      process = try match search.scope {
+        :lone(only) => if search.process is none { some(only) } else { none }
+        :members(top) | :victims(top) => @next_process(search.process, top)
+      }
+
       search.process = process
-      search.blocks = @pages.walk(process)
+      if @is_in_scope(process, search.scope) { search.blocks = @pages.walk(process) }
     }
   }
 }
 
-spec fn Arbiter.can_resume(self, search: Search, full: u32) -> Bool {
-  search.is_for_victim or search.process is none or @is_inside(search.process, full)
+fn Arbiter.is_in_scope(self, process: u32, scope: Scope) -> Bool {
+  match scope {
+    :lone(only) => process == only
+    :members(top) => @may_kill(process, top)
+    :victims(_) => @processes[process].is_killed
+  }
+}
+
+spec fn Arbiter.can_resume(self, search: Search) -> Bool {
+  match search.scope {
+    :lone(_) => true
+    :members(top) | :victims(top) => search.process is none or @is_inside(search.process, top)
+  }
 }

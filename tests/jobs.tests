@@ -177,6 +177,48 @@ test "the candidate is the highest job that's within the full group" {
   }
 }
 
+test "among sharers, a job counts as one holder" {
+  var t = Tenant.new()
+  (a, b, c, d) = (t.start(t.job), t.start(t.job), t.start(t.job), t.start(t.top))
+  trio = [t.start(t.top), t.start(t.top), t.start(t.top)]
+  _ = t.share([a, b, c, d], 60)
+  _ = t.share(trio, 40)
+  expect t.score() == 0
+  expect t.ask() == [(d, 0, none), (c, 0, t.job), (b, 0, t.job), (a, 60, t.job)]
+  expect t.usage() == 41 and not trio.any(process => t.memory.is_dying(process))
+}
+
+test "a job's stake counts each page once, however many members hold it" {
+  var t = Tenant.new()
+  (a, b, c, d) = (t.start(t.job), t.start(t.job), t.start(t.top), t.start(t.top))
+  _ = t.share([a, b, c], 40)
+  _ = t.share([c, d], 60)
+  expect t.ask() == [(c, 0, none), (d, 60, none)]
+  expect t.score() == 40
+}
+
+test "a job that's the last sharer is judged by what it would free, as a lone process is" {
+  var t = Tenant.new()
+  (a, b, c, d) = (t.start(t.job), t.start(t.job), t.start(t.top), t.start(t.top))
+  _ = t.share([a, b, c], 60)
+  _ = t.share([c, d], 40)
+  expect t.ask() == [(c, 0, none), (b, 0, t.job), (a, 60, t.job)]
+}
+
+test "a job that died as a sharer starts afresh, though its victims still hold pages" {
+  var t = Tenant.new()
+  (a, b, c) = (t.start(t.top), t.start(t.top), t.start(t.job))
+  _ = t.share([a, c], 60)
+  kept = t.share([b, c], 40)
+  expect t.ask() == [(c, 0, t.job), (a, 60, none)]
+
+  (d, e, f) = (t.start(t.top), t.start(t.job), t.start(t.top))
+  for page in kept { t.memory.share_page(d, page) }
+  _ = t.share([e, f], 30)
+  _ = t.share([f, t.monitor], 29)
+  expect t.ask() == [(d, 0, none), (b, 40, none)]
+}
+
 test "reclaim comes first, and a job that was killed can have new members" {
   var t = Tenant.new()
   (a, b) = (t.start(t.job, 49), t.start(t.job, 50))
