@@ -2,7 +2,14 @@
 // the pages, and calls none of the package's code.
 import arbiter { Event, Group, Kill, Kind, Page, Process }
 
-pub data ModelGroup { handle: Group, parent: Group?, limit: Size?, minimum: Size }
+pub data ModelGroup {
+  handle: Group,
+  parent: Group?,
+  limit: Size?,
+  minimum: Size,
+  is_job: Bool = false,
+}
+
 pub data ModelProcess { handle: Process, group: Group, is_exempt: Bool, is_killed: Bool = false }
 
 pub data ModelPage {
@@ -54,6 +61,45 @@ pub fn Model.score(self, process: ModelProcess, top: Group) -> Int? {
   @within(@pages, top).count(page => @living(page) == [process.handle])
 }
 
+// Its members are oldest first.
+data Candidate { job: Group?, members: List<Process> }
+
+fn Model.members(self, top: Group) -> List<Process> {
+  @processes
+    .filter(
+      process => not process.is_exempt and not process.is_killed and @path(process.group).has(top)
+    )
+    .map(process => process.handle)
+}
+
+// The candidates for a group's shortage. The one with the newest member is last.
+fn Model.candidates(self, full: Group) -> List<Candidate> {
+  var found = List<Candidate>()
+  for process in @members(full) {
+    job = @path(@process(process).group)
+      .filter(at => @group(at).is_job and @path(at).has(full))
+      .last()
+    members: List<Process> = if job is some(top) { @members(top) } else { [process] }
+    if members.last() == process { found.push(Candidate { job, members }) }
+  }
+
+  found
+}
+
+fn Model.candidate_score(self, candidate: Candidate, full: Group) -> Int {
+  @within(@pages, full).count(page => {
+    @is_holder(candidate, page) and @living(page).all(holder => candidate.members.has(holder))
+  })
+}
+
+fn Model.is_holder(self, candidate: Candidate, page: ModelPage) -> Bool {
+  @living(page).any(holder => candidate.members.has(holder))
+}
+
+pub fn Model.job_score(self, job: Group, full: Group) -> Int? {
+  @candidate_score(try @candidates(full).first_where(candidate => candidate.job == job), full)
+}
+
 pub fn Model.share(edit self, process: Process, page: ModelPage) {
   at = @pages.find(page) else panic("no such page")
   @pages[at].holders.push(process)
@@ -97,29 +143,30 @@ pub fn Model.make_room(edit self, group: Group, events: [Event]) -> Outcome {
     return :reclaimed
   }
 
-  most = @processes.filter_map(process => @score(process, full)).max() else 0
-  if most > 0 {
-    victim = @processes.filter(process => @score(process, full) == most).reversed()[0].handle
-    @kill(victim, full, events)
-    return :killed
-  }
-
   if @winnable(full).is_empty() {
     expect events.is_empty()
     return :refused(full)
   }
 
-  @check_that_nobody_dies_for_nothing(full, events)
+  @check_the_harm(full, events)
+  candidates = @candidates(full)
+  scores = candidates.map(candidate => @candidate_score(candidate, full))
+  if scores.any(score => score > 0) {
+    expect @kill_whole(highest(candidates, scores), full, events) == events.size
+    return :killed
+  }
+
   var told = 0
   while @group(full).limit == @usage(full) {
-    size =
-      1 + (events[told + 1..].find_where(event => event is :killed(_)) else events.size - told - 1)
-    @kill(@next_sharer(full), full, events[told..told + size])
-    told += size
+    told += @kill_whole(@next_sharer(full), full, events[told..])
   }
 
   expect told == events.size
   :killed_sharers
+}
+
+fn highest(candidates: [Candidate], counts: [Int]) -> Candidate {
+  candidates[counts.find_last_where(count => count == counts.max()) else panic("nobody is left")]
 }
 
 fn Model.winnable(self, full: Group) -> List<ModelPage> {
@@ -128,30 +175,63 @@ fn Model.winnable(self, full: Group) -> List<ModelPage> {
   }))
 }
 
-fn Model.next_sharer(self, full: Group) -> Process {
-  holders = @winnable(full).map(page => @living(page))
-  fewest = holders.map(living => living.size).min()
-  held = @processes.map(process => {
-    holders.count(living => living.size == fewest and living.has(process.handle))
+fn Model.next_sharer(self, full: Group) -> Candidate {
+  candidates = @candidates(full)
+  holders = @winnable(full).map(page => candidates.filter(candidate => @is_holder(candidate, page)))
+  fewest = holders.map(sharers => sharers.size).min()
+  held = candidates.map(candidate => {
+    holders.count(sharers => sharers.size == fewest and sharers.has(candidate))
   })
 
-  @processes[held.find_last_where(count => count == held.max()) else panic("nobody is left")].handle
+  highest(candidates, held)
 }
 
 // Judges a request's victims by the harm, and not by how they're chosen.
-fn Model.check_that_nobody_dies_for_nothing(self, full: Group, events: [Event]) {
+fn Model.check_the_harm(self, full: Group, events: [Event]) {
   victims = events.filter_map(event => if event is :killed(kill) { kill.victim } else { none })
+  expect victims.all(victim => @members(full).has(victim))
+
+  // No job is left broken.
+  for group in @groups.filter(group => group.is_job and @path(group.handle).has(full)) {
+    members = @members(group.handle)
+    expect members.all(member => victims.has(member) == victims.has(members[0]))
+  }
+
+  // No survivor loses a page.
+  for event in events {
+    expect event is not :stripped(holder, _) or victims.has(holder) or @process(holder).is_killed
+  }
+
+  // No candidate dies for nothing.
+  candidates = @candidates(full)
+  dead = candidates.filter(candidate => victims.has(candidate.members[0]))
   expect @within(@pages, full).any(page => {
-    victims.all(victim => @living(page).has(victim) and events.has(:stripped(victim, page.handle)))
+    dead.all(candidate => @is_holder(candidate, page))
+      and page.holders.all(holder => events.has(:stripped(holder, page.handle)))
   })
 
-  expect @winnable(full).all(page => @living(page).size >= victims.size)
+  expect @winnable(full).all(page => {
+    candidates.count(candidate => @is_holder(candidate, page)) >= dead.size
+  })
+}
+
+// Checks that the events start with a candidate's death, and returns how many of them that took.
+fn Model.kill_whole(edit self, candidate: Candidate, full: Group, events: [Event]) -> Size {
+  var told = 0
+  for member in reverse candidate.members {
+    size =
+      1 + (events[told + 1..].find_where(event => event is :killed(_)) else events.size - told - 1)
+    @kill(member, candidate.job, full, events[told..told + size])
+    told += size
+  }
+
+  told
 }
 
 // Checks the events of one death, and applies them.
-fn Model.kill(edit self, victim: Process, full: Group, events: [Event]) {
+fn Model.kill(edit self, victim: Process, job: Group?, full: Group, events: [Event]) {
   pages = @score(@process(victim), full) else panic("that process may not be killed")
-  expect events.first() == :killed(Kill { victim, group: full, pages })
+  expect events.first() == :killed(Kill { victim, group: full, pages, job })
   private = @pages.filter(page => @living(page) == [victim])
   @process(victim).is_killed = true
   @lose(private, events[1..], (process, page) => :stripped(process, page))

@@ -4,7 +4,7 @@
 // index a page gets, how reclaim rounds, and the order of events. Everything is named by its index.
 import arbiter { Kind }
 
-pub type Note = reclaimed(Int, Int) | stripped(Int, Int) | killed(Int, Int, Int)
+pub type Note = reclaimed(Int, Int) | stripped(Int, Int) | killed(Int, Int, Int, Int?)
 pub type Answer = page(Int) | out_of_memory(Int) | killed
 
 type PlainGroup {
@@ -12,6 +12,7 @@ type PlainGroup {
   path: List<Int>,
   limit: Size?,
   minimum: Int,
+  is_job: Bool = false,
   children: List<Int> = [],
   turn: u32 = 0,
   usage: Int = 0,
@@ -28,6 +29,8 @@ type PlainProcess {
 }
 
 type PlainPage { group: Int, kind: Kind, holders: List<Int> }
+
+type Candidate = lone(Int) | job(Int)
 
 // Each list is oldest first.
 pub type PlainArbiter {
@@ -56,10 +59,17 @@ fn PlainArbiter.page(self, index: Int) -> edit PlainPage {
   @pages.get(index) else panic("no such page")
 }
 
-pub fn PlainArbiter.add_group(edit self, group: Int, parent: Int, limit: Size?, minimum: Int) {
+pub fn PlainArbiter.add_group(
+  edit self,
+  group: Int,
+  parent: Int,
+  limit: Size?,
+  minimum: Int,
+  is_job: Bool,
+) {
   var path: List<Int> = [group]
   path.extend(@group(parent).path)
-  @groups[group] = PlainGroup { path, limit, minimum }
+  @groups[group] = PlainGroup { path, limit, minimum, is_job }
   @group(parent).children.push(group)
 }
 
@@ -194,27 +204,65 @@ fn PlainArbiter.give_up(edit self, top: Int, quota: Int, edit notes: List<Note>)
   for (child, pages) in reverse parts { @give_up(child, pages, edit notes) }
 }
 
+// The candidate that a process belongs to, or none if it may not be killed.
+fn PlainArbiter.candidate(self, process: Int, full: Int) -> Candidate? {
+  found = @process(process)
+  if found.is_exempt or found.is_killed { return none }
+  path = @group(found.group).path
+  job = path[..(try path.find(full)) + 1].last_where(at => @group(at).is_job)
+    else return :lone(process)
+  :job(job)
+}
+
+// The candidates that hold each winnable page.
+fn PlainArbiter.holders(self, full: Int) -> List<Set<Candidate>> {
+  @pages.keys().filter(page => @is_winnable(page, full)).map(page => {
+    Set.of(@page(page).holders.filter_map(holder => @candidate(holder, full)))
+  })
+}
+
+pub fn PlainArbiter.job_score(self, job: Int, full: Int) -> Int? {
+  if not @processes.keys().any(process => @candidate(process, full) == :job(job)) { return none }
+  @holders(full).count(holders => holders.size == 1 and holders.has(:job(job)))
+}
+
 fn PlainArbiter.kill_by_score(edit self, full: Int, edit notes: List<Note>) -> Bool {
-  ranks = @processes.map((index, process) => (@score(index, full) else 0, process.born, index))
-  (score, _, victim) = ranks.max() else return false
-  if score > 0 { @kill(victim, full, edit notes) }
-  score > 0
+  private = @holders(full).filter(holders => holders.size == 1)
+  if not private.is_empty() { @kill_top_holder(private, full, edit notes) }
+  not private.is_empty()
 }
 
 fn PlainArbiter.kill_sharers(edit self, full: Int, edit notes: List<Note>) -> Bool {
   while @group(full).limit == @usage(full) {
-    winnable = @pages.keys().filter(page => @is_winnable(page, full))
-    fewest = winnable.map(page => @living(page)).min() else return false
-    nearest = Set.of(winnable.filter(page => @living(page) == fewest))
-    ranks = @processes
-      .filter((_, process) => not process.is_killed)
-      .map((index, process) => (process.held.count(page => nearest.has(page)), process.born, index))
-
-    (_, _, victim) = ranks.max() else panic("nobody is left")
-    @kill(victim, full, edit notes)
+    winnable = @holders(full)
+    fewest = winnable.map(holders => holders.size).min() else return false
+    @kill_top_holder(winnable.filter(holders => holders.size == fewest), full, edit notes)
   }
 
   true
+}
+
+// Kills the candidate that holds the most of some pages.
+fn PlainArbiter.kill_top_holder(
+  edit self,
+  pages: [Set<Candidate>],
+  full: Int,
+  edit notes: List<Note>,
+) {
+  var held = Map<Candidate, Int>()
+  for holders in pages {
+    for holder in holders { held.increment(holder) }
+  }
+
+  by_age = @processes.keys().sorted_by(process => @process(process).born)
+  candidates = by_age.filter_map(process => @candidate(process, full))
+  most = held.values().max()
+  chosen =
+    candidates.last_where(candidate => held.get(candidate) == most) else panic("nobody is left")
+  job: Int? = if chosen is :job(group) { group } else { none }
+  for process in reverse by_age {
+    if @candidate(process, full) == chosen { @kill(process, job, full, edit notes) }
+  }
 }
 
 fn PlainArbiter.is_winnable(self, page: Int, full: Int) -> Bool {
@@ -224,8 +272,8 @@ fn PlainArbiter.is_winnable(self, page: Int, full: Int) -> Bool {
   })
 }
 
-fn PlainArbiter.kill(edit self, victim: Int, full: Int, edit notes: List<Note>) {
-  notes.push(:killed(victim, full, @score(victim, full) else panic("it may not be killed")))
+fn PlainArbiter.kill(edit self, victim: Int, job: Int?, full: Int, edit notes: List<Note>) {
+  notes.push(:killed(victim, full, @score(victim, full) else panic("it may not be killed"), job))
   @process(victim).is_killed = true
   for page in copy @process(victim).held {
     if @living(page) == 0 { @evict(page, edit notes) }

@@ -15,7 +15,7 @@ type Twins {
   pages: Map<Int, Page> = Map(),
 }
 
-fn run(seed: Int, pages: Size, bursts: Size) {
+fn run(seed: Int, pages: Size, bursts: Size, job_chance: F64 = 0.0) {
   var rng = random.new(seed)
   processes = 2 + rng.below(30)
   options = Options {
@@ -39,7 +39,7 @@ fn run(seed: Int, pages: Size, bursts: Size) {
     groups: [root],
   }
 
-  for _ in 1..options.groups { twins.add_group(pages) }
+  for _ in 1..options.groups { twins.add_group(pages, job_chance) }
   for _ in 0..processes { twins.add_process() }
   for _ in 0..bursts {
     at = twins.rng.below(processes)
@@ -55,18 +55,25 @@ fn run(seed: Int, pages: Size, bursts: Size) {
     }
   }
 
+  for job in twins.groups {
+    for group in twins.groups {
+      expect twins.memory.job_score(job, group) == twins.plain.job_score(job.index, group.index)
+    }
+  }
+
   for _ in 0..processes { twins.exit(0) }
   expect twins.memory.usage(root) == 0
 }
 
 fn Twins.any_group(edit self) -> Group { @groups[@rng.below(@groups.size)] }
 
-fn Twins.add_group(edit self, pages: Size) {
+fn Twins.add_group(edit self, pages: Size, job_chance: F64) {
   parent = @any_group()
   limit: Size? = if @rng.chance(0.5) { @rng.below(pages) } else { none }
   minimum = if @rng.chance(0.5) { @rng.below(pages) / 3 } else { 0 }
-  group = @memory.add_group(parent, limit, minimum)
-  @plain.add_group(group.index, parent.index, limit, minimum)
+  is_job = job_chance > 0.0 and @rng.chance(job_chance)
+  group = @memory.add_group(parent, limit, minimum, is_job)
+  @plain.add_group(group.index, parent.index, limit, minimum, is_job)
   @groups.push(group)
 }
 
@@ -136,7 +143,7 @@ fn Twins.note(self, event: Event) -> Note {
   match event {
     :reclaimed(process, page) => :reclaimed(process.index, page.index)
     :stripped(process, page) => :stripped(process.index, page.index)
-    :killed(kill) => :killed(kill.victim.index, kill.group.index, kill.pages)
+    :killed(kill) => :killed(kill.victim.index, kill.group.index, kill.pages, kill.job?.index)
   }
 }
 
@@ -174,4 +181,16 @@ test "a small machine gives the plain arbiter's answers" (seed: u32, pages: u8) 
 test "so do long runs, on machines of several sizes" {
   set_time_limit(120s)
   for seed in 0..12 { run(seed, pages: 8 << (seed % 4 * 2), bursts: 1500) }
+}
+
+test "so does a small machine with jobs" (seed: u32, pages: u8) {
+  set_time_limit(120s)
+  run(seed, Int(pages) + 1, bursts: 100, job_chance: 0.5)
+}
+
+test "so do long runs with jobs" {
+  set_time_limit(120s)
+  for seed in 0..12 {
+    run(seed, pages: 8 << (seed % 4 * 2), bursts: 1500, job_chance: 0.5)
+  }
 }

@@ -8,11 +8,12 @@ type Run {
   memory: Arbiter,
   model: Model,
   rng: Rng,
+  job_chance: F64,
   outcomes: List<Outcome> = [],
   events: List<Event> = [],
 }
 
-fn run(seed: Int, charge_batch: Int, steps: Size) -> Run {
+fn run(seed: Int, charge_batch: Int, steps: Size, job_chance: F64 = 0.0) -> Run {
   var rng = random.new(seed)
   options = Options {
     pages: 4 + rng.below(20),
@@ -24,7 +25,7 @@ fn run(seed: Int, charge_batch: Int, steps: Size) -> Run {
     reclaim_divisor: 1 + rng.below(12),
   }
 
-  var state = Run.new(options, rng)
+  var state = Run.new(options, rng, job_chance)
   for _ in 0..steps {
     state.step()
     state.compare()
@@ -35,18 +36,19 @@ fn run(seed: Int, charge_batch: Int, steps: Size) -> Run {
 
 // Each new page is shared at once, so that single deaths seldom free anything. Most victims are
 // stuck, and there are enough processes for a page's holders to outgrow its chain.
-fn run_with_forks(seed: Int, steps: Size) -> Run {
+fn run_with_forks(seed: Int, steps: Size, job_chance: F64 = 0.0) -> Run {
   var rng = random.new(seed)
   options = Options {
     pages: 2 + rng.below(12),
-    groups: 1 + rng.below(4),
+    groups: if job_chance > 0.0 { 3 + rng.below(6) } else { 1 + rng.below(4) },
     processes: 14,
     shares: 200,
   }
 
   share_chance = 0.2 + 0.8 * rng.float()
   exempt_chance = 0.1 * rng.float()
-  var state = Run.new(options, rng)
+  var state = Run.new(options, rng, job_chance)
+  while state.model.groups.size < options.groups { state.add_group() }
   for _ in 0..steps {
     while state.model.processes.size < options.processes { state.add_process(exempt_chance) }
     state.fork(share_chance)
@@ -63,11 +65,11 @@ fn run_with_forks(seed: Int, steps: Size) -> Run {
   state
 }
 
-fn Run.new(options: Options, rng: Rng) -> Run {
+fn Run.new(options: Options, rng: Rng, job_chance: F64) -> Run {
   memory = Arbiter.new(options)
   root = ModelGroup { handle: memory.root(), parent: none, limit: options.pages, minimum: 0 }
   model = Model { groups: [root], reclaim_divisor: options.reclaim_divisor }
-  var state = Run { options, memory, model, rng }
+  var state = Run { options, memory, model, rng, job_chance }
   for _ in 0..3 { state.add_group() }
   state
 }
@@ -112,8 +114,9 @@ fn Run.add_group(edit self) {
   } else if @model.groups.size == @options.groups {
     expect @memory.add_group(parent) fails :too_many_groups
   } else {
-    handle = @memory.add_group(parent, limit, minimum)
-    @model.groups.push(ModelGroup { handle, parent, limit, minimum })
+    is_job = @job_chance > 0.0 and @rng.chance(@job_chance)
+    handle = @memory.add_group(parent, limit, minimum, is_job)
+    @model.groups.push(ModelGroup { handle, parent, limit, minimum, is_job })
   }
 }
 
@@ -199,6 +202,10 @@ fn Run.compare(self) {
     usage = @memory.usage(group.handle)
     expect usage == @model.usage(group.handle)
     if group.limit is some(limit) { expect usage <= limit }
+    for job in @model.groups {
+      expected = if job.is_job { @model.job_score(job.handle, group.handle) } else { none }
+      expect @memory.job_score(job.handle, group.handle) == expected
+    }
   }
 
   for page in @model.pages { expect @memory.charged_to(page.handle) == page.group }
@@ -253,4 +260,27 @@ test "long runs of forks agree too, and kill many sharers" {
 
   expect outcomes.count(seen => seen is :killed_sharers) >= 500 and idle_deaths >= 1000
   expect outcomes.count(seen => seen is :refused(_)) >= 20
+}
+
+test "the arbiter agrees with the model when some groups are jobs" (seed: u32, batch: Batch) {
+  set_time_limit(120s)
+  _ = run(seed, batch, steps: 200, job_chance: 0.5)
+}
+
+test "it agrees when jobs share nearly every page" (seed: u32) {
+  set_time_limit(120s)
+  _ = run_with_forks(seed, steps: 40, job_chance: 0.6)
+}
+
+test "long runs with jobs agree too, and kill many, both by score and as sharers" {
+  set_time_limit(120s)
+  var outcomes = List<Outcome>(), deaths_with_jobs = 0
+  for seed in 0..30 {
+    state = run_with_forks(seed, steps: 300, job_chance: 0.6)
+    outcomes.extend(state.outcomes)
+    deaths_with_jobs += state.events.count(event => event is :killed(kill) and kill.job is not none)
+  }
+
+  expect outcomes.count(seen => seen is :killed_sharers) >= 300 and deaths_with_jobs >= 1000
+  expect outcomes.count(seen => seen is :killed) >= 300
 }
