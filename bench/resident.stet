@@ -184,6 +184,20 @@ fn kill_many_sharers() -> Arbiter {
   memory
 }
 
+// A huge job shares one page, among many jobs that are scored and spared.
+fn kill_a_huge_job() -> Arbiter {
+  count = 1 << 18
+  var memory =
+    Arbiter.new(Options { pages: 1, groups: count + 2, processes: count + 1, shares: count })
+  monitor = memory.add_process(memory.root(), is_exempt: true)
+  for _ in 0..count { _ = memory.add_group(memory.root(), is_job: true) }
+  job = memory.add_group(memory.root(), is_job: true)
+  page = take_one(edit memory, memory.add_process(job), :essential)
+  for _ in 1..count { memory.share_page(memory.add_process(job), page) }
+  measure("kill a huge job", edit memory, monitor, events: 2 * count)
+  memory
+}
+
 type Limit { group: Group, pages: Size }
 
 // A group, with the limits that it's under.
@@ -202,7 +216,7 @@ type SparseMachine {
 }
 
 // Each process that fills its group forks that many children, which share all that it took.
-fn run_a_sparse_machine(seed: Int, forks: Size) -> Arbiter {
+fn run_a_sparse_machine(seed: Int, forks: Size, has_jobs: Bool = false) -> Arbiter {
   var rng = random.new(seed)
   tenants = seed % 8
   rounds = 60
@@ -219,7 +233,10 @@ fn run_a_sparse_machine(seed: Int, forks: Size) -> Arbiter {
   group = if is_root_full { memory.root() } else { memory.add_group(memory.root(), limit: pages) }
   top = Tenant { group, limits: [Limit { group, pages }] }
   var machine = SparseMachine { memory, rng, pages, tenants: [top] }
-  for _ in 0..tenants { machine.add_tenant() }
+  for _ in 0..tenants {
+    machine.add_tenant(is_job: has_jobs and machine.rng.chance(0.7))
+  }
+
   for _ in 0..rounds { machine.run_a_round(forks) }
 
   if machine.emergencies < rounds / 2 { panic("the machine had too few emergencies") }
@@ -229,7 +246,7 @@ fn run_a_sparse_machine(seed: Int, forks: Size) -> Arbiter {
 
 fn SparseMachine.any_tenant(edit self) -> Tenant { @tenants[@rng.below(@tenants.size)] }
 
-fn SparseMachine.add_tenant(edit self) {
+fn SparseMachine.add_tenant(edit self, is_job: Bool) {
   // The groups in the gap have either each had a page, or are in some tenant and never had one.
   is_visited = @rng.chance(0.6)
   home = if is_visited { @memory.root() } else { @any_tenant().group }
@@ -243,7 +260,7 @@ fn SparseMachine.add_tenant(edit self) {
 
   parent = @any_tenant()
   pages = 1 + @rng.below(@pages)
-  group = @memory.add_group(parent.group, limit: pages, minimum: @rng.below(pages))
+  group = @memory.add_group(parent.group, limit: pages, minimum: @rng.below(pages), is_job)
   @tenants.push(Tenant { group, limits: parent.limits + [Limit { group, pages }] })
 }
 
@@ -316,6 +333,8 @@ fn main() {
     5 => kill_scattered_processes()
     6..=45 => run_a_sparse_machine(seed: case, forks: 0)
     46 => kill_many_sharers()
-    else => run_a_sparse_machine(seed: case, forks: 1 + case % 12)
+    47..=58 => run_a_sparse_machine(seed: case, forks: 1 + case % 12)
+    59 => kill_a_huge_job()
+    else => run_a_sparse_machine(seed: case, forks: case % 5, has_jobs: true)
   }
 }

@@ -135,7 +135,55 @@ fn kill_all_sharers_but_one() {
   ensure(living == 1 and memory.usage(memory.root()) == count, "the monitor gets the freed page")
 }
 
+// A fork bomb shares one page, and its processes take turns among the job's groups. If it shares a
+// page with each of two outsiders, it dies as a sharer, and then the newer of those does.
+fn kill_a_fork_bomb(groups: Size, has_outsiders: Bool) -> Duration {
+  count = 50_000
+  var memory =
+    Arbiter.new(Options { pages: 2, groups: groups + 1, processes: count + 3, shares: count + 1 })
+  root = memory.root()
+  job = memory.add_group(root, is_job: true)
+  var homes = [job].list(), bomb = List<Process>()
+  for _ in 1..groups { homes.push(memory.add_group(job)) }
+
+  monitor = memory.add_process(root, is_exempt: true)
+  var outsiders = List<Process>()
+  if has_outsiders {
+    outsiders = [memory.add_process(root), memory.add_process(root)]
+  }
+
+  for number in 0..count { bomb.push(memory.add_process(homes[number * 7919 % groups])) }
+  page = memory.take_page(bomb[0], :essential, _ => {})
+  for process in bomb[1..] + outsiders.last_items(1) { memory.share_page(process, page) }
+
+  other = memory.take_page(outsiders.first() else monitor, :essential, _ => {})
+  if has_outsiders { memory.share_page(bomb[0], other) }
+
+  var living = count
+  start = Clock.monotonic()
+  _ = memory.take_page(monitor, :essential, event => if event is :killed(kill) {
+    if living > 0 {
+      living -= 1
+      ensure(kill.victim == bomb[living] and kill.job == job, "the job dies, newest first")
+    } else {
+      ensure(kill.victim == outsiders.last() and kill.job is none, "the newer outsider dies last")
+    }
+  })
+
+  elapsed = Clock.monotonic() - start
+  ensure(living == 0 and memory.charged_to(page) is none, "the job's page is freed")
+  elapsed
+}
+
 fn main() {
+  // These take a few hundredths of a second, so three slow runs in a row aren't chance.
+  for (groups, has_outsiders) in [(1, false), (1, true), (50_000, false), (50_000, true)] {
+    ensure(
+      [1, 2, 3].any(_ => kill_a_fork_bomb(groups, has_outsiders) < 1s),
+      "a fork bomb dies in under a second",
+    )
+  }
+
   take_over_a_machine()
   crowd_a_deep_group()
   keep_pages_far_apart()
