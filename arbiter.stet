@@ -10,13 +10,14 @@ part candidates, pressure, sharers
 import ./core/abandoned { Abandoned, fits_larger, fits_smaller }
 import ./core/chains { Chains, no_list }
 import ./core/groups { Groups }
-import ./core/jobs { Jobs }
+import ./core/jobs { Candidate, Jobs }
 import ./core/ledger { Place, Span }
 import ./core/pages { Change, Hold, Mark, Pages, Standing, Walk, batch_size }
 import ./core/reclaim { Planner, Quota, taken_within }
 import ./core/scores { Scores }
 import ./core/pool { Pool }
 import ./core/stack { Stack }
+import ./core/stakes { Stakes }
 import ./core/tree { Tree, vacant }
 
 pub type Group = tree.Group
@@ -116,8 +117,9 @@ pub unique type Arbiter {
   // Each group's own processes.
   members: Chains,
   scores: Scores,
-  // Each lone process's stake, which sharers.stet explains.
-  stakes: List<u32>,
+  // Each job's score, as it was last worked out for a shortage.
+  job_scores: List<u32>,
+  stakes: Stakes,
   // The members of a job that are yet to die with it. The newest is on top.
   doomed: Stack<u32>,
   planner: Planner,
@@ -187,7 +189,8 @@ pub fn Arbiter.new(options: Options) -> Arbiter {
     vacant_processes: Pool.new(options.processes),
     members: Chains.new(options.processes, options.groups),
     scores: Scores.new(options.processes, levels: min(options.depth + 1, options.groups)),
-    stakes: List.filled(options.processes, u32(0)),
+    job_scores: List.filled(options.groups, u32(0)),
+    stakes: Stakes.new(options.processes, options.groups),
     doomed: Stack.empty(options.processes, blank: u32(0)),
     planner: Planner.new(options.groups),
     max_depth: options.depth,
@@ -223,7 +226,14 @@ pub fn Arbiter.add_group(
   added = @groups.add(slot, limit, minimum)
   proof fits_larger(@abandoned, @groups.tree, smaller, added)
   group = added else fail Refusal.too_many_groups
-  if is_job { @jobs.add(@groups.tree, group) }
+  if is_job {
+    @jobs.add(@groups.tree, group)
+
+    // An emergency mustn't be the first to write these.
+    @job_scores[group] = 0
+    @stakes.clear(:job(group))
+  }
+
   @planner.prepare(group)
   @groups.tree.handle(group)
 }
@@ -261,7 +271,7 @@ pub fn Arbiter.add_process(edit self, group: Group, is_exempt: Bool = false) -> 
   @processes[slot] = ProcessSlot { serial: @last_process_serial, group: group_slot, is_exempt }
   @members.push(group_slot, slot)
   @scores.clear(slot, @groups.tree.depth(group_slot))
-  @stakes[slot] = 0
+  @stakes.clear(:lone(slot))
   @doomed.prepare(slot, blank: 0)
   @pages.admit(slot)
   @process_handle(slot)

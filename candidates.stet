@@ -9,8 +9,6 @@
 
 part of arbiter
 
-type Candidate = lone(u32) | job(u32)
-
 inline fn Arbiter.candidate_of(self, process: u32, full: u32) -> Candidate {
   if @job_of(@processes[process].group, full) is some(job) { :job(job) } else { :lone(process) }
 }
@@ -24,7 +22,7 @@ inline fn Arbiter.job_of(self, group: u32, full: u32) -> u32? {
 inline fn Arbiter.candidate_score(self, candidate: Candidate, full: u32) -> Int {
   match candidate {
     :lone(process) => @private_within(process, full)
-    :job(job) => @jobs.score(job)
+    :job(job) => @job_scores[job]
   }
 }
 
@@ -35,7 +33,7 @@ fn Arbiter.score_jobs(edit self, full: u32) {
   var next: u32? = full
   while next is some(group) {
     if @jobs.has(group) and @job_of(group, full) == group {
-      @jobs.set_score(group, @count_score(group, full) else 0)
+      @job_scores[group] = u32(@count_score(group, full) else 0)
     }
 
     next = @groups.tree.next_within(group, full)
@@ -65,7 +63,7 @@ fn Arbiter.count_inner_pages(self, member: u32, job: u32, full: u32) -> Size {
     for entry in entries {
       hold = @pages.hold_at(entry) else continue
       if @pages.stands_for_page(hold)
-          and @pages.count_living(hold.page) > 1
+          and @pages.living(hold.page) is :several
           and @groups.tree.is_within(@pages.group(hold.page), full)
           and @is_held_only_by_members(hold.page, job) {
         pages += 1

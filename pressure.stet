@@ -205,7 +205,7 @@ fn Arbiter.choose_victim(self, full: u32, is_among_sharers: Bool = false) -> u32
 
       candidate: Candidate = if job is some(whole) { :job(whole) } else { :lone(process) }
       score = @candidate_score(candidate, full)
-      stake = if is_among_sharers { @stake(candidate) } else { 0 }
+      stake = if is_among_sharers { @stakes.of(candidate) } else { 0 }
       rank = (score, stake, @processes[process].serial)
       if (score > 0 or stake > 0) and rank > best and @may_kill(process, full) {
         victim = process

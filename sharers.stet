@@ -56,8 +56,8 @@ fn Arbiter.narrow(edit self, targets: Targets, victim: Candidate, full: u32) -> 
   }
 
   // A job outlives its members, and mustn't bring a stake to a later request.
-  count = @stake(victim)
-  @add_stake(victim, -count)
+  count = @stakes.of(victim)
+  @stakes.clear(victim)
   kept = Targets { ..targets, holders: targets.holders - 1, count, held_by: dead }
   if count == targets.count { return kept }
 
@@ -88,10 +88,10 @@ fn Arbiter.is_winnable(self, page: Place, full: u32) -> Bool {
 inline fn Arbiter.count_candidates(edit self, page: Place, full: u32) -> Int {
   if not @jobs.has_any_within(full) { return @pages.count_living(page) }
 
-  @jobs.start_visit()
+  @stakes.start_visit()
   var count = 0, next = @pages.first_living(page)
   while next is some(hold) {
-    count += Int(@meet(hold, full) is not none)
+    count += Int(@stakes.meet(@candidate_of(@pages.holder(hold), full)))
     next = @pages.next_living(hold)
   }
 
@@ -100,32 +100,13 @@ inline fn Arbiter.count_candidates(edit self, page: Place, full: u32) -> Int {
 
 // Changes the stake of each candidate that holds a page.
 fn Arbiter.add_stakes(edit self, page: Place, full: u32, change: Int) {
-  @jobs.start_visit()
+  @stakes.start_visit()
   var next = @pages.first_living(page)
   while next is some(hold) {
-    if @meet(hold, full) is some(candidate) { @add_stake(candidate, change) }
+    candidate = @candidate_of(@pages.holder(hold), full)
+    if @stakes.meet(candidate) { @stakes.add(candidate, change) }
     next = @pages.next_living(hold)
   }
-}
-
-inline fn Arbiter.stake(self, candidate: Candidate) -> Int {
-  match candidate {
-    :lone(process) => @stakes[process]
-    :job(job) => @jobs.stake(job)
-  }
-}
-
-inline fn Arbiter.add_stake(edit self, candidate: Candidate, change: Int) {
-  match candidate {
-    :lone(process) => @stakes[process] = u32(@stakes[process] + change)
-    :job(job) => @jobs.add_stake(job, change)
-  }
-}
-
-// The candidate that a hold belongs to, unless this visit to the page's holders has met it already.
-inline fn Arbiter.meet(edit self, hold: Hold, full: u32) -> Candidate? {
-  candidate = @candidate_of(@pages.holder(hold), full)
-  if candidate is :job(job) and not @jobs.meet(job) { none } else { candidate }
 }
 
 // Returns the page of the next hold. With `is_once`, it skips the holds that don't stand for their
