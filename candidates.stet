@@ -18,14 +18,6 @@ inline fn Arbiter.job_of(self, group: u32, full: u32) -> u32? {
   @jobs.highest(@groups.tree, group, full)
 }
 
-// A job's score is the one that was last worked out for it.
-inline fn Arbiter.candidate_score(self, candidate: Candidate, full: u32) -> Int {
-  match candidate {
-    :lone(process) => @private_within(process, full)
-    :job(job) => @job_scores[job]
-  }
-}
-
 // Works out the score of each job that's a candidate.
 fn Arbiter.score_jobs(edit self, full: u32) {
   if not @jobs.has_any_within(full) { return }

@@ -189,6 +189,7 @@ fn Arbiter.choose_victim(self, full: u32, is_among_sharers: Bool = false) -> u32
     }
 
     job = @job_of(group, full)
+    height = @groups.tree.depth(group) - @groups.tree.depth(full)
     var next_member = @members.first(group)
     while next_member is some(process) {
       invariant best.0 == @score_of(victim, full)
@@ -204,7 +205,11 @@ fn Arbiter.choose_victim(self, full: u32, is_among_sharers: Bool = false) -> u32
       }
 
       candidate: Candidate = if job is some(whole) { :job(whole) } else { :lone(process) }
-      score = @candidate_score(candidate, full)
+      score = match candidate {
+        :lone(_) => @scores.within(process, height)
+        :job(whole) => Int(@job_scores[whole])
+      }
+
       stake = if is_among_sharers { @stakes.of(candidate) } else { 0 }
       rank = (score, stake, @processes[process].serial)
       if (score > 0 or stake > 0) and rank > best and @may_kill(process, full) {

@@ -34,14 +34,19 @@ fn Arbiter.find_targets(edit self, full: u32) -> Targets? {
     if holders > targets.holders or not @is_winnable(page, full) { continue }
     if holders < targets.holders { targets = Targets { ..targets, holders, count: 0 } }
     targets.count += 1
+    @pages.set_mark(page, targets.mark)
   }
 
   if targets.count == 0 { return none }
+
+  // A page may have been marked before one with fewer holders was found.
   search = Search { scope: targets.held_by }
   while @next_page(edit search, is_once: true) is some(page) {
-    if @count_candidates(page, full) == targets.holders and @is_winnable(page, full) {
-      @pages.set_mark(page, targets.mark)
+    if @pages.mark(page) != targets.mark { continue }
+    if @count_candidates(page, full) == targets.holders {
       @add_stakes(page, full, 1)
+    } else {
+      @pages.set_mark(page, :blank)
     }
   }
 
@@ -69,7 +74,7 @@ fn Arbiter.narrow(edit self, targets: Targets, victim: Candidate, full: u32) -> 
   }
 
   search = Search { scope: targets.held_by }
-  while @next_page(edit search) is some(page) {
+  while @next_page(edit search, is_once: targets.held_by is :members(_)) is some(page) {
     if @pages.mark(page) == targets.mark {
       @pages.set_mark(page, :blank)
       @add_stakes(page, full, -1)
@@ -111,7 +116,7 @@ fn Arbiter.add_stakes(edit self, page: Place, full: u32, change: Int) {
 
 // Returns the page of the next hold. With `is_once`, it skips the holds that don't stand for their
 // pages. A search of a group's members then still comes to each page that only they hold.
-fn Arbiter.next_page(edit self, edit search: Search, is_once: Bool = false) -> Place? {
+inline fn Arbiter.next_page(edit self, edit search: Search, is_once: Bool = false) -> Place? {
   proved require @can_resume(search)
   claim @can_resume(search)
 
@@ -119,17 +124,25 @@ fn Arbiter.next_page(edit self, edit search: Search, is_once: Bool = false) -> P
     if search.entries.next() is some(entry) {
       hold = @pages.hold_at(entry) else continue
       if not is_once or @pages.stands_for_page(hold) { return hold.page }
-    } else if @pages.next_entries(edit search.blocks) is some(entries) {
-      search.entries = entries
     } else {
-      process = try match search.scope {
-        :lone(only) => if search.process is none { some(only) } else { none }
-        :members(top) | :victims(top) => @next_process(search.process, top)
-      }
-
-      search.process = process
-      if @is_in_scope(process, search.scope) { search.blocks = @pages.walk(process) }
+      search.entries = try @next_entries(edit search)
     }
+  }
+}
+
+fn Arbiter.next_entries(edit self, edit search: Search) -> Span? {
+  proved require @can_resume(search)
+  claim @can_resume(search)
+
+  loop {
+    if @pages.next_entries(edit search.blocks) is some(entries) { return entries }
+    process = try match search.scope {
+      :lone(only) => if search.process is none { some(only) } else { none }
+      :members(top) | :victims(top) => @next_process(search.process, top)
+    }
+
+    search.process = process
+    if @is_in_scope(process, search.scope) { search.blocks = @pages.walk(process) }
   }
 }
 
