@@ -10,7 +10,7 @@ part candidates, pressure, sharers
 import ./core/abandoned { Abandoned, fits_larger, fits_smaller }
 import ./core/chains { Chains, no_list }
 import ./core/groups { Groups }
-import ./core/jobs { Candidate, Jobs }
+import ./core/jobs { Candidate, Jobs, fit_larger, fit_smaller, is_highest, shares_highest }
 import ./core/ledger { Place, Span }
 import ./core/pages { Change, Hold, Mark, Pages, Standing, Walk, batch_size }
 import ./core/reclaim { Planner, Quota, taken_within }
@@ -129,7 +129,8 @@ pub unique type Arbiter {
 }
   // Every page in use is charged to exactly one group, and no group is charged for anything else.
   claim every group: u32 { @groups.used_by(group) == @pages.count(group) }
-  claim @abandoned.fits(@groups.tree)
+  claim @abandoned.fits(@groups.tree) and @jobs.fits(@groups.tree)
+  claim not @jobs.includes(tree.root)
   // Each process is a member of its group, which keeps that from being removed.
   claim @members.is_sound() and @members.node_count == @processes.size
   claim @vacant_processes.is_sound() and @last_process_serial >= 0
@@ -157,7 +158,9 @@ pub unique type Arbiter {
     every process: u32 { not @is_new_victim(process, old self) }
   }
   // What the other methods leave alone.
-  claim every method except [add_group, remove_group] { @groups.has_settings_of(old @groups) }
+  claim every method except [add_group, remove_group] {
+    @groups.has_settings_of(old @groups) and identical(@jobs, old @jobs)
+  }
   claim every method except [
     add_process,
     exit,
@@ -174,7 +177,7 @@ claim never uses Arbiter.strip except [Arbiter.relieve]
 claim never uses Arbiter.reclaim except [Arbiter.relieve]
 claim never uses Arbiter.drop except [Arbiter.relieve]
 claim never uses Arbiter.kill except [Arbiter.relieve]
-claim never uses Arbiter.kill_process except [Arbiter.relieve]
+claim never uses Arbiter.kill_process except [Arbiter.kill]
 
 pub fn Arbiter.new(options: Options) -> Arbiter {
   claim result.groups.limit_of(tree.root) == options.pages
@@ -220,11 +223,15 @@ pub fn Arbiter.add_group(
       and (limit is none or limit == @groups.limit_of(result.index))
   }
 
+  // It's a job just if that was asked for, and no other group becomes one or stops being one.
+  claim @jobs.extends(old @jobs, if succeeds and is_job { result.index } else { none })
+
   slot = @find_group(parent)
   if @groups.tree.depth(slot) == @max_depth { fail Refusal.too_deep }
   spec smaller = @groups.tree
   added = @groups.add(slot, limit, minimum)
   proof fits_larger(@abandoned, @groups.tree, smaller, added)
+  proof fit_larger(@jobs, @groups.tree, smaller, added)
   group = added else fail Refusal.too_many_groups
   if is_job {
     @jobs.add(@groups.tree, group)
@@ -242,6 +249,9 @@ pub fn Arbiter.add_group(
 pub fn Arbiter.remove_group(edit self, group: Group) fails Refusal {
   claim never allocates
   claim (old @groups).extends(@groups, if succeeds { group.index } else { none })
+  claim every other: u32 {
+    @jobs.includes(other) == (old @jobs.includes(other) and (fails or other != group.index))
+  }
 
   slot = @find_group(group)
   if @members.first(slot) is not none
@@ -254,6 +264,7 @@ pub fn Arbiter.remove_group(edit self, group: Group) fails Refusal {
   if @jobs.has(slot) { @jobs.remove(@groups.tree, slot) }
   @groups.remove(slot)
   proof fits_smaller(@abandoned, larger, @groups.tree, slot)
+  proof fit_smaller(@jobs, larger, @groups.tree, slot)
 }
 
 // Adds a process. One that's exempt is never killed, but its disposable pages can be reclaimed.
@@ -308,7 +319,10 @@ pub fn Arbiter.take_page(edit self, process: Process, kind: Kind, notify: fn(Eve
   }
 
   // Nor is it refused while the full group has anything to give, or after killing anyone.
-  claim if fails :out_of_memory(full) { @has_nothing_to_give(full.index) }
+  claim if fails :out_of_memory(full) {
+    @has_nothing_to_give(full.index) and @is_top_score(0, full.index)
+  }
+
   claim if fails :out_of_memory(_) { identical(@processes, old @processes) }
 
   // The page is charged to the process's own group.
@@ -417,6 +431,12 @@ pub fn Arbiter.score(self, process: Process, group: Group) -> Int? fails Refusal
 // couldn't be the victim of that group's shortage. It visits each hold that they have on a page
 // that has been shared.
 pub fn Arbiter.job_score(self, job: Group, group: Group) -> Int? fails Refusal {
+  claim if succeeds {
+    (result is none)
+      == (@jobs.highest_of(@groups.tree, job.index, group.index) != job.index
+        or @has_no_members(job.index))
+  }
+
   slot = @find_group(job)
   full = @find_group(group)
   if @job_of(slot, full) != slot { return none }

@@ -20,10 +20,33 @@ inline fn Arbiter.job_of(self, group: u32, full: u32) -> u32? {
 
 // Works out the score of each job that's a candidate.
 fn Arbiter.score_jobs(edit self, full: u32) {
-  if not @jobs.has_any_within(full) { return }
+  claim identical(self, Arbiter { ..old self, job_scores: @job_scores })
+
+  // No job's score is less than a member's own. That it's right is only tested.
+  claim every process: u32 { @is_counted(process, full) }
+
+  spec tree = @groups.tree
+  prove every process: u32 {
+    if @job_in(process, full) is some(job) {
+      @jobs.includes(job)
+        and tree.contains(full, job)
+        and @jobs.highest_of(tree, job, full) == job
+        and (@is_fair_victim(process, job) or not @is_fair_victim(process, full))
+    }
+  } by {
+    is_highest(@jobs, tree, @group_of(process), full)
+  }
+
+  if not @jobs.has_any_within(@groups.tree, full) { return }
 
   var next: u32? = full
   while next is some(group) {
+    invariant identical(self, Arbiter { ..old self, job_scores: @job_scores })
+    invariant every process: u32 {
+      @is_counted(process, full)
+        or (@job_in(process, full) is some(job) and tree.is_ahead(full, next, job))
+    }
+
     if @jobs.has(group) and @job_of(group, full) == group {
       @job_scores[group] = u32(@count_score(group, full) else 0)
     }
@@ -35,8 +58,21 @@ fn Arbiter.score_jobs(edit self, full: u32) {
 // Counts the pages charged within the full group that a job's members hold, and no other living
 // process does. Returns none if it has no members.
 fn Arbiter.count_score(self, job: u32, full: u32) -> Int? {
+  claim (result is none) == @has_no_members(job)
+  claim every member: u32 {
+    if @is_fair_victim(member, job) { result is some(score) and @score_of(member, full) <= score }
+  }
+
   var pages = 0, has_members = false, next = @next_process(none, job)
   while next is some(process) {
+    invariant pages >= 0 and (next is none or @is_inside(next, job))
+    invariant not (has_members and @has_no_members(job))
+    invariant every member: u32 {
+      if @is_fair_victim(member, job) and not @is_ahead(job, next, member) {
+        has_members and @score_of(member, full) <= pages
+      }
+    }
+
     if @may_kill(process, job) {
       pages += @private_within(process, full) + @count_inner_pages(process, job, full)
       has_members = true
@@ -79,20 +115,39 @@ fn Arbiter.is_held_only_by_members(self, page: Place, top: u32) -> Bool {
 
 // Lists a job's members as doomed.
 fn Arbiter.line_up(edit self, job: u32) {
+  claim identical(self, Arbiter { ..old self, doomed: @doomed })
+  claim every process: u32 {
+    @doomed.list().count_of(process) == Int(@is_fair_victim(process, job))
+  }
+
   @doomed.clear()
   var next = @next_process(none, job)
   while next is some(process) {
+    invariant identical(self, Arbiter { ..old self, doomed: @doomed })
+    invariant next is none or @is_inside(next, job)
+    invariant every other: u32 {
+      @doomed.list().count_of(other)
+        == Int(@is_fair_victim(other, job) and not @is_ahead(job, next, other))
+    }
+
     if @may_kill(process, job) { @doomed.push(process) }
     next = @next_process(process, job)
   }
 
-  @doomed.sort((first, second) => @processes[first].serial < @processes[second].serial)
+  @doomed.sort_by(process => @processes[process].serial)
 }
 
 // The next process in a walk of a group and those below it, or else the first.
 fn Arbiter.next_process(self, previous: u32?, top: u32) -> u32? {
   proved require previous is none or @is_inside(previous, top)
   claim result is none or @is_inside(result, top)
+
+  // The walk meets each process there once.
+  claim every other: u32 {
+    not @is_inside(other, top)
+      or @is_ahead(top, result, other)
+        == (previous is none or (other != previous and @is_ahead(top, previous, other)))
+  }
 
   var group = top, next = @members.first(top)
   if previous is some(process) {
@@ -101,6 +156,15 @@ fn Arbiter.next_process(self, previous: u32?, top: u32) -> u32? {
   }
 
   while next is none {
+    invariant @groups.tree.contains(top, group)
+    invariant if next is some(at) { @members.list_of(at) == group }
+    invariant every other: u32 {
+      if @is_inside(other, top) {
+        @is_ahead_from(top, group, next, other)
+          == (previous is none or (other != previous and @is_ahead(top, previous, other)))
+      }
+    }
+
     group = try @groups.tree.next_within(group, top)
     next = @members.first(group)
   }
@@ -111,5 +175,49 @@ fn Arbiter.next_process(self, previous: u32?, top: u32) -> u32? {
 spec fn Arbiter.is_inside(self, process: u32?, top: u32) -> Bool {
   process is some(at)
     and @processes.get(at) is some(slot)
+    and slot.serial != vacant
     and @groups.tree.contains(top, slot.group)
+}
+
+spec fn Arbiter.group_of(self, process: u32) -> u32 {
+  @processes.get(process)?.group else tree.root
+}
+
+// Whether a walk of `top` has yet to deal with a process, when it comes to `next`.
+spec fn Arbiter.is_ahead(self, top: u32, next: u32?, process: u32) -> Bool {
+  next is some(at) and @is_ahead_from(top, @group_of(at), next, process)
+}
+
+// The same, if `next` is one of that group's own processes, or is none at the end of them.
+spec fn Arbiter.is_ahead_from(self, top: u32, group: u32, next: u32?, process: u32) -> Bool {
+  if @group_of(process) == group {
+    next is some(at) and (process == at or @members.rank(process) > @members.rank(at))
+  } else {
+    @groups.tree.is_ahead(top, group, @group_of(process))
+  }
+}
+
+spec fn Arbiter.has_no_members(self, top: u32) -> Bool {
+  every process: u32 { not @is_fair_victim(process, top) }
+}
+
+// The job that a process belongs to in a shortage, if any.
+spec fn Arbiter.job_in(self, process: u32, full: u32) -> u32? {
+  @jobs.highest_of(@groups.tree, @group_of(process), full)
+}
+
+spec fn Arbiter.are_one_candidate(self, first: u32, second: u32, full: u32) -> Bool {
+  first == second
+    or (@job_in(first, full) is not none and @job_in(first, full) == @job_in(second, full))
+}
+
+// The score of the candidate that a process belongs to.
+spec fn Arbiter.candidate_score(self, member: u32?, full: u32) -> Int {
+  process = member else return 0
+  job = @job_in(process, full) else return @score_of(process, full)
+  @job_scores.get(job) else 0
+}
+
+spec fn Arbiter.is_counted(self, process: u32, full: u32) -> Bool {
+  not @is_fair_victim(process, full) or @score_of(process, full) <= @candidate_score(process, full)
 }

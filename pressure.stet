@@ -6,12 +6,19 @@ part of arbiter
 fn Arbiter.relieve(edit self, full: u32, notify: fn(Event)) -> Bool {
   proved require @groups.is_drained(full) and @is_full(full)
 
-  // It only gives up if there's nothing to strip or reclaim, and no single death would free a page.
-  // It has then killed nobody.
-  claim result or (@has_nothing_to_give(full) and identical(@processes, old @processes))
+  // It only gives up if there's nothing to strip or reclaim, and no score is above 0. It has then
+  // killed nobody.
+  claim result
+    or (@has_nothing_to_give(full)
+      and @is_top_score(0, full)
+      and identical(@processes, old @processes))
 
-  // Several only become victims if no single death would do, and each could fairly be chosen.
-  claim @has_one_new_victim_at_most(old self) or (old self).has_nothing_to_give(full)
+  // It leaves no job broken.
+  claim @has_killed_jobs_whole(old self, full)
+
+  // Several candidates only die if no single death would do, and each victim could fairly be
+  // chosen.
+  claim @has_killed_one_candidate_at_most(old self, full) or (old self).has_nothing_to_give(full)
   claim every process: u32 {
     if @is_new_victim(process, old self) { (old self).is_fair_victim(process, full) }
   }
@@ -176,13 +183,13 @@ fn Arbiter.choose_victim(self, full: u32, is_among_sharers: Bool = false) -> u32
   claim if result is some(chosen) { @is_fair_victim(chosen, full) }
 
   // Nobody who could have been chosen has a higher score. That scores are right is only tested.
-  claim result is none or @score_of(result, full) > 0 or is_among_sharers
-  claim every other: u32 { @is_no_better(other, @score_of(result, full), full) }
+  claim result is none or @candidate_score(result, full) > 0 or is_among_sharers
+  claim @is_top_score(@candidate_score(result, full), full)
 
   spec tree = @groups.tree
   var victim: u32? = none, best = (0, 0, 0), next_group: u32? = full
   while next_group is some(group) {
-    invariant best.0 == @score_of(victim, full)
+    invariant best.0 == @candidate_score(victim, full)
       and (victim is none or best.0 > 0 or is_among_sharers)
     invariant every other: u32 {
       @is_no_better(other, best.0, full) or tree.is_ahead(full, next_group, @processes[other].group)
@@ -192,7 +199,7 @@ fn Arbiter.choose_victim(self, full: u32, is_among_sharers: Bool = false) -> u32
     height = @groups.tree.depth(group) - @groups.tree.depth(full)
     var next_member = @members.first(group)
     while next_member is some(process) {
-      invariant best.0 == @score_of(victim, full)
+      invariant best.0 == @candidate_score(victim, full)
         and (victim is none or best.0 > 0 or is_among_sharers)
       invariant if next_member is some(at) { @members.list_of(at) == group }
       invariant every other: u32 {
@@ -229,14 +236,16 @@ fn Arbiter.choose_victim(self, full: u32, is_among_sharers: Bool = false) -> u32
 // Kills the candidates that hold a winnable page in turn, or returns false if there's no such page.
 fn Arbiter.kill_sharers(edit self, full: u32, notify: fn(Event)) -> Bool {
   proved require @groups.is_drained(full) and @is_full(full) and @has_nothing_to_give(full)
+  proved require @is_top_score(0, full)
 
   // It either makes room or kills nobody, and only kills those who could fairly be chosen.
   claim if result {
     @groups.used_within(full) < @groups.limit_of(full)
   } else {
-    @has_nothing_to_give(full) and identical(@processes, old @processes)
+    @has_nothing_to_give(full) and @is_top_score(0, full) and identical(@processes, old @processes)
   }
 
+  claim @has_killed_jobs_whole(old self, full)
   claim every process: u32 {
     if @is_new_victim(process, old self) { (old self).is_fair_victim(process, full) }
   }
@@ -245,6 +254,8 @@ fn Arbiter.kill_sharers(edit self, full: u32, notify: fn(Event)) -> Bool {
   while @groups.usage(full) == @groups.limit(full) {
     // While the group is still full, it therefore still has nothing to strip or reclaim.
     invariant @has_only_freed(old self) and @groups.has_settings_of(old @groups)
+    invariant identical(@jobs, old @jobs) and @has_only_killed(old self)
+    invariant @has_killed_jobs_whole(old self, full)
 
     // No score is above 0 until a target has just one candidate left.
     if targets.holders == 1 { @score_jobs(full) }
@@ -259,7 +270,7 @@ fn Arbiter.kill_sharers(edit self, full: u32, notify: fn(Event)) -> Bool {
 // Kills the whole candidate that a process belongs to, newest first.
 fn Arbiter.kill(edit self, victim: u32, full: u32, notify: fn(Event)) {
   proved require @is_fair_victim(victim, full)
-  proved require every other: u32 { @is_no_better(other, @score_of(victim, full), full) }
+  proved require @is_top_score(@candidate_score(victim, full), full)
 
   // The group is still full, so no earlier death in this request has freed a page there.
   proved require @is_full(full)
@@ -271,14 +282,31 @@ fn Arbiter.kill(edit self, victim: u32, full: u32, notify: fn(Event)) {
   proved require @groups.is_drained(full)
     and min(@groups.available_in(full), @groups.limit_of(full)) == 0
 
-  // The chosen process becomes a victim, and no other does.
-  claim every process: u32 { @is_new_victim(process, old self) == (process == victim) }
-  claim @has_only_freed(old self)
+  // The chosen candidate's members become victims, and no other process does.
+  claim every process: u32 {
+    @is_new_victim(process, old self)
+      == ((old self).is_fair_victim(process, full)
+        and (old self).are_one_candidate(process, victim, full))
+  }
+
+  claim @has_killed_jobs_whole(old self, full)
+  claim @has_only_freed(old self) and @has_only_killed(old self)
+
+  proof jobs_are_within_candidates(self, full)
 
   job = @job_of(@processes[victim].group, full)
     else return @kill_process(victim, none, full, notify)
   @line_up(job)
   while @doomed.pop() is some(member) {
+    invariant @has_only_freed(old self) and @has_only_killed(old self)
+    invariant @groups.has_settings_of(old @groups) and identical(@jobs, old @jobs)
+    invariant every process: u32 {
+      @doomed.list().count_of(process) + Int(@is_new_victim(process, old self))
+        == Int((old self).is_fair_victim(process, job))
+    }
+
+    prove (old self).is_fair_victim(member, job) and not @is_new_victim(member, old self)
+    prove (old self).is_fair_victim(member, full)
     @kill_process(member, @groups.tree.handle(job), full, notify)
   }
 }
@@ -286,6 +314,13 @@ fn Arbiter.kill(edit self, victim: u32, full: u32, notify: fn(Event)) {
 // Kills a process, and strips its private pages at once, since it may be stuck and never exit. It
 // keeps its holds on the rest, but those no longer keep a page in memory.
 fn Arbiter.kill_process(edit self, victim: u32, job: Group?, full: u32, notify: fn(Event)) {
+  proved require @is_fair_victim(victim, full)
+
+  // That process becomes a victim, and no other does.
+  claim every process: u32 { @is_new_victim(process, old self) == (process == victim) }
+  claim @has_only_freed(old self) and @has_only_killed(old self)
+  claim identical(@doomed, old @doomed)
+
   notify(:killed(Kill {
     victim: @process_handle(victim),
     group: @groups.tree.handle(full),
@@ -346,11 +381,72 @@ spec fn Arbiter.is_new_victim(self, process: u32, before: Arbiter) -> Bool {
   @processes.get(process)?.is_killed == true and before.processes.get(process)?.is_killed != true
 }
 
-spec fn Arbiter.has_one_new_victim_at_most(self, before: Arbiter) -> Bool {
+spec fn Arbiter.has_killed_one_candidate_at_most(self, before: Arbiter, full: u32) -> Bool {
   every first: u32 {
     every second: u32 {
-      if @is_new_victim(first, before) and @is_new_victim(second, before) { first == second }
+      if @is_new_victim(first, before) and @is_new_victim(second, before) {
+        before.are_one_candidate(first, second, full)
+      }
     }
+  }
+}
+
+// Whether each job that's within the full group, or is that group, has lost all its members or
+// none.
+spec fn Arbiter.has_killed_jobs_whole(self, before: Arbiter, full: u32) -> Bool {
+  every first: u32 {
+    every second: u32 {
+      if @is_new_victim(first, before) and not @is_new_victim(second, before) {
+        every job: u32 { not before.are_in_job(first, second, job, full) }
+      }
+    }
+  }
+}
+
+spec fn Arbiter.are_in_job(self, first: u32, second: u32, job: u32, full: u32) -> Bool {
+  @jobs.includes(job)
+    and @groups.tree.contains(full, job)
+    and @is_fair_victim(first, job)
+    and @is_fair_victim(second, job)
+}
+
+// A candidate job's members are just the processes that belong to it, and any other job in the full
+// group lies within one.
+proof fn jobs_are_within_candidates(memory: Arbiter, full: u32) {
+  spec tree = memory.groups.tree
+  claim every first: u32 {
+    every second: u32 {
+      if memory.job_in(first, full) is some(job) {
+        memory.is_fair_victim(second, job)
+          == (memory.is_fair_victim(second, full) and memory.job_in(second, full) == job)
+      }
+    }
+  } by {
+    is_highest(memory.jobs, tree, memory.group_of(first), full)
+    is_highest(memory.jobs, tree, memory.group_of(second), full)
+    if memory.job_in(first, full) is some(job) {
+      shares_highest(memory.jobs, tree, job, memory.group_of(second), full)
+    }
+  }
+
+  claim every first: u32 {
+    every second: u32 {
+      every job: u32 {
+        if memory.are_in_job(first, second, job, full) {
+          memory.is_fair_victim(second, full) and memory.are_one_candidate(first, second, full)
+        }
+      }
+    }
+  } by {
+    shares_highest(memory.jobs, tree, job, memory.group_of(first), full)
+    shares_highest(memory.jobs, tree, job, memory.group_of(second), full)
+  }
+}
+
+// Whether the processes are as they were, except that some may have become victims.
+spec fn Arbiter.has_only_killed(self, before: Arbiter) -> Bool {
+  @processes.size == before.processes.size and every at, slot in before.processes {
+    @processes[at] == slot or @processes[at] == ProcessSlot { ..slot, is_killed: true }
   }
 }
 
@@ -366,7 +462,9 @@ spec fn Arbiter.has_only_freed(self, before: Arbiter) -> Bool {
 spec fn Arbiter.has_nothing_to_give(self, full: u32) -> Bool {
   @abandoned.has_none_within(@groups.tree, full)
     and min(@groups.available_in(full), @groups.limit_of(full)) == 0
-    and every process: u32 { @is_no_better(process, 0, full) }
+    and every process: u32 {
+      not @is_fair_victim(process, full) or @score_of(process, full) <= 0
+    }
 }
 
 spec fn Arbiter.score_of(self, victim: u32?, full: u32) -> Int {
@@ -376,5 +474,10 @@ spec fn Arbiter.score_of(self, victim: u32?, full: u32) -> Int {
 }
 
 spec fn Arbiter.is_no_better(self, process: u32, score: Int, full: u32) -> Bool {
-  not @is_fair_victim(process, full) or @score_of(process, full) <= score
+  not @is_fair_victim(process, full) or @candidate_score(process, full) <= score
+}
+
+// Whether no candidate has a higher score than this.
+spec fn Arbiter.is_top_score(self, score: Int, full: u32) -> Bool {
+  every process: u32 { @is_no_better(process, score, full) }
 }

@@ -37,6 +37,7 @@ pub fn Scores.clear(edit self, process: u32, depth: Size) {
 
 pub spec fn Scores.total(self, process: u32, height: Int) -> Int {
   decreases height + 1
+  claim result >= 0
 
   if height < 0 { return 0 }
   @total(process, height - 1) + (@counts.get(height * @processes + process) else 0)

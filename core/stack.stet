@@ -1,7 +1,5 @@
 // A stack whose room is all set aside at the start.
 
-import sorted
-
 pub type Stack<T: Plain + Equal> { items: List<T>, pub readonly size: Int }
   where 0 <= size <= items.size
 
@@ -36,9 +34,45 @@ pub fn Stack.pop(edit self) -> T? {
   @items[@size]
 }
 
-// Puts the items in order, from the bottom up.
-pub fn Stack.sort(edit self, before: fn(T, T) -> Bool) {
-  sorted.sort_unstable(edit @items[..@size], before)
+// Puts the items in order, so that the one with the highest key is on top. This is a heapsort,
+// which needs no memory, even for recursion.
+pub fn Stack.sort_by(edit self, key: fn(T) -> Int) {
+  claim is_permutation(@list(), (old self).list())
+
+  heapsort(edit @items[..@size], key)
+}
+
+fn heapsort<T: Plain>(edit items: [T], key: fn(T) -> Int) {
+  claim is_permutation(items, old items)
+
+  for start in reverse 0..items.size / 2 {
+    invariant is_permutation(items, old items)
+
+    sift_down(edit items, start, items.size, key)
+  }
+
+  for end in reverse 1..items.size {
+    invariant is_permutation(items, old items)
+
+    items.swap(0, end)
+    sift_down(edit items, 0, end, key)
+  }
+}
+
+// Moves an item down the heap that ends at `end`, until neither child has a higher key.
+fn sift_down<T: Plain>(edit items: [T], start: Size, end: Size, key: fn(T) -> Int) {
+  claim is_permutation(items, old items)
+
+  var at = start
+  while 2 * at + 1 < end {
+    invariant is_permutation(items, old items)
+
+    var child = 2 * at + 1
+    if child + 1 < end and key(items[child + 1]) > key(items[child]) { child += 1 }
+    if key(items[child]) <= key(items[at]) { return }
+    items.swap(at, child)
+    at = child
+  }
 }
 
 pub fn Stack.clear(edit self) { @size = 0 }

@@ -51,7 +51,7 @@ pub proof fn climbs(tree: Tree, group: u32) {
   if tree.parent_of(group) is some(parent) { is_deeper(tree, group, parent) }
 }
 
-proof fn nests(tree: Tree, top: u32, middle: u32, group: u32) {
+pub proof fn nests(tree: Tree, top: u32, middle: u32, group: u32) {
   decreases tree.level(group)
   claim if tree.contains(middle, group) {
     (if tree.contains(top, middle) { tree.contains(top, group) } else { true })
