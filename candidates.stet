@@ -41,7 +41,6 @@ fn Arbiter.score_jobs(edit self, full: u32) {
 
   var next: u32? = full
   while next is some(group) {
-    invariant identical(self, Arbiter { ..old self, job_scores: @job_scores })
     invariant every process: u32 {
       @is_counted(process, full)
         or (@job_in(process, full) is some(job) and tree.is_ahead(full, next, job))
@@ -123,8 +122,6 @@ fn Arbiter.line_up(edit self, job: u32) {
   @doomed.clear()
   var next = @next_process(none, job)
   while next is some(process) {
-    invariant identical(self, Arbiter { ..old self, doomed: @doomed })
-    invariant next is none or @is_inside(next, job)
     invariant every other: u32 {
       @doomed.list().count_of(other)
         == Int(@is_fair_victim(other, job) and not @is_ahead(job, next, other))
@@ -156,7 +153,6 @@ fn Arbiter.next_process(self, previous: u32?, top: u32) -> u32? {
   }
 
   while next is none {
-    invariant @groups.tree.contains(top, group)
     invariant if next is some(at) { @members.list_of(at) == group }
     invariant every other: u32 {
       if @is_inside(other, top) {

@@ -189,8 +189,6 @@ fn Arbiter.choose_victim(self, full: u32, is_among_sharers: Bool = false) -> u32
   spec tree = @groups.tree
   var victim: u32? = none, best = (0, 0, 0), next_group: u32? = full
   while next_group is some(group) {
-    invariant best.0 == @candidate_score(victim, full)
-      and (victim is none or best.0 > 0 or is_among_sharers)
     invariant every other: u32 {
       @is_no_better(other, best.0, full) or tree.is_ahead(full, next_group, @processes[other].group)
     }
@@ -299,13 +297,11 @@ fn Arbiter.kill(edit self, victim: u32, full: u32, notify: fn(Event)) {
   @line_up(job)
   while @doomed.pop() is some(member) {
     invariant @has_only_freed(old self) and @has_only_killed(old self)
-    invariant @groups.has_settings_of(old @groups) and identical(@jobs, old @jobs)
     invariant every process: u32 {
       @doomed.list().count_of(process) + Int(@is_new_victim(process, old self))
         == Int((old self).is_fair_victim(process, job))
     }
 
-    prove (old self).is_fair_victim(member, job) and not @is_new_victim(member, old self)
     prove (old self).is_fair_victim(member, full)
     @kill_process(member, @groups.tree.handle(job), full, notify)
   }

@@ -2,7 +2,7 @@
 
 part proofs/jobs
 
-import ./counts { Counts, ignores_an_empty_leaf, is_zero_if_all_are, starts_at_zero }
+import ./counts { Counts, ignores_an_empty_leaf }
 import ./tree { Tree, add_along_path, climbs, nests }
 
 // What a shortage chooses among: a process by itself, or a job.
@@ -20,7 +20,6 @@ pub type Jobs {
 pub fn Jobs.new(tree: Tree) -> Jobs {
   claim result.fits(tree) and every group: u32 { not result.includes(group) }
 
-  proof starts_at_zero(tree)
   Jobs {
     is_job: List.filled(tree.room(), false),
     totals: List.filled(tree.room(), u32(0)),
@@ -60,7 +59,6 @@ pub fn Jobs.has_any_within(self, tree: Tree, top: u32) -> Bool {
   // The stored total hides nothing.
   claim result or @has_none_within(tree, top)
 
-  proof is_zero_if_all_are(@counts, tree, top)
   @totals[top] > 0
 }
 
@@ -80,7 +78,6 @@ pub inline fn Jobs.highest(self, tree: Tree, group: u32, top: u32) -> u32? {
       @highest_of(tree, group, top) == (@highest_of(tree, at, top) else found)
     }
 
-    proof climbs(tree, at)
     if @is_job[at] { found = at }
     if at == top { return found }
     at = try tree.above(at)

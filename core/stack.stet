@@ -52,8 +52,6 @@ fn heapsort<T: Plain>(edit items: [T], key: fn(T) -> Int) {
   }
 
   for end in reverse 1..items.size {
-    invariant is_permutation(items, old items)
-
     items.swap(0, end)
     sift_down(edit items, 0, end, key)
   }
@@ -65,8 +63,6 @@ fn sift_down<T: Plain>(edit items: [T], start: Size, end: Size, key: fn(T) -> In
 
   var at = start
   while 2 * at + 1 < end {
-    invariant is_permutation(items, old items)
-
     var child = 2 * at + 1
     if child + 1 < end and key(items[child + 1]) > key(items[child]) { child += 1 }
     if key(items[child]) <= key(items[at]) { return }

@@ -22,7 +22,6 @@ pub proof fn is_highest(jobs: Jobs, tree: Tree, group: u32, top: u32) {
     if tree.parent_of(other) is some(parent) { climbs(tree, other) }
   }
 
-  climbs(tree, group)
   if tree.parent_of(group) is some(parent) { is_highest(jobs, tree, parent, top) }
 }
 
