@@ -6,7 +6,7 @@ its limit, the arbiter makes room by the first of these that frees anything:
 1. It takes the pages in that group that only earlier victims still hold.
 2. It reclaims disposable pages, in proportion to what each group has to spare above its minimum.
 3. It kills the process in that group whose death frees the most there, and strips its private
-   pages at once, even if it never exits.
+   pages at once, even if it never exits. A [job](#jobs) is judged as one process, and dies as one.
 4. It kills processes that share pages, one after another, until a death frees a page there.
 
 If none does, the request is refused, and nobody dies. The arbiter allocates all its tables when
@@ -50,7 +50,7 @@ longer example: `stet build demo/main.stet -o tmp/demo && tmp/demo`.
 
 | Call | What it does |
 |-|-|
-| `add_group(parent, limit, minimum)` | Adds a group. The limit and the minimum are optional, and cover the groups below it. |
+| `add_group(parent, limit, minimum, is_job)` | Adds a group, which by default isn't a job. The limit and the minimum are optional, and cover the groups below it. |
 | `remove_group(group)` | Removes a group that's empty. |
 | `add_process(group, is_exempt)` | Adds a process. An exempt one is never killed. |
 | `take_page(process, kind, notify)` | Charges a new `:essential` or `:disposable` page, and tells `notify` what it did to make room. |
@@ -59,6 +59,7 @@ longer example: `stet build demo/main.stet -o tmp/demo && tmp/demo`.
 | `exit(process)` | Releases all that a process holds. Call it for a victim too, once it has stopped. |
 | `usage(group)`, `charged_to(page)`, `holds(process, page)`, `is_dying(process)` | Say how things stand. Usage is exact, whatever has been batched. |
 | `score(process, group)` | Says how many pages that process's death would free in that group. |
+| `job_score(job, group)` | Says the same of a whole job, or none unless it would be a candidate for that group's shortage, with at least one member. |
 
 A call that's refused fails with a `Refusal`. Expect `:out_of_memory(group)` and `:killed` from
 `take_page`, since a process can be the victim of its own request. A handle to something that's gone
@@ -66,14 +67,41 @@ is refused, and each handle's `index` is a small number that suits your own tabl
 only with the arbiter that made it. NOTES.md has the finer rules.
 
 - **One request may kill several processes.** `notify` is told of each kill, and then of the pages
-  that it strips, before the next. Each kill but the last reports 0 pages. If the asker is one of
-  the victims, the killing still goes on until a page is freed.
+  that it strips, before the next. Each reports what that one death frees, which may be 0. If the
+  asker is one of the victims, the others still die.
 - **Generous minimums turn reclaim into kills.** Each is honored in full, even if children's
   minimums add up to more than their parent's. A process may then die while it holds disposable
   pages.
 - **`Options` that the system has no address space for may stop the program,** in `Arbiter.new`.
   With 24 GB, that happens for 2^30 pages, or for 100,000 groups and processes with the largest
   `depth`.
+
+## Jobs
+Forty workers that leak in step each look small, so their neighbors would die first, and then one
+worker's death would leave a broken build. Make their group a job, and only the build dies:
+
+```stet
+build = memory.add_group(memory.root(), is_job: true)
+```
+
+That's fixed when the group is added, and the root is never a job. Limits, minimums and reclaim
+treat a job like any group. Its *members* are its living processes that aren't exempt, including
+those in groups below it.
+
+- **A shortage chooses among *candidates*.** Each process that may be killed belongs to the highest
+  job from its own group up to the full one, counting both, or else is a candidate by itself. A job
+  above the full group plays no part, so a limit inside a job can still kill just some of it.
+- **A candidate's score** is how many pages charged within the full group its members hold, and no
+  other living process does. So pages that a job's members only share with each other count, once
+  each. The highest score dies, and a tie goes to the candidate with the newest member.
+- **All the members die in that request,** newest first, even those that hold nothing, and even once
+  there's room. Each `Kill` has the job in `kill.job`, which is none for a lone process. Exempt
+  processes in the job live on, and keep their pages.
+- **If no score is above 0,** sharers die in turn as above, with candidates in place of processes.
+- **A job outlives its members.** A process may be added to one that was killed, even before its
+  victims exit, and is a member from then on.
+
+A pattern that lists `Kill`'s fields has to name `job` too, or end with `..`.
 
 ## Speed and memory
 bench/busy.stet makes a container host of 16 million pages, 4,011 groups and 9,000 processes, fills
@@ -115,6 +143,25 @@ crowd grows with the square of its size. bench/sharers.stet times one request:
 | 10,000 workers share one page | 0.8 s | |
 | 50,000 workers share one page | 23 s | |
 
+Jobs add nothing to the cost of taking, sharing or releasing a page, and a shortage whose group has
+no job in it is no slower for them. But nothing about a job's pages is kept between requests. So
+**each time that a shortage comes to killing or refusing, it visits every hold that the members of
+its jobs have on a shared page,** at 30 to 40 ns each, and `job_score` does that for one job. If
+sharers die, it does so once more. Pages that were never shared cost next to nothing.
+bench/jobs.stet times one request:
+
+| | |
+|-|-|
+| 1,000 forked jobs fill 16 million pages, each of 2 workers that share all its pages, and one dies | 1 s |
+| The same, with 8 workers in each | 5 s |
+| 1,000 jobs of 8 workers fill 16 million pages that aren't shared, and one dies | 20 to 40 ms |
+| A job of 50,000 processes shares one page, and dies | 30 ms |
+| The same, with a million processes | 0.7 s |
+| Two jobs of 25,000 share one page, and both die | 40 ms |
+| 1,000 jobs of 2 workers all share 10,000 pages, and all die | 7 s |
+
+test/large.stet fails if a job of 50,000 takes a second to die.
+
 The tables are sized for the worst case, which is about 190 bytes of address space for each page
 and 260 for each share in `Options`, and 4 for each process at each level of `depth`. The system
 only backs the parts that have been used. The busy host uses 22 bytes a page, counting its shares. A
@@ -137,20 +184,23 @@ Each proof covers the calls that return. That no call panics or loops forever is
   unless pages in use fill a group that the asking process is in. The shortage is the lowest such
   group's. If there's none, a living process gets its page.
 - **Each victim comes from within that group,** is never exempt and is never a victim already,
-  however many die. As each dies, nobody else who could have been chosen has a higher score. A kill
-  marks nobody else as a victim, and no call but `take_page` marks anyone. That `take_page`'s own
-  few lines mark nobody, that a score is what the death would free, and how ties are broken, are
-  only tested.
-- **Killing is the last resort.** At each kill, the group is still full, no page in it is listed as
-  left to earlier victims, and it has nothing to spare for reclaim or has a limit of 0. The stored
-  totals of both are proved right. Listing each page that only victims hold, and counting each
-  group's own disposable pages, are only tested.
-- **One request kills at most one process, unless nobody who could be chosen has a score above 0.**
-  Sharers then die only until the group has room. Which of them die, that they held one same page,
-  and that fewer deaths wouldn't have done, are only tested.
+  however many die. As each candidate is killed, no other has a higher score. A kill marks that
+  candidate's members and nobody else, and no call but `take_page` marks anyone. That `take_page`'s
+  own few lines mark nobody, that a score is what the death would free, that a job's is up to date,
+  and how ties are broken, are only tested.
+- **A shortage at or above a job kills all its members or none,** even when sharers die in turn. A
+  group is a job just if it was added as one, and the root isn't. The order of the deaths, and what
+  each reports, are only tested.
+- **Killing is the last resort.** As each candidate is killed, the group is still full, no page in
+  it is listed as left to earlier victims, and it has nothing to spare for reclaim or has a limit
+  of 0. The stored totals of both are proved right. Listing each page that only victims hold, and
+  counting each group's own disposable pages, are only tested.
+- **One request kills at most one candidate, unless no candidate has a score above 0.** Sharers then
+  die only until the group has room. Which of them die, that they held one same page, and that fewer
+  deaths wouldn't have done, are only tested.
 - **Refusing comes even later.** A request only fails with `:out_of_memory` if, in that same sense,
-  there's nothing to strip or reclaim, and nobody who could be chosen has a score above 0. That no
-  page is winnable then is only tested. A refused request has killed nobody, which rests on the
+  there's nothing to strip or reclaim, and no candidate or member of one has a score above 0. That
+  no page is winnable then is only tested. A refused request has killed nobody, which rests on the
   check below that there's always another sharer.
 - **Reclaim keeps minimums.** It takes no group under its minimum, except the full group and those
   above it. It starts with no batched charges left anywhere in the full group, and frees all that's
@@ -167,12 +217,12 @@ Each proof covers the calls that return. That no call panics or loops forever is
 
 That last proof doesn't see the memory that the system finds when part of a table is first written.
 So what an emergency may write is written beforehand, as each page, group or process is added, apart
-from a few kilobytes of scratch space. **That's only measured.** On Linux, test/resident.py fails
-if any of eight large cases raises resident memory by over 64 KB, or if all the emergencies of a
-random machine raise it by over 8 KB. Killing a process that holds all of 16,777,216 pages doesn't
-raise it at all, and nor does killing 64 workers that share 10,000. The system's own page tables
-aren't measured. Nothing locks the arbiter's tables in memory, so a host that swaps has to do that
-itself.
+from a few kilobytes of scratch space. **That's only measured.** On Linux, test/resident.py fails if
+any of nine large cases raises resident memory by over 64 KB, or if all the emergencies of a random
+machine raise it by over 8 KB. Killing a process that holds all of 16,777,216 pages doesn't raise it
+at all, and nor does killing 64 workers that share 10,000. Killing a job of 262,144 processes raises
+it by 4 KB at most. The system's own page tables aren't measured. Nothing locks the arbiter's tables
+in memory, so a host that swaps has to do that itself.
 
 ### Checked as it runs
 Only a bug could fail one of these, and the call would then panic.
@@ -182,14 +232,16 @@ Only a bug could fail one of these, and the call would then panic.
 - A page that has been shared is never stripped while a holder is recorded as living. Any other page
   is only stripped if the victim took it, and it's proved that nobody else holds such a page.
 - A page that's left to victims is listed at most once.
+- A page that sharers may die for has been shared.
 - Once a winnable page has been found, there's another sharer to kill until the group has room.
 - Indexes and sums that aren't proved are in range.
 - The ledger has no more entries, and the queues no more runs, than they were sized for.
 
 ### Only tested
 All of NOTES.md's numbered rules but the one on allocating are compared with a plain model, after
-every call of random workloads. That includes who holds each page, that exactly a victim's private
-pages are stripped, and what `notify` is told. In other workloads nearly every page is shared, and
-the model judges each request's victims. Each page's index, reclaim's rounding and the order of
-events are compared with a plain arbiter (tests/plain.tests), and with a recorded hash of a fifth of
-the busy host (test/busy.stet). tests/room.tests and test/large.stet try the tables' worst cases.
+every call of random workloads, with jobs and without. That includes who holds each page, that
+exactly a victim's private pages are stripped, and what `notify` is told. In other workloads nearly
+every page is shared, and the model judges each request's victims. Each page's index, reclaim's
+rounding and the order of events are compared with a plain arbiter (tests/plain.tests), and with a
+recorded hash of a fifth of the busy host (test/busy.stet). tests/room.tests and test/large.stet try
+the tables' worst cases.
