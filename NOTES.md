@@ -1,10 +1,11 @@
 # Notes
 
 ## Open questions
-- A kill has to name its job, and today's programs have to work unchanged. `Kill` has a new field,
-  `job`, which defaults to none, so code that reads, builds or compares one is unchanged. But a
-  pattern that lists all of `Kill`'s old fields has to add `..`. Is that acceptable? A new kind of
-  event would have broken every `match` on an `Event`.
+- The host may change a limit "at any time", but a change takes no page and kills nobody, and no
+  group may use more than its limit (rule 1). A limit below what the group is using can't meet all
+  three, so it's refused as `:limit_below_usage`, even if the pages are disposable or only victims
+  hold them. The host has to have pages released first. Is that acceptable? Otherwise either a group
+  could stay over its limit for a while, or a change would have to reclaim and kill.
 
 ## Rules that must always hold
 1. Every page in use is charged to exactly one group, and no group uses more than its limit.
@@ -27,6 +28,9 @@
    that request frees in the full group, and the deaths of fewer would have freed no page there.
 10. A shortage at or above a job kills all its members or none. They are its living processes that
     aren't exempt, including those in groups below it.
+11. A group's limit and minimum are the last ones that were accepted for it, and no change alters
+    another group's. A change that's refused changes nothing.
+12. Changing a limit or a minimum takes no page from anyone, kills nobody and allocates nothing.
 
 A candidate is what a shortage chooses among. Each process that may be killed belongs to the highest
 job from its own group up to the full one, counting both, or else is a candidate by itself.
@@ -61,8 +65,12 @@ job from its own group up to the full one, counting both, or else is a candidate
   stays charged until a shortage needs it or the victims release it. A living process may share it
   before then, and it then counts as new.
 - A disposable page that everyone has released is freed, and isn't kept as a cache.
-- A group's limit, its minimum and whether it's a job, and a process's group and exemption, are
-  fixed when they're added. The root is never a job.
+- Whether a group is a job, and a process's group and exemption, are fixed when they're added. The
+  root is never a job.
+- A group's limit or minimum may be changed to any value that it could be added with, except a limit
+  below its usage. Shortages and reclaim go by the new value from the next request on.
+- The root's limit is the machine's pages, and its minimum is 0. Changing either is refused, even to
+  the value that it has.
 - Each count in `Options` can be at most 2^30, since links are 32 bits wide.
 - `Options` that the system has no address space for may stop the program.
 - The page that's granted after an emergency may touch new memory. Making room may not, but for a
