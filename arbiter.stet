@@ -9,7 +9,7 @@ part candidates, pressure, sharers
 
 import ./core/abandoned { Abandoned, fits_larger, fits_smaller }
 import ./core/chains { Chains, no_list }
-import ./core/groups { Groups }
+import ./core/groups { Groups, unlimited }
 import ./core/jobs { Candidate, Jobs, fit_larger, fit_smaller, is_highest, shares_highest }
 import ./core/ledger { Place, Span }
 import ./core/pages { Change, Hold, Mark, Pages, Standing, Walk, batch_size }
@@ -396,6 +396,17 @@ pub fn Arbiter.usage(self, group: Group) -> Int fails Refusal {
   }
 
   @groups.usage(@find_group(group))
+}
+
+// A group's own limit, if it has one. The root's is the machine's pages.
+pub fn Arbiter.limit(self, group: Group) -> Size? fails Refusal {
+  pages = @groups.limit(@find_group(group))
+  if pages == unlimited { none } else { pages }
+}
+
+// A group's own minimum. The root's is 0.
+pub fn Arbiter.minimum(self, group: Group) -> Size fails Refusal {
+  @groups.minimum(@find_group(group))
 }
 
 // The group that a page is charged to, or none if the page has been freed.

@@ -13,6 +13,9 @@ import ./counts { Counts, ignores_an_empty_leaf, is_zero_if_all_are, starts_at_z
 import ./stack { Stack }
 import ./tree { Tree, climbs, root, moves_no_group }
 
+// The limit of a group that has none. It's more than any Size.
+pub const unlimited = Int.max_value()
+
 type Node {
   limit: Int = 0,
   minimum: Size = 0,
@@ -100,7 +103,7 @@ pub fn Groups.add(edit self, parent: u32, limit: Size?, minimum: Size) -> u32? {
   claim if result is some(leaf) {
     @tree.parent_of(leaf) == parent
       and @minimum_of(leaf) == minimum
-      and @limit_of(leaf) == if limit is some(pages) { pages } else { Int.max_value() }
+      and @limit_of(leaf) == if limit is some(pages) { pages } else { unlimited }
   }
 
   spec smaller = @tree
@@ -110,11 +113,7 @@ pub fn Groups.add(edit self, parent: u32, limit: Size?, minimum: Size) -> u32? {
   proof ignores_an_empty_leaf(@spares, @tree, smaller, added)
   proof moves_no_group(@tree, smaller, added)
   group = try added
-  @nodes[group] = Node {
-    limit: if limit is some(pages) { pages } else { Int.max_value() },
-    minimum,
-  }
-
+  @nodes[group] = Node { limit: if limit is some(pages) { pages } else { unlimited }, minimum }
   @changed.prepare(group, blank: 0)
   group
 }
@@ -143,6 +142,8 @@ pub fn Groups.remove(edit self, group: u32) {
 }
 
 pub fn Groups.limit(self, group: u32) -> Int { @nodes[group].limit }
+
+pub fn Groups.minimum(self, group: u32) -> Size { @nodes[group].minimum }
 
 // The pages that are really in use by a group and those below it.
 pub fn Groups.usage(self, top: u32) -> Int {
