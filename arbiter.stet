@@ -80,6 +80,8 @@ pub type Refusal =
   | too_many_groups
   | too_many_processes
   | too_many_shares
+  // The root stands for the machine, so its limit and minimum can't be changed.
+  | root_is_fixed
 
 Refusal is Shown {
   fn text(self) -> Text {
@@ -96,6 +98,7 @@ Refusal is Shown {
       :too_many_groups => "there's no room for another group (Options.groups)"
       :too_many_processes => "there's no room for another process (Options.processes)"
       :too_many_shares => "there's no room for another share (Options.shares)"
+      :root_is_fixed => "the root's limit and minimum can't be changed"
     }
   }
 }
@@ -265,6 +268,13 @@ pub fn Arbiter.remove_group(edit self, group: Group) fails Refusal {
   @groups.remove(slot)
   proof fits_smaller(@abandoned, larger, @groups.tree, slot)
   proof fit_smaller(@jobs, larger, @groups.tree, slot)
+}
+
+// Changes a group's minimum, which reclaim goes by from the next request on.
+pub fn Arbiter.set_minimum(edit self, group: Group, minimum: Size) fails Refusal {
+  claim never allocates
+
+  @groups.set_minimum(@find_resizable(group), minimum)
 }
 
 // Adds a process. One that's exempt is never killed, but its disposable pages can be reclaimed.
@@ -552,6 +562,12 @@ inline fn Arbiter.count(edit self, group: u32, standing: Standing, change: Int) 
 
 fn Arbiter.find_group(self, group: Group) -> u32 {
   @groups.tree.find(group) else fail Refusal.unknown_group
+}
+
+fn Arbiter.find_resizable(self, group: Group) -> u32 {
+  slot = @find_group(group)
+  if slot == tree.root { fail Refusal.root_is_fixed }
+  slot
 }
 
 fn Arbiter.find_page(self, page: Page) -> Place { @pages.find(page) else fail Refusal.unknown_page }

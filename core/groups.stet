@@ -31,7 +31,7 @@ type Account {
   stock: u32 = 0,
   // The disposable pages that are charged to the group itself.
   disposable: u32 = 0,
-  // Whether those have changed since the group was settled.
+  // Whether those, or its minimum, have changed since the group was settled.
   has_changed: Bool = false,
   // Whether this slot is on the `changed` stack.
   is_listed: Bool = false,
@@ -144,6 +144,12 @@ pub fn Groups.remove(edit self, group: u32) {
 pub fn Groups.limit(self, group: u32) -> Int { @nodes[group].limit }
 
 pub fn Groups.minimum(self, group: u32) -> Size { @nodes[group].minimum }
+
+pub fn Groups.set_minimum(edit self, group: u32, minimum: Size) {
+  // What it and its ancestors can spare has to be worked out again.
+  @note_change(group)
+  @nodes[group].minimum = minimum
+}
 
 // The pages that are really in use by a group and those below it.
 pub fn Groups.usage(self, top: u32) -> Int {
