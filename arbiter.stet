@@ -82,6 +82,8 @@ pub type Refusal =
   | too_many_shares
   // The root stands for the machine, so its limit and minimum can't be changed.
   | root_is_fixed
+  // The group is using more pages than the limit that was asked for.
+  | limit_below_usage
 
 Refusal is Shown {
   fn text(self) -> Text {
@@ -99,6 +101,7 @@ Refusal is Shown {
       :too_many_processes => "there's no room for another process (Options.processes)"
       :too_many_shares => "there's no room for another share (Options.shares)"
       :root_is_fixed => "the root's limit and minimum can't be changed"
+      :limit_below_usage => "the group is using more pages than that limit"
     }
   }
 }
@@ -268,6 +271,14 @@ pub fn Arbiter.remove_group(edit self, group: Group) fails Refusal {
   @groups.remove(slot)
   proof fits_smaller(@abandoned, larger, @groups.tree, slot)
   proof fit_smaller(@jobs, larger, @groups.tree, slot)
+}
+
+// Changes a group's limit, which shortages go by from the next request on. It makes no room, so a
+// limit below the group's usage is refused.
+pub fn Arbiter.set_limit(edit self, group: Group, limit: Size?) fails Refusal {
+  claim never allocates
+
+  if not @groups.set_limit(@find_resizable(group), limit) { fail Refusal.limit_below_usage }
 }
 
 // Changes a group's minimum, which reclaim goes by from the next request on.

@@ -143,6 +143,20 @@ pub fn Groups.remove(edit self, group: u32) {
 
 pub fn Groups.limit(self, group: u32) -> Int { @nodes[group].limit }
 
+// Changes a group's limit, or else returns false if it has more pages in use than that.
+pub fn Groups.set_limit(edit self, group: u32, limit: Size?) -> Bool {
+  pages = if limit is some(given) { given } else { unlimited }
+  if pages < @nodes[group].charged {
+    if pages < @usage(group) { return false }
+
+    // Only stocks are in the way, and they mustn't be used up past the new limit.
+    @drain_all()
+  }
+
+  @nodes[group].limit = pages
+  true
+}
+
 pub fn Groups.minimum(self, group: u32) -> Size { @nodes[group].minimum }
 
 pub fn Groups.set_minimum(edit self, group: u32, minimum: Size) {
