@@ -1,6 +1,6 @@
 // A slow, plain model of the rules. It keeps no counts, works out each answer from a list of all
 // the pages, and calls none of the package's code.
-import arbiter { Event, Group, Kill, Kind, Page, Process }
+import arbiter { Event, Group, Kill, Kind, Page, Process, Refusal }
 
 pub data ModelGroup {
   handle: Group,
@@ -31,7 +31,7 @@ pub data Model {
   pages: List<ModelPage> = [],
 }
 
-pub fn Model.group(self, handle: Group) -> ModelGroup {
+pub fn Model.group(self, handle: Group) -> edit ModelGroup {
   @groups.first_where(group => group.handle == handle) else panic("no such group")
 }
 
@@ -51,6 +51,20 @@ fn Model.within(self, pages: [ModelPage], top: Group) -> List<ModelPage> {
 }
 
 pub fn Model.usage(self, top: Group) -> Int { @pages.count(page => @path(page.group).has(top)) }
+
+// Each of these makes a change, or else says why it's refused.
+pub fn Model.set_limit(edit self, group: Group, limit: Size?) -> Refusal? {
+  if @group(group).parent is none { return :root_is_fixed }
+  if limit is some(pages) and @usage(group) > pages { return :limit_below_usage }
+  @group(group).limit = limit
+  none
+}
+
+pub fn Model.set_minimum(edit self, group: Group, minimum: Size) -> Refusal? {
+  if @group(group).parent is none { return :root_is_fixed }
+  @group(group).minimum = minimum
+  none
+}
 
 fn Model.living(self, page: ModelPage) -> List<Process> {
   page.holders.filter(holder => not @process(holder).is_killed)

@@ -73,6 +73,17 @@ pub fn PlainArbiter.add_group(
   @group(parent).children.push(group)
 }
 
+// Returns false if the group uses more than that.
+pub fn PlainArbiter.set_limit(edit self, group: Int, limit: Size?) -> Bool {
+  if limit is some(pages) and @usage(group) > pages { return false }
+  @group(group).limit = limit
+  true
+}
+
+pub fn PlainArbiter.set_minimum(edit self, group: Int, minimum: Int) {
+  @group(group).minimum = minimum
+}
+
 pub fn PlainArbiter.add_process(edit self, process: Int, group: Int, is_exempt: Bool) {
   @births += 1
   @processes[process] = PlainProcess { group, is_exempt, born: @births }

@@ -15,7 +15,7 @@ type Twins {
   pages: Map<Int, Page> = Map(),
 }
 
-fn run(seed: Int, pages: Size, bursts: Size, job_chance: F64 = 0.0) {
+fn run(seed: Int, pages: Size, bursts: Size, job_chance: F64 = 0.0, resizes: Bool = false) {
   var rng = random.new(seed)
   processes = 2 + rng.below(30)
   options = Options {
@@ -48,6 +48,7 @@ fn run(seed: Int, pages: Size, bursts: Size, job_chance: F64 = 0.0) {
       twins.call(process, Call.all[twins.rng.weighted(weights) else panic("no weight is 0")])
     }
 
+    if resizes and twins.rng.chance(0.5) { twins.resize(pages) }
     twins.compare(process)
     if twins.rng.chance(exit_chance) {
       twins.exit(at)
@@ -75,6 +76,25 @@ fn Twins.add_group(edit self, pages: Size, job_chance: F64) {
   group = @memory.add_group(parent, limit, minimum, is_job)
   @plain.add_group(group.index, parent.index, limit, minimum, is_job)
   @groups.push(group)
+}
+
+// Half of the new values are close to the group's usage, among its batched charges.
+fn Twins.resize(edit self, machine: Size) {
+  group = @rng.choice(@groups[1..]) else return
+  near = max(@plain.usage(group.index) - 4 + @rng.below(16), 0)
+  pages = if @rng.chance(0.5) { near } else { @rng.below(machine) }
+  if @rng.chance(0.5) {
+    @memory.set_minimum(group, pages)
+    @plain.set_minimum(group.index, pages)
+    return
+  }
+
+  limit: Size? = if @rng.chance(0.8) { pages } else { none }
+  if @plain.set_limit(group.index, limit) {
+    @memory.set_limit(group, limit)
+  } else {
+    expect @memory.set_limit(group, limit) fails :limit_below_usage
+  }
 }
 
 fn Twins.add_process(edit self) {
@@ -192,5 +212,17 @@ test "so do long runs with jobs" {
   set_time_limit(120s)
   for seed in 0..12 {
     run(seed, pages: 8 << (seed % 4 * 2), bursts: 1500, job_chance: 0.5)
+  }
+}
+
+test "so does a small machine whose groups are resized" (seed: u32, pages: u8) {
+  set_time_limit(120s)
+  run(seed, Int(pages) + 1, bursts: 100, job_chance: 0.3, resizes: true)
+}
+
+test "so do long runs with resizing" {
+  set_time_limit(120s)
+  for seed in 0..12 {
+    run(seed, pages: 8 << (seed % 4 * 2), bursts: 1500, job_chance: 0.3, resizes: true)
   }
 }

@@ -11,9 +11,17 @@ type Run {
   job_chance: F64,
   outcomes: List<Outcome> = [],
   events: List<Event> = [],
+  // How each change of a limit ended.
+  limit_refusals: List<Refusal?> = [],
 }
 
-fn run(seed: Int, charge_batch: Int, steps: Size, job_chance: F64 = 0.0) -> Run {
+fn run(
+  seed: Int,
+  charge_batch: Int,
+  steps: Size,
+  job_chance: F64 = 0.0,
+  resizes: Bool = false,
+) -> Run {
   var rng = random.new(seed)
   options = Options {
     pages: 4 + rng.below(20),
@@ -27,7 +35,7 @@ fn run(seed: Int, charge_batch: Int, steps: Size, job_chance: F64 = 0.0) -> Run 
 
   var state = Run.new(options, rng, job_chance)
   for _ in 0..steps {
-    state.step()
+    if resizes and state.rng.chance(0.2) { state.resize() } else { state.step() }
     state.compare()
   }
 
@@ -135,6 +143,27 @@ fn Run.remove_group(edit self) {
   }
 }
 
+// Most new values are close to the group's usage, where they matter soonest.
+fn Run.resize(edit self) {
+  group = @any_group().handle
+  pages = if @rng.chance(0.7) {
+    max(@model.usage(group) - 2 + @rng.below(6), 0)
+  } else {
+    @rng.below(30)
+  }
+
+  var refusal: Refusal? = none
+  if @rng.chance(0.5) {
+    limit: Size? = if @rng.chance(0.8) { pages } else { none }
+    @memory.set_limit(group, limit) catch e { refusal = e }
+    expect refusal == @model.set_limit(group, limit)
+    @limit_refusals.push(refusal)
+  } else {
+    @memory.set_minimum(group, pages) catch e { refusal = e }
+    expect refusal == @model.set_minimum(group, pages)
+  }
+}
+
 fn Run.add_process(edit self, exempt_chance: F64 = 0.2) {
   group = @any_group().handle
   is_exempt = @rng.chance(exempt_chance)
@@ -202,6 +231,8 @@ fn Run.compare(self) {
     usage = @memory.usage(group.handle)
     expect usage == @model.usage(group.handle)
     if group.limit is some(limit) { expect usage <= limit }
+    expect @memory.limit(group.handle) == group.limit
+    expect @memory.minimum(group.handle) == group.minimum
     for job in @model.groups {
       expected = if job.is_job { @model.job_score(job.handle, group.handle) } else { none }
       expect @memory.job_score(job.handle, group.handle) == expected
@@ -283,4 +314,34 @@ test "long runs with jobs agree too, and kill many, both by score and as sharers
 
   expect outcomes.count(seen => seen is :killed_sharers) >= 300 and deaths_with_jobs >= 1000
   expect outcomes.count(seen => seen is :killed) >= 300
+}
+
+test "the arbiter agrees with the model while groups are resized" (seed: u32, batch: Batch) {
+  set_time_limit(120s)
+  _ = run(seed, batch, steps: 200, job_chance: 0.3, resizes: true)
+}
+
+test "the size of a batch changes nothing that happens to resized groups" (seed: u32) {
+  set_time_limit(120s)
+  batched = run(seed, 64, steps: 100, resizes: true)
+  unbatched = run(seed, 1, steps: 100, resizes: true)
+  expect batched.events == unbatched.events and batched.limit_refusals == unbatched.limit_refusals
+}
+
+test "long runs with resizing agree too, and meet every answer" {
+  set_time_limit(120s)
+  var outcomes = List<Outcome>(), refusals = List<Refusal?>()
+  for seed in 0..20 {
+    state = run(seed, 4, steps: 1500, job_chance: 0.3, resizes: true)
+    outcomes.extend(state.outcomes)
+    refusals.extend(state.limit_refusals)
+  }
+
+  for outcome in [Outcome.stripped, :reclaimed, :killed] {
+    expect outcomes.count(seen => seen == outcome) >= 20
+  }
+
+  for refusal in [none, some(Refusal.root_is_fixed), some(Refusal.limit_below_usage)] {
+    expect refusals.count(seen => seen == refusal) >= 20
+  }
 }
