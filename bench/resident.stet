@@ -198,6 +198,23 @@ fn kill_a_huge_job() -> Arbiter {
   memory
 }
 
+// Many groups that have never had a page are resized, and the emergency has to settle them all.
+fn kill_among_resized_groups() -> Arbiter {
+  count = 1 << 18
+  var memory = Arbiter.new(Options { pages: 100, groups: count + 2, processes: 2, shares: 0 })
+  full = memory.add_group(memory.root())
+  take_one(edit memory, memory.add_process(full), :essential)
+  memory.set_limit(full, 1)
+  for _ in 0..count {
+    group = memory.add_group(full)
+    memory.set_limit(group, 1)
+    memory.set_minimum(group, 1)
+  }
+
+  measure("kill a process among resized groups", edit memory, memory.add_process(full), events: 2)
+  memory
+}
+
 type Limit { group: Group, pages: Size }
 
 // A group, with the limits that it's under.
@@ -335,6 +352,7 @@ fn main() {
     46 => kill_many_sharers()
     47..=58 => run_a_sparse_machine(seed: case, forks: 1 + case % 12)
     59 => kill_a_huge_job()
-    else => run_a_sparse_machine(seed: case, forks: case % 5, has_jobs: true)
+    60..=71 => run_a_sparse_machine(seed: case, forks: case % 5, has_jobs: true)
+    else => kill_among_resized_groups()
   }
 }

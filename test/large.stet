@@ -1,5 +1,5 @@
 // Runs the built package at sizes that the model can't reach.
-import arbiter { Arbiter, Options, Page, Process }
+import arbiter { Arbiter, Group, Options, Page, Process }
 
 fn ensure(is_true: Bool, what: Str) {
   if not is_true { panic("expected that {what}") }
@@ -175,6 +175,36 @@ fn kill_a_fork_bomb(groups: Size, has_outsiders: Bool) -> Duration {
   elapsed
 }
 
+// Each of many groups keeps most of a batch, and their parent's limit is lowered to its usage. Then
+// every group is protected but the last.
+fn resize_many_groups() {
+  count = 1 << 18
+  var memory =
+    Arbiter.new(Options { pages: 1 << 25, groups: count + 2, processes: count, shares: 0 })
+  top = memory.add_group(memory.root())
+  var groups = List<Group>(), processes = List<Process>()
+  for at in 0..count {
+    groups.push(memory.add_group(top))
+    processes.push(memory.add_process(groups[at]))
+    _ = memory.take_page(processes[at], :disposable, _ => {})
+  }
+
+  memory.set_limit(top, count - 1) catch :limit_below_usage {}
+  ensure(memory.limit(top) is none, "a limit below the usage is refused")
+  memory.set_limit(top, count)
+  for group in groups {
+    memory.set_limit(group, 2)
+    memory.set_minimum(group, 1)
+  }
+
+  memory.set_minimum(groups[count - 1], 0)
+  _ = memory.take_page(processes[0], :essential, event => {
+    ensure(event is :reclaimed(holder, _) and holder == processes.last(), "the last group gives")
+  })
+
+  ensure(memory.usage(top) == count, "the parent is still at its new limit")
+}
+
 fn main() {
   // These take a few hundredths of a second, so three slow runs in a row aren't chance.
   for (groups, has_outsiders) in [(1, false), (1, true), (50_000, false), (50_000, true)] {
@@ -189,4 +219,5 @@ fn main() {
   keep_pages_far_apart()
   revive_every_page()
   kill_all_sharers_but_one()
+  resize_many_groups()
 }
