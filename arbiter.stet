@@ -164,8 +164,9 @@ pub unique type Arbiter {
     every process: u32 { not @is_new_victim(process, old self) }
   }
   // What the other methods leave alone.
-  claim every method except [add_group, remove_group] {
-    @groups.has_settings_of(old @groups) and identical(@jobs, old @jobs)
+  claim every method except [add_group, remove_group] { identical(@jobs, old @jobs) }
+  claim every method except [add_group, remove_group, set_limit, set_minimum] {
+    @groups.has_settings_of(old @groups)
   }
   claim every method except [
     add_process,
@@ -187,6 +188,7 @@ claim never uses Arbiter.kill_process except [Arbiter.kill]
 
 pub fn Arbiter.new(options: Options) -> Arbiter {
   claim result.groups.limit_of(tree.root) == options.pages
+  claim result.groups.minimum_of(tree.root) == 0
 
   groups = Groups.new(options.groups, options.pages, options.charge_batch)
   Arbiter {
@@ -226,7 +228,7 @@ pub fn Arbiter.add_group(
   claim if succeeds {
     @groups.tree.parent_of(result.index) == parent.index
       and @groups.minimum_of(result.index) == minimum
-      and (limit is none or limit == @groups.limit_of(result.index))
+      and @groups.has_limit(result.index, limit)
   }
 
   // It's a job just if that was asked for, and no other group becomes one or stops being one.
@@ -278,14 +280,41 @@ pub fn Arbiter.remove_group(edit self, group: Group) fails Refusal {
 pub fn Arbiter.set_limit(edit self, group: Group, limit: Size?) fails Refusal {
   claim never allocates
 
+  // It's accepted just if the pages in use fit, whatever has been batched.
+  claim succeeds
+    == ((old self).is_resizable(group) and old @groups.is_within_limit(group.index, limit))
+  claim if succeeds { @groups.has_limit(group.index, limit) } else { identical(self, old self) }
+  claim @groups.minimum_of(group.index) == old @groups.minimum_of(group.index)
+  claim @has_only_resized(group, old self)
+
   if not @groups.set_limit(@find_resizable(group), limit) { fail Refusal.limit_below_usage }
 }
 
 // Changes a group's minimum, which reclaim goes by from the next request on.
 pub fn Arbiter.set_minimum(edit self, group: Group, minimum: Size) fails Refusal {
   claim never allocates
+  claim succeeds == (old self).is_resizable(group)
+  claim if succeeds {
+    @groups.minimum_of(group.index) == minimum
+  } else {
+    identical(self, old self)
+  }
+
+  claim @groups.limit_of(group.index) == old @groups.limit_of(group.index)
+  claim @has_only_resized(group, old self)
 
   @groups.set_minimum(@find_resizable(group), minimum)
+}
+
+spec fn Arbiter.is_resizable(self, group: Group) -> Bool {
+  @groups.tree.find(group) is not none and group.index != tree.root
+}
+
+// Whether every page, process and job is as it was, and so is each other group's limit and minimum.
+spec fn Arbiter.has_only_resized(self, group: Group, before: Arbiter) -> Bool {
+  identical(self, Arbiter { ..before, groups: @groups })
+    and @groups.has_usage_of(before.groups)
+    and @groups.resizes_only(group.index, before.groups)
 }
 
 // Adds a process. One that's exempt is never killed, but its disposable pages can be reclaimed.
@@ -421,12 +450,18 @@ pub fn Arbiter.usage(self, group: Group) -> Int fails Refusal {
 
 // A group's own limit, if it has one. The root's is the machine's pages.
 pub fn Arbiter.limit(self, group: Group) -> Size? fails Refusal {
+  claim succeeds == (@groups.tree.find(group) is not none)
+  claim if succeeds { @groups.has_limit(group.index, result) }
+
   pages = @groups.limit(@find_group(group))
   if pages == unlimited { none } else { pages }
 }
 
 // A group's own minimum. The root's is 0.
 pub fn Arbiter.minimum(self, group: Group) -> Size fails Refusal {
+  claim succeeds == (@groups.tree.find(group) is not none)
+  claim if succeeds { result == @groups.minimum_of(group.index) }
+
   @groups.minimum(@find_group(group))
 }
 

@@ -71,13 +71,13 @@ pub type Groups {
     not @is_drained(top) or is_up_to_date(@nodes, @accounts, top)
   }
   claim every group: u32 { @tree.has(group) or node_in(@nodes, group).limit == 0 }
-  claim every method except [add, remove] { @has_settings_of(old self) }
+  claim every method except [add, remove, set_limit, set_minimum] { @has_settings_of(old self) }
   claim every method except [charge, uncharge] { @has_usage_of(old self) }
 
 // Makes a tree that has only its root, and room for `room` groups in all.
 pub fn Groups.new(room: Size, root_limit: Size, batch: Size) -> Groups {
   require room >= 1, batch >= 1
-  claim result.limit_of(root) == root_limit
+  claim result.limit_of(root) == root_limit and result.minimum_of(root) == 0
   claim every group: u32 { result.used_by(group) == 0 }
 
   tree = Tree.new(room)
@@ -101,9 +101,7 @@ pub fn Groups.add(edit self, parent: u32, limit: Size?, minimum: Size) -> u32? {
   proved require @tree.has(parent)
   claim @extends(old self, result)
   claim if result is some(leaf) {
-    @tree.parent_of(leaf) == parent
-      and @minimum_of(leaf) == minimum
-      and @limit_of(leaf) == if limit is some(pages) { pages } else { unlimited }
+    @tree.parent_of(leaf) == parent and @minimum_of(leaf) == minimum and @has_limit(leaf, limit)
   }
 
   spec smaller = @tree
@@ -145,6 +143,12 @@ pub fn Groups.limit(self, group: u32) -> Int { @nodes[group].limit }
 
 // Changes a group's limit, or else returns false if it has more pages in use than that.
 pub fn Groups.set_limit(edit self, group: u32, limit: Size?) -> Bool {
+  proved require @tree.has(group)
+  claim result == (old self).is_within_limit(group, limit)
+  claim result or identical(self, old self)
+  claim if result { @has_limit(group, limit) }
+  claim @minimum_of(group) == (old self).minimum_of(group) and @resizes_only(group, old self)
+
   pages = if limit is some(given) { given } else { unlimited }
   if pages < @nodes[group].charged {
     if pages < @usage(group) { return false }
@@ -160,6 +164,9 @@ pub fn Groups.set_limit(edit self, group: u32, limit: Size?) -> Bool {
 pub fn Groups.minimum(self, group: u32) -> Size { @nodes[group].minimum }
 
 pub fn Groups.set_minimum(edit self, group: u32, minimum: Size) {
+  claim @minimum_of(group) == minimum
+  claim @limit_of(group) == (old self).limit_of(group) and @resizes_only(group, old self)
+
   // What it and its ancestors can spare has to be worked out again.
   @note_change(group)
   @nodes[group].minimum = minimum
@@ -439,6 +446,15 @@ pub spec fn Groups.is_unused(self, group: u32) -> Bool {
 
 pub spec fn Groups.limit_of(self, group: u32) -> Int { node_in(@nodes, group).limit }
 
+pub spec fn Groups.has_limit(self, group: u32, limit: Size?) -> Bool {
+  @limit_of(group) == if limit is some(pages) { pages } else { unlimited }
+}
+
+pub spec fn Groups.is_within_limit(self, group: u32, limit: Size?) -> Bool {
+  pages = limit else return true
+  @used_within(group) <= pages
+}
+
 pub spec fn Groups.minimum_of(self, group: u32) -> Int { node_in(@nodes, group).minimum }
 
 pub spec fn Groups.available_in(self, group: u32) -> Int {
@@ -471,6 +487,11 @@ pub spec fn Groups.has_settings_of(self, other: Groups) -> Bool {
 // Whether these are the other's groups, but for that new leaf, if there is one.
 pub spec fn Groups.extends(self, other: Groups, leaf: u32?) -> Bool {
   @tree.extends(other.tree, leaf) and @has_limits_of(other, but_for: leaf)
+}
+
+// Whether these are the same groups as before, and no other has a new limit or minimum.
+pub spec fn Groups.resizes_only(self, group: u32, before: Groups) -> Bool {
+  identical(@tree, before.tree) and @has_limits_of(before, but_for: group)
 }
 
 spec fn Groups.has_limits_of(self, other: Groups, but_for: u32?) -> Bool {
