@@ -52,6 +52,8 @@ longer example: `stet build demo/main.stet -o tmp/demo && tmp/demo`.
 |-|-|
 | `add_group(parent, limit, minimum, is_job)` | Adds a group, which by default isn't a job. The limit and the minimum are optional, and cover the groups below it. |
 | `remove_group(group)` | Removes a group that's empty. |
+| `set_limit(group, limit)`, `set_minimum(group, minimum)` | [Resize a group](#resizing-a-group) while it runs. |
+| `limit(group)`, `minimum(group)` | Say what each is now. The limit is none if the group has none of its own. |
 | `add_process(group, is_exempt)` | Adds a process. An exempt one is never killed. |
 | `take_page(process, kind, notify)` | Charges a new `:essential` or `:disposable` page, and tells `notify` what it did to make room. |
 | `share_page(process, page)` | Lets another process hold a page, at no new charge. |
@@ -75,6 +77,29 @@ only with the arbiter that made it. NOTES.md has the finer rules.
 - **`Options` that the system has no address space for may stop the program,** in `Arbiter.new`.
   With 24 GB, that happens for 2^30 pages, or for 100,000 groups and processes with the largest
   `depth`.
+
+## Resizing a group
+A group's limit and its minimum can each be changed while its processes run:
+
+```stet
+memory.set_limit(tenant, 5000)  // Or none, for no limit of its own.
+memory.set_minimum(tenant, 200)
+```
+
+The values are those that `add_group` allows, so a limit may be above the parent's, and a minimum
+above the group's limit or the parent's minimum. From the next request on, shortages and reclaim go
+by the new value, including how much is reclaimed at a time. The other value stays as it was, and a
+job stays a job.
+
+- **A change takes no page and kills nobody.** So a limit below the group's `usage` is refused as
+  `:limit_below_usage`, since no group may use more than its limit. That holds even if the pages are
+  disposable, or only victims hold them. To shrink a busy group, set its limit to its usage, which
+  stops it from growing, and lower it again as its processes release pages or exit.
+- **The root can't be changed,** and is refused as `:root_is_fixed`. Its limit is `Options.pages`,
+  and its minimum is 0.
+- **A removed group is refused** as `:unknown_group`. No refused change alters anything.
+
+A `match` that lists every case of `Refusal` has to allow for the two that are new here.
 
 ## Jobs
 Forty workers that leak in step each look small, so their neighbors would die first, and then one
@@ -162,6 +187,11 @@ bench/jobs.stet times one request:
 
 test/large.stet fails if a job of 50,000 takes a second to die.
 
+Resizing adds nothing to the cost of other calls, except that a later one may have to settle a group
+whose minimum has changed. A change takes constant time, unless the new limit is below the group's
+usage plus its batched charges. It then visits the groups below it, as `usage` does, and if it's
+accepted, settles every group that has changed.
+
 The tables are sized for the worst case, which is about 190 bytes of address space for each page
 and 260 for each share in `Options`, and 4 for each process at each level of `depth`. The system
 only backs the parts that have been used. The busy host uses 22 bytes a page, counting its shares. A
@@ -206,6 +236,11 @@ Each proof covers the calls that return. That no call panics or loops forever is
   above it. It starts with no batched charges left anywhere in the full group, and frees all that's
   wanted or all that can be spared. That the pages it takes are the oldest disposable ones is only
   tested.
+- **A group's limit and minimum are the last ones accepted for it,** and `limit` and `minimum` say
+  what they are. A change sets just that one value, and leaves every page, process, job and group's
+  usage as it was. It's refused just if the group is the root or has been removed, or the limit is
+  below its usage, and then nothing changes. Which `Refusal` it gives is only tested. The rules
+  above all go by the current values.
 - **A division by weight is fair.** The parts add up, none exceeds its weight, and each is less
   than a page from its exact proportion. That reclaim divides by the right weights is only tested.
 - **The ledger's blocks and words, and the queues' chunks, don't run out,** however their contents
@@ -218,7 +253,7 @@ Each proof covers the calls that return. That no call panics or loops forever is
 That last proof doesn't see the memory that the system finds when part of a table is first written.
 So what an emergency may write is written beforehand, as each page, group or process is added, apart
 from a few kilobytes of scratch space. **That's only measured.** On Linux, test/resident.py fails if
-any of nine large cases raises resident memory by over 64 KB, or if all the emergencies of a random
+any of ten large cases raises resident memory by over 64 KB, or if all the emergencies of a random
 machine raise it by over 8 KB. Killing a process that holds all of 16,777,216 pages doesn't raise it
 at all, and nor does killing 64 workers that share 10,000. Killing a job of 262,144 processes raises
 it by 4 KB at most. The system's own page tables aren't measured. Nothing locks the arbiter's tables
@@ -238,10 +273,10 @@ Only a bug could fail one of these, and the call would then panic.
 - The ledger has no more entries, and the queues no more runs, than they were sized for.
 
 ### Only tested
-All of NOTES.md's numbered rules but the one on allocating are compared with a plain model, after
-every call of random workloads, with jobs and without. That includes who holds each page, that
-exactly a victim's private pages are stripped, and what `notify` is told. In other workloads nearly
-every page is shared, and the model judges each request's victims. Each page's index, reclaim's
-rounding and the order of events are compared with a plain arbiter (tests/plain.tests), and with a
-recorded hash of a fifth of the busy host (test/busy.stet). tests/room.tests and test/large.stet try
-the tables' worst cases.
+Apart from what they say of allocating, all of NOTES.md's numbered rules are compared with a plain
+model, after every call of random workloads, with and without jobs and resizing. That includes who
+holds each page, that exactly a victim's private pages are stripped, and what `notify` is told. In
+other workloads nearly every page is shared, and the model judges each request's victims. Each
+page's index, reclaim's rounding and the order of events are compared with a plain arbiter
+(tests/plain.tests), and with a recorded hash of a fifth of the busy host (test/busy.stet).
+tests/room.tests and test/large.stet try the tables' worst cases.
