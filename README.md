@@ -93,8 +93,9 @@ job stays a job.
 
 - **A change takes no page and kills nobody.** So a limit below the group's `usage` is refused as
   `:limit_below_usage`, since no group may use more than its limit. That holds even if the pages are
-  disposable, or only victims hold them. To shrink a busy group, set its limit to its usage, which
-  stops it from growing, and lower it again as its processes release pages or exit.
+  disposable, or only victims hold them. To shrink a busy group, lower its limit in steps, as its
+  processes release pages or exit. A limit that equals its usage is accepted, and makes its next
+  request a shortage, which may kill.
 - **The root can't be changed,** and is refused as `:root_is_fixed`. Its limit is `Options.pages`,
   and its minimum is 0.
 - **A removed group is refused** as `:unknown_group`. No refused change alters anything.
