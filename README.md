@@ -204,7 +204,16 @@ only affects speed. After changing those paths, take it again:
 `stet build bench/busy.stet --profile --for-package -- tmp/busy`.
 
 ## What's proved
-Each proof covers the calls that return. That no call panics or loops forever is only tested.
+The proofs are about the arbiter's own records, after calls that return. They share these gaps,
+which are only tested:
+
+- That no call panics or loops forever. REVIEWS.md has one known panic, in `take_page`.
+- That `notify` is told the right victims and pages, in the right order.
+- That a handle to something that's gone is refused, and isn't taken for whatever replaced it.
+- That the counts behind each choice are right: each process's and job's score, each group's
+  disposable pages, and the pages that only victims hold.
+
+The *full group* is the one whose limit is in a request's way.
 
 - **Every page in use is charged to exactly one group.** After every call, each group is charged
   for just as many pages as are recorded under it, and `usage` is their exact total, whatever has
@@ -212,44 +221,43 @@ Each proof covers the calls that return. That no call panics or loops forever is
   rests on the first two checks below. That a page keeps its group, and is freed just when its last
   holder lets go, is only tested.
 - **A shortage is real.** Nothing is stripped, reclaimed, killed or refused for want of memory,
-  unless pages in use fill a group that the asking process is in. The shortage is the lowest such
-  group's. If there's none, a living process gets its page.
-- **Each victim comes from within that group,** is never exempt and is never a victim already,
-  however many die. As each candidate is killed, no other has a higher score. A kill marks that
-  candidate's members and nobody else, and no call but `take_page` marks anyone. That `take_page`'s
-  own few lines mark nobody, that a score is what the death would free, that a job's is up to date,
-  and how ties are broken, are only tested.
+  unless pages in use fill a group that the asking process is in. The lowest such group is the full
+  one. If there's none, a living process gets its page.
+- **Each victim comes from within the full group,** is never exempt and is never a victim already,
+  however many die. As each candidate is killed, no other has a higher score, and only its members
+  die. Only `take_page` kills. That it kills only while making room, how ties are broken, and that a
+  victim loses just its private pages, are only tested.
 - **A shortage at or above a job kills all its members or none,** even when sharers die in turn. A
-  group is a job just if it was added as one, and the root isn't. The order of the deaths, and what
-  each reports, are only tested.
-- **Killing is the last resort.** As each candidate is killed, the group is still full, no page in
-  it is listed as left to earlier victims, and it has nothing to spare for reclaim or has a limit
-  of 0. The stored totals of both are proved right. Listing each page that only victims hold, and
-  counting each group's own disposable pages, are only tested.
+  group is a job just if it was added as one, and the root isn't. The order of the deaths is only
+  tested.
+- **Killing is the last resort.** As each candidate is killed, the group is still full, and has
+  nothing to reclaim and no page that only earlier victims hold.
 - **One request kills at most one candidate, unless no candidate has a score above 0.** Sharers then
   die only until the group has room. Which of them die, that they held one same page, and that fewer
   deaths wouldn't have done, are only tested.
-- **Refusing comes even later.** A request only fails with `:out_of_memory` if, in that same sense,
-  there's nothing to strip or reclaim, and no candidate or member of one has a score above 0. That
-  no page is winnable then is only tested. A refused request has killed nobody, which rests on the
-  check below that there's always another sharer.
+- **Refusing comes even later.** A request only fails with `:out_of_memory` if there's nothing to
+  strip or reclaim, and no candidate or member of one has a score above 0. That killing sharers
+  wouldn't have helped is only tested. A request that fails that way has killed nobody, which rests
+  on the check below that there's always another sharer. One that fails as `:killed` may have killed
+  others too.
 - **Reclaim keeps minimums.** It takes no group under its minimum, except the full group and those
-  above it. It starts with no batched charges left anywhere in the full group, and frees all that's
-  wanted or all that can be spared. That the pages it takes are the oldest disposable ones is only
-  tested.
+  above it, whatever has been batched. It frees the full group's limit divided by
+  `reclaim_divisor`, rounded up, or else all that can be spared. That the pages it takes are the
+  oldest disposable ones is only tested.
+- **Reclaim rounds fairly.** When pages are divided by weight, the parts add up, none exceeds its
+  weight, and each is less than a page from its exact proportion. That the weights are what each
+  group can spare is only tested.
 - **A group's limit and minimum are the last ones accepted for it,** and `limit` and `minimum` say
   what they are. A change sets just that one value, and leaves every page, process, job and group's
-  usage as it was. It's refused just if the group is the root or has been removed, or the limit is
-  below its usage, and then nothing changes. Which `Refusal` it gives is only tested. The rules
-  above all go by the current values.
-- **A division by weight is fair.** The parts add up, none exceeds its weight, and each is less
-  than a page from its exact proportion. That reclaim divides by the right weights is only tested.
-- **The ledger's blocks and words, and the queues' chunks, don't run out,** however their contents
-  are scattered. This rests on the last check below. Blocks are left out for `Options` in which
-  `pages + shares + min(pages, shares) + 2 * processes` is over 2^32 - 3, since 32 bits can't
-  number the worst case.
+  usage as it was. A change to a group that exists is refused just if that's the root, or the limit
+  is below its usage. A refused change alters nothing, and which `Refusal` it gives is only tested.
+  The rules above all go by the current values.
+- **The lists of each process's pages, and of each group's disposable ones, don't run out of room,**
+  however scattered the pages are. This rests on the last check below. For a process's list, it
+  isn't proved if `pages + shares + min(pages, shares) + 2 * processes` in `Options` is over
+  2^32 - 3.
 - **No call that changes an arbiter allocates from the heap,** including the whole emergency path.
-  That's checked with a `notify` that doesn't allocate, and yours is up to you.
+  That's proved with a `notify` that doesn't allocate, and yours is up to you.
 
 That last proof doesn't see the memory that the system finds when part of a table is first written.
 So what an emergency may write is written beforehand, as each page, group or process is added, apart
@@ -270,8 +278,10 @@ Only a bug could fail one of these, and the call would then panic.
 - A page that's left to victims is listed at most once.
 - A page that sharers may die for has been shared.
 - Once a winnable page has been found, there's another sharer to kill until the group has room.
+- Once room has been made, the request's page fits.
 - Indexes and sums that aren't proved are in range.
-- The ledger has no more entries, and the queues no more runs, than they were sized for.
+- The lists of each process's pages, and of each group's disposable ones, have no more entries than
+  they were sized for.
 
 ### Only tested
 Apart from what they say of allocating, all of NOTES.md's numbered rules are compared with a plain
