@@ -1,5 +1,69 @@
 # Reviews
 
+## 2027-01-07, second review, at 0f9fa63
+One new bug was found. The program wasn't changed, so the first review's panic is still open too.
+
+### Bug: a program that imports the package and calls `take_page` can't be released
+**Input.** Make a project with `stet new host tool`, and run `stet add DIR local/arbiter` there.
+Replace its sample code, tests and script with README.md's first example, as src/main.stet. Then run
+`stet release`. This was with stet 20270105-b000e3838.
+
+**Right answer.** It builds out/main. SPEC.md asks for a package that other programs import, these
+are README.md's own instructions, and a release is how a Stet program ships. The example has no
+claim or `must` line of its own.
+
+**What it did.** It failed after 40 s, and built nothing. Its report begins, in short:
+
+```
+release: FAILED: the claim at deps/local.arbiter/candidates.stet:139 isn't proved.
+deps/local.arbiter/candidates.stet:139: not proved: the proof obligation on core/groups.stet:266 isn't proved.
+deps/local.arbiter/candidates.stet:139: not proved: the proof obligation on core/groups.stet:280 isn't proved.
+  90 more claims are held up by this one
+```
+
+- The host's `stet prove` fails in the same way, with or without `--thorough`, so its CI would too.
+- Releasing also fails for demo/main.stet as the host, for a host with one `take_page` and an empty
+  `notify`, and in a bare project with `--fresh`. A host that just adds a process and exits it is
+  released.
+- The host's `stet run`, `stet test`, `stet build` and `stet prove deps` all pass.
+- The gate doesn't see it. Within the package, `stet prove --thorough` passes, and so does
+  `stet release --no-tests`, of the package or of demo/main.stet.
+- It isn't new with resizing or jobs. A host of 15c0dc3 fails at the same claim, and one of 7382336
+  at core/abandoned.stet:39. Whether the package or the toolchain is at fault wasn't worked out.
+
+### For the owner to decide
+README.md or NOTES.md allows the first four, and neither mentions the fifth. All were tried.
+
+1. **A leaker that forks outlives every bystander.** On a machine of 100,000 pages, 100 tenants hold
+   10 pages each, and a leaker shares each page that it takes with its child. All 100 were killed
+   before the pair. If the pair is a job, only it dies. But if the child is exempt, as a supervisor
+   might be, all 100 die even then, the leaker lives, and its request is refused.
+2. **An outsider can use up a tenant's limit for good.** A process in a group with a limit of 1
+   shares 99 pages of a tenant whose limit is 100, and their taker exits. Each of the tenant's next
+   1,000 processes was killed on asking for its second page. The outsider's group uses 0, and the
+   tenant can't be removed.
+3. **A child's minimum gives a tenant protection that it wasn't granted.** On a machine of 1,000
+   pages, a tenant with a minimum of 0 has a child with a minimum of 1,000 and 450 disposable pages.
+   When it asked for another, a neighbor with 550 essential pages and a minimum of 600 was killed.
+4. **Idle groups make the last spare page slow.** With one disposable page on a full machine, taking
+   10,000 more in turn took 3 ms. With 100,000 empty groups in the root, it took 6 s.
+5. **An ordinary call can stall for a second or two, with no shortage.** Two processes in one group
+   took turns to replace disposable pages at random, on a machine of 2^24 pages that was 90% full.
+   The slowest `take_page` took 1 s. As 20 workers came to share 2^20 pages, the slowest
+   `share_page` took 1.8 s. README.md gives only averages for these calls.
+
+### What else was tried
+None of this gave a wrong answer.
+
+- Another new model judged 75 million calls on 4,070 machines, aimed at what the first review's
+  seldom reached: pages with dozens of holders, trees up to 59 deep, stuck victims, and a
+  `reclaim_divisor` from 1 to 2^30. Sharers died in turn in 37,000 requests, up to 58 candidates in
+  one. Pages that had been left to victims were shared again 69,000 times. Each of 548,000 reclaims
+  was checked for its size, its proportions at every level, and taking the oldest pages.
+- A host made and dropped 500 arbiters of 2^24 pages, and killed a job in each, within 14 MB. Its
+  own tests could use an arbiter of that size too.
+- A job that's 10,000 groups deep, with a process in each, died in 1.7 s.
+
 ## 2027-01-07, at c3815ac
 One bug was found. The program wasn't changed.
 
