@@ -1,11 +1,7 @@
 # Notes
 
 ## Open questions
-- The host may change a limit "at any time", but a change takes no page and kills nobody, and no
-  group may use more than its limit (rule 1). A limit below what the group is using can't meet all
-  three, so it's refused as `:limit_below_usage`, even if the pages are disposable or only victims
-  hold them. The host has to have pages released first. Is that acceptable? Otherwise either a group
-  could stay over its limit for a while, or a change would have to reclaim and kill.
+None.
 
 ## Rules that must always hold
 1. Every page in use is charged to exactly one group, and no group uses more than its limit.
@@ -68,7 +64,8 @@ job from its own group up to the full one, counting both, or else is a candidate
 - Whether a group is a job, and a process's group and exemption, are fixed when they're added. The
   root is never a job.
 - A group's limit or minimum may be changed to any value that it could be added with, except a limit
-  below its usage. Shortages and reclaim go by the new value from the next request on.
+  below its usage, even if the pages are disposable or only victims hold them. Shortages and reclaim
+  go by the new value from the next request on.
 - The root's limit is the machine's pages, and its minimum is 0. Changing either is refused, even to
   the value that it has.
 - Each count in `Options` can be at most 2^30, since links are 32 bits wide.
