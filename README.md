@@ -46,7 +46,9 @@ fn main() {
 ```
 
 This stops process 0, unmaps its three pages, and prints `jobs use 1 page`. demo/main.stet is a
-longer example: `stet build demo/main.stet -o tmp/demo && tmp/demo`.
+longer example: `stet build demo/main.stet -o tmp/demo && tmp/demo`. Your program's first
+`stet prove` or `stet release` proves some of the package's claims again, which may take a minute or
+two. test/hosts.py releases this example, and slow/hosts.py a program for each call.
 
 | Call | What it does |
 |-|-|

@@ -301,8 +301,10 @@ fn Groups.settle(edit self, group: u32) {
   settle_path(edit @nodes, edit @spares, @accounts, @tree, group, stock)
 }
 
+// The nodes are a List. If they're a slice, a program that adds the package can't prove what
+// draining leaves unchanged, and so can't be released (test/hosts.py).
 inline fn settle_path(
-  edit nodes: [Node],
+  edit nodes: List<Node>,
   edit spares: ProofOnly<Counts>,
   accounts: [Account],
   tree: Tree,
