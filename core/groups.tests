@@ -1,3 +1,5 @@
+import random
+
 fn Groups.added(edit self, parent: u32, limit: Size?) -> u32 {
   @add(parent, limit, minimum: 0) else panic("the test left room")
 }
@@ -86,4 +88,58 @@ test "a small group's shortage leaves other groups their stocks" {
   for group in [other, small] { expect groups.charge(group) is :charged }
   expect groups.charge(small) == :full(small)
   expect groups.accounts[other].stock == 7
+}
+
+// Does what that many charges of a disposable page would, if they all fit.
+fn Groups.fill(edit self, group: u32, pages: Int) {
+  @add_stock(group, pages)
+  @accounts[group].stock -= u32(pages)
+  @stocks = proof_only(@stocks.plus(group, -pages))
+  @in_use = proof_only(@in_use.plus(group, pages))
+  @count_disposable(group, pages)
+}
+
+// A group in a model that has only disposable pages.
+type Cache { children: List<u32> = [], minimum: Int, pages: Int = 0 }
+
+fn used_in(model: [Cache], top: u32) -> Int {
+  model[top].pages + model[top].children.sum(child => used_in(model, child))
+}
+
+fn available_from(model: [Cache], top: u32) -> Int {
+  model[top].pages + model[top].children.sum(child => {
+    min(available_from(model, child), max(used_in(model, child) - model[child].minimum, 0))
+  })
+}
+
+// Each step moves up to a whole machine's pages, so a short run stands for billions of calls.
+test "what a group can spare depends only on what it has now, on the largest machine" (seed: u32) {
+  machine = 1 << 30
+  var rng = random.new(seed), groups = Groups.new(40, machine, batch: 1 << rng.below(31))
+  var model: List<Cache> = [Cache { minimum: 0 }]
+  parents = 1 + rng.below(8)
+  for _ in 1..40 {
+    parent = u32(rng.below(min(model.size, parents)))
+    minimum = rng.below(machine) >> rng.below(31)
+    model[parent].children.push(groups.add(parent, none, minimum) else panic("there's room"))
+    model.push(Cache { minimum })
+  }
+
+  for _ in 0..200 {
+    group = u32(rng.below(model.size))
+    pages = rng.below(groups.tightest(group).headroom + 1)
+    groups.fill(group, pages)
+    model[group].pages += pages
+
+    top = if rng.chance(0.9) { group } else { u32(rng.below(model.size)) }
+    groups.drain(top)
+    expect groups.usage(top) == used_in(model, top)
+    expect groups.available(top) == available_from(model, top)
+
+    if rng.chance(0.9) {
+      freed = replace(edit model[group].pages, 0)
+      groups.count_disposable(group, -freed)
+      groups.uncharge(group, freed)
+    }
+  }
 }
