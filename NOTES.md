@@ -27,6 +27,10 @@ None.
 11. A group's limit and minimum are the last ones that were accepted for it, and no change alters
     another group's. A change that's refused changes nothing.
 12. Changing a limit or a minimum takes no page from anyone, kills nobody and allocates nothing.
+13. Once an arbiter has been made, no run of allowed calls stops the program, however long it goes
+    on.
+14. A program that adds the package as README.md says can be proved and released, with no extra step
+    or option.
 
 A candidate is what a shortage chooses among. Each process that may be killed belongs to the highest
 job from its own group up to the full one, counting both, or else is a candidate by itself.

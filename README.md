@@ -209,7 +209,7 @@ only affects speed. After changing those paths, take it again:
 The proofs are about the arbiter's own records, after calls that return. They share these gaps,
 which are only tested:
 
-- That no call panics or loops forever. REVIEWS.md has one known panic, in `take_page`.
+- That no call panics or loops forever.
 - That `notify` is told the right victims and pages, in the right order.
 - That a handle to something that's gone is refused, and isn't taken for whatever replaced it.
 - That the counts behind each choice are right: each process's and job's score, each group's

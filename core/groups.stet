@@ -16,14 +16,17 @@ import ./tree { Tree, climbs, root, moves_no_group }
 // The limit of a group that has none. It's more than any Size.
 pub const unlimited = Int.max_value()
 
+// The sum of what a group's children can spare. Each may have last been settled at a different
+// time, so each of up to 2^30 children may count the whole of a machine of 2^30 pages.
+type SpareSum = Int where 0 <= it <= 1 << 60
+
 type Node {
   limit: Int = 0,
   minimum: Size = 0,
   // The pages in use by this group and those below it, plus all of their stocks.
   charged: Int = 0,
   spare: u32 = 0,
-  // The sum of its children's.
-  spare_below: u32 = 0,
+  spare_below: SpareSum = 0,
 } where 0 <= charged <= limit
 
 // All that most calls need of a group. It's kept apart and small, to stay in the cache.
@@ -342,7 +345,7 @@ inline fn settle_path(
     proof climbs(tree, at)
     edit node = nodes[at]
     node.charged -= stock
-    node.spare_below = u32(node.spare_below + gained)
+    node.spare_below += gained
     available = Int(accounts[at].disposable) + node.spare_below
     spare = min(available, max(node.charged - node.minimum, 0))
     gained = spare - node.spare
