@@ -158,8 +158,8 @@ though one call may settle every group that has changed. test/idle.stet times th
 Killing sharers costs far more than other kills, and so does a refusal when many pages are shared.
 Nothing is kept between requests, so each one visits every hold of every process that could be
 killed in the full group, and the holders of those pages. A refusal does that once, and a kill up to
-three times. Each death then visits the group's processes, as any kill does, so the time for a huge
-crowd grows with the square of its size. bench/sharers.stet times one request:
+three times. The candidates then wait their turn in a heap, so the time for a crowd grows about in
+step with its size, which test/crowds.stet checks. bench/sharers.stet times one request:
 
 | | Killing | Refusing, if an exempt process shares them too |
 |-|-|-|
@@ -168,8 +168,9 @@ crowd grows with the square of its size. bench/sharers.stet times one request:
 | The same, but each page lacks one worker | 3.5 s | |
 | 2 workers share 16 million pages | 3.5 s | 1.2 s |
 | 5,000 pairs share 16 million pages, and one pair dies | 3 s | |
-| 10,000 workers share one page | 0.8 s | |
-| 50,000 workers share one page | 23 s | |
+| 10,000 workers share one page | 5 ms | |
+| 100,000 workers share one page | 50 ms | |
+| A million workers share one page | 0.6 s | |
 
 Jobs add nothing to the cost of taking, sharing or releasing a page, and a shortage whose group has
 no job in it is no slower for them. But nothing about a job's pages is kept between requests. So
@@ -264,11 +265,11 @@ The *full group* is the one whose limit is in a request's way.
 That last proof doesn't see the memory that the system finds when part of a table is first written.
 So what an emergency may write is written beforehand, as each page, group or process is added, apart
 from a few kilobytes of scratch space. **That's only measured.** On Linux, test/resident.py fails if
-any of ten large cases raises resident memory by over 64 KB, or if all the emergencies of a random
+any of 11 large cases raises resident memory by over 64 KB, or if all the emergencies of a random
 machine raise it by over 8 KB. Killing a process that holds all of 16,777,216 pages doesn't raise it
-at all, and nor does killing 64 workers that share 10,000. Killing a job of 262,144 processes raises
-it by 4 KB at most. The system's own page tables aren't measured. Nothing locks the arbiter's tables
-in memory, so a host that swaps has to do that itself.
+at all, and nor does killing 64 workers that share 10,000. Killing 262,144 processes, in a job or
+not, raises it by 4 KB at most. The system's own page tables aren't measured. Nothing locks the
+arbiter's tables in memory, so a host that swaps has to do that itself.
 
 ### Checked as it runs
 Only a bug could fail one of these, and the call would then panic.

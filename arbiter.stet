@@ -126,6 +126,8 @@ pub unique type Arbiter {
   // Each job's score, as it was last worked out for a shortage.
   job_scores: List<u32>,
   stakes: Stakes,
+  // A heap of the candidates that had a stake when sharers began to die.
+  ranking: Stack<Rank>,
   // The members of a job that are yet to die with it. The newest is on top.
   doomed: Stack<u32>,
   planner: Planner,
@@ -139,6 +141,7 @@ pub unique type Arbiter {
   claim not @jobs.includes(tree.root)
   // Each process is a member of its group, which keeps that from being removed.
   claim @members.is_sound() and @members.node_count == @processes.size
+  claim @scores.processes == @processes.size
   claim @vacant_processes.is_sound() and @last_process_serial >= 0
   claim every process: u32 {
     if @processes.get(process) is some(slot) and slot.serial != vacant {
@@ -202,6 +205,7 @@ pub fn Arbiter.new(options: Options) -> Arbiter {
     scores: Scores.new(options.processes, levels: min(options.depth + 1, options.groups)),
     job_scores: List.filled(options.groups, u32(0)),
     stakes: Stakes.new(options.processes, options.groups),
+    ranking: Stack.empty(options.processes, blank: Rank {}),
     doomed: Stack.empty(options.processes, blank: u32(0)),
     planner: Planner.new(options.groups),
     max_depth: options.depth,
@@ -333,6 +337,7 @@ pub fn Arbiter.add_process(edit self, group: Group, is_exempt: Bool = false) -> 
   @members.push(group_slot, slot)
   @scores.clear(slot, @groups.tree.depth(group_slot))
   @stakes.clear(:lone(slot))
+  @ranking.prepare(slot, blank: Rank {})
   @doomed.prepare(slot, blank: 0)
   @pages.admit(slot)
   @process_handle(slot)

@@ -177,17 +177,17 @@ fn Arbiter.drop(edit self, entries: Span, group: u32, on_loss: fn(Process, Page)
 }
 
 // Finds the candidate whose death would free the most pages for the group, if any would free one,
-// and returns its newest member. Among sharers, a stake will do instead. A tie goes to the newest,
-// which has the least work to lose. The jobs have to have been scored.
-fn Arbiter.choose_victim(self, full: u32, is_among_sharers: Bool = false) -> u32? {
+// and returns its newest member. A tie goes to the newest, which has the least work to lose. The
+// jobs have to have been scored.
+fn Arbiter.choose_victim(self, full: u32) -> u32? {
   claim if result is some(chosen) { @is_fair_victim(chosen, full) }
 
   // Nobody who could have been chosen has a higher score. That scores are right is only tested.
-  claim result is none or @candidate_score(result, full) > 0 or is_among_sharers
+  claim result is none or @candidate_score(result, full) > 0
   claim @is_top_score(@candidate_score(result, full), full)
 
   spec tree = @groups.tree
-  var victim: u32? = none, best = (0, 0, 0), next_group: u32? = full
+  var victim: u32? = none, best = (0, 0), next_group: u32? = full
   while next_group is some(group) {
     invariant every other: u32 {
       @is_no_better(other, best.0, full) or tree.is_ahead(full, next_group, @processes[other].group)
@@ -197,8 +197,7 @@ fn Arbiter.choose_victim(self, full: u32, is_among_sharers: Bool = false) -> u32
     height = @groups.tree.depth(group) - @groups.tree.depth(full)
     var next_member = @members.first(group)
     while next_member is some(process) {
-      invariant best.0 == @candidate_score(victim, full)
-        and (victim is none or best.0 > 0 or is_among_sharers)
+      invariant best.0 == @candidate_score(victim, full) and (victim is none or best.0 > 0)
       invariant if next_member is some(at) { @members.list_of(at) == group }
       invariant every other: u32 {
         @is_no_better(other, best.0, full)
@@ -209,15 +208,13 @@ fn Arbiter.choose_victim(self, full: u32, is_among_sharers: Bool = false) -> u32
           }
       }
 
-      candidate: Candidate = if job is some(whole) { :job(whole) } else { :lone(process) }
-      score = match candidate {
-        :lone(_) => @scores.within(process, height)
-        :job(whole) => Int(@job_scores[whole])
+      score = match job {
+        some(whole) => Int(@job_scores[whole])
+        none => @scores.within(process, height)
       }
 
-      stake = if is_among_sharers { @stakes.of(candidate) } else { 0 }
-      rank = (score, stake, @processes[process].serial)
-      if (score > 0 or stake > 0) and rank > best and @may_kill(process, full) {
+      rank = (score, @processes[process].serial)
+      if score > 0 and rank > best and @may_kill(process, full) {
         victim = process
         best = rank
       }
@@ -249,15 +246,30 @@ fn Arbiter.kill_sharers(edit self, full: u32, notify: fn(Event)) -> Bool {
   }
 
   var targets = @find_targets(full) else return false
+  @rank_sharers(full)
+
+  // No score is above 0 until a target has just one candidate left, so the stakes decide.
+  var has_helped = false
+  while targets.holders > 1 and not has_helped {
+    invariant @has_only_freed(old self) and @groups.has_settings_of(old @groups)
+    invariant identical(@jobs, old @jobs) and @has_only_killed(old self)
+    invariant @has_killed_jobs_whole(old self, full)
+    invariant has_helped or @is_deadlocked(full)
+
+    victim = @choose_sharer(full)
+    targets = @narrow(targets, @candidate_of(victim, full), full)
+    has_helped = @kill(victim, full, notify)
+  }
+
+  // Each stake is now a score, and the next death makes room.
   while @groups.usage(full) == @groups.limit(full) {
     // While the group is still full, it therefore still has nothing to strip or reclaim.
     invariant @has_only_freed(old self) and @groups.has_settings_of(old @groups)
     invariant identical(@jobs, old @jobs) and @has_only_killed(old self)
     invariant @has_killed_jobs_whole(old self, full)
 
-    // No score is above 0 until a target has just one candidate left.
-    if targets.holders == 1 { @score_jobs(full) }
-    victim = @choose_victim(full, is_among_sharers: true) else panic("a target has a living holder")
+    @score_jobs(full)
+    victim = @choose_victim(full) else panic("a target has a living holder")
     targets = @narrow(targets, @candidate_of(victim, full), full)
     @kill(victim, full, notify)
   }
@@ -265,8 +277,9 @@ fn Arbiter.kill_sharers(edit self, full: u32, notify: fn(Event)) -> Bool {
   true
 }
 
-// Kills the whole candidate that a process belongs to, newest first.
-fn Arbiter.kill(edit self, victim: u32, full: u32, notify: fn(Event)) {
+// Kills the whole candidate that a process belongs to, newest first. Returns whether that helped
+// the full group, by freeing a page there or by leaving one to a process that now has a score.
+fn Arbiter.kill(edit self, victim: u32, full: u32, notify: fn(Event)) -> ignorable Bool {
   proved require @is_fair_victim(victim, full)
   proved require @is_top_score(@candidate_score(victim, full), full)
 
@@ -289,33 +302,40 @@ fn Arbiter.kill(edit self, victim: u32, full: u32, notify: fn(Event)) {
 
   claim @has_killed_jobs_whole(old self, full)
   claim @has_only_freed(old self) and @has_only_killed(old self)
+  claim result or @stays_deadlocked(old self, full)
 
   proof jobs_are_within_candidates(self, full)
 
   job = @job_of(@processes[victim].group, full)
     else return @kill_process(victim, none, full, notify)
   @line_up(job)
+  var has_helped = false
   while @doomed.pop() is some(member) {
     invariant @has_only_freed(old self) and @has_only_killed(old self)
+    invariant has_helped or @stays_deadlocked(old self, full)
     invariant every process: u32 {
       @doomed.list().count_of(process) + Int(@is_new_victim(process, old self))
         == Int((old self).is_fair_victim(process, job))
     }
 
     prove (old self).is_fair_victim(member, full)
-    @kill_process(member, @groups.tree.handle(job), full, notify)
+    if @kill_process(member, @groups.tree.handle(job), full, notify) { has_helped = true }
   }
+
+  has_helped
 }
 
 // Kills a process, and strips its private pages at once, since it may be stuck and never exit. It
-// keeps its holds on the rest, but those no longer keep a page in memory.
-fn Arbiter.kill_process(edit self, victim: u32, job: Group?, full: u32, notify: fn(Event)) {
+// keeps its holds on the rest, but those no longer keep a page in memory. Returns whether that
+// helped the full group.
+fn Arbiter.kill_process(edit self, victim: u32, job: Group?, full: u32, notify: fn(Event)) -> Bool {
   proved require @is_fair_victim(victim, full)
 
   // That process becomes a victim, and no other does.
   claim every process: u32 { @is_new_victim(process, old self) == (process == victim) }
   claim @has_only_freed(old self) and @has_only_killed(old self)
   claim identical(@doomed, old @doomed)
+  claim result or @stays_deadlocked(old self, full)
 
   notify(:killed(Kill {
     victim: @process_handle(victim),
@@ -326,39 +346,61 @@ fn Arbiter.kill_process(edit self, victim: u32, job: Group?, full: u32, notify: 
 
   @processes[victim].is_killed = true
   @pages.mark_victim(victim)
-  var walk = @pages.walk(victim)
-  while @pages.next_entries(edit walk) is some(entries) { @withdraw_all(victim, entries, notify) }
+  var has_helped = false, walk = @pages.walk(victim)
+  while @pages.next_entries(edit walk) is some(entries) {
+    invariant has_helped or @stays_deadlocked(old self, full)
+
+    if @withdraw_all(victim, entries, full, notify) { has_helped = true }
+  }
+
+  has_helped
 }
 
 // Stops counting some of a victim's holds, and strips the pages that no living process is left
-// with.
-fn Arbiter.withdraw_all(edit self, victim: u32, entries: Span, notify: fn(Event)) {
+// with. Returns whether that helped the full group.
+fn Arbiter.withdraw_all(
+  edit self,
+  victim: u32,
+  entries: Span,
+  full: u32,
+  notify: fn(Event),
+) -> Bool {
   claim @has_only_freed(old self)
+  claim result or @stays_deadlocked(old self, full)
 
   // Nobody but its taker holds a plain page, so this one check covers all those in the block.
   if @pages.taker(entries.block) != victim { panic("only a victim's own pages are stripped") }
 
   plain = @pages.plain(entries)
+  var has_helped = plain.mask != 0
   for entry in entries {
     invariant @has_only_freed(old self)
+    invariant has_helped or (plain.mask == 0 and @stays_deadlocked(old self, full))
 
     if plain.includes(entry) {
       notify(:stripped(@process_handle(victim), @pages.recycle(entry)))
     } else if @pages.hold_at(entry) is some(hold) {
       @pages.withdraw(hold)
       match @pages.living(hold.page) {
-        :nobody => @strip(hold.page, notify)
-        :one(holder) => @scores.add(holder, @height(holder, hold.page))
+        :nobody => {
+          has_helped = has_helped or @groups.tree.is_within(@pages.group(hold.page), full)
+          @strip(hold.page, notify)
+        }
+        :one(holder) => {
+          @scores.add(holder, @height(holder, hold.page))
+          has_helped = has_helped or (@may_kill(holder, full) and @private_within(holder, full) > 0)
+        }
         :several => {}
       }
     }
   }
 
   @free_plain(victim, @processes[victim].group, plain)
+  has_helped
 }
 
 fn Arbiter.strip(edit self, page: Place, notify: fn(Event)) {
-  claim @has_only_freed(old self)
+  claim @has_only_freed(old self) and @groups.has_lost(old @groups, old @pages.group(page), 1)
 
   if @pages.living(page) is not :nobody { panic("only a page that victims alone hold is stripped") }
   @free(page, @pages.group(page), (process, lost) => notify(:stripped(process, lost)))
@@ -448,6 +490,13 @@ spec fn Arbiter.has_only_killed(self, before: Arbiter) -> Bool {
 
 spec fn Arbiter.is_full(self, group: u32) -> Bool {
   @groups.used_within(group) == @groups.limit_of(group)
+}
+
+// Whether a group is full, and no single candidate's death would free a page there.
+spec fn Arbiter.is_deadlocked(self, full: u32) -> Bool { @is_full(full) and @is_top_score(0, full) }
+
+spec fn Arbiter.stays_deadlocked(self, before: Arbiter, full: u32) -> Bool {
+  @is_deadlocked(full) or not before.is_deadlocked(full)
 }
 
 // A group in which nothing has been freed since then has no more to strip or reclaim than it had.

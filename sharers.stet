@@ -5,6 +5,9 @@
 // no other page winnable, so the next targets are just those. Stakes are therefore counted once,
 // and then lowered for the pages that each victim doesn't hold.
 //
+// Candidates wait their turn in a heap, so that a death needn't visit the others. Stakes only fall,
+// so a candidate's rank there is only corrected when it comes first.
+//
 // Each target is marked. In the end, only victims hold one, and it's freed. So between requests, no
 // page has a mark, and nobody has a stake.
 
@@ -13,6 +16,12 @@ part of arbiter
 // How many candidates hold each target, how many targets there are, their mark, and some processes
 // that hold them all between them.
 type Targets { holders: Int, count: Int, mark: Mark = :red, held_by: Scope }
+
+// A candidate, by its newest member, and the stake that it had when it was last ranked.
+type Rank { stake: u32 = 0, newest: Process = Process { index: 0, serial: vacant } }
+
+// A tie goes to the newest, as it does between scores.
+fn Rank.key(self) -> (u32, Int) { (@stake, @newest.serial) }
 
 // One process, a group's members, or the victims within a group.
 type Scope = lone(u32) | members(u32) | victims(u32)
@@ -51,6 +60,49 @@ fn Arbiter.find_targets(edit self, full: u32) -> Targets? {
   }
 
   targets
+}
+
+// Ranks each candidate that has a stake.
+fn Arbiter.rank_sharers(edit self, full: u32) {
+  claim identical(self, Arbiter { ..old self, stakes: @stakes, ranking: @ranking })
+
+  @ranking.clear()
+  @stakes.start_visit()
+  var next = @next_process(none, full)
+  while next is some(process) {
+    next = @next_process(process, full)
+    rank = @rank_of(@process_handle(process), full)
+    if rank.stake == 0 { continue }
+
+    // The walk comes to a job's members one after another, so any earlier one's rank is on top.
+    if @stakes.meet(@candidate_of(process, full)) {
+      @ranking.push(rank)
+    } else if @ranking.pop() is some(earlier) {
+      @ranking.push(if rank.key() > earlier.key() { rank } else { earlier })
+    }
+  }
+
+  @ranking.make_heap(rank => rank.key())
+}
+
+// Finds the candidate that has the highest stake, and returns its newest member.
+fn Arbiter.choose_sharer(edit self, full: u32) -> u32 {
+  claim identical(self, Arbiter { ..old self, ranking: @ranking })
+  claim @is_fair_victim(result, full)
+
+  while @ranking.list().first() is some(first) and first.stake > 0 {
+    now = @rank_of(first.newest, full)
+    if now.stake == first.stake { return now.newest.index }
+    @ranking.replace_first(now, rank => rank.key())
+  }
+
+  panic("a target has a living holder")
+}
+
+// A process that may not be killed has no stake.
+fn Arbiter.rank_of(self, newest: Process, full: u32) -> Rank {
+  if not @has_process(newest) or not @may_kill(newest.index, full) { return Rank { newest } }
+  Rank { stake: u32(@stakes.of(@candidate_of(newest.index, full))), newest }
 }
 
 // Gives up the targets that the next victim doesn't hold, and returns what its death will leave.

@@ -198,6 +198,17 @@ fn kill_a_huge_job() -> Arbiter {
   memory
 }
 
+// A huge crowd that's in no job shares one page, so each of its processes is ranked.
+fn kill_a_huge_crowd() -> Arbiter {
+  count = 1 << 18
+  var memory = Arbiter.new(Options { pages: 1, groups: 1, processes: count + 1, shares: count })
+  monitor = memory.add_process(memory.root(), is_exempt: true)
+  page = take_one(edit memory, memory.add_process(memory.root()), :essential)
+  for _ in 1..count { memory.share_page(memory.add_process(memory.root()), page) }
+  measure("kill a huge crowd", edit memory, monitor, events: 2 * count)
+  memory
+}
+
 // Many groups that have never had a page are resized, and the emergency has to settle them all.
 fn kill_among_resized_groups() -> Arbiter {
   count = 1 << 18
@@ -353,6 +364,7 @@ fn main() {
     47..=58 => run_a_sparse_machine(seed: case, forks: 1 + case % 12)
     59 => kill_a_huge_job()
     60..=71 => run_a_sparse_machine(seed: case, forks: case % 5, has_jobs: true)
-    else => kill_among_resized_groups()
+    72 => kill_among_resized_groups()
+    else => kill_a_huge_crowd()
   }
 }

@@ -50,5 +50,5 @@ fn main() {
 
   for sharing in [Sharing.forked, :pinned] { time_a_request(sharing, count: 2, pages: 1 << 24) }
   time_a_request(:paired, count: 10_000, pages: 1 << 24)
-  for count in [10_000, 50_000] { time_a_request(:forked, count, pages: 1) }
+  for count in [10_000, 100_000, 1_000_000] { time_a_request(:forked, count, pages: 1) }
 }

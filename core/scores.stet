@@ -5,13 +5,15 @@
 // lowest one that contains the charge. It then helps the groups from that one up to the root.
 
 // There's a row for each height. Nearly all pages are in the first, which stays in the cache.
-pub type Scores { counts: List<u32>, processes: Size }
+pub type Scores { counts: List<u32>, pub readonly processes: Size }
 
 pub fn Scores.new(processes: Size, levels: Size) -> Scores {
   Scores { counts: List.filled(processes * levels, u32(0)), processes }
 }
 
 pub inline fn Scores.add(edit self, process: u32, height: Size) {
+  claim @differs_only_at(process, old self)
+
   @counts[height * @processes + process] += 1
 }
 
@@ -41,4 +43,15 @@ pub spec fn Scores.total(self, process: u32, height: Int) -> Int {
 
   if height < 0 { return 0 }
   @total(process, height - 1) + (@counts.get(height * @processes + process) else 0)
+}
+
+// Whether every other process has the scores that it had.
+pub spec fn Scores.differs_only_at(self, process: u32, before: Scores) -> Bool {
+  process >= @processes or every other: u32 {
+    every height: Int {
+      other == process
+        or other >= @processes
+        or @total(other, height) == before.total(other, height)
+    }
+  }
 }

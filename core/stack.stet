@@ -42,7 +42,30 @@ pub fn Stack.sort_by(edit self, key: fn(T) -> Int) {
   heapsort(edit @items[..@size], key)
 }
 
+// Arranges the items as a heap, whose first item has the highest key.
+pub fn Stack.make_heap<T: Plain + Equal, K: Ordered>(edit self, key: fn(T) -> K) {
+  heapify(edit @items[..@size], key)
+}
+
+// Replaces a heap's first item, and keeps it a heap.
+pub fn Stack.replace_first<T: Plain + Equal, K: Ordered>(edit self, item: T, key: fn(T) -> K) {
+  require @size > 0
+
+  @items[0] = item
+  sift_down(edit @items, 0, @size, key)
+}
+
 fn heapsort<T: Plain>(edit items: [T], key: fn(T) -> Int) {
+  claim is_permutation(items, old items)
+
+  heapify(edit items, key)
+  for end in reverse 1..items.size {
+    items.swap(0, end)
+    sift_down(edit items, 0, end, key)
+  }
+}
+
+fn heapify<T: Plain, K: Ordered>(edit items: [T], key: fn(T) -> K) {
   claim is_permutation(items, old items)
 
   for start in reverse 0..items.size / 2 {
@@ -50,15 +73,10 @@ fn heapsort<T: Plain>(edit items: [T], key: fn(T) -> Int) {
 
     sift_down(edit items, start, items.size, key)
   }
-
-  for end in reverse 1..items.size {
-    items.swap(0, end)
-    sift_down(edit items, 0, end, key)
-  }
 }
 
 // Moves an item down the heap that ends at `end`, until neither child has a higher key.
-fn sift_down<T: Plain>(edit items: [T], start: Size, end: Size, key: fn(T) -> Int) {
+fn sift_down<T: Plain, K: Ordered>(edit items: [T], start: Size, end: Size, key: fn(T) -> K) {
   claim is_permutation(items, old items)
 
   var at = start

@@ -6,7 +6,7 @@ import os
 import subprocess
 import sys
 
-CASES = 73
+CASES = 74
 PR_SET_THP_DISABLE = 41
 
 # Only Linux says what's resident. Huge pages are turned off for this process and its children,
