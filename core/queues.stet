@@ -2,11 +2,18 @@
 //
 // A queue isn't told when a page leaves it. An entry counts for as long as it's in the ledger and
 // flagged as queued, and runs that have none left are swept out when they pile up.
+//
+// One queue is swept at a time, a little whenever any queue starts a run. The runs that are kept go
+// to a spare queue, which is the front of that one until the sweep ends.
 
+import cost
 import ./ledger { Ledger, Place, Run, Span, block_size, position }
 import ./pool { Pool }
 
 const chunk_size = 8
+
+// The most runs that are swept for each one that's started. An empty queue counts as one.
+const sweep_step = 64
 
 type Queue {
   // The newest run, which may still grow. It's empty if the queue is.
@@ -22,7 +29,11 @@ spec fn Queue.chunks(self) -> Int {
   if @size == 0 { 0 } else { (@first % chunk_size + @size + chunk_size - 1) / chunk_size }
 }
 
+// Whose queue is being swept, and how many pages have been found there so far.
+type Sweep { group: u32, pages: Size = 0 }
+
 pub type Queues {
+  // Each group's, and then the spare.
   queues: List<Queue>,
   runs: List<Run>,
   next_chunks: List<u32>,
@@ -30,6 +41,9 @@ pub type Queues {
   // How many runs are in chunks, and how many may be.
   size: Size = 0,
   room: Size,
+  sweep: Sweep? = none,
+  // When room is short, the groups are swept in turn, and this was the last.
+  turn: u32 = 0,
 }
   // Only a queue's first and last chunks have gaps, so two extra for each are enough.
   claim @vacant_chunks.room * chunk_size >= @room + 2 * chunk_size * @queues.size
@@ -40,11 +54,11 @@ pub type Queues {
   }
 
 pub fn Queues.new(pages: Size, groups: Size) -> Queues {
-  // Sweeping leaves at most a run for each page, so it frees at least half of this.
-  room = 2 * pages + groups
-  chunks = room.ceil_div(chunk_size) + 2 * groups
+  // Sweeping leaves at most a run for each page, so it frees nearly half of this.
+  room = 2 * pages + groups + sweep_step
+  chunks = room.ceil_div(chunk_size) + 2 * (groups + 1)
   Queues {
-    queues: List.filled(groups, Queue {}),
+    queues: List.filled(groups + 1, Queue {}),
     runs: List.filled(chunks * chunk_size, Run {}),
     next_chunks: List.filled(chunks, u32(0)),
     vacant_chunks: Pool.new(chunks),
@@ -64,6 +78,9 @@ pub inline fn Queues.add(
   proved require entries.is_sound()
   claim entries.is_sound() and entries.has_pages_of(old entries)
 
+  // It takes no longer for there being more pages or groups.
+  claim cost.steps() <= 2000
+
   serial = entries.serial(place)
   entries.mark_queued_if(place, is_disposable)
   edit newest = @queues[group].newest
@@ -79,7 +96,8 @@ pub fn Queues.pop(edit self, group: u32, wanted: Int, entries: Ledger) -> Span {
   require wanted > 0
 
   loop {
-    edit queue = @queues[group]
+    front = @front(group)
+    edit queue = @queues[front]
     edit run = if queue.size > 0 { @runs[queue.first] } else { queue.newest }
     if run.size == 0 { panic("a quota is at most the group's pages") }
     span = entries.queued(entries.remaining(run))
@@ -92,11 +110,10 @@ pub fn Queues.pop(edit self, group: u32, wanted: Int, entries: Ledger) -> Span {
       return Span { ..span, mask: span.mask ^ rest.mask }
     }
 
-    if @queues[group].size == 0 {
-      @queues[group].newest = Run {}
+    if @queues[front].size == 0 {
+      @queues[front].newest = Run {}
     } else {
-      _ = @pop_run(group)
-      if @queues[group].first % chunk_size == 0 { @prefetch_blocks(group, entries) }
+      _ = @pop_run(front, entries)
     }
 
     if span.mask != 0 { return span }
@@ -107,16 +124,25 @@ pub fn Queues.pop(edit self, group: u32, wanted: Int, entries: Ledger) -> Span {
 pub fn Queues.prefetch(self, groups: [u32], entries: Ledger) {
   for group in groups { @queues.prefetch(group) }
   for group in groups {
-    first = @queues[group].first
+    first = @queues[@front(group)].first
     @runs.prefetch(first)
     @runs.prefetch(first | (chunk_size - 1))
     @next_chunks.prefetch(first / chunk_size)
   }
 
-  for group in groups { @prefetch_blocks(group, entries) }
+  for group in groups { @prefetch_blocks(@front(group), entries) }
 }
 
+// The queue that has a group's oldest runs.
+inline fn Queues.front(self, group: u32) -> u32 {
+  if @sweep?.group == group and @queues[@spare()].size > 0 { @spare() } else { group }
+}
+
+fn Queues.spare(self) -> u32 { u32(@queues.size - 1) }
+
 fn Queues.prefetch_blocks(self, group: u32, entries: Ledger) {
+  claim cost.steps() <= chunk_size
+
   queue = @queues[group]
   end = min(queue.first + queue.size, (queue.first + 1).round_up(chunk_size))
   for run in @runs[queue.first..end] { entries.prefetch_block(run.block) }
@@ -128,33 +154,50 @@ fn Queues.prefetch_blocks(self, group: u32, entries: Ledger) {
 }
 
 fn Queues.start_run(edit self, group: u32, run: Run, entries: Ledger) {
+  claim cost.steps() <= 2000
+
   finished = replace(edit @queues[group].newest, run)
   if finished.size == 0 { return }
 
-  if @size == @room {
-    for other in 0..@queues.size { @sweep(u32(other), entries) }
-  } else if @queues[group].size > @queues[group].sweep_at {
-    @sweep(group, entries)
+  for _ in 0..sweep_step {
+    sweep = @sweep else @start_sweep(group) else break
+    @sweep = @sweep_one(sweep, entries)
   }
 
   @push_run(group, finished)
 }
 
-fn Queues.sweep(edit self, group: u32, entries: Ledger) {
-  var pages = 0
-  for _ in 0..@queues[group].size {
-    run = @pop_run(group)
-    left = entries.queued(entries.remaining(run)).size()
-    if left > 0 { @push_run(group, run) }
-    pages += left
+// Chooses a queue to sweep as a group starts a run, if any needs it.
+inline fn Queues.start_sweep(edit self, group: u32) -> Sweep? {
+  // Idle groups may have left runs behind. Ending a sweep and going round them all takes no more
+  // than three times `room` steps, so it's done before the last eighth is used up.
+  if @size > @room - @room / 8 {
+    @turn = (@turn + 1) % @spare()
+    return Sweep { group: @turn }
   }
 
+  if @queues[group].size > @queues[group].sweep_at { Sweep { group } } else { none }
+}
+
+// Sweeps the next run, or else ends the sweep and returns none.
+inline fn Queues.sweep_one(edit self, sweep: Sweep, entries: Ledger) -> Sweep? {
+  if @queues[sweep.group].size > 0 {
+    run = @pop_run(sweep.group, entries)
+    left = entries.queued(entries.remaining(run)).size()
+    if left > 0 { @push_run(@spare(), run) }
+    return Sweep { ..sweep, pages: sweep.pages + left }
+  }
+
+  kept = replace(edit @queues[@spare()], Queue {})
+
   // The queue has to double first, so sweeping costs each run a constant amount.
-  @queues[group].sweep_at = max(2 * @queues[group].size, pages) + chunk_size
+  sweep_at = max(2 * kept.size, sweep.pages) + chunk_size
+  @queues[sweep.group] = Queue { ..kept, newest: @queues[sweep.group].newest, sweep_at }
+  none
 }
 
 fn Queues.push_run(edit self, group: u32, run: Run) {
-  if @size >= @room { panic("sweeping leaves at most a run for each page") }
+  if @size >= @room { panic("sweeping keeps ahead of the runs that are started") }
   edit queue = @queues[group]
   if queue.size == 0 or (queue.last + 1) % chunk_size == 0 {
     chunk = @vacant_chunks.get() else run_out_of_chunks()
@@ -175,7 +218,7 @@ fn Queues.push_run(edit self, group: u32, run: Run) {
   @size += 1
 }
 
-inline fn Queues.pop_run(edit self, group: u32) -> Run {
+inline fn Queues.pop_run(edit self, group: u32, entries: Ledger) -> Run {
   edit queue = @queues[group]
   run = @runs[queue.first]
   chunk = queue.first / chunk_size
@@ -185,6 +228,7 @@ inline fn Queues.pop_run(edit self, group: u32) -> Run {
   if queue.size == 0 or queue.first % chunk_size == 0 {
     @vacant_chunks.put(u32(chunk))
     queue.first = Int(@next_chunks[chunk]) * chunk_size
+    @prefetch_blocks(group, entries)
   }
 
   run

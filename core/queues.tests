@@ -46,3 +46,37 @@ test "runs that idle groups have left behind make room for others" {
     for process in [u32(0), 1] { entries.retire(process) }
   }
 }
+
+// Each run has one entry and the machine stays full, so there's little room to spare. Most groups
+// are idle, and the busy one changes, which leaves its runs behind.
+test "sweeping keeps up and keeps the order, while pages come off" (seed: u32) {
+  set_time_limit(120s)
+  var rng = random.new(seed), model = List<Queued>(), group = u32(0)
+  (pages, groups) = (1 + rng.below(600), 1 + rng.below(1 << rng.below(10)))
+  (move_chance, pop_chance) = (rng.float().powi(8), rng.float().powi(3))
+  var entries = Ledger.new(pages, processes: 1), queues = Queues.new(pages, groups)
+  for _ in 0..3000 {
+    if model.size == pages {
+      at = rng.below(pages)
+      gone = model[at]
+      if rng.chance(pop_chance) {
+        oldest = model.find_where(page => page.group == gone.group) else panic("it has a page")
+        span = model.remove(oldest).place.span()
+        expect queues.pop(gone.group, 1, entries) == span
+        entries.remove_pages(span, gone.group)
+      } else {
+        entries.remove_pages(model.remove(at).place.span(), gone.group)
+      }
+    }
+
+    if rng.chance(move_chance) { group = u32(rng.below(groups)) }
+    place = entries.append(0, group, word: 0)
+    entries.retire(0)
+    queues.add(group, place, true, edit entries)
+    model.push(Queued { group, place })
+  }
+
+  for page in model {
+    expect queues.pop(page.group, 1, entries) == page.place.span()
+  }
+}
