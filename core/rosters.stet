@@ -13,7 +13,8 @@ pub type Rosters {
   vacant_members: Pool,
   by_roster: Chains,
   by_bucket: Chains,
-  // This doubles as members are added, so that a few of them aren't spread over a large table.
+  // There's one for each member that there has been at once. So a few aren't spread over a large
+  // table, and no call has to move many.
   buckets: Size,
 }
 
@@ -62,17 +63,28 @@ pub fn Rosters.find(self, roster: u32, process: u32) -> u32? {
   none
 }
 
-// The pool only reaches a new number when all those below it are in use.
+// Adds a bucket. Only the members of one other can move there, which is the bucket that has the
+// same number but for the highest bit.
 fn Rosters.grow(edit self) {
-  in_use = @buckets
-  @buckets = min(2 * in_use, @members.size)
-  for at in 0..in_use {
-    @by_bucket.remove(u32(at))
-    @by_bucket.push(@bucket(@members[at].roster, @members[at].process), u32(at))
+  added = u32(@buckets)
+  var next = @by_bucket.first(added & (@mask() >> 1))
+  @buckets += 1
+  while next is some(at) {
+    next = @by_bucket.next(at)
+    if @bucket(@members[at].roster, @members[at].process) == added {
+      @by_bucket.remove(at)
+      @by_bucket.push(added, at)
+    }
   }
 }
 
+// The hash's highest bits are its best, so they're taken from the top down. If they name a bucket
+// that hasn't been added yet, the last is left off.
 fn Rosters.bucket(self, roster: u32, process: u32) -> u32 {
   hash = ((u64(process) << 32) | u64(roster)) *% hash_multiplier
-  u32(hash.mul_high(u64(@buckets)))
+  bucket = u32(hash >> 32).reverse_bits() & @mask()
+  if bucket < @buckets { bucket } else { bucket & (@mask() >> 1) }
 }
+
+// The bits that it takes to number the next bucket.
+fn Rosters.mask(self) -> u32 { u32((1 << @buckets.bit_width()) - 1) }
