@@ -159,12 +159,18 @@ fn Queues.start_run(edit self, group: u32, run: Run, entries: Ledger) {
   finished = replace(edit @queues[group].newest, run)
   if finished.size == 0 { return }
 
-  for _ in 0..sweep_step {
-    sweep = @sweep else @start_sweep(group) else break
-    @sweep = @sweep_one(sweep, entries)
-  }
-
+  if @sweep is none { @sweep = @start_sweep(group) }
+  if @sweep is not none { @sweep_some(group, entries) }
   @push_run(group, finished)
+}
+
+fn Queues.sweep_some(edit self, group: u32, entries: Ledger) {
+  claim cost.steps() <= 2000
+
+  for _ in 0..sweep_step {
+    sweep = @sweep else return
+    @sweep = @sweep_one(sweep, entries) else @start_sweep(group)
+  }
 }
 
 // Chooses a queue to sweep as a group starts a run, if any needs it.
