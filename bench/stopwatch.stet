@@ -11,9 +11,11 @@ pub type Stopwatch {
 }
 
 pub fn Stopwatch.take_page(edit self, process: Process, kind: Kind) -> Page {
+  var is_short = false
   start = Clock.monotonic()
-  page = @memory.take_page(process, kind, _ => panic("there's no shortage"))
+  page = @memory.take_page(process, kind, _ => { is_short = true })
   @note(start)
+  if is_short { panic("there's no shortage") }
   page
 }
 

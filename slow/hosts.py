@@ -63,6 +63,7 @@ for lines in [
     [PROCESS, "memory.exit(process)"],
     [PROCESS, "_ = (memory.score(process, group), memory.is_dying(process))"],
     [PROCESS, PAGE, "_ = (memory.holds(process, page), memory.charged_to(page))"],
+    [PROCESS, '_ = memory.take_page(process, :essential, _ => panic("there is room"))'],
     [PROCESS, PAGE, "memory.release_page(process, page)"],
     [PROCESS, PAGE, "memory.share_page(process, page) catch :already_held {}"],
 ]:
