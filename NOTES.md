@@ -1,7 +1,11 @@
 # Notes
 
 ## Open questions
-None.
+- Rule 13 has one known gap, which couldn't be tried here. The records of who holds what are in
+  blocks with 32-bit numbers. If `pages + shares + min(pages, shares) + 2 * processes` in `Options`
+  is over 2^32 - 3, and nearly every hold is alone in its block, they can run out and stop the
+  program. That takes over 500 million processes in `Options`, and over 190 GB in use. Should
+  `Arbiter.new` refuse such `Options`? For now it accepts them, as it always has.
 
 ## Rules that must always hold
 1. Every page in use is charged to exactly one group, and no group uses more than its limit.
@@ -31,6 +35,8 @@ None.
     on.
 14. A program that adds the package as README.md says can be proved and released, with no extra step
     or option.
+15. With no shortage, no single call to take, share or release a page takes longer as more pages are
+    held.
 
 A candidate is what a shortage chooses among. Each process that may be killed belongs to the highest
 job from its own group up to the full one, counting both, or else is a candidate by itself.

@@ -150,6 +150,23 @@ bench/main.stet times one kind of call at a time, on a machine of that size:
 | Kill a process of 1,700 pages, and take them over | 0.25 ms |
 | Refuse a page, when the whole machine is full | 0.2 ms |
 
+Those are averages. **With no shortage, no single call to take, share or release a page takes longer
+as more pages are held,** since the tables are tidied and grown a little at a time. slow/stalls.stet
+times every call on a machine of that size, and test/stalls.stet does so for random workloads:
+
+| | The slowest call, with the machine's noise |
+|-|-|
+| Two processes take 15 million disposable pages, and replace 100 million at random | 1.8 ms |
+| 20 workers come to share a million pages | 0.5 ms |
+
+A call can still be slow in these cases:
+- **A request that meets a shortage** takes as long as it needs to make room, as below.
+- **A request near a limit** may have to settle every group that has changed, to take back their
+  batched charges. That took 1 ms for 100,000 groups, and 12 ms for a million.
+- **In a very deep tree,** a call may visit each group on the way to the root.
+- **`exit`** visits all that the process holds, and **`usage`** every group within the one it's given.
+- **The first write to part of a table** waits for the system to find memory.
+
 Reclaim visits the groups that have changed, and the children of those that give. A shortage visits
 every group within the full one if victims have left pages there, and their processes too if there's
 nothing to reclaim. Over a run of calls, idle groups add nothing else to the cost of taking a page,
@@ -259,6 +276,8 @@ The *full group* is the one whose limit is in a request's way.
   however scattered the pages are. This rests on the last check below. For a process's list, it
   isn't proved if `pages + shares + min(pages, shares) + 2 * processes` in `Options` is over
   2^32 - 3.
+- **Putting a new page on its group's list of disposable ones takes a bounded number of steps,**
+  however many pages and groups there are. That the rest of a call doesn't stall is only measured.
 - **No call that changes an arbiter allocates from the heap,** including the whole emergency path.
   That's proved with a `notify` that doesn't allocate, and yours is up to you.
 
@@ -287,10 +306,11 @@ Only a bug could fail one of these, and the call would then panic.
   they were sized for.
 
 ### Only tested
-Apart from what they say of allocating, all of NOTES.md's numbered rules are compared with a plain
+Apart from what they say of allocating, NOTES.md's first 12 numbered rules are compared with a plain
 model, after every call of random workloads, with and without jobs and resizing. That includes who
 holds each page, that exactly a victim's private pages are stripped, and what `notify` is told. In
 other workloads nearly every page is shared, and the model judges each request's victims. Each
 page's index, reclaim's rounding and the order of events are compared with a plain arbiter
 (tests/plain.tests), and with a recorded hash of a fifth of the busy host (test/busy.stet).
-tests/room.tests and test/large.stet try the tables' worst cases.
+tests/room.tests and test/large.stet try the tables' worst cases, and slow/tenants.stet makes over
+2^32 requests. The scripts in slow/ take minutes, so `stet test --scripts` doesn't run them.
