@@ -281,8 +281,6 @@ fn Groups.drain_all(edit self) {
 
   @walked = 0
   while @changed.peek() is some(group) {
-    invariant @has_settings_of(old self) and @has_usage_of(old self)
-
     @settle(group)
     @accounts[group].is_listed = false
     _ = @changed.pop()

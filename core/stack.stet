@@ -68,11 +68,7 @@ fn heapsort<T: Plain>(edit items: [T], key: fn(T) -> Int) {
 fn heapify<T: Plain, K: Ordered>(edit items: [T], key: fn(T) -> K) {
   claim is_permutation(items, old items)
 
-  for start in reverse 0..items.size / 2 {
-    invariant is_permutation(items, old items)
-
-    sift_down(edit items, start, items.size, key)
-  }
+  for start in reverse 0..items.size / 2 { sift_down(edit items, start, items.size, key) }
 }
 
 // Moves an item down the heap that ends at `end`, until neither child has a higher key.

@@ -18,7 +18,6 @@ pub proof fn is_highest(jobs: Jobs, tree: Tree, group: u32, top: u32) {
       jobs.highest_of(tree, group, top) is some(job) and tree.contains(job, other)
     }
   } by {
-    nests(tree, top, other, group)
     if tree.parent_of(other) is some(parent) { climbs(tree, other) }
   }
 

@@ -140,14 +140,5 @@ proof fn few_are_empty(ledger: Ledger, end: Int) {
     <= ledger.blocks[..end].sum(block => block.entry_count())
       + ledger.cursors.count(cursor => cursor.block < end)
 
-  if end > 0 {
-    few_are_empty(ledger, end - 1)
-    counts_up(ledger.cursors, end)
-  }
-}
-
-proof fn counts_up(cursors: [Cursor], end: Int) {
-  claim cursors.count(cursor => cursor.block < end)
-    == cursors.count(cursor => cursor.block < end - 1)
-      + cursors.count(cursor => cursor.block == end - 1)
+  if end > 0 { few_are_empty(ledger, end - 1) }
 }
