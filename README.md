@@ -164,7 +164,7 @@ A call can still be slow in these cases:
 - **A request near a limit** may have to settle every group that has changed, to take back their
   batched charges. That took 1 ms for 100,000 groups, and 12 ms for a million.
 - **In a very deep tree,** a call may visit each group on the way to the root.
-- **`exit`** visits all that the process holds, and **`usage`** every group within the one it's given.
+- **`exit`** visits all that the process holds, and **`usage`** every group below the one it's for.
 - **The first write to part of a table** waits for the system to find memory.
 
 Reclaim visits the groups that have changed, and the children of those that give. A shortage visits
