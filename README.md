@@ -276,8 +276,6 @@ The *full group* is the one whose limit is in a request's way.
   however scattered the pages are. This rests on the last check below. For a process's list, it
   isn't proved if `pages + shares + min(pages, shares) + 2 * processes` in `Options` is over
   2^32 - 3.
-- **Putting a new page on its group's list of disposable ones takes a bounded number of steps,**
-  however many pages and groups there are. That the rest of a call doesn't stall is only measured.
 - **No call that changes an arbiter allocates from the heap,** including the whole emergency path.
   That's proved with a `notify` that doesn't allocate, and yours is up to you.
 
@@ -311,6 +309,7 @@ model, after every call of random workloads, with and without jobs and resizing.
 holds each page, that exactly a victim's private pages are stripped, and what `notify` is told. In
 other workloads nearly every page is shared, and the model judges each request's victims. Each
 page's index, reclaim's rounding and the order of events are compared with a plain arbiter
-(tests/plain.tests), and with a recorded hash of a fifth of the busy host (test/busy.stet).
-tests/room.tests and test/large.stet try the tables' worst cases, and slow/tenants.stet makes over
-2^32 requests. The scripts in slow/ take minutes, so `stet test --scripts` doesn't run them.
+(tests/plain.tests), and with a recorded hash of a fifth of the busy host (test/busy.stet). How long
+a call takes is only measured. tests/room.tests and test/large.stet try the tables' worst cases, and
+slow/tenants.stet makes over 2^32 requests. The scripts in slow/ take minutes, so they're run by
+hand.

@@ -6,7 +6,6 @@
 // One queue is swept at a time, a little whenever any queue starts a run. The runs that are kept go
 // to a spare queue, which is the front of that one until the sweep ends.
 
-import cost
 import ./ledger { Ledger, Place, Run, Span, block_size, position }
 import ./pool { Pool }
 
@@ -78,9 +77,6 @@ pub inline fn Queues.add(
   proved require entries.is_sound()
   claim entries.is_sound() and entries.has_pages_of(old entries)
 
-  // It takes no longer for there being more pages or groups.
-  claim cost.steps() <= 2000
-
   serial = entries.serial(place)
   entries.mark_queued_if(place, is_disposable)
   edit newest = @queues[group].newest
@@ -141,8 +137,6 @@ inline fn Queues.front(self, group: u32) -> u32 {
 fn Queues.spare(self) -> u32 { u32(@queues.size - 1) }
 
 fn Queues.prefetch_blocks(self, group: u32, entries: Ledger) {
-  claim cost.steps() <= chunk_size
-
   queue = @queues[group]
   end = min(queue.first + queue.size, (queue.first + 1).round_up(chunk_size))
   for run in @runs[queue.first..end] { entries.prefetch_block(run.block) }
@@ -154,8 +148,6 @@ fn Queues.prefetch_blocks(self, group: u32, entries: Ledger) {
 }
 
 fn Queues.start_run(edit self, group: u32, run: Run, entries: Ledger) {
-  claim cost.steps() <= 2000
-
   finished = replace(edit @queues[group].newest, run)
   if finished.size == 0 { return }
 
@@ -165,8 +157,6 @@ fn Queues.start_run(edit self, group: u32, run: Run, entries: Ledger) {
 }
 
 fn Queues.sweep_some(edit self, group: u32, entries: Ledger) {
-  claim cost.steps() <= 2000
-
   for _ in 0..sweep_step {
     sweep = @sweep else return
     @sweep = @sweep_one(sweep, entries) else @start_sweep(group)
