@@ -156,8 +156,8 @@ times every call on a machine of that size, and test/stalls.stet does so for ran
 
 | | The slowest call, with the machine's noise |
 |-|-|
-| Two processes take 15 million disposable pages, and replace 100 million at random | 1.8 ms |
-| 20 workers come to share a million pages | 0.5 ms |
+| Two processes take 15 million disposable pages, and replace 100 million at random | 2 ms |
+| 20 workers come to share a million pages | 0.5 to 2.3 ms |
 
 A call can still be slow in these cases:
 - **A request that meets a shortage** takes as long as it needs to make room, as below.
