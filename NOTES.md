@@ -1,12 +1,5 @@
 # Notes
 
-## Open questions
-- Rule 13 has one known gap, which couldn't be tried here. The records of who holds what are in
-  blocks with 32-bit numbers. If `pages + shares + min(pages, shares) + 2 * processes` in `Options`
-  is over 2^32 - 3, and nearly every hold is alone in its block, they can run out and stop the
-  program. That takes over 500 million processes in `Options`, and over 190 GB in use. Should
-  `Arbiter.new` refuse such `Options`? For now it accepts them, as it always has.
-
 ## Rules that must always hold
 1. Every page in use is charged to exactly one group, and no group uses more than its limit.
 2. Batching is invisible: nobody is refused, reclaimed from or killed over charges that were only
@@ -32,7 +25,9 @@
     another group's. A change that's refused changes nothing.
 12. Changing a limit or a minimum takes no page from anyone, kills nobody and allocates nothing.
 13. Once an arbiter has been made, no run of allowed calls stops the program, however long it goes
-    on.
+    on. The one exception is for `Options` in which `pages + shares + min(pages, shares) +
+    2 * processes` is over 2^32 - 3. `Arbiter.new` accepts those, but the 32-bit numbers of the
+    blocks that record who holds what could then run out.
 14. A program that adds the package as README.md says can be proved and released, with no extra step
     or option.
 15. With no shortage, no single call to take, share or release a page takes longer as more pages are

@@ -79,6 +79,9 @@ only with the arbiter that made it. NOTES.md has the finer rules.
 - **`Options` that the system has no address space for may stop the program,** in `Arbiter.new`.
   With 24 GB, that happens for 2^30 pages, or for 100,000 groups and processes with the largest
   `depth`.
+- **Keep `pages + shares + min(pages, shares) + 2 * processes` at or below 2^32 - 3.** `Arbiter.new`
+  accepts larger `Options`, but the records of who holds what could then run out and stop the
+  program. That takes over 500 million processes in `Options`, and over 190 GB in use.
 
 ## Resizing a group
 A group's limit and its minimum can each be changed while its processes run:
