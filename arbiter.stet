@@ -120,8 +120,8 @@ pub unique type Arbiter {
   jobs: Jobs,
   processes: List<ProcessSlot>,
   vacant_processes: Pool,
-  // Each group's own processes.
-  members: Chains,
+  // Each group's own processes, including exempt ones and victims.
+  processes_by_group: Chains,
   scores: Scores,
   // Each job's score, as it was last worked out for a shortage.
   job_scores: List<u32>,
@@ -139,17 +139,17 @@ pub unique type Arbiter {
   claim every group: u32 { @groups.used_by(group) == @pages.count(group) }
   claim @abandoned.fits(@groups.tree) and @jobs.fits(@groups.tree)
   claim not @jobs.includes(tree.root)
-  // Each process is a member of its group, which keeps that from being removed.
-  claim @members.is_sound() and @members.node_count == @processes.size
+  // Each process is listed in its group, which keeps that from being removed.
+  claim @processes_by_group.is_sound() and @processes_by_group.node_count == @processes.size
   claim @scores.processes == @processes.size
   claim @vacant_processes.is_sound() and @last_process_serial >= 0
   claim every process: u32 {
     if @processes.get(process) is some(slot) and slot.serial != vacant {
       @vacant_processes.is_out(process)
-        and @members.list_of(process) == slot.group
+        and @processes_by_group.list_of(process) == slot.group
         and @groups.tree.has(slot.group)
     } else {
-      not @vacant_processes.is_out(process) and @members.list_of(process) == no_list
+      not @vacant_processes.is_out(process) and @processes_by_group.list_of(process) == no_list
     }
   }
   // An exempt process is never a victim.
@@ -201,7 +201,7 @@ pub fn Arbiter.new(options: Options) -> Arbiter {
     pages: Pages.new(options.pages, options.shares, options.processes, options.groups),
     processes: List.filled(options.processes, ProcessSlot {}),
     vacant_processes: Pool.new(options.processes),
-    members: Chains.new(options.processes, options.groups),
+    processes_by_group: Chains.new(options.processes, options.groups),
     scores: Scores.new(options.processes, levels: min(options.depth + 1, options.groups)),
     job_scores: List.filled(options.groups, u32(0)),
     stakes: Stakes.new(options.processes, options.groups),
@@ -266,7 +266,7 @@ pub fn Arbiter.remove_group(edit self, group: Group) fails Refusal {
   }
 
   slot = @find_group(group)
-  if @members.first(slot) is not none
+  if @processes_by_group.first(slot) is not none
       or @abandoned.has_any_within(@groups.tree, slot)
       or not @groups.can_remove(slot) {
     fail Refusal.group_in_use
@@ -334,7 +334,7 @@ pub fn Arbiter.add_process(edit self, group: Group, is_exempt: Bool = false) -> 
   slot = @vacant_processes.get() else fail Refusal.too_many_processes
   @last_process_serial += 1
   @processes[slot] = ProcessSlot { serial: @last_process_serial, group: group_slot, is_exempt }
-  @members.push(group_slot, slot)
+  @processes_by_group.push(group_slot, slot)
   @scores.clear(slot, @groups.tree.depth(group_slot))
   @stakes.clear(:lone(slot))
   @ranking.prepare(slot, blank: Rank {})
@@ -351,7 +351,7 @@ pub fn Arbiter.exit(edit self, process: Process) fails Refusal {
   var walk = @pages.walk(slot)
   while @pages.next_entries(edit walk) is some(entries) { @release_all(slot, entries) }
   @pages.retire(slot)
-  @members.remove(slot)
+  @processes_by_group.remove(slot)
   @processes[slot] = ProcessSlot {}
   @vacant_processes.put(slot)
 }
@@ -496,7 +496,7 @@ pub fn Arbiter.is_dying(self, process: Process) -> Bool {
 pub fn Arbiter.score(self, process: Process, group: Group) -> Int? fails Refusal {
   slot = @find_process(process)
   group_slot = @find_group(group)
-  if @may_kill(slot, group_slot) { @private_within(slot, group_slot) } else { none }
+  if @is_member(slot, group_slot) { @private_within(slot, group_slot) } else { none }
 }
 
 // How many pages the deaths of all a job's members would free for a group, or none if the job
@@ -513,11 +513,6 @@ pub fn Arbiter.job_score(self, job: Group, group: Group) -> Int? fails Refusal {
   full = @find_group(group)
   if @job_of(slot, full) != slot { return none }
   @count_score(slot, full)
-}
-
-fn Arbiter.may_kill(self, process: u32, full: u32) -> Bool {
-  slot = @processes[process]
-  not slot.is_exempt and not slot.is_killed and @groups.tree.is_within(slot.group, full)
 }
 
 // How many of a process's private pages are charged within a group that it's in.

@@ -1,13 +1,17 @@
 // Works out what a shortage chooses among. A candidate is a job that's within the full group and no
 // other job there, or else a lone process that's in no such job.
 //
-// A group's members are its living processes that aren't exempt, including those in groups below
-// it.
-//
 // Nothing about a job's pages is kept between requests, so that taking, sharing and releasing one
 // cost the same in a job as anywhere else.
 
 part of arbiter
+
+// A group's members are its living processes that aren't exempt, including those in groups below
+// it. Only a member of the full group may be killed, and a job's members die together.
+fn Arbiter.is_member(self, process: u32, top: u32) -> Bool {
+  slot = @processes[process]
+  not slot.is_exempt and not slot.is_killed and @groups.tree.is_within(slot.group, top)
+}
 
 inline fn Arbiter.candidate_of(self, process: u32, full: u32) -> Candidate {
   if @job_of(@processes[process].group, full) is some(job) { :job(job) } else { :lone(process) }
@@ -31,7 +35,7 @@ fn Arbiter.score_jobs(edit self, full: u32) {
       @jobs.includes(job)
         and tree.contains(full, job)
         and @jobs.highest_of(tree, job, full) == job
-        and (@is_fair_victim(process, job) or not @is_fair_victim(process, full))
+        and (@is_member_of(process, job) or not @is_member_of(process, full))
     }
   } by {
     is_highest(@jobs, tree, @group_of(process), full)
@@ -59,7 +63,7 @@ fn Arbiter.score_jobs(edit self, full: u32) {
 fn Arbiter.count_score(self, job: u32, full: u32) -> Int? {
   claim (result is none) == @has_no_members(job)
   claim every member: u32 {
-    if @is_fair_victim(member, job) { result is some(score) and @score_of(member, full) <= score }
+    if @is_member_of(member, job) { result is some(score) and @score_of(member, full) <= score }
   }
 
   var pages = 0, has_members = false, next = @next_process(none, job)
@@ -67,12 +71,12 @@ fn Arbiter.count_score(self, job: u32, full: u32) -> Int? {
     invariant pages >= 0 and (next is none or @is_inside(next, job))
     invariant not (has_members and @has_no_members(job))
     invariant every member: u32 {
-      if @is_fair_victim(member, job) and not @is_ahead(job, next, member) {
+      if @is_member_of(member, job) and not @is_ahead(job, next, member) {
         has_members and @score_of(member, full) <= pages
       }
     }
 
-    if @may_kill(process, job) {
+    if @is_member(process, job) {
       pages += @private_within(process, full) + @count_inner_pages(process, job, full)
       has_members = true
     }
@@ -105,7 +109,7 @@ fn Arbiter.count_inner_pages(self, member: u32, job: u32, full: u32) -> Size {
 fn Arbiter.is_held_only_by_members(self, page: Place, top: u32) -> Bool {
   var next = @pages.first_living(page)
   while next is some(hold) {
-    if not @may_kill(@pages.holder(hold), top) { return false }
+    if not @is_member(@pages.holder(hold), top) { return false }
     next = @pages.next_living(hold)
   }
 
@@ -116,7 +120,7 @@ fn Arbiter.is_held_only_by_members(self, page: Place, top: u32) -> Bool {
 fn Arbiter.line_up(edit self, job: u32) {
   claim identical(self, Arbiter { ..old self, doomed: @doomed })
   claim every process: u32 {
-    @doomed.list().count_of(process) == Int(@is_fair_victim(process, job))
+    @doomed.list().count_of(process) == Int(@is_member_of(process, job))
   }
 
   @doomed.clear()
@@ -124,10 +128,10 @@ fn Arbiter.line_up(edit self, job: u32) {
   while next is some(process) {
     invariant every other: u32 {
       @doomed.list().count_of(other)
-        == Int(@is_fair_victim(other, job) and not @is_ahead(job, next, other))
+        == Int(@is_member_of(other, job) and not @is_ahead(job, next, other))
     }
 
-    if @may_kill(process, job) { @doomed.push(process) }
+    if @is_member(process, job) { @doomed.push(process) }
     next = @next_process(process, job)
   }
 
@@ -146,14 +150,14 @@ fn Arbiter.next_process(self, previous: u32?, top: u32) -> u32? {
         == (previous is none or (other != previous and @is_ahead(top, previous, other)))
   }
 
-  var group = top, next = @members.first(top)
+  var group = top, next = @processes_by_group.first(top)
   if previous is some(process) {
     group = @processes[process].group
-    next = @members.next(process)
+    next = @processes_by_group.next(process)
   }
 
   while next is none {
-    invariant if next is some(at) { @members.list_of(at) == group }
+    invariant if next is some(at) { @processes_by_group.list_of(at) == group }
     invariant every other: u32 {
       if @is_inside(other, top) {
         @is_ahead_from(top, group, next, other)
@@ -162,10 +166,19 @@ fn Arbiter.next_process(self, previous: u32?, top: u32) -> u32? {
     }
 
     group = try @groups.tree.next_within(group, top)
-    next = @members.first(group)
+    next = @processes_by_group.first(group)
   }
 
   next
+}
+
+// What the claims mean by a member. It's kept apart from `is_member`, which it checks.
+spec fn Arbiter.is_member_of(self, process: u32, top: u32) -> Bool {
+  process < @processes.size
+    and @processes[process].serial != vacant
+    and not @processes[process].is_exempt
+    and not @processes[process].is_killed
+    and @groups.tree.contains(top, @processes[process].group)
 }
 
 spec fn Arbiter.is_inside(self, process: u32?, top: u32) -> Bool {
@@ -187,14 +200,15 @@ spec fn Arbiter.is_ahead(self, top: u32, next: u32?, process: u32) -> Bool {
 // The same, if `next` is one of that group's own processes, or is none at the end of them.
 spec fn Arbiter.is_ahead_from(self, top: u32, group: u32, next: u32?, process: u32) -> Bool {
   if @group_of(process) == group {
-    next is some(at) and (process == at or @members.rank(process) > @members.rank(at))
+    next is some(at)
+      and (process == at or @processes_by_group.rank(process) > @processes_by_group.rank(at))
   } else {
     @groups.tree.is_ahead(top, group, @group_of(process))
   }
 }
 
 spec fn Arbiter.has_no_members(self, top: u32) -> Bool {
-  every process: u32 { not @is_fair_victim(process, top) }
+  every process: u32 { not @is_member_of(process, top) }
 }
 
 // The job that a process belongs to in a shortage, if any.
@@ -215,5 +229,5 @@ spec fn Arbiter.candidate_score(self, member: u32?, full: u32) -> Int {
 }
 
 spec fn Arbiter.is_counted(self, process: u32, full: u32) -> Bool {
-  not @is_fair_victim(process, full) or @score_of(process, full) <= @candidate_score(process, full)
+  not @is_member_of(process, full) or @score_of(process, full) <= @candidate_score(process, full)
 }

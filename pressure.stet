@@ -16,11 +16,11 @@ fn Arbiter.relieve(edit self, full: u32, notify: fn(Event)) -> Bool {
   // It leaves no job broken.
   claim @has_killed_jobs_whole(old self, full)
 
-  // Several candidates only die if no single death would do, and each victim could fairly be
-  // chosen.
+  // Several candidates only die if no single death would do, and each victim was a member of the
+  // full group.
   claim @has_killed_one_candidate_at_most(old self, full) or (old self).has_nothing_to_give(full)
   claim every process: u32 {
-    if @is_new_victim(process, old self) { (old self).is_fair_victim(process, full) }
+    if @is_new_victim(process, old self) { (old self).is_member_of(process, full) }
   }
 
   // Each step is for the full group.
@@ -180,7 +180,7 @@ fn Arbiter.drop(edit self, entries: Span, group: u32, on_loss: fn(Process, Page)
 // and returns its newest member. A tie goes to the newest, which has the least work to lose. The
 // jobs have to have been scored.
 fn Arbiter.choose_victim(self, full: u32) -> u32? {
-  claim if result is some(chosen) { @is_fair_victim(chosen, full) }
+  claim if result is some(chosen) { @is_member_of(chosen, full) }
 
   // Nobody who could have been chosen has a higher score. That scores are right is only tested.
   claim result is none or @candidate_score(result, full) > 0
@@ -195,14 +195,15 @@ fn Arbiter.choose_victim(self, full: u32) -> u32? {
 
     job = @job_of(group, full)
     height = @groups.tree.depth(group) - @groups.tree.depth(full)
-    var next_member = @members.first(group)
-    while next_member is some(process) {
+    var next_in_group = @processes_by_group.first(group)
+    while next_in_group is some(process) {
       invariant best.0 == @candidate_score(victim, full) and (victim is none or best.0 > 0)
-      invariant if next_member is some(at) { @members.list_of(at) == group }
+      invariant if next_in_group is some(at) { @processes_by_group.list_of(at) == group }
       invariant every other: u32 {
         @is_no_better(other, best.0, full)
           or if @processes[other].group == group {
-            next_member is some(at) and (other == at or @members.rank(other) > @members.rank(at))
+            next_in_group is some(at)
+              and (other == at or @processes_by_group.rank(other) > @processes_by_group.rank(at))
           } else {
             tree.is_ahead(full, group, @processes[other].group)
           }
@@ -214,12 +215,12 @@ fn Arbiter.choose_victim(self, full: u32) -> u32? {
       }
 
       rank = (score, @processes[process].serial)
-      if score > 0 and rank > best and @may_kill(process, full) {
+      if score > 0 and rank > best and @is_member(process, full) {
         victim = process
         best = rank
       }
 
-      next_member = @members.next(process)
+      next_in_group = @processes_by_group.next(process)
     }
 
     next_group = @groups.tree.next_within(group, full)
@@ -233,7 +234,7 @@ fn Arbiter.kill_sharers(edit self, full: u32, notify: fn(Event)) -> Bool {
   proved require @groups.is_drained(full) and @is_full(full) and @has_nothing_to_give(full)
   proved require @is_top_score(0, full)
 
-  // It either makes room or kills nobody, and only kills those who could fairly be chosen.
+  // It either makes room or kills nobody, and only kills members of the full group.
   claim if result {
     @groups.used_within(full) < @groups.limit_of(full)
   } else {
@@ -242,7 +243,7 @@ fn Arbiter.kill_sharers(edit self, full: u32, notify: fn(Event)) -> Bool {
 
   claim @has_killed_jobs_whole(old self, full)
   claim every process: u32 {
-    if @is_new_victim(process, old self) { (old self).is_fair_victim(process, full) }
+    if @is_new_victim(process, old self) { (old self).is_member_of(process, full) }
   }
 
   var targets = @find_targets(full) else return false
@@ -280,7 +281,7 @@ fn Arbiter.kill_sharers(edit self, full: u32, notify: fn(Event)) -> Bool {
 // Kills the whole candidate that a process belongs to, newest first. Returns whether that helped
 // the full group, by freeing a page there or by leaving one to a process that now has a score.
 fn Arbiter.kill(edit self, victim: u32, full: u32, notify: fn(Event)) -> ignorable Bool {
-  proved require @is_fair_victim(victim, full)
+  proved require @is_member_of(victim, full)
   proved require @is_top_score(@candidate_score(victim, full), full)
 
   // The group is still full, so no earlier death in this request has freed a page there.
@@ -296,7 +297,7 @@ fn Arbiter.kill(edit self, victim: u32, full: u32, notify: fn(Event)) -> ignorab
   // The chosen candidate's members become victims, and no other process does.
   claim every process: u32 {
     @is_new_victim(process, old self)
-      == ((old self).is_fair_victim(process, full)
+      == ((old self).is_member_of(process, full)
         and (old self).are_one_candidate(process, victim, full))
   }
 
@@ -315,10 +316,10 @@ fn Arbiter.kill(edit self, victim: u32, full: u32, notify: fn(Event)) -> ignorab
     invariant has_helped or @stays_deadlocked(old self, full)
     invariant every process: u32 {
       @doomed.list().count_of(process) + Int(@is_new_victim(process, old self))
-        == Int((old self).is_fair_victim(process, job))
+        == Int((old self).is_member_of(process, job))
     }
 
-    prove (old self).is_fair_victim(member, full)
+    prove (old self).is_member_of(member, full)
     if @kill_process(member, @groups.tree.handle(job), full, notify) { has_helped = true }
   }
 
@@ -329,7 +330,7 @@ fn Arbiter.kill(edit self, victim: u32, full: u32, notify: fn(Event)) -> ignorab
 // keeps its holds on the rest, but those no longer keep a page in memory. Returns whether that
 // helped the full group.
 fn Arbiter.kill_process(edit self, victim: u32, job: Group?, full: u32, notify: fn(Event)) -> Bool {
-  proved require @is_fair_victim(victim, full)
+  proved require @is_member_of(victim, full)
 
   // That process becomes a victim, and no other does.
   claim every process: u32 { @is_new_victim(process, old self) == (process == victim) }
@@ -388,7 +389,8 @@ fn Arbiter.withdraw_all(
         }
         :one(holder) => {
           @scores.add(holder, @height(holder, hold.page))
-          has_helped = has_helped or (@may_kill(holder, full) and @private_within(holder, full) > 0)
+          has_helped =
+            has_helped or (@is_member(holder, full) and @private_within(holder, full) > 0)
         }
         :several => {}
       }
@@ -404,15 +406,6 @@ fn Arbiter.strip(edit self, page: Place, notify: fn(Event)) {
 
   if @pages.living(page) is not :nobody { panic("only a page that victims alone hold is stripped") }
   @free(page, @pages.group(page), (process, lost) => notify(:stripped(process, lost)))
-}
-
-// What has to be true of every process that's killed.
-spec fn Arbiter.is_fair_victim(self, victim: u32, full: u32) -> Bool {
-  victim < @processes.size
-    and @processes[victim].serial != vacant
-    and not @processes[victim].is_exempt
-    and not @processes[victim].is_killed
-    and @groups.tree.contains(full, @processes[victim].group)
 }
 
 spec fn Arbiter.is_new_victim(self, process: u32, before: Arbiter) -> Bool {
@@ -444,8 +437,8 @@ spec fn Arbiter.has_killed_jobs_whole(self, before: Arbiter, full: u32) -> Bool 
 spec fn Arbiter.are_in_job(self, first: u32, second: u32, job: u32, full: u32) -> Bool {
   @jobs.includes(job)
     and @groups.tree.contains(full, job)
-    and @is_fair_victim(first, job)
-    and @is_fair_victim(second, job)
+    and @is_member_of(first, job)
+    and @is_member_of(second, job)
 }
 
 // A candidate job's members are just the processes that belong to it, and any other job in the full
@@ -455,8 +448,8 @@ proof fn jobs_are_within_candidates(memory: Arbiter, full: u32) {
   claim every first: u32 {
     every second: u32 {
       if memory.job_in(first, full) is some(job) {
-        memory.is_fair_victim(second, job)
-          == (memory.is_fair_victim(second, full) and memory.job_in(second, full) == job)
+        memory.is_member_of(second, job)
+          == (memory.is_member_of(second, full) and memory.job_in(second, full) == job)
       }
     }
   } by {
@@ -471,7 +464,7 @@ proof fn jobs_are_within_candidates(memory: Arbiter, full: u32) {
     every second: u32 {
       every job: u32 {
         if memory.are_in_job(first, second, job, full) {
-          memory.is_fair_victim(second, full) and memory.are_one_candidate(first, second, full)
+          memory.is_member_of(second, full) and memory.are_one_candidate(first, second, full)
         }
       }
     }
@@ -508,7 +501,7 @@ spec fn Arbiter.has_nothing_to_give(self, full: u32) -> Bool {
   @abandoned.has_none_within(@groups.tree, full)
     and min(@groups.available_in(full), @groups.limit_of(full)) == 0
     and every process: u32 {
-      not @is_fair_victim(process, full) or @score_of(process, full) <= 0
+      not @is_member_of(process, full) or @score_of(process, full) <= 0
     }
 }
 
@@ -519,7 +512,7 @@ spec fn Arbiter.score_of(self, victim: u32?, full: u32) -> Int {
 }
 
 spec fn Arbiter.is_no_better(self, process: u32, score: Int, full: u32) -> Bool {
-  not @is_fair_victim(process, full) or @candidate_score(process, full) <= score
+  not @is_member_of(process, full) or @candidate_score(process, full) <= score
 }
 
 // Whether no candidate has a higher score than this.

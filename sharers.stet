@@ -88,7 +88,7 @@ fn Arbiter.rank_sharers(edit self, full: u32) {
 // Finds the candidate that has the highest stake, and returns its newest member.
 fn Arbiter.choose_sharer(edit self, full: u32) -> u32 {
   claim identical(self, Arbiter { ..old self, ranking: @ranking })
-  claim @is_fair_victim(result, full)
+  claim @is_member_of(result, full)
 
   while @ranking.list().first() is some(first) and first.stake > 0 {
     now = @rank_of(first.newest, full)
@@ -99,9 +99,9 @@ fn Arbiter.choose_sharer(edit self, full: u32) -> u32 {
   panic("a target has a living holder")
 }
 
-// A process that may not be killed has no stake.
+// Only a member of the full group has a stake.
 fn Arbiter.rank_of(self, newest: Process, full: u32) -> Rank {
-  if not @has_process(newest) or not @may_kill(newest.index, full) { return Rank { newest } }
+  if not @has_process(newest) or not @is_member(newest.index, full) { return Rank { newest } }
   Rank { stake: u32(@stakes.of(@candidate_of(newest.index, full))), newest }
 }
 
@@ -136,7 +136,7 @@ fn Arbiter.narrow(edit self, targets: Targets, victim: Candidate, full: u32) -> 
   Targets { ..kept, mark }
 }
 
-// Whether a page is charged within the full group, and all its living holders may be killed.
+// Whether a page is charged within the full group, and all its living holders are members there.
 fn Arbiter.is_winnable(self, page: Place, full: u32) -> Bool {
   @groups.tree.is_within(@pages.group(page), full) and @is_held_only_by_members(page, full)
 }
@@ -201,7 +201,7 @@ fn Arbiter.next_entries(edit self, edit search: Search) -> Span? {
 fn Arbiter.is_in_scope(self, process: u32, scope: Scope) -> Bool {
   match scope {
     :lone(only) => process == only
-    :members(top) => @may_kill(process, top)
+    :members(top) => @is_member(process, top)
     :victims(_) => @processes[process].is_killed
   }
 }

@@ -45,7 +45,7 @@ inline fn Link.decode(word: u32) -> Link {
 
 // Its two places are taken apart, so that it fits in 20 bytes.
 type Share {
-  // The next link of the chain, or the share's number as a member of a roster. A vacant share has
+  // The next link of the chain, or the number of the share's line on a roster. A vacant share has
   // the next vacant one XORed with its own number plus 1, so that zeros link the whole table.
   next: u32 = 0,
   process: u32 = 0,
