@@ -136,7 +136,7 @@ pub unique type Arbiter {
   last_process_serial: Int = 0,
 }
   // Every page in use is charged to exactly one group, and no group is charged for anything else.
-  claim every group: u32 { @groups.used_by(group) == @pages.count(group) }
+  claim every group: u32 { @groups.used_by(group) == @pages.used_by(group) }
   claim @abandoned.fits(@groups.tree) and @jobs.fits(@groups.tree)
   claim not @jobs.includes(tree.root)
   // Each process is listed in its group, which keeps that from being removed.
@@ -400,7 +400,7 @@ pub fn Arbiter.take_page(edit self, process: Process, kind: Kind, notify: fn(Eve
   }
 
   @scores.add(slot, height: 0)
-  @groups.count_disposable(group, Int(kind is :disposable))
+  @groups.adjust_disposable(group, Int(kind is :disposable))
   @pages.add(slot, group, kind)
 }
 
@@ -419,7 +419,7 @@ pub fn Arbiter.share_page(edit self, process: Process, page: Page) fails Refusal
     match @pages.living(place) {
       :nobody => {
         @scores.add(slot, @height(slot, place))
-        @recount(place, @pages.revive(place))
+        @change_standing(place, @pages.revive(place))
       }
       :one(holder) => @scores.remove(holder, @height(holder, place))
       :several => {}
@@ -545,7 +545,7 @@ fn Arbiter.release(edit self, process: u32, hold: Hold) {
     match @pages.living(page) {
       :nobody => {
         @scores.remove(process, @height(process, page))
-        if is_held { @recount(page, @pages.abandon(page)) }
+        if is_held { @change_standing(page, @pages.abandon(page)) }
       }
       :one(holder) => @scores.add(holder, @height(holder, page))
       :several => {}
@@ -571,7 +571,7 @@ inline fn Arbiter.free_plain(edit self, process: u32, group: u32, plain: Span) {
   if plain.mask == 0 { return }
   prove plain.size() > 0 by bits
   @scores.remove(process, height: 0, pages: plain.size())
-  @groups.count_disposable(group, -@pages.remove_plain(plain, group))
+  @groups.adjust_disposable(group, -@pages.remove_plain(plain, group))
   @groups.uncharge(group, plain.size())
 }
 
@@ -585,19 +585,21 @@ inline fn Arbiter.free(edit self, page: Place, group: u32, on_loss: fn(Process, 
   })
 
   @groups.uncharge(group)
-  @count(group, standing, -1)
+  @adjust_counts(group, standing, -1)
 }
 
-fn Arbiter.recount(edit self, page: Place, change: Change) {
-  @count(@pages.group(page), change.from, -1)
-  @count(@pages.group(page), change.to, 1)
+// Moves a page from one of its group's counts to another.
+fn Arbiter.change_standing(edit self, page: Place, change: Change) {
+  @adjust_counts(@pages.group(page), change.from, -1)
+  @adjust_counts(@pages.group(page), change.to, 1)
 }
 
-inline fn Arbiter.count(edit self, group: u32, standing: Standing, change: Int) {
+// Adds a page to its group's disposable or abandoned ones, or takes it out if `change` is -1.
+inline fn Arbiter.adjust_counts(edit self, group: u32, standing: Standing, change: Int) {
   claim @groups.has_usage_of(old @groups) and @groups.differs_only_at(group, old @groups)
   claim change > 0 or @abandoned.has_only_shrunk(old @abandoned)
 
-  @groups.count_disposable(group, if standing is :disposable { change } else { 0 })
+  @groups.adjust_disposable(group, if standing is :disposable { change } else { 0 })
   :abandoned(page) = standing else return
   if change > 0 {
     @abandoned.add(@groups.tree, group, page)

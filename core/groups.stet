@@ -217,7 +217,7 @@ pub fn Groups.available(self, group: u32) -> Int {
 
 pub fn Groups.disposable(self, group: u32) -> Int { @accounts[group].disposable }
 
-pub inline fn Groups.count_disposable(edit self, group: u32, pages: Int) {
+pub inline fn Groups.adjust_disposable(edit self, group: u32, pages: Int) {
   claim @differs_only_at(group, old self)
 
   @note_change(group)

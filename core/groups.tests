@@ -96,7 +96,7 @@ fn Groups.fill(edit self, group: u32, pages: Int) {
   @accounts[group].stock -= u32(pages)
   @stocks = proof_only(@stocks.plus(group, -pages))
   @in_use = proof_only(@in_use.plus(group, pages))
-  @count_disposable(group, pages)
+  @adjust_disposable(group, pages)
 }
 
 // A group in a model that has only disposable pages.
@@ -138,7 +138,7 @@ test "what a group can spare depends only on what it has now, on the largest mac
 
     if rng.chance(0.9) {
       freed = replace(edit model[group].pages, 0)
-      groups.count_disposable(group, -freed)
+      groups.adjust_disposable(group, -freed)
       groups.uncharge(group, freed)
     }
   }

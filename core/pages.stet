@@ -48,7 +48,7 @@ pub type Pages {
   claim every method except [add, remove, remove_plain] { @entries.has_pages_of(old @entries) }
 
 pub fn Pages.new(pages: Size, shares: Size, processes: Size, groups: Size) -> Pages {
-  claim every group: u32 { result.count(group) == 0 }
+  claim every group: u32 { result.used_by(group) == 0 }
 
   // A page with a stand-in has a share too. One extra process writes the stand-ins.
   stand_ins = min(pages, shares)
@@ -143,11 +143,11 @@ inline fn Pages.handle(self, page: Place, index: u32) -> Page {
 }
 
 // How many pages in use are charged to a group.
-pub spec fn Pages.count(self, group: u32) -> Int { @entries.pages_in(group) }
+pub spec fn Pages.used_by(self, group: u32) -> Int { @entries.pages_in(group) }
 
 // Whether one group has that many more pages than before, and each other has as many.
 pub spec fn Pages.has_gained(self, before: Pages, group: u32, pages: Int) -> Bool {
   every other: u32 {
-    @count(other) == before.count(other) + if other == group { pages } else { 0 }
+    @used_by(other) == before.used_by(other) + if other == group { pages } else { 0 }
   }
 }

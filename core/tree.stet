@@ -54,7 +54,7 @@ pub fn Tree.add(edit self, parent: u32) -> u32? {
   @last_serial += 1
   @nodes[group] = Node { serial: @last_serial, parent, depth: @nodes[parent].depth + 1 }
   @children.push(parent, group)
-  count_descendants(edit @nodes, parent, 1)
+  adjust_descendants(edit @nodes, parent, 1)
   group
 }
 
@@ -65,13 +65,13 @@ pub fn Tree.remove(edit self, group: u32) {
   claim (old self).extends(self, group)
 
   parent = @parent(group)
-  count_descendants(edit @nodes, parent, -1)
+  adjust_descendants(edit @nodes, parent, -1)
   @children.remove(group)
   @nodes[group] = Node {}
   @vacant_slots.put(group)
 }
 
-fn count_descendants(edit nodes: [Node], parent: u32, change: Int) {
+fn adjust_descendants(edit nodes: [Node], parent: u32, change: Int) {
   claim every at, node in nodes { node.is_placed_as((old nodes)[at]) }
 
   var next: u32? = parent
