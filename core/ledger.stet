@@ -10,7 +10,7 @@
 // The words are all in one list, which has three parts:
 // - The nursery is a ring of buffers, where a block's serial chooses its buffer. So a recent
 //   entry's word can be loaded along with its block, and most short-lived entries are never moved.
-// - Each process has a spare buffer, for when its turn in the nursery is taken by an open block.
+// - Each process has a buffer of its own, for when an open block has its turn in the nursery.
 // - Older blocks follow, with the removed words squeezed out. When a third of this part is waste,
 //   it's compacted, a little each time that a block joins it.
 
@@ -390,7 +390,7 @@ fn Ledger.open(edit self, process: u32, group: u32) {
   @close(process)
   @last_serial += block_size
   start = @claim_buffer() else ((@nursery.size + process) * block_size)
-  proof has_a_block_to_spare(self)
+  proof has_a_vacant_block(self)
   block = @vacant_blocks.get() else @run_out_of_blocks()
   @prefetch_block(@vacant_blocks.upcoming())
   if start < @nursery.size * block_size { @nursery[start / block_size] = block }

@@ -4,7 +4,7 @@
 // flagged as queued, and runs that have none left are swept out when they pile up.
 //
 // One queue is swept at a time, a little whenever any queue starts a run. The runs that are kept go
-// to a spare queue, which is the front of that one until the sweep ends.
+// to an extra queue, `swept`, which is the front of that one until the sweep ends.
 
 import ./ledger { Ledger, Place, Run, Span, block_size, position }
 import ./pool { Pool }
@@ -32,7 +32,7 @@ spec fn Queue.chunks(self) -> Int {
 type Sweep { group: u32, pages: Size = 0 }
 
 pub type Queues {
-  // Each group's, and then the spare.
+  // Each group's has the group's number, and `swept` comes last.
   queues: List<Queue>,
   runs: List<Run>,
   next_chunks: List<u32>,
@@ -129,15 +129,18 @@ pub fn Queues.prefetch(self, groups: [u32], entries: Ledger) {
   for group in groups { @prefetch_blocks(@front(group), entries) }
 }
 
-// The queue that has a group's oldest runs.
+// The number of the queue that has a group's oldest runs.
 inline fn Queues.front(self, group: u32) -> u32 {
-  if @sweep?.group == group and @queues[@spare()].size > 0 { @spare() } else { group }
+  if @sweep?.group == group and @queues[@swept()].size > 0 { @swept() } else { group }
 }
 
-fn Queues.spare(self) -> u32 { u32(@queues.size - 1) }
+fn Queues.group_count(self) -> u32 { u32(@queues.size - 1) }
 
-fn Queues.prefetch_blocks(self, group: u32, entries: Ledger) {
-  queue = @queues[group]
+// The number of the queue that has the runs which the current sweep has kept.
+fn Queues.swept(self) -> u32 { @group_count() }
+
+fn Queues.prefetch_blocks(self, queue_number: u32, entries: Ledger) {
+  queue = @queues[queue_number]
   end = min(queue.first + queue.size, (queue.first + 1).round_up(chunk_size))
   for run in @runs[queue.first..end] { entries.prefetch_block(run.block) }
   if queue.first + queue.size > end {
@@ -168,7 +171,7 @@ inline fn Queues.start_sweep(edit self, group: u32) -> Sweep? {
   // Idle groups may have left runs behind. Ending a sweep and going round them all takes no more
   // than three times `room` steps, so it's done before the last eighth is used up.
   if @size > @room - @room / 8 {
-    @turn = (@turn + 1) % @spare()
+    @turn = (@turn + 1) % @group_count()
     return Sweep { group: @turn }
   }
 
@@ -180,11 +183,11 @@ inline fn Queues.sweep_one(edit self, sweep: Sweep, entries: Ledger) -> Sweep? {
   if @queues[sweep.group].size > 0 {
     run = @pop_run(sweep.group, entries)
     left = entries.queued(entries.remaining(run)).size()
-    if left > 0 { @push_run(@spare(), run) }
+    if left > 0 { @push_run(@swept(), run) }
     return Sweep { ..sweep, pages: sweep.pages + left }
   }
 
-  kept = replace(edit @queues[@spare()], Queue {})
+  kept = replace(edit @queues[@swept()], Queue {})
 
   // The queue has to double first, so sweeping costs each run a constant amount.
   sweep_at = max(2 * kept.size, sweep.pages) + chunk_size
@@ -192,9 +195,9 @@ inline fn Queues.sweep_one(edit self, sweep: Sweep, entries: Ledger) -> Sweep? {
   none
 }
 
-fn Queues.push_run(edit self, group: u32, run: Run) {
+fn Queues.push_run(edit self, queue_number: u32, run: Run) {
   if @size >= @room { panic("sweeping keeps ahead of the runs that are started") }
-  edit queue = @queues[group]
+  edit queue = @queues[queue_number]
   if queue.size == 0 or (queue.last + 1) % chunk_size == 0 {
     chunk = @vacant_chunks.get() else run_out_of_chunks()
     start = Int(chunk) * chunk_size
@@ -214,8 +217,8 @@ fn Queues.push_run(edit self, group: u32, run: Run) {
   @size += 1
 }
 
-inline fn Queues.pop_run(edit self, group: u32, entries: Ledger) -> Run {
-  edit queue = @queues[group]
+inline fn Queues.pop_run(edit self, queue_number: u32, entries: Ledger) -> Run {
+  edit queue = @queues[queue_number]
   run = @runs[queue.first]
   chunk = queue.first / chunk_size
   queue.first += 1
@@ -224,7 +227,7 @@ inline fn Queues.pop_run(edit self, group: u32, entries: Ledger) -> Run {
   if queue.size == 0 or queue.first % chunk_size == 0 {
     @vacant_chunks.put(u32(chunk))
     queue.first = Int(@next_chunks[chunk]) * chunk_size
-    @prefetch_blocks(group, entries)
+    @prefetch_blocks(queue_number, entries)
   }
 
   run

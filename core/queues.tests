@@ -47,7 +47,7 @@ test "runs that idle groups have left behind make room for others" {
   }
 }
 
-// Each run has one entry and the machine stays full, so there's little room to spare. Most groups
+// Each run has one entry and the machine stays full, so there's little room left. Most groups
 // are idle, and the busy one changes, which leaves its runs behind.
 test "sweeping keeps up and keeps the order, while pages come off" (seed: u32) {
   set_time_limit(120s)

@@ -125,7 +125,7 @@ proof fn gains_a_place(mask: u64, at: Position) {
   claim places_in(mask | (u64(1) << at)) == places_in(mask) + 1
 }
 
-proof fn has_a_block_to_spare(ledger: Ledger) {
+proof fn has_a_vacant_block(ledger: Ledger) {
   require ledger.has_sound_blocks(none)
   claim ledger.vacant_blocks.out() <= ledger.size + ledger.cursors.size
 
