@@ -1,5 +1,5 @@
-// Works out what a shortage chooses among. A candidate is a job that's within the full group and no
-// other job there, or else a lone process that's in no such job.
+// Scores the candidates for a shortage, and chooses among them. A candidate is a job that's within
+// the full group and no other job there, or else a lone process that's in no such job.
 //
 // Nothing about a job's pages is kept between requests, so that taking, sharing and releasing one
 // cost the same in a job as anywhere else.
@@ -20,6 +20,59 @@ inline fn Arbiter.candidate_of(self, process: u32, full: u32) -> Candidate {
 // The job that a group's members belong to in a shortage, or none if each is a candidate by itself.
 inline fn Arbiter.job_of(self, group: u32, full: u32) -> u32? {
   @jobs.highest(@groups.tree, group, full)
+}
+
+// Finds the candidate whose death would free the most pages for the group, if any would free one,
+// and returns its newest member. A tie goes to the newest, which has the least work to lose. The
+// jobs have to have been scored.
+fn Arbiter.choose_victim(self, full: u32) -> u32? {
+  claim if result is some(chosen) { @is_member_of(chosen, full) }
+
+  // Nobody who could have been chosen has a higher score. That scores are right is only tested.
+  claim result is none or @candidate_score(result, full) > 0
+  claim @is_top_score(@candidate_score(result, full), full)
+
+  spec tree = @groups.tree
+  var victim: u32? = none, best = (0, 0), next_group: u32? = full
+  while next_group is some(group) {
+    invariant every other: u32 {
+      @is_no_better(other, best.0, full) or tree.is_ahead(full, next_group, @processes[other].group)
+    }
+
+    job = @job_of(group, full)
+    height = @groups.tree.depth(group) - @groups.tree.depth(full)
+    var next_in_group = @processes_by_group.first(group)
+    while next_in_group is some(process) {
+      invariant best.0 == @candidate_score(victim, full) and (victim is none or best.0 > 0)
+      invariant if next_in_group is some(at) { @processes_by_group.list_of(at) == group }
+      invariant every other: u32 {
+        @is_no_better(other, best.0, full)
+          or if @processes[other].group == group {
+            next_in_group is some(at)
+              and (other == at or @processes_by_group.rank(other) > @processes_by_group.rank(at))
+          } else {
+            tree.is_ahead(full, group, @processes[other].group)
+          }
+      }
+
+      score = match job {
+        some(whole) => Int(@job_scores[whole])
+        none => @scores.within(process, height)
+      }
+
+      rank = (score, @processes[process].serial)
+      if score > 0 and rank > best and @is_member(process, full) {
+        victim = process
+        best = rank
+      }
+
+      next_in_group = @processes_by_group.next(process)
+    }
+
+    next_group = @groups.tree.next_within(group, full)
+  }
+
+  victim
 }
 
 // Works out the score of each job that's a candidate.
@@ -114,28 +167,6 @@ fn Arbiter.is_held_only_by_members(self, page: Place, top: u32) -> Bool {
   }
 
   true
-}
-
-// Lists a job's members as doomed.
-fn Arbiter.line_up(edit self, job: u32) {
-  claim identical(self, Arbiter { ..old self, doomed: @doomed })
-  claim every process: u32 {
-    @doomed.list().count_of(process) == Int(@is_member_of(process, job))
-  }
-
-  @doomed.clear()
-  var next = @next_process(none, job)
-  while next is some(process) {
-    invariant every other: u32 {
-      @doomed.list().count_of(other)
-        == Int(@is_member_of(other, job) and not @is_ahead(job, next, other))
-    }
-
-    if @is_member(process, job) { @doomed.push(process) }
-    next = @next_process(process, job)
-  }
-
-  @doomed.sort_by(process => @processes[process].serial)
 }
 
 // The next process in a walk of a group and those below it, or else the first.

@@ -1,4 +1,11 @@
-// The emergency path, which runs when a page can't be charged.
+// The emergency path, which runs when a page can't be charged. `relieve` tries these in turn:
+//
+// 1. Stripping the pages that only earlier victims hold, which is here.
+// 2. Reclaiming disposable pages, in reclaiming.stet.
+// 3. Killing the candidate with the highest score, which candidates.stet chooses.
+// 4. Killing candidates that share a page, which sharers.stet chooses.
+//
+// killing.stet carries out each death.
 
 part of arbiter
 
@@ -69,231 +76,6 @@ fn Arbiter.strip_abandoned(edit self, full: u32, notify: fn(Event)) -> Size {
   }
 
   stripped
-}
-
-// Finds the candidate whose death would free the most pages for the group, if any would free one,
-// and returns its newest member. A tie goes to the newest, which has the least work to lose. The
-// jobs have to have been scored.
-fn Arbiter.choose_victim(self, full: u32) -> u32? {
-  claim if result is some(chosen) { @is_member_of(chosen, full) }
-
-  // Nobody who could have been chosen has a higher score. That scores are right is only tested.
-  claim result is none or @candidate_score(result, full) > 0
-  claim @is_top_score(@candidate_score(result, full), full)
-
-  spec tree = @groups.tree
-  var victim: u32? = none, best = (0, 0), next_group: u32? = full
-  while next_group is some(group) {
-    invariant every other: u32 {
-      @is_no_better(other, best.0, full) or tree.is_ahead(full, next_group, @processes[other].group)
-    }
-
-    job = @job_of(group, full)
-    height = @groups.tree.depth(group) - @groups.tree.depth(full)
-    var next_in_group = @processes_by_group.first(group)
-    while next_in_group is some(process) {
-      invariant best.0 == @candidate_score(victim, full) and (victim is none or best.0 > 0)
-      invariant if next_in_group is some(at) { @processes_by_group.list_of(at) == group }
-      invariant every other: u32 {
-        @is_no_better(other, best.0, full)
-          or if @processes[other].group == group {
-            next_in_group is some(at)
-              and (other == at or @processes_by_group.rank(other) > @processes_by_group.rank(at))
-          } else {
-            tree.is_ahead(full, group, @processes[other].group)
-          }
-      }
-
-      score = match job {
-        some(whole) => Int(@job_scores[whole])
-        none => @scores.within(process, height)
-      }
-
-      rank = (score, @processes[process].serial)
-      if score > 0 and rank > best and @is_member(process, full) {
-        victim = process
-        best = rank
-      }
-
-      next_in_group = @processes_by_group.next(process)
-    }
-
-    next_group = @groups.tree.next_within(group, full)
-  }
-
-  victim
-}
-
-// Kills the candidates that hold a winnable page in turn, or returns false if there's no such page.
-fn Arbiter.kill_sharers(edit self, full: u32, notify: fn(Event)) -> Bool {
-  proved require @groups.is_drained(full) and @is_full(full) and @has_nothing_to_give(full)
-  proved require @is_top_score(0, full)
-
-  // It either makes room or kills nobody, and only kills members of the full group.
-  claim if result {
-    @groups.used_within(full) < @groups.limit_of(full)
-  } else {
-    @has_nothing_to_give(full) and @is_top_score(0, full) and identical(@processes, old @processes)
-  }
-
-  claim @has_killed_jobs_whole(old self, full)
-  claim every process: u32 {
-    if @is_new_victim(process, old self) { (old self).is_member_of(process, full) }
-  }
-
-  var targets = @find_targets(full) else return false
-  @rank_sharers(full)
-
-  // No score is above 0 until a target has just one candidate left, so the stakes decide.
-  var has_helped = false
-  while targets.holders > 1 and not has_helped {
-    invariant @has_only_freed(old self) and @groups.has_settings_of(old @groups)
-    invariant identical(@jobs, old @jobs) and @has_only_killed(old self)
-    invariant @has_killed_jobs_whole(old self, full)
-    invariant has_helped or @is_deadlocked(full)
-
-    victim = @choose_sharer(full)
-    targets = @narrow(targets, @candidate_of(victim, full), full)
-    has_helped = @kill(victim, full, notify)
-  }
-
-  // Each stake is now a score, and the next death makes room.
-  while @groups.usage(full) == @groups.limit(full) {
-    // While the group is still full, it therefore still has nothing to strip or reclaim.
-    invariant @has_only_freed(old self) and @groups.has_settings_of(old @groups)
-    invariant identical(@jobs, old @jobs) and @has_only_killed(old self)
-    invariant @has_killed_jobs_whole(old self, full)
-
-    @score_jobs(full)
-    victim = @choose_victim(full) else panic("a target has a living holder")
-    targets = @narrow(targets, @candidate_of(victim, full), full)
-    @kill(victim, full, notify)
-  }
-
-  true
-}
-
-// Kills the whole candidate that a process belongs to, newest first. Returns whether that helped
-// the full group, by freeing a page there or by leaving one to a process that now has a score.
-fn Arbiter.kill(edit self, victim: u32, full: u32, notify: fn(Event)) -> ignorable Bool {
-  proved require @is_member_of(victim, full)
-  proved require @is_top_score(@candidate_score(victim, full), full)
-
-  // The group is still full, so no earlier death in this request has freed a page there.
-  proved require @is_full(full)
-
-  // No group within the full one has a page listed as left to earlier victims.
-  proved require @abandoned.has_none_within(@groups.tree, full)
-
-  // Nor has the full group anything to spare for reclaim.
-  proved require @groups.is_drained(full)
-    and min(@groups.available_in(full), @groups.limit_of(full)) == 0
-
-  // The chosen candidate's members become victims, and no other process does.
-  claim every process: u32 {
-    @is_new_victim(process, old self)
-      == ((old self).is_member_of(process, full)
-        and (old self).are_one_candidate(process, victim, full))
-  }
-
-  claim @has_killed_jobs_whole(old self, full)
-  claim @has_only_freed(old self) and @has_only_killed(old self)
-  claim result or @stays_deadlocked(old self, full)
-
-  proof jobs_are_within_candidates(self, full)
-
-  job = @job_of(@processes[victim].group, full)
-    else return @kill_process(victim, none, full, notify)
-  @line_up(job)
-  var has_helped = false
-  while @doomed.pop() is some(member) {
-    invariant @has_only_freed(old self) and @has_only_killed(old self)
-    invariant has_helped or @stays_deadlocked(old self, full)
-    invariant every process: u32 {
-      @doomed.list().count_of(process) + Int(@is_new_victim(process, old self))
-        == Int((old self).is_member_of(process, job))
-    }
-
-    prove (old self).is_member_of(member, full)
-    if @kill_process(member, @groups.tree.handle(job), full, notify) { has_helped = true }
-  }
-
-  has_helped
-}
-
-// Kills a process, and strips its private pages at once, since it may be stuck and never exit. It
-// keeps its holds on the rest, but those no longer keep a page in memory. Returns whether that
-// helped the full group.
-fn Arbiter.kill_process(edit self, victim: u32, job: Group?, full: u32, notify: fn(Event)) -> Bool {
-  proved require @is_member_of(victim, full)
-
-  // That process becomes a victim, and no other does.
-  claim every process: u32 { @is_new_victim(process, old self) == (process == victim) }
-  claim @has_only_freed(old self) and @has_only_killed(old self)
-  claim identical(@doomed, old @doomed)
-  claim result or @stays_deadlocked(old self, full)
-
-  notify(:killed(Kill {
-    victim: @process_handle(victim),
-    group: @groups.tree.handle(full),
-    pages: @private_within(victim, full),
-    job,
-  }))
-
-  @processes[victim].is_killed = true
-  @pages.mark_victim(victim)
-  var has_helped = false, walk = @pages.walk(victim)
-  while @pages.next_entries(edit walk) is some(entries) {
-    invariant has_helped or @stays_deadlocked(old self, full)
-
-    if @withdraw_all(victim, entries, full, notify) { has_helped = true }
-  }
-
-  has_helped
-}
-
-// Stops counting some of a victim's holds, and strips the pages that no living process is left
-// with. Returns whether that helped the full group.
-fn Arbiter.withdraw_all(
-  edit self,
-  victim: u32,
-  entries: Span,
-  full: u32,
-  notify: fn(Event),
-) -> Bool {
-  claim @has_only_freed(old self)
-  claim result or @stays_deadlocked(old self, full)
-
-  // Nobody but its taker holds a plain page, so this one check covers all those in the block.
-  if @pages.taker(entries.block) != victim { panic("only a victim's own pages are stripped") }
-
-  plain = @pages.plain(entries)
-  var has_helped = plain.mask != 0
-  for entry in entries {
-    invariant @has_only_freed(old self)
-    invariant has_helped or (plain.mask == 0 and @stays_deadlocked(old self, full))
-
-    if plain.includes(entry) {
-      notify(:stripped(@process_handle(victim), @pages.recycle(entry)))
-    } else if @pages.hold_at(entry) is some(hold) {
-      @pages.withdraw(hold)
-      match @pages.living(hold.page) {
-        :nobody => {
-          has_helped = has_helped or @groups.tree.is_within(@pages.group(hold.page), full)
-          @strip(hold.page, notify)
-        }
-        :one(holder) => {
-          @scores.add(holder, @height(holder, hold.page))
-          has_helped =
-            has_helped or (@is_member(holder, full) and @private_within(holder, full) > 0)
-        }
-        :several => {}
-      }
-    }
-  }
-
-  @free_plain(victim, @processes[victim].group, plain)
-  has_helped
 }
 
 fn Arbiter.strip(edit self, page: Place, notify: fn(Event)) {

@@ -34,6 +34,55 @@ type Search {
   entries: Span = Span {},
 }
 
+// Kills the candidates that hold a winnable page in turn, or returns false if there's no such page.
+fn Arbiter.kill_sharers(edit self, full: u32, notify: fn(Event)) -> Bool {
+  proved require @groups.is_drained(full) and @is_full(full) and @has_nothing_to_give(full)
+  proved require @is_top_score(0, full)
+
+  // It either makes room or kills nobody, and only kills members of the full group.
+  claim if result {
+    @groups.used_within(full) < @groups.limit_of(full)
+  } else {
+    @has_nothing_to_give(full) and @is_top_score(0, full) and identical(@processes, old @processes)
+  }
+
+  claim @has_killed_jobs_whole(old self, full)
+  claim every process: u32 {
+    if @is_new_victim(process, old self) { (old self).is_member_of(process, full) }
+  }
+
+  var targets = @find_targets(full) else return false
+  @rank_sharers(full)
+
+  // No score is above 0 until a target has just one candidate left, so the stakes decide.
+  var has_helped = false
+  while targets.holders > 1 and not has_helped {
+    invariant @has_only_freed(old self) and @groups.has_settings_of(old @groups)
+    invariant identical(@jobs, old @jobs) and @has_only_killed(old self)
+    invariant @has_killed_jobs_whole(old self, full)
+    invariant has_helped or @is_deadlocked(full)
+
+    victim = @choose_sharer(full)
+    targets = @narrow(targets, @candidate_of(victim, full), full)
+    has_helped = @kill(victim, full, notify)
+  }
+
+  // Each stake is now a score, and the next death makes room.
+  while @groups.usage(full) == @groups.limit(full) {
+    // While the group is still full, it therefore still has nothing to strip or reclaim.
+    invariant @has_only_freed(old self) and @groups.has_settings_of(old @groups)
+    invariant identical(@jobs, old @jobs) and @has_only_killed(old self)
+    invariant @has_killed_jobs_whole(old self, full)
+
+    @score_jobs(full)
+    victim = @choose_victim(full) else panic("a target has a living holder")
+    targets = @narrow(targets, @candidate_of(victim, full), full)
+    @kill(victim, full, notify)
+  }
+
+  true
+}
+
 // Finds the first targets and counts everyone's stake, or returns none if no page is winnable.
 fn Arbiter.find_targets(edit self, full: u32) -> Targets? {
   var targets = Targets { holders: Int.max_value(), count: 0, held_by: :members(full) }
