@@ -5,7 +5,7 @@
 
 pub module
 
-part candidates, killing, pressure, reclaiming, sharers
+part candidates, killing, pressure, proofs/pressure, reclaiming, sharers
 
 import ./core/abandoned { Abandoned, fits_larger, fits_smaller }
 import ./core/chains { Chains, no_list }
