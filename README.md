@@ -300,7 +300,8 @@ Only a bug could fail one of these, and the call would then panic.
   is only stripped if the victim took it, and it's proved that nobody else holds such a page.
 - A page that's left to victims is listed at most once.
 - A page that sharers may die for has been shared.
-- Once a winnable page has been found, there's another sharer to kill until the group has room.
+- Once a winnable page has been found, there's always another sharer to kill, and the last one's
+  death makes room.
 - Once room has been made, the request's page fits.
 - Indexes and sums that aren't proved are in range.
 - The lists of each process's pages, and of each group's disposable ones, have no more entries than

@@ -67,21 +67,21 @@ fn Arbiter.kill_sharers(edit self, full: u32, notify: fn(Event)) -> Bool {
     has_helped = @kill(victim, full, notify)
   }
 
-  // Each stake is now a score, and the next death makes room.
-  while @groups.usage(full) == @groups.limit(full) {
-    // While the group is still full, it therefore still has nothing to strip or reclaim.
-    invariant @has_only_freed(old self) and @groups.has_settings_of(old @groups)
-    invariant identical(@jobs, old @jobs) and @has_only_killed(old self)
-    invariant @has_killed_jobs_whole(old self, full)
-
+  // Each stake is now a score, and one more death makes room. The stakes would choose the same
+  // victim, but they aren't proved right. Choosing by score, in a group that's seen to be still
+  // full, is what proves that this death is needed and that no other would free more.
+  if not @has_room(full) {
     @score_jobs(full)
     victim = @choose_victim(full) else panic("a target has a living holder")
-    targets = @narrow(targets, @candidate_of(victim, full), full)
+    _ = @narrow(targets, @candidate_of(victim, full), full)
     @kill(victim, full, notify)
   }
 
+  if not @has_room(full) { panic("the last sharer's death makes room") }
   true
 }
+
+fn Arbiter.has_room(self, group: u32) -> Bool { @groups.usage(group) < @groups.limit(group) }
 
 // Finds the first targets and counts everyone's stake, or returns none if no page is winnable.
 fn Arbiter.find_targets(edit self, full: u32) -> Targets? {
