@@ -128,6 +128,9 @@ pub unique type Arbiter {
   stakes: Stakes,
   // A heap of the candidates that had a stake when sharers began to die.
   ranking: Stack<Rank>,
+  // Whether a death has freed a page in the full group, or given a member of it a score, since
+  // sharers began to die. `kill_sharers` says why that's kept.
+  has_eased: Bool = false,
   // The members of a job that are yet to die with it. The newest is on top.
   doomed: Stack<u32>,
   planner: Planner,

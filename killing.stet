@@ -2,9 +2,8 @@
 
 part of arbiter
 
-// Kills the whole candidate that a process belongs to, newest first. Returns whether that helped
-// the full group, by freeing a page there or by leaving one to a process that now has a score.
-fn Arbiter.kill(edit self, victim: u32, full: u32, notify: fn(Event)) -> ignorable Bool {
+// Kills the whole candidate that a process belongs to, newest first.
+fn Arbiter.kill(edit self, victim: u32, full: u32, notify: fn(Event)) {
   proved require @is_member_of(victim, full)
   proved require @is_top_score(@candidate_score(victim, full), full)
 
@@ -27,27 +26,24 @@ fn Arbiter.kill(edit self, victim: u32, full: u32, notify: fn(Event)) -> ignorab
 
   claim @has_killed_jobs_whole(old self, full)
   claim @has_only_freed(old self) and @has_only_killed(old self)
-  claim result or @stays_deadlocked(old self, full)
+  claim @has_noted_easing(old self, full)
 
   proof jobs_are_within_candidates(self, full)
 
   job = @job_of(@processes[victim].group, full)
     else return @kill_process(victim, none, full, notify)
   @line_up(job)
-  var has_helped = false
   while @doomed.pop() is some(member) {
     invariant @has_only_freed(old self) and @has_only_killed(old self)
-    invariant has_helped or @stays_deadlocked(old self, full)
+    invariant @has_noted_easing(old self, full)
     invariant every process: u32 {
       @doomed.list().count_of(process) + Int(@is_new_victim(process, old self))
         == Int((old self).is_member_of(process, job))
     }
 
     prove (old self).is_member_of(member, full)
-    if @kill_process(member, @groups.tree.handle(job), full, notify) { has_helped = true }
+    @kill_process(member, @groups.tree.handle(job), full, notify)
   }
-
-  has_helped
 }
 
 // Lists a job's members as doomed.
@@ -73,16 +69,15 @@ fn Arbiter.line_up(edit self, job: u32) {
 }
 
 // Kills a process, and strips its private pages at once, since it may be stuck and never exit. It
-// keeps its holds on the rest, but those no longer keep a page in memory. Returns whether that
-// helped the full group.
-fn Arbiter.kill_process(edit self, victim: u32, job: Group?, full: u32, notify: fn(Event)) -> Bool {
+// keeps its holds on the rest, but those no longer keep a page in memory.
+fn Arbiter.kill_process(edit self, victim: u32, job: Group?, full: u32, notify: fn(Event)) {
   proved require @is_member_of(victim, full)
 
   // That process becomes a victim, and no other does.
   claim every process: u32 { @is_new_victim(process, old self) == (process == victim) }
   claim @has_only_freed(old self) and @has_only_killed(old self)
   claim identical(@doomed, old @doomed)
-  claim result or @stays_deadlocked(old self, full)
+  claim @has_noted_easing(old self, full)
 
   notify(:killed(Kill {
     victim: @process_handle(victim),
@@ -93,36 +88,28 @@ fn Arbiter.kill_process(edit self, victim: u32, job: Group?, full: u32, notify: 
 
   @processes[victim].is_killed = true
   @pages.mark_victim(victim)
-  var has_helped = false, walk = @pages.walk(victim)
+  var walk = @pages.walk(victim)
   while @pages.next_entries(edit walk) is some(entries) {
-    invariant has_helped or @stays_deadlocked(old self, full)
+    invariant @has_noted_easing(old self, full)
 
-    if @withdraw_all(victim, entries, full, notify) { has_helped = true }
+    @withdraw_all(victim, entries, full, notify)
   }
-
-  has_helped
 }
 
 // Stops counting some of a victim's holds, and strips the pages that no living process is left
-// with. Returns whether that helped the full group.
-fn Arbiter.withdraw_all(
-  edit self,
-  victim: u32,
-  entries: Span,
-  full: u32,
-  notify: fn(Event),
-) -> Bool {
+// with.
+fn Arbiter.withdraw_all(edit self, victim: u32, entries: Span, full: u32, notify: fn(Event)) {
   claim @has_only_freed(old self)
-  claim result or @stays_deadlocked(old self, full)
+  claim @has_noted_easing(old self, full)
 
   // Nobody but its taker holds a plain page, so this one check covers all those in the block.
   if @pages.taker(entries.block) != victim { panic("only a victim's own pages are stripped") }
 
   plain = @pages.plain(entries)
-  var has_helped = plain.mask != 0
+  if plain.mask != 0 { @has_eased = true }
   for entry in entries {
     invariant @has_only_freed(old self)
-    invariant has_helped or (plain.mask == 0 and @stays_deadlocked(old self, full))
+    invariant @has_eased or (plain.mask == 0 and @has_noted_easing(old self, full))
 
     if plain.includes(entry) {
       notify(:stripped(@process_handle(victim), @pages.recycle(entry)))
@@ -130,13 +117,13 @@ fn Arbiter.withdraw_all(
       @pages.withdraw(hold)
       match @pages.living(hold.page) {
         :nobody => {
-          has_helped = has_helped or @groups.tree.is_within(@pages.group(hold.page), full)
+          @has_eased = @has_eased or @groups.tree.is_within(@pages.group(hold.page), full)
           @strip(hold.page, notify)
         }
         :one(holder) => {
           @scores.add(holder, @height(holder, hold.page))
-          has_helped =
-            has_helped or (@is_member(holder, full) and @private_within(holder, full) > 0)
+          @has_eased =
+            @has_eased or (@is_member(holder, full) and @private_within(holder, full) > 0)
         }
         :several => {}
       }
@@ -144,5 +131,4 @@ fn Arbiter.withdraw_all(
   }
 
   @free_plain(victim, @processes[victim].group, plain)
-  has_helped
 }

@@ -54,17 +54,19 @@ fn Arbiter.kill_sharers(edit self, full: u32, notify: fn(Event)) -> Bool {
   var targets = @find_targets(full) else return false
   @rank_sharers(full)
 
-  // No score is above 0 until a target has just one candidate left, so the stakes decide.
-  var has_helped = false
-  while targets.holders > 1 and not has_helped {
+  // No score is above 0 until a target has just one candidate left, so the stakes decide. Until
+  // then, only wrong stakes could let the shortage ease. Watching for that proves that each death
+  // is needed, where looking at every group and score again would make a crowd's deaths quadratic.
+  @has_eased = false
+  while targets.holders > 1 and not @has_eased {
     invariant @has_only_freed(old self) and @groups.has_settings_of(old @groups)
     invariant identical(@jobs, old @jobs) and @has_only_killed(old self)
     invariant @has_killed_jobs_whole(old self, full)
-    invariant has_helped or @is_deadlocked(full)
+    invariant @is_deadlocked_or_eased(full)
 
     victim = @choose_sharer(full)
     targets = @narrow(targets, @candidate_of(victim, full), full)
-    has_helped = @kill(victim, full, notify)
+    @kill(victim, full, notify)
   }
 
   // Each stake is now a score, and one more death makes room. The stakes would choose the same

@@ -79,11 +79,15 @@ spec fn Arbiter.is_full(self, group: u32) -> Bool {
   @groups.used_within(group) == @groups.limit_of(group)
 }
 
-// Whether a group is full, and no single candidate's death would free a page there.
-spec fn Arbiter.is_deadlocked(self, full: u32) -> Bool { @is_full(full) and @is_top_score(0, full) }
+// Whether a group is full and no single candidate's death would free a page there, unless the
+// shortage is noted as having eased.
+spec fn Arbiter.is_deadlocked_or_eased(self, full: u32) -> Bool {
+  @has_eased or (@is_full(full) and @is_top_score(0, full))
+}
 
-spec fn Arbiter.stays_deadlocked(self, before: Arbiter, full: u32) -> Bool {
-  @is_deadlocked(full) or not before.is_deadlocked(full)
+// Whether nothing since then has ended a deadlock without that being noted.
+spec fn Arbiter.has_noted_easing(self, before: Arbiter, full: u32) -> Bool {
+  @is_deadlocked_or_eased(full) or not before.is_deadlocked_or_eased(full)
 }
 
 // A group in which nothing has been freed since then has no more to strip or reclaim than it had.
