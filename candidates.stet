@@ -32,6 +32,8 @@ fn Arbiter.choose_victim(self, full: u32) -> u32? {
   claim result is none or @candidate_score(result, full) > 0
   claim @is_top_score(@candidate_score(result, full), full)
 
+  // This is the walk that `next_process` makes, but with a loop for each group, whose job and
+  // height are then found once. Calling `next_process` makes a kill or a refusal a tenth slower.
   spec tree = @groups.tree
   var victim: u32? = none, best = (0, 0), next_group: u32? = full
   while next_group is some(group) {
@@ -46,13 +48,7 @@ fn Arbiter.choose_victim(self, full: u32) -> u32? {
       invariant best.0 == @candidate_score(victim, full) and (victim is none or best.0 > 0)
       invariant if next_in_group is some(at) { @processes_by_group.list_of(at) == group }
       invariant every other: u32 {
-        @is_no_better(other, best.0, full)
-          or if @processes[other].group == group {
-            next_in_group is some(at)
-              and (other == at or @processes_by_group.rank(other) > @processes_by_group.rank(at))
-          } else {
-            tree.is_ahead(full, group, @processes[other].group)
-          }
+        @is_no_better(other, best.0, full) or @is_ahead_from(full, group, next_in_group, other)
       }
 
       score = match job {
