@@ -7,10 +7,10 @@ pub module
 
 part candidates, killing, pressure, proofs/pressure, reclaiming, sharers
 
-import ./core/abandoned { Abandoned, fits_larger, fits_smaller }
+import ./core/abandoned { Abandoned }
 import ./core/chains { Chains, no_list }
 import ./core/groups { Groups, unlimited }
-import ./core/jobs { Candidate, Jobs, fit_larger, fit_smaller, is_highest, shares_highest }
+import ./core/jobs { Candidate, Jobs, is_highest, shares_highest }
 import ./core/ledger { Place, Span }
 import ./core/pages { Change, Hold, Mark, Pages, Standing, Walk, batch_size }
 import ./core/reclaim { Planner, Quota, taken_within }
@@ -18,6 +18,7 @@ import ./core/scores { Scores }
 import ./core/pool { Pool }
 import ./core/stack { Stack }
 import ./core/stakes { Stakes }
+import ./core/totals { survives_adding, survives_removing }
 import ./core/tree { Tree, vacant }
 
 pub type Group = tree.Group
@@ -140,7 +141,7 @@ pub unique type Arbiter {
 }
   // Every page in use is charged to exactly one group, and no group is charged for anything else.
   claim every group: u32 { @groups.used_by(group) == @pages.used_by(group) }
-  claim @abandoned.fits(@groups.tree) and @jobs.fits(@groups.tree)
+  claim @abandoned.totals.fits(@groups.tree) and @jobs.totals.fits(@groups.tree)
   claim not @jobs.includes(tree.root)
   // Each process is listed in its group, which keeps that from being removed.
   claim @processes_by_group.is_sound() and @processes_by_group.node_count == @processes.size
@@ -245,8 +246,8 @@ pub fn Arbiter.add_group(
   if @groups.tree.depth(slot) == @max_depth { fail Refusal.too_deep }
   spec smaller = @groups.tree
   added = @groups.add(slot, limit, minimum)
-  proof fits_larger(@abandoned, @groups.tree, smaller, added)
-  proof fit_larger(@jobs, @groups.tree, smaller, added)
+  proof survives_adding(@abandoned.totals, @groups.tree, smaller, added)
+  proof survives_adding(@jobs.totals, @groups.tree, smaller, added)
   group = added else fail Refusal.too_many_groups
   if is_job {
     @jobs.add(@groups.tree, group)
@@ -270,7 +271,7 @@ pub fn Arbiter.remove_group(edit self, group: Group) fails Refusal {
 
   slot = @find_group(group)
   if @processes_by_group.first(slot) is not none
-      or @abandoned.has_any_within(@groups.tree, slot)
+      or @abandoned.totals.has_any_within(@groups.tree, slot)
       or not @groups.can_remove(slot) {
     fail Refusal.group_in_use
   }
@@ -278,8 +279,8 @@ pub fn Arbiter.remove_group(edit self, group: Group) fails Refusal {
   spec larger = @groups.tree
   if @jobs.has(slot) { @jobs.remove(@groups.tree, slot) }
   @groups.remove(slot)
-  proof fits_smaller(@abandoned, larger, @groups.tree, slot)
-  proof fit_smaller(@jobs, larger, @groups.tree, slot)
+  proof survives_removing(@abandoned.totals, larger, @groups.tree, slot)
+  proof survives_removing(@jobs.totals, larger, @groups.tree, slot)
 }
 
 // Changes a group's limit, which shortages go by from the next request on. It makes no room, so a

@@ -90,7 +90,7 @@ fn Arbiter.score_jobs(edit self, full: u32) {
     is_highest(@jobs, tree, @group_of(process), full)
   }
 
-  if not @jobs.has_any_within(@groups.tree, full) { return }
+  if not @jobs.totals.has_any_within(@groups.tree, full) { return }
 
   var next: u32? = full
   while next is some(group) {

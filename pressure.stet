@@ -59,7 +59,7 @@ fn Arbiter.strip_abandoned(edit self, full: u32, notify: fn(Event)) -> Size {
 
   spec tree = @groups.tree
   var stripped = 0, next: u32? = full
-  while @abandoned.has_any_within(@groups.tree, full) and next is some(group) {
+  while @abandoned.totals.has_any_within(@groups.tree, full) and next is some(group) {
     invariant stripped > 0 or identical(self, old self)
     invariant stripped > 0 or every other: u32 {
       if tree.contains(full, other) {

@@ -194,7 +194,7 @@ fn Arbiter.is_winnable(self, page: Place, full: u32) -> Bool {
 
 // How many candidates hold a page, if it's winnable.
 inline fn Arbiter.count_candidates(edit self, page: Place, full: u32) -> Int {
-  if not @jobs.has_any_within(@groups.tree, full) { return @pages.count_living(page) }
+  if not @jobs.totals.has_any_within(@groups.tree, full) { return @pages.count_living(page) }
 
   @stakes.start_visit()
   var count = 0, next = @pages.first_living(page)

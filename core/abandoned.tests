@@ -7,10 +7,11 @@ test "a page counts for its group and those above it, and the oldest is first" {
   var abandoned = Abandoned.new(pages: 2, tree: tree)
   for page in [u32(1), 0] { abandoned.add(tree, home, page) }
   for page in [u32(1), 0] {
-    expect abandoned.has_any_within(tree, root) and not abandoned.has_any_within(tree, other)
+    expect abandoned.totals.has_any_within(tree, root)
+      and not abandoned.totals.has_any_within(tree, other)
     expect abandoned.first(home) == page and abandoned.first(root) is none
     abandoned.remove(tree, page)
   }
 
-  expect not abandoned.has_any_within(tree, root)
+  expect not abandoned.totals.has_any_within(tree, root)
 }

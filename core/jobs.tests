@@ -12,7 +12,7 @@ test "the highest job is found from any group, and a removed one leaves no trace
   expect jobs.highest(tree, outer, inner) is none and jobs.highest(tree, root, root) is none
 
   jobs.remove(tree, inner)
-  expect jobs.has_any_within(tree, outer)
-    and not jobs.has_any_within(tree, middle)
+  expect jobs.totals.has_any_within(tree, outer)
+    and not jobs.totals.has_any_within(tree, middle)
     and not jobs.has(inner)
 }

@@ -81,29 +81,6 @@ fn adjust_descendants(edit nodes: [Node], parent: u32, change: Int) {
   }
 }
 
-// Changes the totals of a group and each of its ancestors.
-pub fn add_along_path(edit totals: [u32], tree: Tree, group: u32, change: Int) {
-  proved require tree.is_sound()
-  claim every top: u32 {
-    top >= totals.size
-      or totals[top] == (old totals)[top] + if tree.contains(top, group) { change } else { 0 }
-  }
-
-  var next: u32? = group
-  while next is some(at) {
-    invariant every top: u32 { not tree.is_on_path(top, next) or tree.contains(top, group) }
-    invariant every top: u32 {
-      top >= totals.size
-        or totals[top]
-          == (old totals)[top] + if tree.is_passed(top, group, next) { change } else { 0 }
-    }
-
-    proof climbs(tree, at)
-    totals[at] = u32(totals[at] + change)
-    next = tree.above(at)
-  }
-}
-
 pub fn Tree.room(self) -> Size { @nodes.size }
 
 pub fn Tree.has(self, group: u32) -> Bool { group < @nodes.size and @nodes[group].serial != vacant }

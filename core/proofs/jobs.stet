@@ -37,18 +37,3 @@ pub proof fn shares_highest(jobs: Jobs, tree: Tree, job: u32, group: u32, top: u
   climbs(tree, group)
   if tree.parent_of(group) is some(parent) { shares_highest(jobs, tree, job, parent, top) }
 }
-
-pub proof fn fit_larger(jobs: Jobs, larger: Tree, smaller: Tree, leaf: u32?) {
-  require smaller.is_sound(), larger.extends(smaller, leaf), jobs.fits(smaller)
-  claim jobs.fits(larger) and if leaf is some(group) { not jobs.includes(group) }
-
-  ignores_an_empty_leaf(jobs.counts, larger, smaller, leaf)
-}
-
-pub proof fn fit_smaller(jobs: Jobs, larger: Tree, smaller: Tree, leaf: u32) {
-  require smaller.is_sound(), larger.extends(smaller, leaf), jobs.fits(larger)
-  require not jobs.includes(leaf)
-  claim jobs.fits(smaller)
-
-  ignores_an_empty_leaf(jobs.counts, larger, smaller, leaf)
-}
