@@ -111,6 +111,7 @@ type ProcessSlot {
   serial: Int = vacant,
   group: u32 = 0,
   is_exempt: Bool = false,
+  // Pages keeps a copy of this, and says why.
   is_killed: Bool = false,
 }
 

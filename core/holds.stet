@@ -292,9 +292,9 @@ pub fn Pages.revive(edit self, page: Place) -> Change {
   from = @unlist(detail)
   if not @details[detail].is_disposable { return Change { from, to: :kept } }
 
-  writer = u32(@is_victim.size)
-  stand_in = @entries.append(writer, @group(page), Link.detail(detail).encode(), is_page: false)
-  @entries.retire(writer)
+  word = Link.detail(detail).encode()
+  stand_in = @entries.append(@stand_in_writer, @group(page), word, is_page: false)
+  @entries.retire(@stand_in_writer)
   @disposable.add(@group(page), stand_in, true, edit @entries)
   @details[detail].has_stand_in = true
   @details[detail].stand_in_block = stand_in.block

@@ -40,7 +40,12 @@ pub type Pages {
   vacant_details: Pool,
   // The shares of each page that has a detail.
   rosters: Rosters,
+  // A copy of each process's `is_killed`, since a page's taker has to be looked up here. It can't
+  // be the only one: each request reads that flag from the slot that it has just loaded to check
+  // its handle, and would be slower if it had to load this list too.
   is_victim: List<Bool>,
+  // The ledger's number for an extra process, which no real one has. It writes the stand-ins.
+  stand_in_writer: u32,
   // Scratch space for prefetching.
   links_ahead: List<u32>,
 }
@@ -50,7 +55,7 @@ pub type Pages {
 pub fn Pages.new(pages: Size, shares: Size, processes: Size, groups: Size) -> Pages {
   claim every group: u32 { result.used_by(group) == 0 }
 
-  // A page with a stand-in has a share too. One extra process writes the stand-ins.
+  // A page with a stand-in has a share too.
   stand_ins = min(pages, shares)
   Pages {
     indexes: Pool.new(pages),
@@ -61,6 +66,7 @@ pub fn Pages.new(pages: Size, shares: Size, processes: Size, groups: Size) -> Pa
     vacant_details: Pool.new(pages),
     rosters: Rosters.new(pages, shares),
     is_victim: List.filled(processes, false),
+    stand_in_writer: u32(processes),
     links_ahead: List.filled(batch_size * block_size, u32(0)),
   }
 }
