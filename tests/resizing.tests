@@ -1,45 +1,10 @@
 // Changing a group's limit or minimum while it runs.
-import arbiter { Arbiter, Event, Group, Kind, Options, Page, Process }
+import arbiter { Event, Group, Kind }
 import ./helpers { fill, no_events, press }
-
-// A group in the root, and an exempt monitor in it that starts with nothing.
-type Tenant { memory: Arbiter, top: Group, monitor: Process }
-
-fn Tenant.new(limit: Size?, minimum: Size = 0, is_job: Bool = false) -> Tenant {
-  var memory = Arbiter.new(Options { pages: 1000, groups: 5, processes: 4, shares: 100 })
-  top = memory.add_group(memory.root(), limit, minimum, is_job)
-  monitor = memory.add_process(top, is_exempt: true)
-  Tenant { memory, top, monitor }
-}
+import ./tenant { Tenant, deaths }
 
 fn Tenant.settings(self, group: Group) -> (Size?, Size) {
   (@memory.limit(group), @memory.minimum(group))
-}
-
-// Adds a process that takes some pages.
-fn Tenant.start(
-  edit self,
-  group: Group,
-  count: Size,
-  kind: Kind = :essential,
-  is_exempt: Bool = false,
-) -> (Process, List<Page>) {
-  process = @memory.add_process(group, is_exempt)
-  (process, fill(edit @memory, process, kind, count))
-}
-
-fn Tenant.usage(self) -> Int { @memory.usage(@top) }
-
-fn Tenant.ask(edit self) -> List<Event> { press(edit @memory, @monitor) }
-
-// Each victim, what its death freed, and the job that it named. Nothing may have been reclaimed.
-fn deaths(events: [Event]) -> List<(Process, Int, Group?)> {
-  expect events.all(event => event is not :reclaimed(_, _))
-  events.filter_map(event => if event is :killed(kill) {
-    (kill.victim, kill.pages, kill.job)
-  } else {
-    none
-  })
 }
 
 test "a group starts with the limit and minimum that it was added with" {
@@ -53,8 +18,8 @@ test "a group starts with the limit and minimum that it was added with" {
 test "a raised minimum protects a group's pages, even if it's above the parent's limit" {
   var t = Tenant.new(limit: 100)
   g = t.memory.add_group(t.top)
-  _ = t.start(g, 40, :disposable)
-  (b, _) = t.start(t.top, 60)
+  _ = t.start_with(g, 40, :disposable)
+  b = t.start(t.top, 60)
   t.memory.set_minimum(g, 500)
   expect t.settings(g) == (none, 500) and t.settings(t.top) == (100, 0)
   expect deaths(t.ask()) == [(b, 60, none)] and t.usage() == 41
@@ -63,8 +28,8 @@ test "a raised minimum protects a group's pages, even if it's above the parent's
 test "a lowered minimum gives up just the pages above it" {
   var t = Tenant.new(limit: 100)
   g = t.memory.add_group(t.top, minimum: 40)
-  (a, pages) = t.start(g, 40, :disposable)
-  (b, _) = t.start(t.top, 60)
+  (a, pages) = t.start_with(g, 40, :disposable)
+  b = t.start(t.top, 60)
   t.memory.set_minimum(g, 39)
   expect t.ask() == [:reclaimed(a, pages[0])]
   expect deaths(t.ask()) == [(b, 60, none)] and t.usage() == 41
@@ -75,8 +40,8 @@ test "a lowered minimum counts even if nothing in the group has changed since th
   outer = t.memory.add_group(t.top)
   inner = t.memory.add_group(outer)
   g = each(outer, inner)
-  (a, pages) = t.start(inner, 40, :disposable)
-  (b, _) = t.start(t.top, 60)
+  (a, pages) = t.start_with(inner, 40, :disposable)
+  b = t.start(t.top, 60)
   t.memory.set_minimum(g, 40)
   expect deaths(t.ask()) == [(b, 60, none)]
 
@@ -89,8 +54,8 @@ test "a raised minimum takes back what an idle group was found to have to spare"
   var t = Tenant.new(limit: 100)
   outer = t.memory.add_group(t.top)
   inner = t.memory.add_group(outer)
-  _ = t.start(inner, 40, :disposable)
-  (b, _) = t.start(t.top, 60)
+  _ = t.start_with(inner, 40, :disposable)
+  b = t.start(t.top, 60)
 
   // Removing a group works out what each of the others can spare.
   t.memory.remove_group(t.memory.add_group(t.top))
@@ -100,7 +65,7 @@ test "a raised minimum takes back what an idle group was found to have to spare"
 
 test "a raised limit gives room, and the next shortage is at the new one" {
   var t = Tenant.new(limit: 100)
-  (a, _) = t.start(t.top, 100)
+  a = t.start(t.top, 100)
   t.memory.set_limit(t.top, 150)
   _ = fill(edit t.memory, a, :essential, 50)
   expect deaths(t.ask()) == [(a, 150, none)] and t.usage() == 1
@@ -108,8 +73,8 @@ test "a raised limit gives room, and the next shortage is at the new one" {
 
 test "a job whose limit is lowered keeps its minimum, and is still a job" {
   var t = Tenant.new(limit: 500, minimum: 20, is_job: true)
-  (a, _) = t.start(t.top, 5)
-  (b, _) = t.start(t.top, 5)
+  a = t.start(t.top, 5)
+  b = t.start(t.top, 5)
   t.memory.set_limit(t.top, 200)
   expect t.settings(t.top) == (200, 20)
   _ = fill(edit t.memory, a, :essential, 190)
@@ -130,8 +95,8 @@ test "a limit can be changed to 0, and back to none" {
 test "a limit that's raised above the parent's leaves the shortage to the parent" {
   var t = Tenant.new(limit: 100)
   g = t.memory.add_group(t.top, limit: 60)
-  (a, _) = t.start(g, 60, is_exempt: true)
-  (b, _) = t.start(t.top, 40)
+  a = t.start(g, 60, is_exempt: true)
+  b = t.start(t.top, 40)
   expect t.memory.take_page(a, :essential, no_events) fails :out_of_memory(full) and full == g
   t.memory.set_limit(g, 300)
   expect t.memory.limit(t.top) == 100
@@ -143,7 +108,7 @@ test "a limit that's raised above the parent's leaves the shortage to the parent
 test "how much is reclaimed at a time goes by the new limit" {
   var t = Tenant.new(limit: each(100, 900))
   t.memory.set_limit(t.top, 300)
-  (a, pages) = t.start(t.top, 300, :disposable)
+  (a, pages) = t.start_with(t.top, 300, :disposable)
   expect press(edit t.memory, a) == pages[..3].map(page => Event.reclaimed(a, page))
   expect t.usage() == 298
 }
@@ -172,7 +137,7 @@ test "a removed group is refused, and the one that took its slot is left alone" 
 
 test "a limit below the group's usage is refused, and takes nothing" {
   var t = Tenant.new(limit: 100)
-  (a, pages) = t.start(t.memory.add_group(t.top), 40, each(Kind.all))
+  (a, pages) = t.start_with(t.memory.add_group(t.top), 40, each(Kind.all))
   expect t.memory.set_limit(t.top, each(0, 39)) fails :limit_below_usage
   expect t.settings(t.top) == (100, 0) and pages.all(page => t.memory.holds(a, page))
   _ = fill(edit t.memory, a, :essential, 60)
@@ -180,7 +145,7 @@ test "a limit below the group's usage is refused, and takes nothing" {
 
 test "pages that only a victim holds count as usage, until it exits" {
   var t = Tenant.new(limit: 10)
-  (a, pages) = t.start(t.top, 10)
+  (a, pages) = t.start_with(t.top, 10, :essential)
   for page in pages[..4] { t.memory.share_page(t.monitor, page) }
   expect deaths(t.ask()) == [(a, 6, none)]
   t.memory.exit(t.monitor)
@@ -191,7 +156,7 @@ test "pages that only a victim holds count as usage, until it exits" {
 
 test "charges that were set aside neither block a lower limit nor get past it" {
   var t = Tenant.new(limit: none)
-  (a, _) = t.start(t.memory.add_group(t.top), 3, is_exempt: true)
+  a = t.start(t.memory.add_group(t.top), 3, is_exempt: true)
   _ = t.start(t.top, 2, is_exempt: true)
   room = each(0, 1, 70)
   t.memory.set_limit(t.top, 5 + room)
@@ -207,6 +172,6 @@ test "the largest values can be set" {
   t.memory.set_limit(t.top, 1 << 56)
   t.memory.set_minimum(t.top, 1 << 56)
   expect t.settings(t.top) == (1 << 56, 1 << 56)
-  (a, _) = t.start(t.top, 1000, :disposable)
+  (a, _) = t.start_with(t.top, 1000, :disposable)
   expect deaths(t.ask()) == [(a, 1000, none)]
 }
