@@ -59,7 +59,7 @@ test "entries keep their words, places and order" (seed: u32, room: u8, survival
   _ = churn(seed, Int(room) + 1, steps: 1000, survival: F64(survival) / 255.0)
 }
 
-test "they do so while a compaction is under way" {
+test "entries keep their words, places and order while a compaction is under way" {
   set_time_limit(120s)
   for survival in [0.05, 1.0] { expect churn(1, 1500, 40_000, survival) > 0 }
 }

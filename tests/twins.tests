@@ -198,29 +198,29 @@ test "a small machine gives the plain arbiter's answers" (seed: u32, pages: u8) 
   run(seed, Int(pages) + 1, bursts: 100)
 }
 
-test "so do long runs, on machines of several sizes" {
+test "long runs on machines of several sizes give the plain arbiter's answers" {
   set_time_limit(120s)
   for seed in 0..12 { run(seed, pages: 8 << (seed % 4 * 2), bursts: 1500) }
 }
 
-test "so does a small machine with jobs" (seed: u32, pages: u8) {
+test "a small machine with jobs gives the plain arbiter's answers" (seed: u32, pages: u8) {
   set_time_limit(120s)
   run(seed, Int(pages) + 1, bursts: 100, job_chance: 0.5)
 }
 
-test "so do long runs with jobs" {
+test "long runs with jobs give the plain arbiter's answers" {
   set_time_limit(120s)
   for seed in 0..12 {
     run(seed, pages: 8 << (seed % 4 * 2), bursts: 1500, job_chance: 0.5)
   }
 }
 
-test "so does a small machine whose groups are resized" (seed: u32, pages: u8) {
+test "a small machine with resizing gives the plain arbiter's answers" (seed: u32, pages: u8) {
   set_time_limit(120s)
   run(seed, Int(pages) + 1, bursts: 100, job_chance: 0.3, resizes: true)
 }
 
-test "so do long runs with resizing" {
+test "long runs with resizing give the plain arbiter's answers" {
   set_time_limit(120s)
   for seed in 0..12 {
     run(seed, pages: 8 << (seed % 4 * 2), bursts: 1500, job_chance: 0.3, resizes: true)

@@ -264,7 +264,7 @@ test "the size of a batch changes nothing that happens" (seed: u32) {
   expect run(seed, 64, steps: 100).events == run(seed, 1, steps: 100).events
 }
 
-test "long runs agree too, and meet every kind of shortage" {
+test "long runs agree with the model, and meet every kind of shortage" {
   set_time_limit(120s)
   var outcomes = List<Outcome>()
   for seed in 0..10 { outcomes.extend(run(seed, 4, steps: 1500).outcomes) }
@@ -280,7 +280,7 @@ test "the arbiter agrees with the model when nearly every page is shared" (seed:
   _ = run_with_forks(seed, steps: 40)
 }
 
-test "long runs of forks agree too, and kill many sharers" {
+test "long runs of forks agree with the model, and kill many sharers" {
   set_time_limit(120s)
   var outcomes = List<Outcome>(), idle_deaths = 0
   for seed in 0..30 {
@@ -298,12 +298,12 @@ test "the arbiter agrees with the model when some groups are jobs" (seed: u32, b
   _ = run(seed, batch, steps: 200, job_chance: 0.5)
 }
 
-test "it agrees when jobs share nearly every page" (seed: u32) {
+test "the arbiter agrees with the model when jobs share nearly every page" (seed: u32) {
   set_time_limit(120s)
   _ = run_with_forks(seed, steps: 40, job_chance: 0.6)
 }
 
-test "long runs with jobs agree too, and kill many, both by score and as sharers" {
+test "long runs with jobs agree with the model, and kill many, both by score and as sharers" {
   set_time_limit(120s)
   var outcomes = List<Outcome>(), deaths_with_jobs = 0
   for seed in 0..30 {
@@ -328,7 +328,7 @@ test "the size of a batch changes nothing that happens to resized groups" (seed:
   expect batched.events == unbatched.events and batched.limit_refusals == unbatched.limit_refusals
 }
 
-test "long runs with resizing agree too, and meet every answer" {
+test "long runs with resizing agree with the model, and meet every answer" {
   set_time_limit(120s)
   var outcomes = List<Outcome>(), refusals = List<Refusal?>()
   for seed in 0..20 {
