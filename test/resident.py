@@ -1,5 +1,5 @@
 #!/usr/bin/env python3
-# Runs each case of bench/resident.stet in a process of its own. Once a large list has been freed,
+# Runs each case of resident/main.stet in a process of its own. Once a large list has been freed,
 # later tables may come from memory that's already backed, and then no emergency seems to take any.
 import ctypes
 import os
@@ -19,6 +19,6 @@ if (
         reason.write("resident memory can't be measured finely here\n")
     sys.exit(0)
 
-subprocess.run(["stet", "build", "bench/resident.stet", "-o", "tmp/resident"], check=True)
+subprocess.run(["stet", "build", "test/resident/main.stet", "-o", "tmp/resident"], check=True)
 failed = [case for case in range(CASES) if subprocess.run(["tmp/resident", str(case)]).returncode]
 sys.exit(f"these cases failed: {failed}" if failed else 0)
