@@ -6,7 +6,6 @@ import os
 import subprocess
 import sys
 
-CASES = 74
 PR_SET_THP_DISABLE = 41
 
 # Only Linux says what's resident. Huge pages are turned off for this process and its children,
@@ -20,5 +19,9 @@ if (
     sys.exit(0)
 
 subprocess.run(["stet", "build", "test/resident/main.stet", "-o", "tmp/resident"], check=True)
-failed = [case for case in range(CASES) if subprocess.run(["tmp/resident", str(case)]).returncode]
+cases = subprocess.check_output(["tmp/resident"], text=True).splitlines()
+if not cases:
+    sys.exit("no cases were listed")
+
+failed = [case for case in cases if subprocess.run(["tmp/resident", case]).returncode]
 sys.exit(f"these cases failed: {failed}" if failed else 0)

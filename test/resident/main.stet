@@ -244,17 +244,19 @@ type SparseMachine {
 }
 
 // Each process that fills its group forks that many children, which share all that it took.
-fn run_a_sparse_machine(seed: Int, forks: Size, has_jobs: Bool = false) -> Arbiter {
-  var rng = random.new(seed)
-  tenants = seed % 8
+data Shape { seed: Int, forks: Size = 0, has_jobs: Bool = false }
+
+fn run_a_sparse_machine(shape: Shape) -> Arbiter {
+  var rng = random.new(shape.seed)
+  tenants = shape.seed % 8
   rounds = 60
   pages = 16 << rng.below(12)
   is_root_full = rng.chance(0.5)
   var memory = Arbiter.new(Options {
     pages: if is_root_full { pages } else { 1 << 22 },
     groups: 8 * (gap + 1),
-    processes: rounds * (1 + forks) * (gap + 1),
-    shares: (8 + forks) * rounds * pages,
+    processes: rounds * (1 + shape.forks) * (gap + 1),
+    shares: (8 + shape.forks) * rounds * pages,
     reclaim_divisor: 1 + rng.below(8),
   })
 
@@ -262,10 +264,10 @@ fn run_a_sparse_machine(seed: Int, forks: Size, has_jobs: Bool = false) -> Arbit
   top = Tenant { group, limits: [Limit { group, pages }] }
   var machine = SparseMachine { memory, rng, pages, tenants: [top] }
   for _ in 0..tenants {
-    machine.add_tenant(is_job: has_jobs and machine.rng.chance(0.7))
+    machine.add_tenant(is_job: shape.has_jobs and machine.rng.chance(0.7))
   }
 
-  for _ in 0..rounds { machine.run_a_round(forks) }
+  for _ in 0..rounds { machine.run_a_round(shape.forks) }
 
   if machine.emergencies < rounds / 2 { panic("the machine had too few emergencies") }
   judge("{machine.emergencies} random emergencies", machine.growth, allowed: scratch_kilobytes)
@@ -345,26 +347,60 @@ fn SparseMachine.measure(edit self, asker: Process) {
   @growth += after - before
 }
 
+// A large machine that's made for one kind of emergency.
+type Scene =
+  | hog
+  | many_groups
+  | crowded_pages
+  | heirs
+  | idle_groups
+  | resized_groups
+  | scattered_processes
+  | many_sharers
+  | huge_job
+  | huge_crowd
+
+type Case = large(Scene) | sparse(Shape)
+
+fn all_cases() -> List<Case> {
+  var cases = Scene.all.map(scene => Case.large(scene))
+  for seed in 6..46 { cases.push(:sparse(Shape { seed })) }
+  for seed in 47..59 { cases.push(:sparse(Shape { seed, forks: 1 + seed % 12 })) }
+  for seed in 60..72 {
+    cases.push(:sparse(Shape { seed, forks: seed % 5, has_jobs: true }))
+  }
+
+  cases
+}
+
+// Each case returns its arbiter, or the tables would be freed before the last reading.
+fn Case.run(self) -> Arbiter {
+  match self {
+    :large(:hog) => kill_a_hog()
+    :large(:many_groups) => reclaim_from_many_groups()
+    :large(:crowded_pages) => reclaim_crowded_pages()
+    :large(:heirs) => leave_pages_to_heirs()
+    :large(:idle_groups) => kill_among_idle_groups()
+    :large(:resized_groups) => kill_among_resized_groups()
+    :large(:scattered_processes) => kill_scattered_processes()
+    :large(:many_sharers) => kill_many_sharers()
+    :large(:huge_job) => kill_a_huge_job()
+    :large(:huge_crowd) => kill_a_huge_crowd()
+    :sparse(shape) => run_a_sparse_machine(shape)
+  }
+}
+
+// Runs the case that the argument names, or else prints each case's name on a line.
 fn main() {
-  case = Env.args().first()?.to_int() else panic("the argument is a case's number")
+  cases = all_cases()
+  [name] = Env.args() else {
+    for case in cases { Console.print("{case}") }
+    return
+  }
+
+  chosen = cases.first_where(case => "{case}" == name) else panic("no case has that name")
 
   // The first reading takes memory of its own.
   _ = resident_kilobytes()
-
-  // Each case returns its arbiter, or the tables would be freed before the last reading.
-  _kept = match case {
-    0 => kill_a_hog()
-    1 => reclaim_from_many_groups()
-    2 => reclaim_crowded_pages()
-    3 => leave_pages_to_heirs()
-    4 => kill_among_idle_groups()
-    5 => kill_scattered_processes()
-    6..=45 => run_a_sparse_machine(seed: case, forks: 0)
-    46 => kill_many_sharers()
-    47..=58 => run_a_sparse_machine(seed: case, forks: 1 + case % 12)
-    59 => kill_a_huge_job()
-    60..=71 => run_a_sparse_machine(seed: case, forks: case % 5, has_jobs: true)
-    72 => kill_among_resized_groups()
-    else => kill_a_huge_crowd()
-  }
+  _kept = chosen.run()
 }
