@@ -1,17 +1,12 @@
 // Times requests that kill a crowd, which shares a page and isn't one job.
-import arbiter { Arbiter, Group, Kill, Options, Page, Process }
+import arbiter { Arbiter, Group, Kill, Options, Process }
 import random
+import /test/helpers/sharing { add_processes, share_a_page }
+import /test/helpers/timing { is_quick_in_three_tries }
 
 // The time for each death may grow by this much while a crowd grows 32 times, which leaves room for
 // missing the cache and for a noisy machine.
 const allowed_slowdown = 8
-
-// The first process takes a page, and the others share it.
-fn share_a_page(edit memory: Arbiter, holders: [Process]) -> ignorable Page {
-  page = memory.take_page(holders[0], :essential, _ => {})
-  for holder in holders[1..] { memory.share_page(holder, page) }
-  page
-}
 
 // Asks for a page, which has to take just these deaths.
 fn time_deaths(edit memory: Arbiter, monitor: Process, expected: [Kill]) -> Duration {
@@ -33,14 +28,14 @@ fn kill_a_fork_bomb(count: Size, is_paired: Bool, bystanders: Size) -> Duration 
   var memory = Arbiter.new(Options { pages, groups: room, processes: room, shares: room })
   root = memory.root()
   monitor = memory.add_process(root, is_exempt: true)
-  var deaths = List<Kill>(), job: Group? = none, others = List<Process>()
+  var deaths = List<Kill>(), job: Group? = none
   for number in 0..count {
     if is_paired and number % 2 == 0 { job = memory.add_group(root, is_job: true) }
     victim = memory.add_process(job else root)
     deaths.push(Kill { victim, group: root, pages: Int(number == 0), job })
   }
 
-  for _ in 0..bystanders { others.push(memory.add_process(root)) }
+  others = add_processes(edit memory, root, bystanders)
   share_a_page(edit memory, deaths.map(kill => kill.victim))
   if bystanders > 0 { share_a_page(edit memory, others) }
   elapsed = time_deaths(edit memory, monitor, deaths.reversed())
@@ -106,7 +101,7 @@ fn kill_a_random_crowd(seed: Int, count: Size) -> Duration {
 
 fn main() {
   for seed in 0..20 {
-    is_in_step = [1, 2, 3].any(_ => {
+    is_in_step = is_quick_in_three_tries(() => {
       (small, large) = (kill_a_random_crowd(seed, 2000), kill_a_random_crowd(seed, 64_000))
       Console.print("crowd {seed}: 2,000 die in {small}, and 64,000 in {large}")
       large <= small * 32 * allowed_slowdown
@@ -115,13 +110,13 @@ fn main() {
     if not is_in_step { panic("the time grows in step with the crowd") }
   }
 
-  // These take a few hundredths of a second, so three slow runs in a row aren't chance.
+  // These take a few hundredths of a second.
   for (count, is_paired, bystanders) in [
     (100_000, false, 0),
     (100_000, true, 0),
     (40_000, false, 60_000),
   ] {
-    is_quick = [1, 2, 3].any(_ => {
+    is_quick = is_quick_in_three_tries(() => {
       elapsed = kill_a_fork_bomb(count, is_paired, bystanders)
       Console.print("{count} die in {elapsed}")
       elapsed < 2s

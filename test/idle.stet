@@ -1,6 +1,7 @@
 // Times the same calls with and without a great many groups that take no part in them.
 import arbiter { Arbiter, Group, Options }
 import random { Rng }
+import /test/helpers/timing { is_quick_in_three_tries }
 
 const idle_count = 20_000
 
@@ -38,14 +39,12 @@ fn best_time<E>(run: fn() fails E) -> Duration {
 
 // A stall can outlast all of one machine's runs, so a slow answer has to repeat on new machines.
 fn is_slowed<E>(what: Str, time_with: fn(Size) -> Duration fails E) -> Bool {
-  for _ in 0..3 {
+  not is_quick_in_three_tries(() => {
     alone = time_with(0)
     crowded = time_with(idle_count)
     Console.print("{what}: {alone} alone, and {crowded} among idle groups")
-    if crowded <= alone * allowed_slowdown { return false }
-  }
-
-  true
+    crowded <= alone * allowed_slowdown
+  })
 }
 
 // Two groups take turns with the room under a limit that's less than a batch, and never reach it.

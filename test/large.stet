@@ -1,5 +1,7 @@
 // Runs the built package at sizes that the model can't reach.
 import arbiter { Arbiter, Group, Options, Page, Process }
+import /test/helpers/sharing { add_processes, share_a_page }
+import /test/helpers/timing { is_quick_in_three_tries }
 
 fn ensure(is_true: Bool, what: Str) {
   if not is_true { panic("expected that {what}") }
@@ -49,12 +51,11 @@ fn crowd_a_deep_group() {
   var group = memory.root()
   for _ in 0..depth { group = memory.add_group(group) }
 
-  taker = memory.add_process(group)
-  page = memory.take_page(taker, :disposable, _ => {})
-  for _ in 0..crowd { memory.share_page(memory.add_process(group), page) }
+  holders = add_processes(edit memory, group, crowd + 1)
+  page = share_a_page(edit memory, holders, :disposable)
 
   var told = 0
-  _ = memory.take_page(taker, :essential, _ => { told += 1 })
+  _ = memory.take_page(holders[0], :essential, _ => { told += 1 })
   ensure(told == crowd + 1 and memory.charged_to(page) is none, "every holder loses the page")
 }
 
@@ -84,10 +85,9 @@ fn revive_every_page() {
   heir = memory.add_process(group, is_exempt: true)
   var pages = List<Page>()
   for _ in 0..count {
-    pages.push(memory.take_page(stuck, :disposable, _ => {}))
+    pages.push(share_a_page(edit memory, [stuck, heir], :disposable))
   }
 
-  for page in pages { memory.share_page(heir, page) }
   for process in [stuck, heir] {
     _ = memory.take_page(process, :essential, _ => {})
   }
@@ -112,13 +112,10 @@ fn kill_all_sharers_but_one() {
   var memory =
     Arbiter.new(Options { pages: count, groups: 1, processes: count + 1, shares: count * count })
   monitor = memory.add_process(memory.root(), is_exempt: true)
-  var workers = List<Process>(), pages = List<Page>()
-  for _ in 0..count { workers.push(memory.add_process(memory.root())) }
+  workers = add_processes(edit memory, memory.root(), count)
+  var pages = List<Page>()
   for number in 0..count {
-    holders = workers[..number] + workers[number + 1..]
-    page = memory.take_page(holders[0], :essential, _ => {})
-    for holder in holders[1..] { memory.share_page(holder, page) }
-    pages.push(page)
+    pages.push(share_a_page(edit memory, workers[..number] + workers[number + 1..]))
   }
 
   var living = count
@@ -147,17 +144,11 @@ fn kill_a_fork_bomb(groups: Size, has_outsiders: Bool) -> Duration {
   for _ in 1..groups { homes.push(memory.add_group(job)) }
 
   monitor = memory.add_process(root, is_exempt: true)
-  var outsiders = List<Process>()
-  if has_outsiders {
-    outsiders = [memory.add_process(root), memory.add_process(root)]
-  }
-
+  outsiders = add_processes(edit memory, root, if has_outsiders { 2 } else { 0 })
   for number in 0..count { bomb.push(memory.add_process(homes[number * 7919 % groups])) }
-  page = memory.take_page(bomb[0], :essential, _ => {})
-  for process in bomb[1..] + outsiders.last_items(1) { memory.share_page(process, page) }
-
-  other = memory.take_page(outsiders.first() else monitor, :essential, _ => {})
-  if has_outsiders { memory.share_page(bomb[0], other) }
+  page = share_a_page(edit memory, bomb + outsiders.last_items(1))
+  others: List<Process> = if has_outsiders { [outsiders[0], bomb[0]] } else { [monitor] }
+  share_a_page(edit memory, others)
 
   var living = count
   start = Clock.monotonic()
@@ -206,10 +197,10 @@ fn resize_many_groups() {
 }
 
 fn main() {
-  // These take a few hundredths of a second, so three slow runs in a row aren't chance.
+  // These take a few hundredths of a second.
   for (groups, has_outsiders) in [(1, false), (1, true), (50_000, false), (50_000, true)] {
     ensure(
-      [1, 2, 3].any(_ => kill_a_fork_bomb(groups, has_outsiders) < 1s),
+      is_quick_in_three_tries(() => kill_a_fork_bomb(groups, has_outsiders) < 1s),
       "a fork bomb dies in under a second",
     )
   }

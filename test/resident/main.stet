@@ -4,6 +4,7 @@
 import arbiter { Arbiter, Group, Kind, Options, Page, Process }
 import io
 import random { Rng }
+import /test/helpers/sharing { add_processes, share_a_page }
 
 // The page that was asked for needs records, which may start a new system page in a few tables.
 const allowed_kilobytes = 64
@@ -82,13 +83,8 @@ fn reclaim_crowded_pages() -> Arbiter {
     reclaim_divisor: 1,
   })
 
-  var holders = List<Process>()
-  for _ in 0..crowd { holders.push(memory.add_process(memory.root())) }
-  for _ in 0..pages {
-    page = take_one(edit memory, holders[0], :disposable)
-    for holder in holders[1..] { memory.share_page(holder, page) }
-  }
-
+  holders = add_processes(edit memory, memory.root(), crowd)
+  for _ in 0..pages { share_a_page(edit memory, holders, :disposable) }
   measure("reclaim pages that many share", edit memory, holders[0], events: pages * crowd)
   memory
 }
@@ -100,13 +96,8 @@ fn leave_pages_to_heirs() -> Arbiter {
     Arbiter.new(Options { pages: count + 1, groups: 2, processes: count + 2, shares: count })
   victim = memory.add_process(memory.root())
   asker = memory.add_process(memory.root())
-  away = memory.add_group(memory.root())
-  var heirs = List<Process>()
-  for _ in 0..count { heirs.push(memory.add_process(away)) }
-  for heir in heirs {
-    memory.share_page(heir, take_one(edit memory, victim, :essential))
-  }
-
+  heirs = add_processes(edit memory, memory.add_group(memory.root()), count)
+  for heir in heirs { share_a_page(edit memory, [victim, heir]) }
   take_one(edit memory, victim, :essential)
   measure("kill a process that has many heirs", edit memory, asker, events: 2)
 
@@ -175,11 +166,7 @@ fn kill_many_sharers() -> Arbiter {
     for _ in 1..gap { _ = memory.add_process(memory.root()) }
   }
 
-  for _ in 0..pages {
-    page = take_one(edit memory, workers[0], :essential)
-    for worker in workers[1..] { memory.share_page(worker, page) }
-  }
-
+  for _ in 0..pages { share_a_page(edit memory, workers) }
   measure("kill many sharers", edit memory, monitor, events: count * (pages + 1))
   memory
 }
@@ -192,8 +179,8 @@ fn kill_a_huge_job() -> Arbiter {
   monitor = memory.add_process(memory.root(), is_exempt: true)
   for _ in 0..count { _ = memory.add_group(memory.root(), is_job: true) }
   job = memory.add_group(memory.root(), is_job: true)
-  page = take_one(edit memory, memory.add_process(job), :essential)
-  for _ in 1..count { memory.share_page(memory.add_process(job), page) }
+  workers = add_processes(edit memory, job, count)
+  share_a_page(edit memory, workers)
   measure("kill a huge job", edit memory, monitor, events: 2 * count)
   memory
 }
@@ -203,8 +190,8 @@ fn kill_a_huge_crowd() -> Arbiter {
   count = 1 << 18
   var memory = Arbiter.new(Options { pages: 1, groups: 1, processes: count + 1, shares: count })
   monitor = memory.add_process(memory.root(), is_exempt: true)
-  page = take_one(edit memory, memory.add_process(memory.root()), :essential)
-  for _ in 1..count { memory.share_page(memory.add_process(memory.root()), page) }
+  crowd = add_processes(edit memory, memory.root(), count)
+  share_a_page(edit memory, crowd)
   measure("kill a huge crowd", edit memory, monitor, events: 2 * count)
   memory
 }
