@@ -1,7 +1,7 @@
 // Finds the slowest call on a large machine that's never short of memory.
 import arbiter { Options, Page }
 import random
-import /test/helpers/stopwatch { Stopwatch, has_a_stall }
+import /support/stopwatch { Stopwatch, has_a_stall }
 
 const machine_pages = 1 << 24
 

@@ -1,8 +1,8 @@
 // Times requests that kill a crowd, which shares a page and isn't one job.
 import arbiter { Arbiter, Group, Kill, Options, Process }
 import random
-import /test/helpers/sharing { add_processes, share_a_page }
-import /test/helpers/timing { is_quick_in_three_tries }
+import /support/sharing { add_processes, share_a_page }
+import /support/timing { is_quick_in_three_tries }
 
 // The time for each death may grow by this much while a crowd grows 32 times, which leaves room for
 // missing the cache and for a noisy machine.

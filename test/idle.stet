@@ -1,7 +1,7 @@
 // Times the same calls with and without a great many groups that take no part in them.
 import arbiter { Arbiter, Group, Options }
 import random { Rng }
-import /test/helpers/timing { is_quick_in_three_tries }
+import /support/timing { is_quick_in_three_tries }
 
 const idle_count = 20_000
 

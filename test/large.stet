@@ -1,7 +1,7 @@
 // Runs the built package at sizes that the model can't reach.
 import arbiter { Arbiter, Group, Options, Page, Process }
-import /test/helpers/sharing { add_processes, share_a_page }
-import /test/helpers/timing { is_quick_in_three_tries }
+import /support/sharing { add_processes, share_a_page }
+import /support/timing { is_quick_in_three_tries }
 
 fn ensure(is_true: Bool, what: Str) {
   if not is_true { panic("expected that {what}") }

@@ -1,5 +1,5 @@
 #!/usr/bin/env python3
-# Runs each case of resident/main.stet in a process of its own. Once a large list has been freed,
+# Runs each case of support/resident.stet in a process of its own. Once a large list has been freed,
 # later tables may come from memory that's already backed, and then no emergency seems to take any.
 import ctypes
 import os
@@ -18,7 +18,7 @@ if (
         reason.write("resident memory can't be measured finely here\n")
     sys.exit(0)
 
-subprocess.run(["stet", "build", "test/resident/main.stet", "-o", "tmp/resident"], check=True)
+subprocess.run(["stet", "build", "support/resident.stet", "-o", "tmp/resident"], check=True)
 cases = subprocess.check_output(["tmp/resident"], text=True).splitlines()
 if not cases:
     sys.exit("no cases were listed")

@@ -1,7 +1,7 @@
 // Looks for a slow call in random workloads that hold many pages, and are never short of memory.
 import arbiter { Kind, Options, Page, Process }
 import random
-import /test/helpers/stopwatch { Stopwatch, has_a_stall }
+import /support/stopwatch { Stopwatch, has_a_stall }
 
 const pages = 1 << 20
 const tenants = 4

@@ -4,7 +4,7 @@
 import arbiter { Arbiter, Group, Kind, Options, Page, Process }
 import io
 import random { Rng }
-import /test/helpers/sharing { add_processes, share_a_page }
+import /support/sharing { add_processes, share_a_page }
 
 // The page that was asked for needs records, which may start a new system page in a few tables.
 const allowed_kilobytes = 64
