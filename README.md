@@ -179,7 +179,7 @@ Killing sharers costs far more than other kills, and so does a refusal when many
 Nothing is kept between requests, so each one visits every hold of every process that could be
 killed in the full group, and the holders of those pages. A refusal does that once, and a kill up to
 three times. The candidates then wait their turn in a heap, so the time for a crowd grows about in
-step with its size, which test/crowds.stet checks. bench/sharers.stet times one request:
+step with its size, which test/crowds.stet checks. bench/kills.stet times one request:
 
 | | Killing | Refusing, if an exempt process shares them too |
 |-|-|-|
@@ -197,7 +197,7 @@ no job in it is no slower for them. But nothing about a job's pages is kept betw
 **each time that a shortage comes to killing or refusing, it visits every hold that the members of
 its jobs have on a shared page,** at 30 to 40 ns each, and `job_score` does that for one job. If
 sharers die, it does so once more. Pages that were never shared cost next to nothing.
-bench/jobs.stet times one request:
+bench/kills.stet times one request:
 
 | | |
 |-|-|
