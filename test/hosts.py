@@ -34,11 +34,9 @@ def release(name, code, *lines):
         sys.exit(f"it printed:\n{printed}")
 
 
+def readme_block(language):
+    return re.search(rf"```{language}\n(.*?)```", (PACKAGE / "README.md").read_text(), re.DOTALL)[1]
+
+
 if __name__ == "__main__":
-    release(
-        "README.md's first example",
-        re.search(r"```stet\n(.*?)```", (PACKAGE / "README.md").read_text(), re.DOTALL)[1],
-        "stop process 0",
-        *(f"unmap page {page} from process 0" for page in range(3)),
-        "jobs use 1 page",
-    )
+    release("README.md's example", readme_block("stet"), *readme_block("text").splitlines())
