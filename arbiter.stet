@@ -248,7 +248,7 @@ pub fn Arbiter.add_group(
   spec smaller = @groups.tree
   added = @groups.add(slot, limit, minimum)
   proof survives_adding(@abandoned.totals, @groups.tree, smaller, added)
-  proof survives_adding(@jobs.totals, @groups.tree, smaller, added)
+  proof survives_adding(@jobs.totals, @groups.tree, smaller, added)  // So it isn't a job yet.
   group = added else fail Refusal.too_many_groups
   if is_job {
     @jobs.add(@groups.tree, group)
@@ -281,7 +281,7 @@ pub fn Arbiter.remove_group(edit self, group: Group) fails Refusal {
   if @jobs.has(slot) { @jobs.remove(@groups.tree, slot) }
   @groups.remove(slot)
   proof survives_removing(@abandoned.totals, larger, @groups.tree, slot)
-  proof survives_removing(@jobs.totals, larger, @groups.tree, slot)
+  proof survives_removing(@jobs.totals, larger, @groups.tree, slot)  // It's no longer a job.
 }
 
 // Changes a group's limit, which shortages go by from the next request on. It makes no room, so a

@@ -1,7 +1,7 @@
 // Counts something for each group together with those below it, so that a shortage can tell at once
 // that there's none within the full group.
 
-import ./counts { Counts, ignores_an_empty_leaf, is_zero_if_all_are, starts_at_zero }
+import ./counts { Counts, ignores_an_empty_leaf }
 import ./tree { Tree, climbs }
 
 // Only proofs need each group's own count.
@@ -11,7 +11,6 @@ pub fn Totals.new(tree: Tree) -> Totals {
   claim result.fits(tree) and result.room() == tree.room()
   claim every group: u32 { result.of(group) == 0 }
 
-  proof starts_at_zero(tree)
   Totals { within: List.filled(tree.room(), u32(0)), counts: proof_only(Counts.zero(tree.room())) }
 }
 
@@ -34,7 +33,6 @@ pub fn Totals.has_any_within(self, tree: Tree, top: u32) -> Bool {
   // The stored total hides nothing.
   claim result or every group: u32 { not tree.contains(top, group) or @of(group) == 0 }
 
-  proof is_zero_if_all_are(@counts, tree, top)
   @within[top] > 0
 }
 
