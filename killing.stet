@@ -97,7 +97,7 @@ fn Arbiter.kill_process(edit self, victim: u32, job: Group?, full: u32, notify: 
 }
 
 // Stops counting some of a victim's holds, and strips the pages that no living process is left
-// with.
+// with. It sets `has_eased` if that frees a page in the full group, or gives a member a score.
 fn Arbiter.withdraw_all(edit self, victim: u32, entries: Span, full: u32, notify: fn(Event)) {
   claim @has_only_freed(old self)
   claim @has_noted_easing(old self, full)
